@@ -1,0 +1,77 @@
+// What the connections share: the game, and an outbox for each player. Only a player's own task
+// writes to their socket, so a slow reader delays nobody else.
+import shared_state { SharedState, Table, Tx, Visitor }
+import tasks
+import ./command { Command }
+import ./game { Game, JoinRefusal, Notice }
+
+const max_backlog = 256 << 10  // A player with more bytes than this unread is disconnected.
+const output_added = tasks.Notify.new()
+
+// What a player has yet to be sent. If `is_last` is set, their connection ends after that.
+pub data Outbox { text: Text = "", is_last: Bool = false }
+
+pub shared port SharedHub = SharedState<Hub>
+pub type Hub { game: Game, outboxes: Table<Text, Outbox> = Table() }
+
+fn Hub.visit_tables(edit self, edit visitor: Visitor) { @outboxes.visit(edit visitor) }
+
+pub fn new(take game: Game) -> SharedState<Hub> { shared_state.new(Hub { game }, Hub.visit_tables) }
+
+fn Hub.tell(edit self, edit tx: Tx, name: Str, text: Str) {
+  edit outbox = @outboxes.at_to_edit(name)
+  if outbox.is_last { return }
+  outbox.is_last = outbox.text.size > max_backlog
+  outbox.text.add(if outbox.is_last { "You fell too far behind.\n" } else { "{text}\n" })
+  tx.wake_all(output_added.derive_from_text(name))
+}
+
+fn Hub.deliver(edit self, edit tx: Tx, notices: [Notice]) {
+  for notice in notices {
+    match notice {
+      :to(name, text) => @tell(edit tx, name, text)
+      :to_all(text) => for name in @outboxes.keys() { @tell(edit tx, name, text) }
+    }
+  }
+}
+
+// However a connection ends, its Member is dropped, and the player leaves the game.
+pub unique type Member { name: Text } cleanup leave(name)
+
+pub fn join(name: Str) -> Member fails JoinRefusal {
+  shared_state.change(SharedHub, (hub, tx) => {
+    notices = hub.game.join(name)
+    hub.outboxes.put(name, Outbox {})
+    hub.deliver(edit tx, notices)
+  })
+
+  Member { name }
+}
+
+fn leave(name: Str) {
+  shared_state.change(SharedHub, (hub, tx) => {
+    hub.outboxes.remove(name)
+    notices = hub.game.leave(name)
+    hub.deliver(edit tx, notices)
+  })
+}
+
+pub fn Member.submit(self, order: Command) {
+  shared_state.change(SharedHub, (hub, tx) => {
+    notices = hub.game.obey(@name, order)
+    hub.deliver(edit tx, notices)
+  })
+}
+
+pub fn Member.take_outbox(self) -> Outbox {
+  shared_state.change(
+    SharedHub,
+    (hub, _) => replace(edit hub.outboxes.at_to_edit(@name), Outbox {}),
+  )
+}
+
+pub fn Member.has_output(self) -> Bool {
+  shared_state.read(SharedHub, hub => hub.outboxes.at(@name).text != "")
+}
+
+pub fn Member.output_signal(self) -> tasks.Notify { output_added.derive_from_text(@name) }

@@ -1,0 +1,28 @@
+import cli
+import net
+import tasks
+import server/listener
+import ./game { Game }
+import ./hub { SharedHub }
+import ./talk
+
+// Hosts a game of Close Cousins for players with a line-by-line client, such as nc.
+data Options is cli.Cli {
+  listen: net.Address,  // where players connect
+}
+
+// The exit code is 2 for a bad option, and 1 for any other failure.
+fn main() {
+  Options { listen: address } = cli.read<Options>("close-cousins")
+  with SharedHub = hub.new(Game.new()) {
+    has_listened = listener.serve(
+      address.host,
+      address.port,
+      talk.options,
+      port => Console.line("listening on {address.line_with_port(port)}"),
+      talk.handle_connection,
+      talk.send_goodbye,
+    )
+    if not has_listened { tasks.quit(1) }
+  }
+}

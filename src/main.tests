@@ -1,0 +1,74 @@
+// These tests run the real main on a simulated network and clock.
+import tasks
+import server/scenarios { checkpoint, close, send_sigterm, write_bytes }
+
+const greeting = "Welcome to Close Cousins.\nWhat's your name?\n"
+
+fn with_server(scenario: fn()) {
+  scenarios.run(main, settings: ["--listen", "127.0.0.1:8090"], scenario)
+}
+
+// Sends a line on the named connection, and returns all that has arrived since the last call.
+fn say(connection: Str, line: Str) -> Text {
+  write_bytes(connection, "{line}\n", 200ms).bytes().utf8_lossy()
+}
+
+fn hear(connection: Str) -> Text { write_bytes(connection, "", 200ms).bytes().utf8_lossy() }
+
+// Connects each player under their own name, and discards the greetings.
+fn join_all(names: [Str]) {
+  for name in names { _ = say(name, name) }
+  for name in names { _ = hear(name) }
+}
+
+test "players see each other come and go" with scenarios {
+  with_server(() => {
+    expect say("ann", "ann\r").starts_with("{greeting}ann joined.\n")
+    join_all(["bo", "cy"])
+    expect hear("ann") == "bo joined.\ncy joined.\n"
+    expect write_bytes("bo", "/quit\n", 1s).is_closed()
+    close("cy")
+    expect hear("ann") == "bo left.\ncy left.\n"
+  })
+}
+
+test "a name that is taken or could pass for a message is asked for again" with scenarios {
+  with_server(() => {
+    join_all(["ann"])
+    expect say("other", "ANN") == "{greeting}That name is taken.\nWhat's your name?\n"
+    for name in ["bo left.", "\u{1b}[2J", "x".repeat(21)] {
+      expect say("other", name).starts_with("A name is one word")
+    }
+
+    expect say("other", "").ends_with("Goodbye.\n")
+    expect hear("ann") == ""
+  })
+}
+
+test "only one of several clients gets a name that they all ask for at once" with scenarios {
+  with_server(() => {
+    replies = simulate(only: [], () => tasks.map_index(3, i => say("client-{i}", "ann")))
+    expect replies.count(reply => reply.contains("ann joined.")) == 1
+    expect replies.count(reply => reply.contains("That name is taken.")) == 2
+  })
+}
+
+test "a bad line doesn't cost a player their place" with scenarios {
+  with_server(() => {
+    join_all(["ann"])
+    expect say("ann", "/dance") == "That isn't a command. /help lists them.\n"
+    expect say("ann", "x".repeat(2000)) == "That line is too long.\n"
+    expect write_bytes("ann", [0xff, '\n'], 1s).bytes() == "That line isn't UTF-8 text.\n"
+    expect say("ann", "/who").contains("ann")
+  })
+}
+
+test "a shutdown doesn't wait for an idle player" with scenarios {
+  with_server(() => {
+    join_all(["ann"])
+    since = checkpoint()
+    send_sigterm()
+    expect since.exit_codes() == [0]
+    expect checkpoint().at - since.at < 1000
+  })
+}
