@@ -1,6 +1,9 @@
 // The table that everyone plays at. Each method takes an event and returns what to tell whom.
 import unicode
 import ./command { Command }
+import ./drawing
+import ./spelling
+import ./tree { Tree, root }
 
 pub const max_players = 100
 const max_name_length = 20
@@ -15,9 +18,9 @@ pub table JoinRefusal | message: Str {
 
 data Player { name: Text }
 
-pub type Game { players: List<Player> = [] }
+pub type Game { tree: Frozen<Tree>, players: List<Player> = [] }
 
-pub fn Game.new() -> Game { Game {} }
+pub fn Game.new(take tree: Tree) -> Game { Game { tree: Frozen.of(tree) } }
 
 // Everyone sees a name, so it mustn't be able to pass for a message or move a cursor.
 fn is_valid_name(name: Str) -> Bool {
@@ -48,6 +51,15 @@ pub fn Game.obey(edit self, name: Str, order: Command) -> List<Notice> {
   match order {
     :help => [:to(name, command.help)]
     :who => [:to(name, @players.map(player => player.name).join("\n"))]
+    :show_tree(category) => [:to(name, @catalog(category))]
     :unknown => [:to(name, "That isn't a command. /help lists them.")]
   }
+}
+
+fn Game.catalog(self, category: Str) -> Text {
+  if category.is_empty() { return drawing.catalog(@tree, root) }
+  terms = @tree.terms_by_key.get(spelling.key(category)) else []
+  categories = Set.of(terms.map(term => term.node).filter(node => not @tree.is_thing(node)))
+  if categories.is_empty() { return "There's no such category." }
+  categories.map(node => drawing.catalog(@tree, node)).join("\n")
 }

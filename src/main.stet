@@ -1,20 +1,25 @@
 import cli
+import io
 import net
 import tasks
+import server/config
 import server/listener
 import ./game { Game }
 import ./hub { SharedHub }
 import ./talk
+import ./tree { Tree }
+import ./tree_file
 
 // Hosts a game of Close Cousins for players with a line-by-line client, such as nc.
 data Options is cli.Cli {
   listen: net.Address,  // where players connect
+  tree: cli.File?,      // an outline of categories, in place of the built-in foods
 }
 
-// The exit code is 2 for a bad option, and 1 for any other failure.
+// The exit code is 2 for a bad option or tree, and 1 for any other failure.
 fn main() {
-  Options { listen: address } = cli.read<Options>("close-cousins")
-  with SharedHub = hub.new(Game.new()) {
+  Options { listen: address, tree: file } = cli.read<Options>("close-cousins")
+  with SharedHub = hub.new(Game.new(read_tree(file?.path()))) {
     has_listened = listener.serve(
       address.host,
       address.port,
@@ -24,5 +29,16 @@ fn main() {
       talk.send_goodbye,
     )
     if not has_listened { tasks.quit(1) }
+  }
+}
+
+fn read_tree(file: Path?) -> Tree {
+  outline: Text = match file {
+    some(path) => io.read_text(path, tree_file.max_file_size)
+    none => tree_file.built_in
+  }
+
+  tree_file.parse(outline) catch e {
+    fail config.invalid("--tree", "line {e.line_number}: {e.problem.message}")
   }
 }

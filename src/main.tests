@@ -1,11 +1,21 @@
 // These tests run the real main on a simulated network and clock.
 import tasks
 import server/scenarios { checkpoint, close, send_sigterm, write_bytes }
+import ./samples { pantry_outline }
 
 const greeting = "Welcome to Close Cousins.\nWhat's your name?\n"
 
 fn with_server(scenario: fn()) {
   scenarios.run(main, settings: ["--listen", "127.0.0.1:8090"], scenario)
+}
+
+fn with_pantry_server(scenario: fn()) {
+  scenarios.run(
+    main,
+    settings: ["--listen", "127.0.0.1:8090", "--tree", "pantry.txt"],
+    files: [("pantry.txt", pantry_outline)],
+    scenario,
+  )
 }
 
 // Sends a line on the named connection, and returns all that has arrived since the last call.
@@ -70,5 +80,21 @@ test "a shutdown doesn't wait for an idle player" with scenarios {
     send_sigterm()
     expect since.exit_codes() == [0]
     expect checkpoint().at - since.at < 1000
+  })
+}
+
+test "a player can look through the built-in tree" with scenarios {
+  with_server(() => {
+    join_all(["ann"])
+    expect say("ann", "/tree").starts_with("foods\n├─ fruits\n│  ├─ citrus: lemon, lime")
+    expect say("ann", "/tree Pip Fruits") == "pip fruits: apple, pear, quince, medlar, loquat\n"
+    expect say("ann", "/tree apple") == "There's no such category.\n"
+  })
+}
+
+test "the host can supply a tree" with scenarios {
+  with_pantry_server(() => {
+    join_all(["ann"])
+    expect say("ann", "/tree breads") == "breads: bagel, pita, pretzel\n"
   })
 }

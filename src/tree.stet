@@ -1,0 +1,107 @@
+// The tree of categories. A node with children is a category, and any other is a thing.
+import ./spelling
+
+// A node's position in its tree. A parent comes before its children.
+pub type Node = Size
+
+pub const root: Node = 0
+
+// One of the names of a node.
+pub data Term { node: Node, name: Text }
+
+pub type Tree {
+  parents: List<Node>,  // The root's entry isn't used.
+  children: List<List<Node>>,
+  names: List<List<Text>>,  // Each node's usual name, and then its synonyms.
+  pub readonly terms_by_key: Map<Text, List<Term>> = Map(),
+}
+  claim @parents.size > 0
+  claim every node in 1..@parents.size { @parents[node] < node }
+
+pub fn Tree.new(take root_names: List<Text>) -> Tree {
+  require root_names.size > 0
+
+  var tree = Tree { parents: [root], children: [[]], names: [root_names] }
+  tree.index_names(root)
+  tree
+}
+
+pub fn Tree.add(edit self, parent: Node, take names: List<Text>) -> Node {
+  require parent < @size(), names.size > 0
+
+  node = @size()
+  @parents.push(parent)
+  @children[parent].push(node)
+  @children.push([])
+  @names.push(names)
+  @index_names(node)
+  node
+}
+
+fn Tree.index_names(edit self, node: Node) {
+  for name in @names[node] {
+    @terms_by_key.get_or_insert(spelling.key(name), []).push(Term { node, name })
+  }
+}
+
+pub fn Tree.size(self) -> Size { @parents.size }
+pub fn Tree.name(self, node: Node) -> Str { @names[node][0] }
+pub fn Tree.names_of(self, node: Node) -> [Text] { @names[node] }
+pub fn Tree.children_of(self, node: Node) -> [Node] { @children[node] }
+pub fn Tree.is_thing(self, node: Node) -> Bool { @children[node].is_empty() }
+
+// Returns the categories that a node is in, from the root down to its parent.
+pub fn Tree.ancestors(self, node: Node) -> List<Node> {
+  var found = List<Node>(), at = node
+  while at != root {
+    at = @parents[at]
+    found.push(at)
+  }
+
+  found.reversed()
+}
+
+// Whether `node` is `category` itself, or anywhere below it.
+pub spec fn Tree.is_within(self, node: Int, category: Int) -> Bool {
+  decreases max(node, 0)
+  claim if result { category <= node }
+
+  node == category or (0 < node < @parents.size and @is_within(@parents[node], category))
+}
+
+pub fn Tree.holds(self, category: Node, node: Node) -> Bool {
+  require node < @size()
+  claim result == @is_within(node, category)
+
+  var at = node
+  while at > category {
+    invariant at < @size() and @is_within(at, category) == @is_within(node, category)
+
+    at = @parents[at]
+  }
+
+  at == category
+}
+
+pub fn Tree.smallest_shared(self, first: Node, second: Node) -> Node {
+  require first < @size(), second < @size()
+  claim @is_within(first, result) and @is_within(second, result)
+
+  // The categories that hold both are just the result and those above it.
+  claim every category: Int {
+    (@is_within(first, category) and @is_within(second, category)) == @is_within(result, category)
+  }
+
+  var left = first, right = second
+  while left != right {
+    invariant left < @size() and right < @size()
+    invariant every category: Int {
+      (@is_within(first, category) and @is_within(second, category))
+        == (@is_within(left, category) and @is_within(right, category))
+    }
+
+    if left > right { left = @parents[left] } else { right = @parents[right] }
+  }
+
+  left
+}

@@ -1,0 +1,33 @@
+import ./samples { node }
+
+test "an outline may have comments, tabs, a byte-order mark and CR LF" {
+  tree = parse("\u{feff}# pets\r\npets\r\n\r\n\tdogs\r\n\t\tgreat  dane , dane\r\n # aside\n\tcat")
+  expect tree.size() == 4
+  expect tree.names_of(node(tree, "dane")) == ["great dane", "dane"]
+  expect tree.ancestors(node(tree, "dane")) == [root, node(tree, "dogs")]
+  expect tree.ancestors(node(tree, "cat")) == [root]
+  expect tree.is_thing(node(tree, "cat")) and not tree.is_thing(node(tree, "dogs"))
+}
+
+expect parse("# nothing\n") fails BadTree { line_number: 1, problem: :empty }
+expect parse("a\n b\n\nc") fails BadTree { line_number: 4, problem: :second_root }
+expect parse("a\n    b\n  c") fails BadTree { line_number: 3, problem: :bad_indentation }
+expect parse("a\n  b\n\t\t\tc") fails BadTree { line_number: 3, problem: :bad_indentation }
+expect parse("a\n b,,c") fails BadTree { line_number: 2, problem: :blank_name }
+expect parse("a\n ---") fails BadTree { line_number: 2, problem: :blank_name }
+expect parse("a\n b\u{1b}") fails BadTree { line_number: 2, problem: :control_character }
+expect parse("a\n /b") fails BadTree { line_number: 2, problem: :like_a_command }
+expect parse("a\n b c\n B-C") fails BadTree { line_number: 3, problem: :repeated_name }
+expect parse("a\n b\n  c\n d\n  c").size() == 5
+expect parse("x".repeat(100)).size() == 1
+expect parse("x".repeat(101)) fails BadTree { line_number: 1, problem: :long_name }
+
+fn chain(levels: Size) -> Text { List.filled_by(levels, i => "{" ".repeat(i)}a").join("\n") }
+
+expect parse(chain(32)).size() == 32
+expect parse(chain(33)) fails BadTree { line_number: 33, problem: :too_deep }
+
+test "any text is read or refused, without a panic" (lines: List<(u8, Text)>) {
+  text = lines.map(((indent, content)) => " ".repeat(indent % 4) + content).join("\n")
+  _ = parse(text) catch e { expect 1 <= e.line_number <= max(text.lines().size, 1) }
+}
