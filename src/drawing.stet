@@ -33,6 +33,7 @@ pub fn catalog(tree: Tree, top: Node) -> Text {
 }
 
 fn subtree_size(tree: Tree, node: Node) -> Int {
+  // allow(may-not-terminate): each call goes down a level, and a tree has at most 32.
   1 + tree.children_of(node).sum(child => subtree_size(tree, child))
 }
 

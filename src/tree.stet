@@ -69,6 +69,15 @@ pub spec fn Tree.is_within(self, node: Int, category: Int) -> Bool {
   node == category or (0 < node < @parents.size and @is_within(@parents[node], category))
 }
 
+pub proof fn within_is_transitive(tree: Tree, node: Int, inner: Int, outer: Int) {
+  decreases max(node, 0)
+  claim if tree.is_within(node, inner) and tree.is_within(inner, outer) {
+    tree.is_within(node, outer)
+  }
+
+  if 0 < node < tree.size() { within_is_transitive(tree, tree.parents[node], inner, outer) }
+}
+
 pub fn Tree.holds(self, category: Node, node: Node) -> Bool {
   require node < @size()
   claim result == @is_within(node, category)
