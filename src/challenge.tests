@@ -1,0 +1,64 @@
+import ./samples { node, pantry }
+import ./tree_file
+
+fn is_allowed(branch: Str, restriction: Restriction, name: Str) -> Bool {
+  tree = pantry()
+  challenge = Challenge { branch: node(tree, branch), restriction }
+  challenge.allows(tree, Term { node: node(tree, name), name })
+}
+
+expect is_allowed("veg", :has('b'), "aubergine")
+expect not is_allowed("veg", :has('b'), "eggplant")
+expect is_allowed("veg", :has('n'), "jalapeño")
+expect is_allowed("fruits", :starts_with('l'), "lemon")
+expect not is_allowed("fruits", :starts_with('l'), "melon")
+expect is_allowed("fruits", :lacks('o'), "lime")
+expect not is_allowed("fruits", :lacks('o'), "lemon")
+expect not is_allowed("fruits", :lacks('o'), "pita")
+expect not is_allowed("fruits", :lacks('o'), "citrus")
+
+fn allowed_things(tree: Tree, challenge: Challenge) -> List<Node> {
+  var things = List<Node>()
+  for thing in 0..tree.size() {
+    if tree.names_of(thing).any(name => challenge.allows(tree, Term { node: thing, name })) {
+      things.push(thing)
+    }
+  }
+
+  things
+}
+
+test "every built-in challenge has room for two pairs to score" {
+  tree = tree_file.parse(tree_file.built_in)
+  deck = Deck.of(tree) else panic("no deck")
+  expect deck.cards.size > 200
+  for card in deck.cards {
+    things = allowed_things(tree, card.challenge)
+    expect things.size == card.allowed_things
+    parts = tree.children_of(card.challenge.branch)
+    expect parts.count(part => things.count(thing => tree.holds(part, thing)) >= 2) >= 2
+  }
+}
+
+test "a drawn challenge is in a new branch, with enough things for the players" {
+  tree = tree_file.parse(tree_file.built_in)
+  deck = Deck.of(tree) else panic("no deck")
+  players = each(3, 8)
+  var rng = random.new(1), last: Node? = none
+  for _ in 0..50 {
+    challenge = deck.draw(players, last, edit rng)
+    expect challenge.branch != last
+    expect allowed_things(tree, challenge).size >= 3 * players
+    last = challenge.branch
+  }
+}
+
+test "the smallest tree that can be won is playable by any number" {
+  tree = tree_file.parse("еда\n фрукты\n  лимон\n  лайм\n хлеб")
+  deck = Deck.of(tree) else panic("no deck")
+  var rng = random.new(1)
+  expect allowed_things(tree, deck.draw(100, 0, edit rng)).size == 3
+}
+
+expect Deck.of(tree_file.parse("foods\n lemon\n lime\n pita")) is none
+expect Deck.of(tree_file.parse("foods\n citrus\n  lemon\n  lime")) is none
