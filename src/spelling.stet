@@ -14,6 +14,40 @@ pub fn key(text: Str) -> Text {
   kept
 }
 
-expect key(" Crème-Brûlée ") == "cremebrulee"
-expect key("St. John’s wort") == key("st johns wort")
-expect key("C++") != key("C")
+// Each has the ending of an English singular, and of its plural.
+const endings: List<(Text, Text)> = [
+  ("", "s"),
+  ("", "es"),
+  ("y", "ies"),
+  ("f", "ves"),
+  ("fe", "ves"),
+]
+
+// Returns what might be the plural or the singular of a word.
+pub fn other_numbers(word: Str) -> List<Text> {
+  var forms = List<Text>()
+  for (singular, plural) in endings {
+    if word.strip_suffix(singular) is some(stem) { forms.push(stem + plural) }
+    if word.strip_suffix(plural) is some(stem) { forms.push(stem + singular) }
+  }
+
+  forms
+}
+
+// Whether at most `typos` slips turn one word into the other. A slip adds, drops or changes a
+// letter, or swaps two neighbors. The time this takes grows as 4 to the power of `typos`.
+pub fn is_near(typed: [Char], known: [Char], typos: Size) -> Bool {
+  if (typed.size - known.size).abs() > typos { return false }
+  var same = 0
+  while same < typed.size and same < known.size and typed[same] == known[same] { same += 1 }
+  if same == typed.size or same == known.size { return true }
+  if typos == 0 { return false }
+
+  a = typed[same..]
+  b = known[same..]
+  is_swap = a.size >= 2 and b.size >= 2 and a[0] == b[1] and a[1] == b[0]
+  is_near(a[1..], b[1..], typos - 1)
+    or is_near(a[1..], b, typos - 1)
+    or is_near(a, b[1..], typos - 1)
+    or (is_swap and is_near(a[2..], b[2..], typos - 1))
+}

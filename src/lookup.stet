@@ -1,0 +1,92 @@
+// Works out which thing a player means.
+import ./challenge { Challenge }
+import ./spelling
+import ./tree { Term, Tree }
+
+pub type Refusal =
+  | unknown
+  | category(name: Text)
+  | outside_branch(name: Text)
+  | wrong_letters(name: Text)
+
+// `unclear` has several things to choose from, or one that is only a guess.
+pub type Reading = clear(Term) | unclear(options: List<Term>) | refused(Refusal)
+
+// The names that are closest to what was typed. If `is_guess` is set, none is close enough to use
+// without asking.
+pub data Matches { terms: List<Term>, is_guess: Bool = false }
+
+// Short words are too often one slip from another word.
+const min_length_to_correct = 5
+
+table max_typos(length: Size) -> Size {
+  0..=2 => 0
+  3..=5 => 1
+  else  => 2
+}
+
+// This searches the whole tree, so that a word which the round rules out is refused, and isn't
+// taken as a slip for one that it allows.
+pub fn closest(tree: Tree, typed: Str) -> Matches {
+  key = spelling.key(typed)
+  if tree.terms_by_key.get(key) is some(terms) { return Matches { terms } }
+
+  var inflected = List<Term>()
+  for form in spelling.other_numbers(key) { inflected.extend(tree.terms_by_key.get(form) else []) }
+  if not inflected.is_empty() { return Matches { terms: inflected } }
+
+  letters = key.char_list()
+  for typos in 1..=max_typos(letters.size) {
+    terms = terms_near(tree, letters, typos)
+    is_guess = typos > 1 or letters.size < min_length_to_correct
+    if not terms.is_empty() { return Matches { terms, is_guess } }
+  }
+
+  Matches { terms: [] }
+}
+
+fn terms_near(tree: Tree, letters: [Char], typos: Size) -> List<Term> {
+  var found = List<Term>()
+  for key, terms in tree.terms_by_key {
+    if spelling.is_near(letters, key.char_list(), typos) { found.extend(terms) }
+  }
+
+  found
+}
+
+pub fn interpret(tree: Tree, challenge: Challenge, matches: Matches) -> Reading {
+  // A thing is picked only if it's allowed, and no match is another thing that's allowed.
+  claim if result is :clear(picked) {
+    challenge.allows(tree, picked) and every term in matches.terms {
+      if challenge.allows(tree, term) { term.node == picked.node }
+    }
+  }
+
+  claim if result is :unclear(options) {
+    every term in options { challenge.allows(tree, term) }
+  }
+
+  claim (result is :refused(_)) == not matches.terms.any(term => challenge.allows(tree, term))
+
+  [nearest, ..] = matches.terms else return :refused(:unknown)
+  things = matches.terms.filter(term => tree.is_thing(term.node))
+  if things.is_empty() { return :refused(:category(nearest.name)) }
+  in_branch = things.filter(term => tree.holds(challenge.branch, term.node))
+  if in_branch.is_empty() { return :refused(:outside_branch(things[0].name)) }
+  allowed = in_branch.filter(term => challenge.allows(tree, term))
+  [first, ..] = allowed else return :refused(:wrong_letters(in_branch[0].name))
+
+  is_clear = not matches.is_guess and in_branch.all(term => term.node == first.node)
+  if is_clear { :clear(first) } else { :unclear(one_for_each_thing(allowed)) }
+}
+
+fn one_for_each_thing(terms: [Term]) -> List<Term> {
+  claim every term in result { terms.has(term) }
+
+  var kept = List<Term>(), seen = Set<Int>()
+  for term in terms {
+    if seen.add(term.node) { kept.push(term) }
+  }
+
+  kept
+}

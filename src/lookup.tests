@@ -1,0 +1,58 @@
+import ./challenge { Restriction }
+import ./samples { node, pantry }
+import ./tree_file
+
+fn read_in(branch: Str, restriction: Restriction, typed: Str) -> Reading {
+  tree = pantry()
+  interpret(tree, Challenge { branch: node(tree, branch), restriction }, closest(tree, typed))
+}
+
+fn read_freely(typed: Str) -> Reading { read_in("foods", :lacks('x'), typed) }
+fn term(thing: Str, name: Str) -> Term { Term { node: node(pantry(), thing), name } }
+
+test "synonyms, plurals and a slip in a long word are resolved" {
+  typed = each("aubergine", "AUBERGINES", "auber-gine", "aubregine", "aubergin", "aubergyne")
+  expect read_freely(typed) == :clear(term("eggplant", "aubergine"))
+}
+
+expect read_freely("cherries") == :clear(term("cherry", "cherry"))
+expect read_freely("jalapeno") == :clear(term("chili", "jalapeño"))
+
+test "a name that two things share is unclear, even when misspelled" {
+  options = [term("bell pepper", "pepper"), term("chili", "pepper")]
+  expect read_freely(each("pepper", "peppers", "peper")) is :unclear(found) and found == options
+}
+
+expect read_freely("lelon") == :unclear([term("lemon", "lemon"), term("melon", "melon")])
+expect read_in("citrus", :lacks('x'), "lelon") == :clear(term("lemon", "lemon"))
+
+test "a doubtful correction is only offered" {
+  expect read_freely("pear") == :unclear([term("pea", "pea")])
+  expect read_freely("obergine") == :unclear([term("eggplant", "aubergine")])
+  expect read_in("fruits", :starts_with('m'), "lelon") == :unclear([term("melon", "melon")])
+}
+
+test "a slip or a plural doesn't get around the restriction" {
+  expect read_in("fruits", :lacks('o'), "lemun") == :refused(:wrong_letters("lemon"))
+  expect read_in("fruits", :has('s'), "lemons") == :refused(:wrong_letters("lemon"))
+}
+
+expect read_in("fruits", :lacks('x'), "pita") == :refused(:outside_branch("pita"))
+expect read_freely("berry") == :refused(:category("berries"))
+expect read_freely("bicycle") == :refused(:unknown)
+expect read_freely("...") == :refused(:unknown)
+
+test "every name of a built-in thing leads to it" {
+  tree = tree_file.parse(tree_file.built_in)
+  anything = Challenge { branch: 0, restriction: :lacks('ж') }
+  for thing in 0..tree.size() {
+    if not tree.is_thing(thing) { continue }
+    for name in tree.names_of(thing) {
+      expect match interpret(tree, anything, closest(tree, name)) {
+        :clear(found) => found.node == thing
+        :unclear(options) => options.size > 1 and options.any(option => option.node == thing)
+        :refused(_) => false
+      }
+    }
+  }
+}
