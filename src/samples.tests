@@ -1,4 +1,4 @@
-// Trees that the tests share.
+// Trees and times that the tests share.
 import ./tree { Node, Tree }
 import ./tree_file
 
@@ -42,3 +42,5 @@ pub fn grown(picks: [u8]) -> Tree {
   for pick in picks { _ = tree.add(Int(pick) % tree.size(), ["n{tree.size()}"]) }
   tree
 }
+
+pub fn at(elapsed: Duration) -> MonotonicTime { MonotonicTime.distant_past() + elapsed }

@@ -37,6 +37,8 @@ pub fn other_numbers(word: Str) -> List<Text> {
 // Whether at most `typos` slips turn one word into the other. A slip adds, drops or changes a
 // letter, or swaps two neighbors. The time this takes grows as 4 to the power of `typos`.
 pub fn is_near(typed: [Char], known: [Char], typos: Size) -> Bool {
+  decreases typos
+
   if (typed.size - known.size).abs() > typos { return false }
   var same = 0
   while same < typed.size and same < known.size and typed[same] == known[same] { same += 1 }

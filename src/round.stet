@@ -1,0 +1,122 @@
+// One round's secret answers. They leave this module only in their author's Receipt, and through
+// `disclose` once the round is over.
+import unicode
+import ./challenge { Challenge }
+import ./lookup { Reading }
+import ./tree { Term, Tree }
+
+// How long after the time is up the reveal waits for a player to say what they meant.
+pub const overtime = 20s
+
+data Seat {
+  name: Text,
+  answer: Term? = none,
+  options: List<Term> = [],  // What the player has been asked to choose from, if anything.
+  is_done: Bool = false,     // Whether they've answered or passed. Everyone may know this much.
+}
+
+pub type Round {
+  tree: Frozen<Tree>,
+  pub readonly challenge: Challenge,
+  pub readonly time_up: MonotonicTime,
+  seats: List<Seat>,
+}
+  claim every seat in @seats {
+    if seat.answer is some(term) { @challenge.allows(@tree, term) }
+  }
+  claim every seat in @seats {
+    every term in seat.options { @challenge.allows(@tree, term) }
+  }
+
+pub type Receipt = read(Reading) | no_such_option | choose_now | too_late
+pub data Entry { name: Text, answer: Term? }
+
+pub fn Round.new(
+  take tree: Frozen<Tree>,
+  challenge: Challenge,
+  names: [Text],
+  time_up: MonotonicTime,
+) -> Round {
+  Round { tree, challenge, time_up, seats: names.map(name => Seat { name }) }
+}
+
+pub fn Round.is_done(self, seat: Size) -> Bool { @seats[seat].is_done }
+
+// Takes a thing's name, or the number of an option. Any earlier answer stands until a new one is
+// clear.
+pub fn Round.submit(edit self, seat: Size, typed: Str, now: MonotonicTime) -> Receipt {
+  require seat < @seats.size
+  claim @time_up == old @time_up and @seats.size == old @seats.size
+  claim every other in 0..@seats.size {
+    if other != seat { @seats[other] == (old @seats)[other] }
+  }
+
+  claim match result {
+    :read(:clear(term)) => @seats[seat].answer == term
+    :read(:unclear(options)) => now < @time_up
+      and @seats[seat] == Seat { ..(old @seats)[seat], options }
+    else => @seats[seat] == (old @seats)[seat]
+  }
+
+  receipt = @consider(@seats[seat].options, typed, now)
+  if receipt is :read(:clear(term)) {
+    @seats[seat] = Seat { name: @seats[seat].name, answer: term, is_done: true }
+  } else if receipt is :read(:unclear(options)) {
+    @seats[seat].options = options
+  }
+
+  receipt
+}
+
+fn Round.consider(self, options: [Term], typed: Str, now: MonotonicTime) -> Receipt {
+  is_late = now >= @time_up
+  if is_late and options.is_empty() { return :too_late }
+  number = unicode.trim(typed).to_int()
+  if number is some(n) and 1 <= n <= options.size { return :read(:clear(options[n - 1])) }
+
+  reading = lookup.interpret(@tree, @challenge, lookup.closest(@tree, typed))
+  if is_late {
+    is_an_option = reading is :clear(term) and options.any(option => option.node == term.node)
+    if not is_an_option { return :choose_now }
+  }
+
+  // A number may also be the name of a thing.
+  if number is not none and reading is :refused(:unknown) {
+    :no_such_option
+  } else {
+    :read(reading)
+  }
+}
+
+// Withdraws any answer.
+pub fn Round.pass(edit self, seat: Size) {
+  @seats[seat] = Seat { name: @seats[seat].name, is_done: true }
+}
+
+// Stops waiting for a player who has left. Any answer stands, since their partner relies on it.
+pub fn Round.abandon(edit self, seat: Size) {
+  @seats[seat].options = []
+  @seats[seat].is_done = true
+}
+
+// When the round ends, unless everyone is done before that.
+pub fn Round.deadline(self) -> MonotonicTime {
+  if @seats.all(seat => seat.options.is_empty()) { @time_up } else { @time_up + overtime }
+}
+
+// Returns every seat's answer, or none if the round isn't over.
+pub fn Round.disclose(self, now: MonotonicTime) -> List<Entry>? {
+  // Nothing is revealed while someone still has time to answer, or to say what they meant.
+  claim if result is not none {
+    every seat in @seats {
+      (seat.is_done or now >= @time_up) and (seat.options.is_empty() or now >= @time_up + 20s)
+    }
+  }
+
+  // Nobody can put the reveal off for longer.
+  claim if now >= @time_up + 20s { result is not none }
+
+  is_settled = @seats.all(seat => seat.is_done and seat.options.is_empty())
+  if not is_settled and now < @deadline() { return none }
+  @seats.map(seat => Entry { name: seat.name, answer: seat.answer })
+}

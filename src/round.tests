@@ -1,0 +1,68 @@
+import ./samples { at, pantry }
+
+fn new_round() -> Round {
+  challenge = Challenge { branch: 0, restriction: :has('e') }
+  Round.new(Frozen.of(pantry()), challenge, ["ann", "bo", "cy"], at(60s))
+}
+
+// A round that waits only for ann, in seat 0.
+fn nearly_over() -> Round {
+  var round = new_round()
+  _ = round.submit(1, "lime", at(1s))
+  round.pass(2)
+  round
+}
+
+fn Round.answers(self, elapsed: Duration) -> Text? {
+  (try @disclose(at(elapsed))).map(entry => entry.answer?.name else "-").join(" ")
+}
+
+test "a round ends with the last answer, or when the time is up" {
+  var round = nearly_over()
+  expect round.answers(59s) is none
+  expect round.answers(60s) == "- lime -"
+  expect round.submit(0, "lemon", at(60s)) == :too_late
+  _ = round.submit(0, "lemon", at(2s))
+  expect round.answers(2s) == "lemon lime -"
+}
+
+test "an answer stands until another is clear" {
+  var round = new_round()
+  for typed in ["lemon", "bagel", "pita", "bicycle", "pepper"] {
+    _ = round.submit(0, typed, at(1s))
+  }
+
+  expect round.answers(80s) == "bagel - -"
+  round.pass(0)
+  expect round.answers(60s) == "- - -"
+}
+
+test "a question that is asked at the last moment holds up the reveal" {
+  var round = nearly_over()
+  expect round.submit(0, "pepper", at(59999ms)) is :read(:unclear(_))
+  expect not round.is_done(0)
+  expect round.answers(79999ms) is none
+  expect round.answers(80s) == "- lime -"
+
+  expect round.submit(0, "lemon", at(70s)) == :choose_now
+  expect round.submit(0, "lelon", at(70s)) == :choose_now
+  expect round.submit(1, "lemon", at(70s)) == :too_late
+  expect round.submit(0, each("1", "bell pepper"), at(70s)) is :read(:clear(term))
+    and pantry().name(term.node) == "bell pepper"
+  expect round.answers(70s) is not none
+}
+
+test "a number that wasn't offered leaves the question open" {
+  var round = nearly_over()
+  _ = round.submit(0, "lelon", at(1s))
+  expect round.submit(0, each("0", "3", "-1"), at(2s)) == :no_such_option
+  _ = round.submit(0, "2", at(3s))
+  expect round.answers(3s) == "melon lime -"
+}
+
+test "a player who leaves isn't waited for, and their answer stands" {
+  var round = new_round()
+  for typed in ["lemon", "pepper"] { _ = round.submit(0, typed, at(1s)) }
+  for seat in 0..3 { round.abandon(seat) }
+  expect round.answers(2s) == "lemon - -"
+}
