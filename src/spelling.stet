@@ -48,6 +48,8 @@ pub fn is_near(typed: [Char], known: [Char], typos: Size) -> Bool {
   a = typed[same..]
   b = known[same..]
   is_swap = a.size >= 2 and b.size >= 2 and a[0] == b[1] and a[1] == b[0]
+
+  // allow(deep-input): each call uses up one of the typos.
   is_near(a[1..], b[1..], typos - 1)
     or is_near(a[1..], b, typos - 1)
     or is_near(a, b[1..], typos - 1)

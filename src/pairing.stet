@@ -1,0 +1,36 @@
+// Who partners whom in a round.
+import random
+
+pub data Entrant { name: Text, wanted_partner: Text? = none, rounds_alone: Int = 0 }
+
+// Puts partners next to each other, and any odd one out last. Two players who want each other are
+// partners. Of the rest, one who has been alone least often is left out, and the others are drawn.
+pub fn arrange(edit entrants: List<Entrant>, edit rng: random.Rng) {
+  claim is_permutation(entrants, old entrants)
+
+  everyone = copy entrants
+  rng.shuffle(edit entrants)
+  entrants.sort_by(entrant => seating_key(entrant, everyone))
+  if entrants.size % 2 == 1 {
+    alone = entrants.find_min_by(entrant => (is_matched(entrant, everyone), entrant.rounds_alone))
+      else panic("an odd number of entrants is at least one")
+    entrants.swap(alone, entrants.size - 1)
+  }
+}
+
+// A chosen pair shares a key. Everyone else ties, after those, and so stays shuffled.
+fn seating_key(entrant: Entrant, everyone: [Entrant]) -> (Bool, Text) {
+  if entrant.wanted_partner is some(partner) and is_matched(entrant, everyone) {
+    (false, if entrant.name < partner { entrant.name } else { partner })
+  } else {
+    (true, "")
+  }
+}
+
+fn is_matched(entrant: Entrant, everyone: [Entrant]) -> Bool {
+  everyone.any(
+    other => other.name != entrant.name
+      and entrant.wanted_partner == other.name
+      and other.wanted_partner == entrant.name
+  )
+}
