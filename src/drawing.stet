@@ -42,3 +42,19 @@ fn with_things(tree: Tree, category: Node) -> Text {
   if things.is_empty() { return tree.name(category) }
   "{tree.name(category)}: {things.map(thing => tree.names_of(thing).join("/")).join(", ")}"
 }
+
+// Draws the lines of descent from `top` to each node that has a note.
+pub fn family_tree(tree: Tree, top: Node, notes: Map<Node, List<Text>>) -> Text {
+  var shown = Set.of(notes.keys())
+  for node, _ in notes { shown.extend(tree.ancestors(node)) }
+  draw(
+    tree,
+    top,
+    node => shown.has(node),
+    node => {
+      name = tree.name(node)
+      note = (notes.get(node) else return "{name}").join(", ")
+      if tree.is_thing(node) { "{name}  <- {note}" } else { "{name}  [{note}]" }
+    },
+  )
+}

@@ -3,7 +3,7 @@
 import unicode
 import ./challenge { Challenge }
 import ./lookup { Reading }
-import ./tree { Term, Tree }
+import ./tree { Node, Term, Tree }
 
 // How long after the time is up the reveal waits for a player to say what they meant.
 pub const overtime = 20s
@@ -30,6 +30,8 @@ pub type Round {
 
 pub type Receipt = read(Reading) | no_such_option | choose_now | too_late
 pub data Entry { name: Text, answer: Term? }
+
+pub fn things_named(entries: [Entry]) -> List<Node?> { entries.map(entry => entry.answer?.node) }
 
 pub fn Round.new(
   take tree: Frozen<Tree>,

@@ -1,0 +1,108 @@
+// What the players are told during a round.
+import unicode
+import ./challenge { Challenge, Restriction }
+import ./drawing
+import ./lookup { Refusal }
+import ./round { Entry, Receipt }
+import ./scoring { partner_of }
+import ./tree { Node, Term, Tree }
+
+// What an answer's name has to do, to follow the word "must".
+fn requirement(restriction: Restriction) -> Text {
+  match restriction {
+    :starts_with(letter) => "start with {unicode.upper_char(letter)}"
+    :has(letter) => "have the letter {unicode.upper_char(letter)}"
+    :lacks(letter) => "not have the letter {unicode.upper_char(letter)}"
+  }
+}
+
+pub fn task(tree: Tree, challenge: Challenge) -> Text {
+  parts = tree.children_of(challenge.branch).filter(child => not tree.is_thing(child))
+  """
+    The branch is {tree.name(challenge.branch)}: {parts.map(part => tree.name(part)).join(", ")}.
+    Name one thing in it. The name must {requirement(challenge.restriction)}.
+    """
+}
+
+// `names` is in the order of the seats, as it is for `role`.
+pub fn lineup(names: [Text]) -> Text {
+  names.chunks(2).map(team => team.join(" + ")).join("  vs  ")
+}
+
+pub fn role(names: [Text], seat: Size) -> Text {
+  partner = names.get(partner_of(seat))
+    else return "You're on your own this round. Try to land between a pair!"
+  "Your partner is {partner}. Get close, but don't name the same thing."
+}
+
+pub fn receipt(tree: Tree, challenge: Challenge, given: Receipt) -> Text {
+  match given {
+    :read(:clear(term)) => "Your answer is {with_lineage(tree, term)}."
+    :read(:unclear(options)) => question(tree, options)
+    :read(:refused(reason)) => refusal(tree, challenge, reason)
+    :no_such_option => "That number isn't one of your choices."
+    :choose_now => "Time is up. You can only type one of the numbers, or /pass."
+    :too_late => "Time is up."
+  }
+}
+
+fn with_lineage(tree: Tree, term: Term) -> Text {
+  var lineage = tree.ancestors(term.node)
+  if term.name != tree.name(term.node) { lineage.push(term.node) }
+  "{term.name} ({lineage.map(node => tree.name(node)).join(" > ")})"
+}
+
+fn question(tree: Tree, options: [Term]) -> Text {
+  var text = "Did you mean:\n"
+  for index, option in options { text.add("  {index + 1}. {with_lineage(tree, option)}\n") }
+  text + "Type its number, or another answer. Only you can see this."
+}
+
+fn refusal(tree: Tree, challenge: Challenge, reason: Refusal) -> Text {
+  branch = tree.name(challenge.branch)
+  match reason {
+    :unknown => "That isn't in the tree. To see what is, type /tree {branch}"
+    :category(name) => "That's a category. To see the things in it, type /tree {name}"
+    :outside_branch(name) => "You can't use \"{name}\": it isn't in {branch}."
+    :wrong_letters(name) =>
+      "You can't use \"{name}\": the name must {requirement(challenge.restriction)}."
+  }
+}
+
+// The family tree of the answers, and how each pair did.
+pub fn results(tree: Tree, branch: Node, entries: [Entry]) -> Text {
+  var notes = Map<Node, List<Text>>(), lines = List<Text>()
+  for entry in entries {
+    term = entry.answer else continue
+    synonym = if term.name == tree.name(term.node) { "" } else { " (\"{term.name}\")" }
+    notes.get_or_insert(term.node, []).push(entry.name + synonym)
+  }
+
+  answers = round.things_named(entries)
+  for seat in 0..entries.size by 2 {
+    members = entries[seat..].first_items(2)
+    team = members.map(member => member.name).join(" + ")
+    verdict = scoring.judge(tree, answers, seat)
+    if verdict is :blocked(category) | :scored(category, _) {
+      notes.get_or_insert(category, []).push(team)
+    }
+
+    outcome = match verdict {
+      :no_partner => continue
+      :missing_answer => {
+        silent = members.filter(member => member.answer is none).map(member => member.name)
+        "no answer from {silent.join(" or ")}. No points."
+      }
+      :same_thing => "the very same thing! No points."
+      :blocked(category) => {
+        rivals = scoring.intruders(tree, answers, seat, category).map(other => entries[other].name)
+        "met in {tree.name(category)}, but {rivals.join(", ")} got in too. No points."
+      }
+      :scored(category, kinship) => "{kinship.title}, alone in {tree.name(category)}. {kinship.points.with_noun("point", "points")} each!"
+    }
+
+    lines.push("{team}: {outcome}")
+  }
+
+  "{drawing.family_tree(tree, branch, notes)}\n\n{lines.join("\n")}"
+}

@@ -1,0 +1,35 @@
+import ./samples { node, pantry }
+
+// The players are p0, p1 and so on, and a dash stands for no answer.
+fn results_of(answers: [Str]) -> Text {
+  tree = pantry()
+  var entries = List<Entry>()
+  for seat, name in answers {
+    answer: Term? = if name == "-" { none } else { Term { node: node(tree, name), name } }
+    entries.push(Entry { name: "p{seat}", answer })
+  }
+
+  results(tree, 0, entries)
+}
+
+expect results_of(["lemon", "melon", "cherry", "grape", "eggplant", "aubergine", "pita"]) == """
+  foods
+  ├─ fruits  [p0 + p1]
+  │  ├─ citrus
+  │  │  └─ lemon  <- p0
+  │  ├─ berries  [p2 + p3]
+  │  │  ├─ cherry  <- p2
+  │  │  └─ grape  <- p3
+  │  └─ melon  <- p1
+  ├─ vegetables
+  │  └─ eggplant  <- p4, p5 ("aubergine")
+  └─ breads
+     └─ pita  <- p6
+
+  p0 + p1: met in fruits, but p2, p3 got in too. No points.
+  p2 + p3: siblings, alone in berries. 3 points each!
+  p4 + p5: the very same thing! No points.
+  """
+
+expect results_of(["-", "-", "-"]) == "foods\n\np0 + p1: no answer from p0 or p1. No points."
+expect lineup(["ann", "bo", "cy"]) == "ann + bo  vs  cy"
