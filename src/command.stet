@@ -1,24 +1,36 @@
 // What a player can type.
 import unicode
 
-pub type Command = help | who | show_tree(category: Text) | unknown
+pub type Command = help | who | show_tree(category: Text) | ready | answer(Text) | pass | unknown
 pub type Input = blank | unreadable | quit | command(Command)
 
 pub const help = """
-  /tree [CATEGORY]  show the categories and what's in them
-  /who              list the players
-  /quit             leave
+  Each round has a branch of the tree and a letter restriction. Everyone names
+  one thing in secret. You and your partner score if the smallest category that
+  holds both your things has no rival's thing in it: 3 points each if both are
+  directly in it, 2 if they're at most two levels down, and otherwise 1.
+  If you both name the same thing, you get nothing.
+
+    /ready            play in the next round
+    THING             give your answer, or change it
+    /pass             give no answer
+    /tree [CATEGORY]  show the categories and what's in them
+    /who              show the players and their scores
+    /quit             leave
   """
 
 pub fn parse(line: [u8]) -> Input {
   text = line.utf8() else return :unreadable
   words = unicode.words(text)
   [first, ..] = words else return :blank
+  if not first.starts_with("/") { return :command(:answer(words.join(" "))) }
   rest = words[1..].join(" ")
   match (first.lower_ascii()[..], rest[..]) {
     ("/quit", "") => :quit
     ("/help", "") => :command(:help)
     ("/who", "") => :command(:who)
+    ("/ready", "") => :command(:ready)
+    ("/pass", "") => :command(:pass)
     ("/tree", category) => :command(:show_tree(category))
     else => :command(:unknown)
   }
@@ -27,5 +39,6 @@ pub fn parse(line: [u8]) -> Input {
 expect parse(" /WHO ") == :command(:who)
 expect parse("/who else") == :command(:unknown)
 expect parse("/tree stone  fruits") == :command(:show_tree("stone fruits"))
+expect parse(" bell  pepper") == :command(:answer("bell pepper"))
 expect parse(" \t") == :blank
 expect parse([0xff]) == :unreadable

@@ -1,11 +1,18 @@
 // The table that everyone plays at. Each method takes an event and returns what to tell whom.
+import random
 import unicode
+import ./challenge { Deck }
 import ./command { Command }
 import ./drawing
+import ./pairing { Entrant }
+import ./round { Entry, Round, things_named }
+import ./scoring
 import ./spelling
-import ./tree { Tree, root }
+import ./tree { Node, Tree, root }
+import ./wording
 
-pub const max_players = 100
+const min_players = 3  // A pair and a rival.
+const max_players = 100
 const max_name_length = 20
 
 pub type Notice = to(name: Text, text: Text) | to_all(text: Text)
@@ -16,11 +23,27 @@ pub table JoinRefusal | message: Str {
   table_full          | "The table is full."
 }
 
-data Player { name: Text }
+type Status = watching | ready | playing(seat: Size)
+data Player { name: Text, status: Status = :watching, points: Int = 0, rounds_alone: Int = 0 }
 
-pub type Game { tree: Frozen<Tree>, players: List<Player> = [] }
+type Phase = gathering | playing(Round)
 
-pub fn Game.new(take tree: Tree) -> Game { Game { tree: Frozen.of(tree) } }
+pub type Game {
+  tree: Frozen<Tree>,
+  deck: Frozen<Deck>,
+  round_time: Duration,
+  rng: random.Rng,
+  players: List<Player> = [],
+  phase: Phase = :gathering,
+  round_number: Int = 0,
+  last_branch: Node? = none,
+}
+
+// Returns none if no round could be won with this tree.
+pub fn Game.new(take tree: Tree, round_time: Duration, seed: u64) -> Game? {
+  deck = Frozen.of(try Deck.of(tree))
+  Game { tree: Frozen.of(tree), deck, round_time, rng: random.new(seed) }
+}
 
 // Everyone sees a name, so it mustn't be able to pass for a message or move a cursor.
 fn is_valid_name(name: Str) -> Bool {
@@ -33,27 +56,175 @@ fn Game.find_player(self, name: Str) -> Int? {
   @players.find_where(player => unicode.name_key(player.name) == key)
 }
 
+fn Game.player(self, name: Str) -> edit Player {
+  @players.first_where(player => player.name == name) else panic("only players who have joined act")
+}
+
+fn Game.round(self) -> edit Round {
+  :playing(round) = edit @phase else panic("players have seats only during a round")
+  round
+}
+
 pub fn Game.join(edit self, name: Str) -> List<Notice> fails JoinRefusal {
   if not is_valid_name(name) { fail JoinRefusal.bad_name }
   if @find_player(name) is not none { fail JoinRefusal.name_taken }
   if @players.size >= max_players { fail JoinRefusal.table_full }
 
   @players.push(Player { name })
-  [:to_all("{name} joined."), :to(name, "Type /help for the rules.")]
+  next_step = if @phase is :playing(_) { "A round is under way." } else { "Type /ready to play." }
+  [:to_all("{name} joined."), :to(name, "Type /help for the rules. {next_step}")]
 }
 
-pub fn Game.leave(edit self, name: Str) -> List<Notice> {
+pub fn Game.leave(edit self, name: Str, now: MonotonicTime) -> List<Notice> {
+  if @player(name).status is :playing(seat) { @round().abandon(seat) }
   @players.retain(player => player.name != name)
-  [:to_all("{name} left.")]
+  [Notice.to_all("{name} left.")] + @advance(now)
 }
 
-pub fn Game.obey(edit self, name: Str, order: Command) -> List<Notice> {
-  match order {
+pub fn Game.obey(edit self, name: Str, order: Command, now: MonotonicTime) -> List<Notice> {
+  notices: List<Notice> = match order {
     :help => [:to(name, command.help)]
-    :who => [:to(name, @players.map(player => player.name).join("\n"))]
+    :who => [:to(name, @scoreboard())]
     :show_tree(category) => [:to(name, @catalog(category))]
+    :ready => @get_ready(name)
+    :answer(typed) => @play(name, typed, now)
+    :pass => @play(name, none, now)
     :unknown => [:to(name, "That isn't a command. /help lists them.")]
   }
+
+  notices + @advance(now)
+}
+
+// When `advance` next has something to do, if no player acts first.
+pub fn Game.alarm(self) -> MonotonicTime? {
+  match @phase {
+    :gathering => none
+    :playing(round) => round.deadline()
+  }
+}
+
+// Starts or ends a round, if that's due.
+pub fn Game.advance(edit self, now: MonotonicTime) -> List<Notice> {
+  if @phase is :playing(_) { @advance_round(now) } else { @advance_lobby(now) }
+}
+
+fn Game.get_ready(edit self, name: Str) -> List<Notice> {
+  if @phase is :playing(_) { return [:to(name, "Wait for this round to end.")] }
+  if @player(name).status is :ready { return [:to(name, "You're ready already.")] }
+  @player(name).status = :ready
+  needed = min_players - @ready_count()
+  [
+    :to_all(
+      if needed > 0 { "{name} is ready. A round needs {needed} more." } else { "{name} is ready." }
+    ),
+  ]
+}
+
+fn Game.ready_count(self) -> Int { @players.count(player => player.status is :ready) }
+
+fn Game.advance_lobby(edit self, now: MonotonicTime) -> List<Notice> {
+  if min_players <= @ready_count() and @ready_count() == @players.size {
+    @start_round(now)
+  } else {
+    []
+  }
+}
+
+fn Game.start_round(edit self, now: MonotonicTime) -> List<Notice> {
+  names = @seat_players()
+  challenge = @deck.draw(names.size, @last_branch, edit @rng)
+  @phase = :playing(Round.new(@tree, challenge, names, now + @round_time))
+  @last_branch = challenge.branch
+  @round_number += 1
+
+  var notices: List<Notice> = [
+    :to_all("\n=== Round {@round_number}: {wording.lineup(names)} ==="),
+    :to_all("{wording.task(@tree, challenge)} You have {@round_time.seconds()} seconds."),
+  ]
+  for seat, name in names { notices.push(:to(name, wording.role(names, seat))) }
+  notices
+}
+
+// Gives a seat to each player who is ready, and returns their names in the order of the seats.
+fn Game.seat_players(edit self) -> List<Text> {
+  var entrants = @players
+    .filter(player => player.status is :ready)
+    .map(player => Entrant { name: player.name, rounds_alone: player.rounds_alone })
+  pairing.arrange(edit entrants, edit @rng)
+  for seat, entrant in entrants {
+    edit player = @player(entrant.name)
+    player.status = :playing(seat)
+    if scoring.partner_of(seat) >= entrants.size { player.rounds_alone += 1 }
+  }
+
+  entrants.map(entrant => entrant.name)
+}
+
+// Takes a player's answer, or with none, their pass.
+fn Game.play(edit self, name: Str, typed: Str?, now: MonotonicTime) -> List<Notice> {
+  // Whatever a player types, the others hear at most that they're done.
+  claim every notice in result {
+    match notice {
+      :to(receiver, _) => receiver == name
+      :to_all(text) => text == done_message(name)
+    }
+  }
+
+  :playing(seat) =
+    @player(name).status else return [:to(name, "You aren't in a round. /help says how to play.")]
+  was_done = @round().is_done(seat)
+  reply: Text = match typed {
+    some(text) => {
+      receipt = @round().submit(seat, text, now)
+      wording.receipt(@tree, @round().challenge, receipt)
+    }
+    none => {
+      @round().pass(seat)
+      "You passed."
+    }
+  }
+
+  var notices: List<Notice> = [:to(name, reply)]
+  if @round().is_done(seat) and not was_done { notices.push(:to_all(done_message(name))) }
+  notices
+}
+
+fn done_message(name: Str) -> Text { "{name} is done." }
+
+fn Game.advance_round(edit self, now: MonotonicTime) -> List<Notice> {
+  if @round().disclose(now) is some(entries) { @finish_round(entries) } else { [] }
+}
+
+fn Game.finish_round(edit self, entries: [Entry]) -> List<Notice> {
+  results = wording.results(@tree, @round().challenge.branch, entries)
+  answers = things_named(entries)
+  for edit player in @players {
+    :playing(seat) = player.status else continue
+    player.points += scoring.points(@tree, answers, seat)
+    player.status = :watching
+  }
+
+  @phase = :gathering
+  [
+    :to_all("\n=== The family tree ===\n{results}\n"),
+    :to_all("{@scoreboard()}\nType /ready for the next round."),
+  ]
+}
+
+fn Game.scoreboard(self) -> Text {
+  var rows = List<List<Text>>()
+  for player in @players.sorted_by(player => -player.points) {
+    var row: List<Text> = [player.name, "{player.points}"]
+    match player.status {
+      :watching => {}
+      :ready => row.push("ready")
+      :playing(seat) => row.push(if @round().is_done(seat) { "done" } else { "thinking" })
+    }
+
+    rows.push(row)
+  }
+
+  unicode.format_table(rows, [:left, :right]).trim_end()
 }
 
 fn Game.catalog(self, category: Str) -> Text {

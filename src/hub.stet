@@ -7,6 +7,7 @@ import ./game { Game, JoinRefusal, Notice }
 
 const max_backlog = 256 << 10  // A player with more bytes than this unread is disconnected.
 const output_added = tasks.Notify.new()
+const game_changed = tasks.Notify.new()
 
 // What a player has yet to be sent. If `is_last` is set, their connection ends after that.
 pub data Outbox { text: Text = "", is_last: Bool = false }
@@ -27,6 +28,7 @@ fn Hub.tell(edit self, edit tx: Tx, name: Str, text: Str) {
 }
 
 fn Hub.deliver(edit self, edit tx: Tx, notices: [Notice]) {
+  tx.wake_all(game_changed)
   for notice in notices {
     match notice {
       :to(name, text) => @tell(edit tx, name, text)
@@ -34,6 +36,21 @@ fn Hub.deliver(edit self, edit tx: Tx, notices: [Notice]) {
     }
   }
 }
+
+// Moves the game on at each of its deadlines, until the task is canceled.
+pub fn keep_time() {
+  while not tasks.is_canceled() {
+    due = alarm()
+    timeout = if due is some(time) { time - Clock.monotonic() } else { forever }
+    if game_changed.wait_until(timeout, () => alarm() != due) { continue }
+    shared_state.change(SharedHub, (hub, tx) => {
+      notices = hub.game.advance(Clock.monotonic())
+      hub.deliver(edit tx, notices)
+    })
+  }
+}
+
+fn alarm() -> MonotonicTime? { shared_state.read(SharedHub, hub => hub.game.alarm()) }
 
 // However a connection ends, its Member is dropped, and the player leaves the game.
 pub unique type Member { name: Text } cleanup leave(name)
@@ -51,14 +68,14 @@ pub fn join(name: Str) -> Member fails JoinRefusal {
 fn leave(name: Str) {
   shared_state.change(SharedHub, (hub, tx) => {
     hub.outboxes.remove(name)
-    notices = hub.game.leave(name)
+    notices = hub.game.leave(name, Clock.monotonic())
     hub.deliver(edit tx, notices)
   })
 }
 
 pub fn Member.submit(self, order: Command) {
   shared_state.change(SharedHub, (hub, tx) => {
-    notices = hub.game.obey(@name, order)
+    notices = hub.game.obey(@name, order, Clock.monotonic())
     hub.deliver(edit tx, notices)
   })
 }

@@ -12,14 +12,23 @@ import ./tree_file
 
 // Hosts a game of Close Cousins for players with a line-by-line client, such as nc.
 data Options is cli.Cli {
-  listen: net.Address,  // where players connect
-  tree: cli.File?,      // an outline of categories, in place of the built-in foods
+  listen: net.Address,         // where players connect
+  tree: cli.File?,             // an outline of categories, in place of the built-in foods
+  seconds: RoundSeconds = 90,  // how long the players have to answer
 }
+
+type RoundSeconds = Int where 1 <= it <= 86_400
 
 // The exit code is 2 for a bad option or tree, and 1 for any other failure.
 fn main() {
-  Options { listen: address, tree: file } = cli.read<Options>("close-cousins")
-  with SharedHub = hub.new(Game.new(read_tree(file?.path()))) {
+  Options { listen: address, tree: file, seconds } = cli.read<Options>("close-cousins")
+  seed = Random.bytes(8).load_le64(0)
+  game = Game.new(read_tree(file?.path()), Duration.from_seconds(seconds), seed)
+    else fail config.invalid(
+      "--tree",
+      "it needs a category with two things in it and a third outside it",
+    )
+  with SharedHub = hub.new(game) {
     has_listened = listener.serve(
       address.host,
       address.port,
@@ -27,6 +36,7 @@ fn main() {
       port => Console.line("listening on {address.line_with_port(port)}"),
       talk.handle_connection,
       talk.send_goodbye,
+      background: hub.keep_time,
     )
     if not has_listened { tasks.quit(1) }
   }

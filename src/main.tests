@@ -1,7 +1,7 @@
 // These tests run the real main on a simulated network and clock.
 import tasks
-import server/scenarios { checkpoint, close, send_sigterm, write_bytes }
-import ./samples { pantry_outline }
+import server/scenarios { checkpoint, close, send_sigterm, wait, write_bytes }
+import ./samples { syllables_outline }
 
 const greeting = "Welcome to Close Cousins.\nWhat's your name?\n"
 
@@ -9,11 +9,11 @@ fn with_server(scenario: fn()) {
   scenarios.run(main, settings: ["--listen", "127.0.0.1:8090"], scenario)
 }
 
-fn with_pantry_server(scenario: fn()) {
+fn with_small_tree(scenario: fn()) {
   scenarios.run(
     main,
-    settings: ["--listen", "127.0.0.1:8090", "--tree", "pantry.txt"],
-    files: [("pantry.txt", pantry_outline)],
+    settings: ["--listen", "127.0.0.1:8090", "--tree", "tree.txt", "--seconds", "60"],
+    files: [("tree.txt", syllables_outline)],
     scenario,
   )
 }
@@ -28,6 +28,11 @@ fn hear(connection: Str) -> Text { write_bytes(connection, "", 200ms).bytes().ut
 // Connects each player under their own name, and discards the greetings.
 fn join_all(names: [Str]) {
   for name in names { _ = say(name, name) }
+  for name in names { _ = hear(name) }
+}
+
+fn start_round(names: [Str]) {
+  for name in names { _ = say(name, "/ready") }
   for name in names { _ = hear(name) }
 }
 
@@ -93,8 +98,56 @@ test "a player can look through the built-in tree" with scenarios {
 }
 
 test "the host can supply a tree" with scenarios {
-  with_pantry_server(() => {
+  with_small_tree(() => {
     join_all(["ann"])
-    expect say("ann", "/tree breads") == "breads: bagel, pita, pretzel\n"
+    expect say("ann", "/tree aab") == "aab: ab3/aaab, ab4\n"
+  })
+}
+
+test "an ambiguous spelling goes back to its author alone, before the reveal" with scenarios {
+  with_small_tree(() => {
+    join_all(["ann", "bo", "cy"])
+    start_round(["ann", "bo", "cy"])
+    expect say("bo", "ab01") == "Your answer is ab01 (abab > abb > ab1).\nbo is done.\n"
+    expect say("cy", "/pass") == "bo is done.\nYou passed.\ncy is done.\n"
+    expect say("ann", "aaab") == """
+      bo is done.
+      cy is done.
+      Did you mean:
+        1. aaab (abab > abb > ab2)
+        2. aaab (abab > aab > ab3)
+      Type its number, or another answer. Only you can see this.
+
+      """
+    expect say("bo", "/who") == "cy is done.\nann  0  thinking\nbo   0  done\ncy   0  done\n"
+
+    _ = say("ann", "2")
+    expect hear("bo").contains("ab3  <- ann")
+  })
+}
+
+test "a round ends on time when nobody types anything" with scenarios {
+  with_small_tree(() => {
+    join_all(["ann", "bo", "cy"])
+    for _ in 0..2 {
+      start_round(["ann", "bo", "cy"])
+      wait(58s)
+      expect not hear("ann").contains("The family tree")
+      wait(2s)
+      expect hear("ann").contains("The family tree")
+    }
+  })
+}
+
+test "players who answer at once get one reveal, with every answer" with scenarios {
+  with_small_tree(() => {
+    names: List<Str> = ["ann", "bo", "cy", "di"]
+    join_all(names)
+    start_round(names)
+    heard = simulate(only: [], () => tasks.map_index(4, i => say(names[i], "ab{i + 1}")))
+    for index, name in names {
+      everything = heard[index] + hear(name)
+      expect everything.count("The family tree") == 1 and everything.count("<-") == 4
+    }
   })
 }

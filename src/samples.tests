@@ -44,3 +44,14 @@ pub fn grown(picks: [u8]) -> Tree {
 }
 
 pub fn at(elapsed: Duration) -> MonotonicTime { MonotonicTime.distant_past() + elapsed }
+
+// Every name has the letters A and B and starts with A, so any round allows every thing.
+pub const syllables_outline = """
+  abab
+    abb
+      ab1, ab01
+      ab2, aaab
+    aab
+      ab3, aaab
+      ab4
+  """
