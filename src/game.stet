@@ -5,7 +5,7 @@ import ./challenge { Deck }
 import ./command { Command }
 import ./drawing
 import ./pairing { Entrant }
-import ./round { Entry, Round, things_named }
+import ./round { Entry, Round, overtime, things_named }
 import ./scoring
 import ./spelling
 import ./tree { Node, Tree, root }
@@ -14,6 +14,8 @@ import ./wording
 const min_players = 3  // A pair and a rival.
 const max_players = 100
 const max_name_length = 20
+const countdown = 20s  // How long a round that has enough players waits for the rest.
+const warning_time = 15s
 
 pub type Notice = to(name: Text, text: Text) | to_all(text: Text)
 
@@ -26,7 +28,10 @@ pub table JoinRefusal | message: Str {
 type Status = watching | ready | playing(seat: Size)
 data Player { name: Text, status: Status = :watching, points: Int = 0, rounds_alone: Int = 0 }
 
-type Phase = gathering | playing(Round)
+type Phase = gathering | starting(at: MonotonicTime) | playing(Round)
+
+// Something to announce if the round is still going at that time.
+data Reminder { due: MonotonicTime, text: Text }
 
 pub type Game {
   tree: Frozen<Tree>,
@@ -35,6 +40,7 @@ pub type Game {
   rng: random.Rng,
   players: List<Player> = [],
   phase: Phase = :gathering,
+  reminders: List<Reminder> = [],  // Soonest first.
   round_number: Int = 0,
   last_branch: Node? = none,
 }
@@ -99,11 +105,12 @@ pub fn Game.obey(edit self, name: Str, order: Command, now: MonotonicTime) -> Li
 pub fn Game.alarm(self) -> MonotonicTime? {
   match @phase {
     :gathering => none
-    :playing(round) => round.deadline()
+    :starting(start) => start
+    :playing(round) => @reminders.first()?.due else round.deadline()
   }
 }
 
-// Starts or ends a round, if that's due.
+// Starts a round, ends it or reminds its players of the time, if that's due.
 pub fn Game.advance(edit self, now: MonotonicTime) -> List<Notice> {
   if @phase is :playing(_) { @advance_round(now) } else { @advance_lobby(now) }
 }
@@ -123,17 +130,25 @@ fn Game.get_ready(edit self, name: Str) -> List<Notice> {
 fn Game.ready_count(self) -> Int { @players.count(player => player.status is :ready) }
 
 fn Game.advance_lobby(edit self, now: MonotonicTime) -> List<Notice> {
-  if min_players <= @ready_count() and @ready_count() == @players.size {
-    @start_round(now)
-  } else {
-    []
+  if @ready_count() < min_players {
+    was_starting = replace(edit @phase, :gathering) is :starting(_)
+    return if was_starting { [:to_all("Too few players are ready now.")] } else { [] }
   }
+
+  if @ready_count() == @players.size { return @start_round(now) }
+  if @phase is :starting(start) {
+    return if now >= start { @start_round(now) } else { [] }
+  }
+
+  @phase = :starting(now + countdown)
+  [:to_all("The round starts in {countdown.seconds()} seconds. Type /ready to be in it.")]
 }
 
 fn Game.start_round(edit self, now: MonotonicTime) -> List<Notice> {
   names = @seat_players()
   challenge = @deck.draw(names.size, @last_branch, edit @rng)
   @phase = :playing(Round.new(@tree, challenge, names, now + @round_time))
+  @reminders = reminders_for(@round_time, now)
   @last_branch = challenge.branch
   @round_number += 1
 
@@ -191,8 +206,21 @@ fn Game.play(edit self, name: Str, typed: Str?, now: MonotonicTime) -> List<Noti
 
 fn done_message(name: Str) -> Text { "{name} is done." }
 
+fn reminders_for(round_time: Duration, start: MonotonicTime) -> List<Reminder> {
+  time_up = start + round_time
+  [
+    Reminder { due: time_up - warning_time, text: "{warning_time.seconds()} seconds left." },
+    Reminder {
+      due: time_up,
+      text: "Time is up. Anyone who was asked what they meant has {overtime.seconds()} seconds to say.",
+    },
+  ].filter(reminder => reminder.due > start)
+}
+
 fn Game.advance_round(edit self, now: MonotonicTime) -> List<Notice> {
-  if @round().disclose(now) is some(entries) { @finish_round(entries) } else { [] }
+  if @round().disclose(now) is some(entries) { return @finish_round(entries) }
+  is_due = @reminders.first() is some(reminder) and reminder.due <= now
+  if is_due { [:to_all(@reminders.remove(0).text)] } else { [] }
 }
 
 fn Game.finish_round(edit self, entries: [Entry]) -> List<Notice> {

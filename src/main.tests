@@ -151,3 +151,41 @@ test "players who answer at once get one reveal, with every answer" with scenari
     }
   })
 }
+
+test "a question that is never answered holds up the reveal for 20 seconds" with scenarios {
+  with_small_tree(() => {
+    join_all(["ann", "bo", "cy"])
+    start_round(["ann", "bo", "cy"])
+    _ = say("ann", "aaab")
+    wait(77s)
+    expect hear("bo") == """
+      15 seconds left.
+      Time is up. Anyone who was asked what they meant has 20 seconds to say.
+
+      """
+    wait(3s)
+    expect hear("bo").contains("=== The family tree ===\nabab\n\n")
+  })
+}
+
+test "a round starts without a player who isn't ready, who then watches" with scenarios {
+  with_small_tree(() => {
+    join_all(["ann", "bo", "cy", "di"])
+    start_round(["ann", "bo", "cy"])
+    expect hear("di").ends_with("The round starts in 20 seconds. Type /ready to be in it.\n")
+    wait(20s)
+    expect hear("di").contains("=== Round 1")
+    expect say("di", "ab1").starts_with("You aren't in a round.")
+    expect say("di", "/ready") == "Wait for this round to end.\n"
+  })
+}
+
+test "a countdown stops if too few players are left" with scenarios {
+  with_small_tree(() => {
+    join_all(["ann", "bo", "cy", "di"])
+    start_round(["ann", "bo", "cy"])
+    close("cy")
+    wait(30s)
+    expect hear("ann") == "cy left.\nToo few players are ready now.\n"
+  })
+}
