@@ -1,7 +1,17 @@
 // What a player can type.
 import unicode
 
-pub type Command = help | who | show_tree(category: Text) | ready | answer(Text) | pass | unknown
+pub type Command =
+  | help
+  | who
+  | show_tree(category: Text)
+  | partner(name: Text)
+  | no_partner
+  | ready
+  | answer(Text)
+  | pass
+  | unknown
+
 pub type Input = blank | unreadable | quit | command(Command)
 
 pub const help = """
@@ -14,6 +24,8 @@ pub const help = """
     /ready            play in the next round
     THING             give your answer, or change it
     /pass             give no answer
+    /partner NAME     choose a partner, who has to choose you too
+    /partner          have your partner drawn for each round
     /tree [CATEGORY]  show the categories and what's in them
     /who              show the players and their scores
     /quit             leave
@@ -31,6 +43,8 @@ pub fn parse(line: [u8]) -> Input {
     ("/who", "") => :command(:who)
     ("/ready", "") => :command(:ready)
     ("/pass", "") => :command(:pass)
+    ("/partner", "") => :command(:no_partner)
+    ("/partner", name) => :command(:partner(name))
     ("/tree", category) => :command(:show_tree(category))
     else => :command(:unknown)
   }

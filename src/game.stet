@@ -26,7 +26,14 @@ pub table JoinRefusal | message: Str {
 }
 
 type Status = watching | ready | playing(seat: Size)
-data Player { name: Text, status: Status = :watching, points: Int = 0, rounds_alone: Int = 0 }
+
+data Player {
+  name: Text,
+  status: Status = :watching,
+  points: Int = 0,
+  rounds_alone: Int = 0,
+  wanted_partner: Text? = none,
+}
 
 type Phase = gathering | starting(at: MonotonicTime) | playing(Round)
 
@@ -92,6 +99,9 @@ pub fn Game.obey(edit self, name: Str, order: Command, now: MonotonicTime) -> Li
     :help => [:to(name, command.help)]
     :who => [:to(name, @scoreboard())]
     :show_tree(category) => [:to(name, @catalog(category))]
+    :partner(typed) => @choose_partner(name, typed)
+    :no_partner =>
+      @set_partner(name, none) + [Notice.to(name, "Your partner will be drawn for each round.")]
     :ready => @get_ready(name)
     :answer(typed) => @play(name, typed, now)
     :pass => @play(name, none, now)
@@ -113,6 +123,33 @@ pub fn Game.alarm(self) -> MonotonicTime? {
 // Starts a round, ends it or reminds its players of the time, if that's due.
 pub fn Game.advance(edit self, now: MonotonicTime) -> List<Notice> {
   if @phase is :playing(_) { @advance_round(now) } else { @advance_lobby(now) }
+}
+
+fn Game.choose_partner(edit self, name: Str, typed: Str) -> List<Notice> {
+  index = @find_player(typed) else return [:to(name, "Nobody here has that name.")]
+  other = @players[index]
+  if other.name == name { return [:to(name, "You can't be your own partner.")] }
+  if @player(name).wanted_partner == other.name {
+    return [:to(name, "You've chosen {other.name} already.")]
+  }
+
+  var notices = @set_partner(name, other.name)
+  if other.wanted_partner == name {
+    notices.push(:to_all("{name} and {other.name} are partners from the next round on."))
+  } else {
+    notices.push(:to(name, "You've asked {other.name}."))
+    notices.push(:to(other.name, "{name} wants to be your partner. To agree, type /partner {name}"))
+  }
+
+  notices
+}
+
+// Tells the player's partner, if this ends a partnership.
+fn Game.set_partner(edit self, name: Str, take wanted: Text?) -> List<Notice> {
+  former = replace(edit @player(name).wanted_partner, wanted)
+  @players
+    .filter(other => former == other.name and other.wanted_partner == name)
+    .map(other => Notice.to(other.name, "{name} no longer chooses you as a partner."))
 }
 
 fn Game.get_ready(edit self, name: Str) -> List<Notice> {
@@ -162,9 +199,12 @@ fn Game.start_round(edit self, now: MonotonicTime) -> List<Notice> {
 
 // Gives a seat to each player who is ready, and returns their names in the order of the seats.
 fn Game.seat_players(edit self) -> List<Text> {
-  var entrants = @players
-    .filter(player => player.status is :ready)
-    .map(player => Entrant { name: player.name, rounds_alone: player.rounds_alone })
+  var entrants = @players.filter(player => player.status is :ready).map(player => Entrant {
+    name: player.name,
+    wanted_partner: player.wanted_partner,
+    rounds_alone: player.rounds_alone,
+  })
+
   pairing.arrange(edit entrants, edit @rng)
   for seat, entrant in entrants {
     edit player = @player(entrant.name)
