@@ -13,6 +13,7 @@ import ./wording
 
 const min_players = 3  // A pair and a rival.
 const max_players = 100
+const max_scores = 500  // Past this many, the scores of players who have left are forgotten.
 const max_name_length = 20
 const countdown = 20s  // How long a round that has enough players waits for the rest.
 const warning_time = 15s
@@ -30,7 +31,6 @@ type Status = watching | ready | playing(seat: Size)
 data Player {
   name: Text,
   status: Status = :watching,
-  points: Int = 0,
   rounds_alone: Int = 0,
   wanted_partner: Text? = none,
 }
@@ -46,6 +46,7 @@ pub type Game {
   round_time: Duration,
   rng: random.Rng,
   players: List<Player> = [],
+  scores: Map<Text, Int> = Map(),  // By the name's key, so that a score outlasts a connection.
   phase: Phase = :gathering,
   reminders: List<Reminder> = [],  // Soonest first.
   round_number: Int = 0,
@@ -265,13 +266,8 @@ fn Game.advance_round(edit self, now: MonotonicTime) -> List<Notice> {
 
 fn Game.finish_round(edit self, entries: [Entry]) -> List<Notice> {
   results = wording.results(@tree, @round().challenge.branch, entries)
-  answers = things_named(entries)
-  for edit player in @players {
-    :playing(seat) = player.status else continue
-    player.points += scoring.points(@tree, answers, seat)
-    player.status = :watching
-  }
-
+  @award_points(entries)
+  for edit player in @players { player.status = :watching }
   @phase = :gathering
   [
     :to_all("\n=== The family tree ===\n{results}\n"),
@@ -279,10 +275,27 @@ fn Game.finish_round(edit self, entries: [Entry]) -> List<Notice> {
   ]
 }
 
+fn Game.award_points(edit self, entries: [Entry]) {
+  answers = things_named(entries)
+  for seat, entry in entries {
+    points = scoring.points(@tree, answers, seat)
+    if points > 0 {
+      @scores.get_or_insert(unicode.name_key(entry.name), 0) += points
+    }
+  }
+
+  if @scores.size > max_scores {
+    present = Set.of(@players.map(player => unicode.name_key(player.name)))
+    @scores.retain((key, _) => present.has(key))
+  }
+}
+
+fn Game.score(self, name: Str) -> Int { @scores.get(unicode.name_key(name)) else 0 }
+
 fn Game.scoreboard(self) -> Text {
   var rows = List<List<Text>>()
-  for player in @players.sorted_by(player => -player.points) {
-    var row: List<Text> = [player.name, "{player.points}"]
+  for player in @players.sorted_by(player => -@score(player.name)) {
+    var row: List<Text> = [player.name, "{@score(player.name)}"]
     match player.status {
       :watching => {}
       :ready => row.push("ready")

@@ -8,9 +8,14 @@ fn game_of(names: [Str], take tree: Tree, seed: u64 = 1) -> Game {
 }
 
 // Returns the notices that a line causes.
-fn Game.say(edit self, name: Str, line: Str) -> ignorable List<Notice> {
+fn Game.say(
+  edit self,
+  name: Str,
+  line: Str,
+  now: MonotonicTime = at(0s),
+) -> ignorable List<Notice> {
   :command(order) = command.parse(line) else panic("not a command")
-  @obey(name, order, at(0s))
+  @obey(name, order, now)
 }
 
 // Starts a round in which ann and bo play cy and di.
@@ -34,7 +39,7 @@ test "points go to the pair that is alone, and add up over rounds" {
     for name in ["ann", "bo", "cy", "di"] { game.say(name, "/ready") }
   }
 
-  expect game.players.map(player => player.points) == [6, 6, 0, 0]
+  expect game.players.map(player => game.score(player.name)) == [6, 6, 0, 0]
 }
 
 test "a partner has to agree, and hears when it's over" {
@@ -52,7 +57,7 @@ test "changing partners during a round doesn't change its pairs" {
   game.say("ann", "/partner cy")
   game.say("cy", "/partner ann")
   for index, name in ["ann", "bo", "cy", "di"] { game.say(name, "ab{index + 1}") }
-  expect game.players.all(player => player.points == 3)
+  expect game.players.all(player => game.score(player.name) == 3)
 }
 
 // All that bo hears or can find out while ann types these lines.
@@ -69,4 +74,72 @@ test "the others hear the same whatever a player tries and settles on" (tries: L
   var lines = tries.map(pick => anything[Int(pick) % anything.size])
   lines.push(settled[Int(last) % settled.size])
   expect overheard(lines) == overheard(["ab4"])
+}
+
+test "a player who comes back has their score, but can't see or change their answer" {
+  var game = two_pairs()
+  game.say("ann", "ab1")
+  _ = game.leave("ann", at(0s))
+  expect not "{game.join("Ann")}".contains("ab1")
+  expect game.say("Ann", "ab4") == [:to("Ann", "You aren't in a round. /help says how to play.")]
+  for (name, thing) in [("bo", "ab2"), ("cy", "ab3"), ("di", "ab3")] { game.say(name, thing) }
+  expect game.scoreboard() == "bo   3\nAnn  3\ncy   0\ndi   0"
+}
+
+test "only the scores of players who have left are ever forgotten" {
+  var game = two_pairs()
+  for number in 0..499 { game.scores["gone{number}"] = 1 }
+  game.scores["ann"] = 5
+  for index, name in ["ann", "bo", "cy", "di"] { game.say(name, "ab{index + 1}") }
+  expect game.scores.size == 4 and game.score("ann") == 8
+}
+
+type Who = u8 where it < 5
+type Step = come_or_go(Who) | type_line(Who, pick: u8) | all_ready | wait(seconds: u8)
+
+const some_lines: List<Text> = [
+  "/ready", "/pass", "/who", "/partner", "/partner ann", "/partner ed", "ab1", "ab3", "aaab", "1",
+]
+
+test "whatever the players do, seats stay distinct and the clock ends the round" (
+  steps: List<Step>,
+) {
+  names: List<Str> = ["ann", "bo", "cy", "di", "ed"]
+  var game = two_pairs(), now = at(0s)
+  for step in steps {
+    notices: List<Notice> = match step {
+      :come_or_go(who) | :type_line(who, _) if game.find_player(names[who]) is none =>
+        game.join(names[who])
+      :come_or_go(who) => game.leave(names[who], now)
+      :type_line(who, pick) => game.say(names[who], some_lines[Int(pick) % some_lines.size], now)
+      :all_ready =>
+        game.players.map(player => player.name).flat_map(name => game.obey(name, :ready, now))
+      :wait(seconds) => {
+        now += Duration.from_seconds(seconds % 32)
+        game.advance(now)
+      }
+    }
+
+    for notice in notices {
+      if notice is :to(name, _) { expect game.players.any(player => player.name == name) }
+    }
+
+    seats = game.players.filter_map(player => if player.status is :playing(seat) {
+      some(seat)
+    } else {
+      none
+    })
+
+    expect Set.of(seats).size == seats.size
+  }
+
+  // Two reminders and the deadline are all the alarms that a round has.
+  for _ in 0..3 {
+    if game.phase is not :playing(_) { break }
+    due = game.alarm() else panic("a round has no alarm")
+    expect due <= now + 80s
+    _ = game.advance(due)
+  }
+
+  expect game.phase is not :playing(_)
 }
