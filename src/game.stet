@@ -271,7 +271,7 @@ fn Game.finish_round(edit self, entries: [Entry]) -> List<Notice> {
   @phase = :gathering
   [
     :to_all("\n=== The family tree ===\n{results}\n"),
-    :to_all("{@scoreboard()}\nType /ready for the next round."),
+    :to_all("=== Scores ===\n{@scoreboard()}\nType /ready for the next round."),
   ]
 }
 
@@ -309,7 +309,11 @@ fn Game.scoreboard(self) -> Text {
 }
 
 fn Game.catalog(self, category: Str) -> Text {
-  if category.is_empty() { return drawing.catalog(@tree, root) }
+  if category.is_empty() {
+    top = if @phase is :playing(round) { round.challenge.branch } else { root }
+    return drawing.catalog(@tree, top)
+  }
+
   terms = @tree.terms_by_key.get(spelling.key(category)) else []
   categories = Set.of(terms.map(term => term.node).filter(node => not @tree.is_thing(node)))
   if categories.is_empty() { return "There's no such category." }

@@ -42,6 +42,17 @@ test "points go to the pair that is alone, and add up over rounds" {
   expect game.players.map(player => game.score(player.name)) == [6, 6, 0, 0]
 }
 
+test "a round announces its branch, which /tree then shows" (seed: u8) {
+  var game = game_of(["ann", "bo", "cy"], pantry(), seed)
+  for name in ["ann", "bo"] { game.say(name, "/ready") }
+  announcement = game.say("cy", "/ready")
+  branch: Text = game.tree.name(game.round().challenge.branch)
+  expect announcement.any(
+    notice => notice is :to_all(text) and text.starts_with("The branch is {branch}:")
+  )
+  expect game.say("ann", "/tree") is [:to("ann", text)] and text.starts_with(branch)
+}
+
 test "a partner has to agree, and hears when it's over" {
   var game = game_of(["ann", "bo"], pantry())
   expect game.say("ann", "/partner ann") == [:to("ann", "You can't be your own partner.")]

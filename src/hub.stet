@@ -5,7 +5,9 @@ import tasks
 import ./command { Command }
 import ./game { Game, JoinRefusal, Notice }
 
-const max_backlog = 256 << 10  // A player with more bytes than this unread is disconnected.
+// A player with more bytes than this unread is disconnected. The largest family tree fits in it.
+const max_backlog = 1 << 20
+
 const output_added = tasks.Notify.new()
 const game_changed = tasks.Notify.new()
 
@@ -19,22 +21,29 @@ fn Hub.visit_tables(edit self, edit visitor: Visitor) { @outboxes.visit(edit vis
 
 pub fn new(take game: Game) -> SharedState<Hub> { shared_state.new(Hub { game }, Hub.visit_tables) }
 
-fn Hub.tell(edit self, edit tx: Tx, name: Str, text: Str) {
-  edit outbox = @outboxes.at_to_edit(name)
-  if outbox.is_last { return }
-  outbox.is_last = outbox.text.size > max_backlog
-  outbox.text.add(if outbox.is_last { "You fell too far behind.\n" } else { "{text}\n" })
-  tx.wake_all(output_added.derive_from_text(name))
-}
-
+// The notices of one event go in together, so a long one doesn't count as a backlog for the next.
 fn Hub.deliver(edit self, edit tx: Tx, notices: [Notice]) {
   tx.wake_all(game_changed)
+  for name in @outboxes.keys() {
+    text = text_for(name, notices)
+    if text.is_empty() or @outboxes.at(name).is_last { continue }
+    edit outbox = @outboxes.at_to_edit(name)
+    outbox.is_last = outbox.text.size > max_backlog
+    outbox.text.add(if outbox.is_last { "You fell too far behind.\n" } else { text })
+    tx.wake_all(output_added.derive_from_text(name))
+  }
+}
+
+fn text_for(name: Str, notices: [Notice]) -> Text {
+  var lines = ""
   for notice in notices {
     match notice {
-      :to(name, text) => @tell(edit tx, name, text)
-      :to_all(text) => for name in @outboxes.keys() { @tell(edit tx, name, text) }
+      :to(receiver, _) if receiver != name => {}
+      :to(_, text) | :to_all(text) => lines.add("{text}\n")
     }
   }
+
+  lines
 }
 
 // Moves the game on at each of its deadlines, until the task is canceled.

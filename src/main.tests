@@ -108,14 +108,14 @@ test "an ambiguous spelling goes back to its author alone, before the reveal" wi
   with_small_tree(() => {
     join_all(["ann", "bo", "cy"])
     start_round(["ann", "bo", "cy"])
-    expect say("bo", "ab01") == "Your answer is ab01 (abab > abb > ab1).\nbo is done.\n"
+    expect say("bo", "ab01") == "Your answer is ab1 (\"ab01\"), in abab > abb.\nbo is done.\n"
     expect say("cy", "/pass") == "bo is done.\nYou passed.\ncy is done.\n"
     expect say("ann", "aaab") == """
       bo is done.
       cy is done.
       Did you mean:
-        1. aaab (abab > abb > ab2)
-        2. aaab (abab > aab > ab3)
+        1. ab2 ("aaab"), in abab > abb
+        2. ab3 ("aaab"), in abab > aab
       Type its number, or another answer. Only you can see this.
 
       """
@@ -187,5 +187,21 @@ test "a countdown stops if too few players are left" with scenarios {
     close("cy")
     wait(30s)
     expect hear("ann") == "cy left.\nToo few players are ready now.\n"
+  })
+}
+
+test "a player who stops reading is dropped, and delays nobody" with scenarios {
+  with_small_tree(() => {
+    pest = "𠀀".repeat(20)
+    join_all(["ann", pest, "deaf"])
+    start_round(["ann", pest, "deaf"])
+
+    // This sends the deaf player more than their socket and their outbox hold. It begins halfway
+    // through the round, so that the listener's write timeout doesn't drop them first.
+    wait(30s)
+    for _ in 0..14 { _ = say(pest, "/partner deaf\n/partner\n".repeat(500)) }
+    wait(30s)
+    expect hear("ann").contains("The family tree")
+    expect hear("deaf").ends_with("You fell too far behind.\n")
   })
 }

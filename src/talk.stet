@@ -13,7 +13,7 @@ pub const options: listener.Options = listener.Options {
   shutdown_timeout: 4s,
   limits: tasks.Limits { cpu: :per_slice(10s), memory: 256 << 20 },
   files_per_connection: 0,
-  memory_per_connection: 512 << 10,
+  memory_per_connection: 2 << 20,
 }
 
 pub fn handle_connection(edit connection: listener.Connection) {

@@ -7,6 +7,8 @@ import ./round { Entry, Receipt }
 import ./scoring { partner_of }
 import ./tree { Node, Term, Tree }
 
+const max_parts_announced = 12
+
 // What an answer's name has to do, to follow the word "must".
 fn requirement(restriction: Restriction) -> Text {
   match restriction {
@@ -18,9 +20,12 @@ fn requirement(restriction: Restriction) -> Text {
 
 pub fn task(tree: Tree, challenge: Challenge) -> Text {
   parts = tree.children_of(challenge.branch).filter(child => not tree.is_thing(child))
+  names = parts.first_items(max_parts_announced).map(part => tree.name(part)).join(", ")
+  more = if parts.size > max_parts_announced { " and more" } else { "" }
   """
-    The branch is {tree.name(challenge.branch)}: {parts.map(part => tree.name(part)).join(", ")}.
+    The branch is {tree.name(challenge.branch)}: {names}{more}.
     Name one thing in it. The name must {requirement(challenge.restriction)}.
+    /tree shows what's there.
     """
 }
 
@@ -47,9 +52,12 @@ pub fn receipt(tree: Tree, challenge: Challenge, given: Receipt) -> Text {
 }
 
 fn with_lineage(tree: Tree, term: Term) -> Text {
-  var lineage = tree.ancestors(term.node)
-  if term.name != tree.name(term.node) { lineage.push(term.node) }
-  "{term.name} ({lineage.map(node => tree.name(node)).join(" > ")})"
+  lineage = tree.ancestors(term.node).map(node => tree.name(node)).join(" > ")
+  "{tree.name(term.node)}{synonym_note(tree, term)}, in {lineage}"
+}
+
+fn synonym_note(tree: Tree, term: Term) -> Text {
+  if term.name == tree.name(term.node) { "" } else { " (\"{term.name}\")" }
 }
 
 fn question(tree: Tree, options: [Term]) -> Text {
@@ -61,7 +69,7 @@ fn question(tree: Tree, options: [Term]) -> Text {
 fn refusal(tree: Tree, challenge: Challenge, reason: Refusal) -> Text {
   branch = tree.name(challenge.branch)
   match reason {
-    :unknown => "That isn't in the tree. To see what is, type /tree {branch}"
+    :unknown => "That isn't in the tree. To see what is, type /tree"
     :category(name) => "That's a category. To see the things in it, type /tree {name}"
     :outside_branch(name) => "You can't use \"{name}\": it isn't in {branch}."
     :wrong_letters(name) =>
@@ -74,8 +82,7 @@ pub fn results(tree: Tree, branch: Node, entries: [Entry]) -> Text {
   var notes = Map<Node, List<Text>>(), lines = List<Text>()
   for entry in entries {
     term = entry.answer else continue
-    synonym = if term.name == tree.name(term.node) { "" } else { " (\"{term.name}\")" }
-    notes.get_or_insert(term.node, []).push(entry.name + synonym)
+    notes.get_or_insert(term.node, []).push(entry.name + synonym_note(tree, term))
   }
 
   answers = round.things_named(entries)

@@ -33,3 +33,21 @@ expect results_of(["lemon", "melon", "cherry", "grape", "eggplant", "aubergine",
 
 expect results_of(["-", "-", "-"]) == "foods\n\np0 + p1: no answer from p0 or p1. No points."
 expect lineup(["ann", "bo", "cy"]) == "ann + bo  vs  cy"
+
+expect task(pantry(), Challenge { branch: 1, restriction: :lacks('e') }) == """
+  The branch is fruits: citrus, berries.
+  Name one thing in it. The name must not have the letter E.
+  /tree shows what's there.
+  """
+expect requirement(:has('e')) == "have the letter E"
+expect requirement(:starts_with('e')) == "start with E"
+
+test "a branch with very many parts is announced briefly" {
+  var tree = pantry()
+  for number in 0..1000 {
+    part = tree.add(0, ["part{number}"])
+    _ = tree.add(part, ["thing"])
+  }
+
+  expect task(tree, Challenge { branch: 0, restriction: :has('e') }).contains("part8 and more.\n")
+}

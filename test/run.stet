@@ -1,34 +1,77 @@
-// Runs the built server on real sockets, with a full table.
+// Runs the built server on real sockets, with a full table and a tree that's as large and as deep
+// as the limits allow.
 import exec
+import io
 import net
 import settings
+import tasks
 import unix
 
-fn main() {
-  program = Env.get("PROGRAM") else panic("PROGRAM isn't set")
-  port = settings.port("PORT") else panic("PORT isn't set")
-  command = exec.any_program(program, ["--listen", "127.0.0.1:{port}"])
-  :started(server) = exec.start(command, exec.Start { output: :pipe, error: :inherit })
-    else panic("the server didn't start")
-  if Exec.stream(server, :output)?.next() is none { panic("the server didn't start") }
+const max_file_size = 1 << 20
 
-  var clients = List<net.Conn>()
-  for number in 0..100 {
-    client = net.connect("127.0.0.1", port)
-    client.add("p{number}\n".bytes)
-    _ = read_until(client, "p{number} joined.")
-    clients.push(client)
+fn main() {
+  port = settings.port("PORT") else panic("PORT isn't set")
+  for outline in ["foods\nstones", "foods\n lemon\n lime"] {
+    if Exec.wait(start_server(port, outline)) is not :exited(2) { panic("a bad tree was accepted") }
   }
 
-  latecomer = net.connect("127.0.0.1", port)
-  latecomer.add("late\n".bytes)
-  _ = read_until(latecomer, "The table is full.")
+  server = start_server(port, largest_outline())
+  if Exec.stream(server, :output)?.next() is none { panic("the server didn't start") }
+  play_at_a_full_table(port)
 
   // On Windows, :term is a kill.
   stopped = exec.stop(server, :term, 10s)
   if stopped is not :exited(0) and Process.system() is not :windows {
     panic("the server didn't stop cleanly")
   }
+}
+
+fn start_server(port: net.Port, outline: Str) -> exec.Child {
+  io.save("tree.txt", outline)
+  program = Env.get("PROGRAM") else panic("PROGRAM isn't set")
+  command = exec.any_program(program, ["--listen", "127.0.0.1:{port}", "--tree", "tree.txt"])
+  :started(server) = exec.start(command, exec.Start { output: :pipe, error: :inherit })
+    else panic("the server didn't start")
+  server
+}
+
+// The only letter is A, so any round allows every thing in its branch. The categories are nested,
+// and the first hundred things are in the innermost, so they're in every branch.
+fn largest_outline() -> Text {
+  var outline = ""
+  for level in 0..31 { outline.add("{" ".repeat(level)}aaaaaaaaaa{level}\n") }
+  var number = 0
+  while outline.size < max_file_size - 20 {
+    outline.add("{" ".repeat(if number < 100 { 31 } else { 1 })}a{number}\n")
+    number += 1
+  }
+
+  outline.pad_end(max_file_size)
+}
+
+fn play_at_a_full_table(port: net.Port) {
+  var clients = List<net.Conn>()
+  for number in 0..100 { clients.push(join(port, "p{number}")) }
+  latecomer = net.connect("127.0.0.1", port)
+  latecomer.add("late\n".bytes)
+  _ = read_until(latecomer, "The table is full.")
+
+  for client in clients { client.add("/ready\n".bytes) }
+  for client in clients { _ = read_until(client, "Your partner is") }
+
+  // A word that's like no other takes the longest search.
+  for number, client in clients { client.add("/tree\nzzzzzzz\na{number}\n".bytes) }
+
+  // They have to read together, since a client's next line waits until it has read its last reply.
+  heard = tasks.map_index(clients.size, i => read_until(clients[i], "for the next round"))
+  if heard.any(text => text.count("<- p") != 100) { panic("an answer was lost") }
+}
+
+fn join(port: net.Port, name: Str) -> net.Conn {
+  client = net.connect("127.0.0.1", port)
+  client.add("{name}\n".bytes)
+  _ = read_until(client, "{name} joined.")
+  client
 }
 
 fn read_until(client: net.Conn, wanted: Str) -> Text {
