@@ -11,8 +11,11 @@ pub const overtime = 20s
 data Seat {
   name: Text,
   answer: Term? = none,
-  options: List<Term> = [],  // What the player has been asked to choose from, if anything.
-  is_done: Bool = false,     // Whether they've answered or passed. Everyone may know this much.
+  is_done: Bool = false,  // Whether they've answered or passed. Everyone may know this much.
+
+  // What the player has been asked to choose from, if anything. It's frozen because it can be long,
+  // and every change to the game copies the seats.
+  options: Frozen<List<Term>> = Frozen.of([]),
 }
 
 pub type Round {
@@ -56,7 +59,8 @@ pub fn Round.submit(edit self, seat: Size, typed: Str, now: MonotonicTime) -> Re
   claim match result {
     :read(:clear(term)) => @seats[seat].answer == term
     :read(:unclear(options)) => now < @time_up
-      and @seats[seat] == Seat { ..(old @seats)[seat], options }
+      and @seats[seat].options.value == options
+      and @seats[seat] == Seat { ..(old @seats)[seat], options: @seats[seat].options }
     else => @seats[seat] == (old @seats)[seat]
   }
 
@@ -64,7 +68,7 @@ pub fn Round.submit(edit self, seat: Size, typed: Str, now: MonotonicTime) -> Re
   if receipt is :read(:clear(term)) {
     @seats[seat] = Seat { name: @seats[seat].name, answer: term, is_done: true }
   } else if receipt is :read(:unclear(options)) {
-    @seats[seat].options = options
+    @seats[seat].options = Frozen.of(options)
   }
 
   receipt
@@ -97,7 +101,7 @@ pub fn Round.pass(edit self, seat: Size) {
 
 // Stops waiting for a player who has left. Any answer stands, since their partner relies on it.
 pub fn Round.abandon(edit self, seat: Size) {
-  @seats[seat].options = []
+  @seats[seat].options = Frozen.of([])
   @seats[seat].is_done = true
 }
 
