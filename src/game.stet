@@ -229,18 +229,12 @@ fn Game.play(edit self, name: Str, typed: Str?, now: MonotonicTime) -> List<Noti
   :playing(seat) =
     @player(name).status else return [:to(name, "You aren't in a round. /help says how to play.")]
   was_done = @round().is_done(seat)
-  reply: Text = match typed {
-    some(text) => {
-      receipt = @round().submit(seat, text, now)
-      wording.receipt(@tree, @round().challenge, receipt)
-    }
-    none => {
-      @round().pass(seat)
-      "You passed."
-    }
+  receipt = match typed {
+    some(text) => @round().submit(seat, text, now)
+    none => @round().pass(seat, now)
   }
 
-  var notices: List<Notice> = [:to(name, reply)]
+  var notices: List<Notice> = [:to(name, wording.receipt(@tree, @round().challenge, receipt))]
   if @round().is_done(seat) and not was_done { notices.push(:to_all(done_message(name))) }
   notices
 }

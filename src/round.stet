@@ -31,7 +31,7 @@ pub type Round {
     every term in seat.options { @challenge.allows(@tree, term) }
   }
 
-pub type Receipt = read(Reading) | no_such_option | choose_now | too_late
+pub type Receipt = read(Reading) | passed | no_such_option | choose_now | too_late
 pub data Entry { name: Text, answer: Term? }
 
 pub fn things_named(entries: [Entry]) -> List<Node?> { entries.map(entry => entry.answer?.node) }
@@ -95,8 +95,10 @@ fn Round.consider(self, options: [Term], typed: Str, now: MonotonicTime) -> Rece
 }
 
 // Withdraws any answer.
-pub fn Round.pass(edit self, seat: Size) {
+pub fn Round.pass(edit self, seat: Size, now: MonotonicTime) -> Receipt {
+  if now >= @time_up and @seats[seat].options.is_empty() { return :too_late }
   @seats[seat] = Seat { name: @seats[seat].name, is_done: true }
+  :passed
 }
 
 // Stops waiting for a player who has left. Any answer stands, since their partner relies on it.

@@ -9,7 +9,7 @@ fn new_round() -> Round {
 fn nearly_over() -> Round {
   var round = new_round()
   _ = round.submit(1, "lime", at(1s))
-  round.pass(2)
+  _ = round.pass(2, at(1s))
   round
 }
 
@@ -33,7 +33,7 @@ test "an answer stands until another is clear" {
   }
 
   expect round.answers(80s) == "bagel - -"
-  round.pass(0)
+  _ = round.pass(0, at(2s))
   expect round.answers(60s) == "- - -"
 }
 
@@ -46,6 +46,7 @@ test "a question that is asked at the last moment holds up the reveal" {
 
   expect round.submit(0, "lemon", at(70s)) == :choose_now
   expect round.submit(0, "lelon", at(70s)) == :choose_now
+  expect round.pass(1, at(70s)) == :too_late
   expect round.submit(1, "lemon", at(70s)) == :too_late
   expect round.submit(0, each("1", "bell pepper"), at(70s)) is :read(:clear(term))
     and pantry().name(term.node) == "bell pepper"
