@@ -31,7 +31,7 @@ type Status = watching | ready | playing(seat: Size)
 data Player {
   name: Text,
   status: Status = :watching,
-  rounds_alone: Int = 0,
+  last_round_alone: Int = 0,
   wanted_partner: Text? = none,
 }
 
@@ -183,12 +183,12 @@ fn Game.advance_lobby(edit self, now: MonotonicTime) -> List<Notice> {
 }
 
 fn Game.start_round(edit self, now: MonotonicTime) -> List<Notice> {
+  @round_number += 1
   names = @seat_players()
   challenge = @deck.draw(names.size, @last_branch, edit @rng)
   @phase = :playing(Round.new(@tree, challenge, names, now + @round_time))
   @reminders = reminders_for(@round_time, now)
   @last_branch = challenge.branch
-  @round_number += 1
 
   var notices: List<Notice> = [
     :to_all("\n=== Round {@round_number}: {wording.lineup(names)} ==="),
@@ -203,14 +203,14 @@ fn Game.seat_players(edit self) -> List<Text> {
   var entrants = @players.filter(player => player.status is :ready).map(player => Entrant {
     name: player.name,
     wanted_partner: player.wanted_partner,
-    rounds_alone: player.rounds_alone,
+    last_round_alone: player.last_round_alone,
   })
 
   pairing.arrange(edit entrants, edit @rng)
   for seat, entrant in entrants {
     edit player = @player(entrant.name)
     player.status = :playing(seat)
-    if scoring.partner_of(seat) >= entrants.size { player.rounds_alone += 1 }
+    if scoring.partner_of(seat) >= entrants.size { player.last_round_alone = @round_number }
   }
 
   entrants.map(entrant => entrant.name)

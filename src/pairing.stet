@@ -1,10 +1,10 @@
 // Who partners whom in a round.
 import random
 
-pub data Entrant { name: Text, wanted_partner: Text? = none, rounds_alone: Int = 0 }
+pub data Entrant { name: Text, wanted_partner: Text? = none, last_round_alone: Int = 0 }
 
 // Puts partners next to each other, and any odd one out last. Two players who want each other are
-// partners. Of the rest, one who has been alone least often is left out, and the others are drawn.
+// partners. Of the rest, the one who was alone longest ago is left out, and the others are drawn.
 pub fn arrange(edit entrants: List<Entrant>, edit rng: random.Rng) {
   claim is_permutation(entrants, old entrants)
 
@@ -12,8 +12,9 @@ pub fn arrange(edit entrants: List<Entrant>, edit rng: random.Rng) {
   rng.shuffle(edit entrants)
   entrants.sort_by(entrant => seating_key(entrant, everyone))
   if entrants.size % 2 == 1 {
-    alone = entrants.find_min_by(entrant => (is_matched(entrant, everyone), entrant.rounds_alone))
-      else panic("an odd number of entrants is at least one")
+    alone = entrants.find_min_by(
+      entrant => (is_matched(entrant, everyone), entrant.last_round_alone)
+    ) else panic("an odd number of entrants is at least one")
     entrants.swap(alone, entrants.size - 1)
   }
 }

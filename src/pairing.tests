@@ -19,10 +19,18 @@ test "players who want each other are partners" (wishes: List<Wish?>, seed: u8) 
 
 test "players take turns at being the odd one out" (seed: u8) {
   var entrants = List.filled_by(5, i => Entrant { name: "p{i}" }), rng = random.new(seed)
-  for _ in 0..10 {
+  var left_out = List<Text>()
+  for round in 1..=17 {
+    if round == 11 {
+      entrants.extend([Entrant { name: "new" }, Entrant { name: "newer" }])
+    }
+
     arrange(edit entrants, edit rng)
-    entrants[4].rounds_alone += 1
+    edit alone = entrants[entrants.size - 1]
+    alone.last_round_alone = round
+    left_out.push(alone.name)
   }
 
-  expect entrants.all(entrant => entrant.rounds_alone == 2)
+  expect Set.of(left_out[..5]).size == 5 and Set.of(left_out[5..10]).size == 5
+  expect Set.of(left_out[10..]).size == 7
 }
