@@ -61,9 +61,16 @@ pub fn Game.new(take tree: Tree, round_time: Duration, seed: u64) -> Game? {
 
 // Everyone sees a name, so it mustn't be able to pass for a message or move a cursor.
 fn is_valid_name(name: Str) -> Bool {
-  1 <= name.char_count() <= max_name_length
-    and name.char_list().all(c => unicode.is_letter(c) or c.is_digit())
+  chars = name.char_list()
+  1 <= chars.size <= max_name_length and not is_mark(chars[0]) and chars.all(c => is_name_char(c))
 }
+
+fn is_name_char(c: Char) -> Bool {
+  (unicode.is_letter(c) or c.is_digit() or is_mark(c)) and not unicode.is_default_ignorable(c)
+}
+
+// Many scripts write their vowels as marks.
+fn is_mark(c: Char) -> Bool { unicode.category(c) is :nonspacing_mark | :spacing_mark }
 
 fn Game.find_player(self, name: Str) -> Int? {
   key = unicode.name_key(name)

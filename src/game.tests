@@ -29,6 +29,9 @@ fn two_pairs() -> Game {
   game
 }
 
+expect is_valid_name("Zoë") and is_valid_name("प्रिया")
+expect not is_valid_name("ann\u{3164}") and not is_valid_name("\u{301}")
+
 test "points go to the pair that is alone, and add up over rounds" {
   var game = two_pairs()
   for _ in 0..2 {
