@@ -17,3 +17,19 @@ SPEC.md is silent on these. Each says what the program does today.
 5. An answer counts only if it's in the round's branch and meets its letter restriction.
 6. I have one seat in a round, and at most one partner.
 7. A player who goes quiet, stops reading or leaves can't hold up the game.
+
+## Other rules
+- A round starts when everyone is ready, or 20 seconds after three are. The rest watch. It ends as soon as all its players are done.
+- If a round runs past its time, the others can tell that someone was asked what they meant, but not what about.
+- An answer stands until a new one is clear, or its author passes. After the time is up, only a player with an open question can act, by picking an option or passing.
+- A rival's answer gets in the way even if that rival can't score, or has left.
+- Spellings ignore case, accents, spaces, hyphens, periods and apostrophes. An exact name comes first, then an English plural or singular, and then the nearest misspelling.
+- One slip in a word of five or more letters is corrected. One in a word of three or four, or two in a word of six or more, is put back to its author. A word that isn't in the tree, or that the round rules out, is refused in private, and the player can try again.
+- A name that several things share isn't ambiguous if just one of them is in the branch. Things that the host lists in two categories count as two things.
+- A restriction is to start with a letter, have it or not have it. Where the tree allows, a round has a new branch, room for two pairs to score, and a restriction that rules out at least a quarter of the branch. A larger table gets larger branches.
+- The odd one out is whoever was alone longest ago, of those with no chosen partner.
+- A player's name is up to 20 letters or digits, and is unique apart from case. A client gets five tries, and a minute for each.
+- A score belongs to a name, so whoever comes back under that name has it, but not its seat in a round. Once over 500 names have scores, those of players who have left are forgotten. Nothing is saved when the server stops.
+- A table holds 100 players, and a line 512 bytes. A client is disconnected if it falls 1 MiB behind, or leaves the server's output unread for a minute.
+- A tree may have 1 MiB, 32 levels and names of 100 bytes. The server doesn't start with one in which no pair could score against a rival.
+- `/tree` shows the round's branch, or between rounds the whole tree. A category with over 500 entries is shown a level at a time.
