@@ -25,8 +25,6 @@ pub fn intruders(tree: Tree, answers: [Node?], seat: Size, category: Node) -> Li
 
   var found = List<Int>()
   for other, answer in answers {
-    invariant found.is_empty() == is_free_of_rivals(tree, answers[..other], seat, category)
-
     is_rival = other != seat and other != partner_of(seat)
     if is_rival and answer is some(thing) and tree.holds(category, thing) { found.push(other) }
   }

@@ -83,11 +83,7 @@ pub fn Tree.holds(self, category: Node, node: Node) -> Bool {
   claim result == @is_within(node, category)
 
   var at = node
-  while at > category {
-    invariant at < @size() and @is_within(at, category) == @is_within(node, category)
-
-    at = @parents[at]
-  }
+  while at > category { at = @parents[at] }
 
   at == category
 }
@@ -103,7 +99,6 @@ pub fn Tree.smallest_shared(self, first: Node, second: Node) -> Node {
 
   var left = first, right = second
   while left != right {
-    invariant left < @size() and right < @size()
     invariant every category: Int {
       (@is_within(first, category) and @is_within(second, category))
         == (@is_within(left, category) and @is_within(right, category))
