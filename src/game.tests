@@ -74,6 +74,50 @@ test "changing partners during a round doesn't change its pairs" {
   expect game.players.all(player => game.score(player.name) == 3)
 }
 
+test "a round doesn't wait for a player who has left, even one who was asked a question" {
+  var game = two_pairs()
+  game.say("ann", each("/who", "aaab"))
+  for name in ["bo", "cy", "di"] { game.say(name, "/pass") }
+  expect game.phase is :playing(_)
+  _ = game.leave("ann", at(1s))
+  expect game.phase is :gathering
+}
+
+// Plays a round in which everyone passes, and returns the notices that began it.
+fn Game.pass_a_round(edit self, names: [Str]) -> List<Notice> {
+  var notices = List<Notice>()
+  for name in names { notices = @say(name, "/ready") }
+  for name in names { @say(name, "/pass") }
+  notices
+}
+
+test "each player is the odd one out in turn" (seed: u8) {
+  names: List<Str> = ["ann", "bo", "cy", "di", "ed"]
+  var game = game_of(names, pantry(), seed), alone = List<Text>()
+  for _ in 0..10 {
+    for notice in game.pass_a_round(names) {
+      if notice is :to(name, text) and text.starts_with("You're on your own") { alone.push(name) }
+    }
+  }
+
+  expect Set.of(alone).size == 5 and alone[..5] == alone[5..]
+}
+
+test "no two rounds in a row have the same branch of the built-in tree" {
+  names: List<Str> = ["ann", "bo", "cy"]
+  var game = game_of(names, tree_file.parse(tree_file.built_in)), branches = List<Text>()
+  for _ in 0..60 {
+    for notice in game.pass_a_round(names) {
+      if notice is :to_all(text) and text.starts_with("The branch is") {
+        branches.push(text.cut(':').0)
+      }
+    }
+  }
+
+  branches.dedup()
+  expect branches.size == 60
+}
+
 // All that bo hears or can find out while ann types these lines.
 fn overheard(lines: [Str]) -> List<Notice> {
   var game = two_pairs(), heard = List<Notice>()
