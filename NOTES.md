@@ -7,10 +7,11 @@ SPEC.md is silent on these. Each says what the program does today.
 - **Who are partners?** Two players who choose each other. The rest are drawn for each round, and an odd one out plays as everyone's rival. So a round needs three players.
 - **Which spelling has to meet the letter restriction?** The name or synonym that the player used, as the tree spells it. "Aubergine" has a B, and "eggplant" doesn't.
 - **How long may an ambiguous spelling hold up the reveal?** Until 20 seconds after the round's time is up. An author who hasn't chosen by then has no answer.
+- **May the others see who has answered?** No: nobody is announced as done, and `/who` says only who is playing. A player who has answered can still be asked about a new answer, so a round that went on with everyone shown as done would give that question away. To show who is done, such a question would have to stop holding up the reveal, against rule 4.
 - **When does a game end?** It doesn't. A server has one table, whose scores run until it stops.
 
 ## Rules that must always hold
-1. Nobody learns anything about my answer before the reveal, except that I've given one.
+1. Nobody learns anything about my answer before the reveal, not even whether I've given one.
 2. My partner and I score when the smallest category that holds both our answers has no rival's answer in it, and never otherwise.
 3. If we name the same thing, even by different synonyms, we score nothing.
 4. If my spelling could mean several things, the server never picks for me. It asks me alone, and gives me time to choose before anything is revealed.
@@ -19,7 +20,7 @@ SPEC.md is silent on these. Each says what the program does today.
 7. A player who goes quiet, stops reading or leaves can't hold up the game.
 
 ## Other rules
-- A round starts when everyone is ready, or 20 seconds after three are. The rest watch. It ends as soon as all its players are done.
+- A round starts when everyone is ready, or 20 seconds after three are. The rest watch. It ends as soon as all its players are done: each has answered, passed or left, and has no open question.
 - If a round runs past its time, the others can tell that someone was asked what they meant, but not what about.
 - An answer stands until a new one is clear, or its author passes. After the time is up, only a player with an open question can act, by picking an option or passing.
 - A rival's answer gets in the way even if that rival can't score, or has left.

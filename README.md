@@ -57,7 +57,7 @@ Connect with any line-by-line client, as in `nc 127.0.0.1 9000`, and give a name
 
 Proved:
 - A player earns points exactly when they and their partner named different things, and some category holds both and no rival's answer. The category that's worked out for a pair is the smallest that holds both. Whether that's 1, 2 or 3 points, and adding them to the scores, are only tested.
-- The reply to your answer or pass is addressed to you alone, and the only notice about it for the others says that you're done. Delivering the notices, and that nothing else gives an answer away before the reveal, are only tested.
+- Unless it ends the round, your answer or pass causes just a reply that's addressed to you alone, and any reminder of the time that was due. Delivering the notices, and that nothing else gives an answer away before the reveal, are only tested.
 - If the closest spellings include two things that the round allows, the server doesn't pick one. Finding the closest spellings is only tested.
 - A round doesn't give up its answers while someone has time left to answer or to say what they meant, and always does if asked 20 seconds after its time is up. The timer that asks is only tested.
 - Every answer that a round holds is in its branch, and has passed its letter check. That check itself is only tested.

@@ -103,6 +103,18 @@ pub fn Game.leave(edit self, name: Str, now: MonotonicTime) -> List<Notice> {
 }
 
 pub fn Game.obey(edit self, name: Str, order: Command, now: MonotonicTime) -> List<Notice> {
+  // While a round goes on, an answer or a pass tells the others nothing, but for a reminder that's
+  // due.
+  claim if order is :answer(_) | :pass and old @phase is :playing(_) and @phase is :playing(_) {
+    every notice in result {
+      match notice {
+        :to(receiver, _) => receiver == name
+        :to_all(text) =>
+          (old @reminders).first() is some(next) and next.due <= now and text == next.text
+      }
+    }
+  }
+
   notices: List<Notice> = match order {
     :help => [:to(name, command.help)]
     :who => [:to(name, @scoreboard())]
@@ -111,8 +123,8 @@ pub fn Game.obey(edit self, name: Str, order: Command, now: MonotonicTime) -> Li
     :no_partner =>
       @set_partner(name, none) + [Notice.to(name, "Your partner will be drawn for each round.")]
     :ready => @get_ready(name)
-    :answer(typed) => @play(name, typed, now)
-    :pass => @play(name, none, now)
+    :answer(typed) => [:to(name, @play(name, typed, now))]
+    :pass => [:to(name, @play(name, none, now))]
     :unknown => [:to(name, "That isn't a command. /help lists them.")]
   }
 
@@ -223,30 +235,18 @@ fn Game.seat_players(edit self) -> List<Text> {
   entrants.map(entrant => entrant.name)
 }
 
-// Takes a player's answer, or with none, their pass.
-fn Game.play(edit self, name: Str, typed: Str?, now: MonotonicTime) -> List<Notice> {
-  // Whatever a player types, the others hear at most that they're done.
-  claim every notice in result {
-    match notice {
-      :to(receiver, _) => receiver == name
-      :to_all(text) => text == done_message(name)
-    }
-  }
-
-  :playing(seat) =
-    @player(name).status else return [:to(name, "You aren't in a round. /help says how to play.")]
-  was_done = @round().is_done(seat)
+// Takes a player's answer, or with none, their pass, and returns the reply. The others aren't told
+// who is done: if a round went on after they all were, they'd know that it was waiting on a
+// question.
+fn Game.play(edit self, name: Str, typed: Str?, now: MonotonicTime) -> Text {
+  :playing(seat) = @player(name).status else return "You aren't in a round. /help says how to play."
   receipt = match typed {
     some(text) => @round().submit(seat, text, now)
     none => @round().pass(seat, now)
   }
 
-  var notices: List<Notice> = [:to(name, wording.receipt(@tree, @round().challenge, receipt))]
-  if @round().is_done(seat) and not was_done { notices.push(:to_all(done_message(name))) }
-  notices
+  wording.receipt(@tree, @round().challenge, receipt)
 }
-
-fn done_message(name: Str) -> Text { "{name} is done." }
 
 fn reminders_for(round_time: Duration, start: MonotonicTime) -> List<Reminder> {
   time_up = start + round_time
@@ -300,7 +300,7 @@ fn Game.scoreboard(self) -> Text {
     match player.status {
       :watching => {}
       :ready => row.push("ready")
-      :playing(seat) => row.push(if @round().is_done(seat) { "done" } else { "thinking" })
+      :playing(_) => row.push("playing")
     }
 
     rows.push(row)

@@ -123,7 +123,11 @@ fn overheard(lines: [Str]) -> List<Notice> {
   var game = two_pairs(), heard = List<Notice>()
   for line in lines { heard.append(game.say("ann", line)) }
   for line in ["/who", "/tree", "ab1", "aaab", "1"] { heard.append(game.say("bo", line)) }
-  heard.filter(notice => notice is not :to("ann", _))
+  for_the_others(heard)
+}
+
+fn for_the_others(notices: [Notice]) -> List<Notice> {
+  notices.filter(notice => notice is not :to("ann", _))
 }
 
 test "the others hear the same whatever a player tries and settles on" (tries: List<u8>, last: u8) {
@@ -159,25 +163,64 @@ const some_lines: List<Text> = [
   "/ready", "/pass", "/who", "/partner", "/partner ann", "/partner ed", "ab1", "ab3", "aaab", "1",
 ]
 
-test "whatever the players do, seats stay distinct and the clock ends the round" (
-  steps: List<Step>,
+const some_names: List<Text> = ["ann", "bo", "cy", "di", "ed"]
+
+fn line_for(pick: u8) -> Text { some_lines[Int(pick) % some_lines.size] }
+
+fn Game.take_step(edit self, step: Step, edit now: MonotonicTime) -> List<Notice> {
+  match step {
+    :come_or_go(who) | :type_line(who, _) if @find_player(some_names[who]) is none =>
+      @join(some_names[who])
+    :come_or_go(who) => @leave(some_names[who], now)
+    :type_line(who, pick) => @say(some_names[who], line_for(pick), now)
+    :all_ready => @players.map(player => player.name).flat_map(name => @obey(name, :ready, now))
+    :wait(seconds) => {
+      now += Duration.from_seconds(seconds % 32)
+      @advance(now)
+    }
+  }
+}
+
+fn Game.is_a_try_by_ann(self, step: Step) -> Bool {
+  step is :type_line(0, pick)
+    and @find_player("ann") is not none
+    and command.parse(line_for(pick)) is :command(:answer(_) | :pass)
+}
+
+// Two games take the same steps. In one, ann adds tries of her own, and in the other she makes
+// none.
+test "until the reveal or the time is up, the others hear what they would of a silent player" (
+  steps: List<(List<u8>, Step)>,
 ) {
-  names: List<Str> = ["ann", "bo", "cy", "di", "ed"]
-  var game = two_pairs(), now = at(0s)
-  for step in steps {
-    notices: List<Notice> = match step {
-      :come_or_go(who) | :type_line(who, _) if game.find_player(names[who]) is none =>
-        game.join(names[who])
-      :come_or_go(who) => game.leave(names[who], now)
-      :type_line(who, pick) => game.say(names[who], some_lines[Int(pick) % some_lines.size], now)
-      :all_ready =>
-        game.players.map(player => player.name).flat_map(name => game.obey(name, :ready, now))
-      :wait(seconds) => {
-        now += Duration.from_seconds(seconds % 32)
-        game.advance(now)
+  anything: List<Str> = ["ab1", "ab01", "ab3", "/pass", "aaab", "ab5", "1", "abb", "nonsense"]
+  var game = two_pairs(), now = at(0s), silent = two_pairs(), silent_now = at(0s)
+  for (tries, step) in steps {
+    var heard = List<Notice>()
+    if game.find_player("ann") is not none {
+      for pick in tries {
+        heard.append(game.say("ann", anything[Int(pick) % anything.size], now))
       }
     }
 
+    if game.phase is not :playing(_) { return }
+    heard.append(game.take_step(step, edit now))
+    if game.phase is not :playing(_) or now >= at(60s) { return }
+    expected: List<Notice> = if silent.is_a_try_by_ann(step) {
+      []
+    } else {
+      silent.take_step(step, edit silent_now)
+    }
+
+    expect for_the_others(heard) == for_the_others(expected)
+  }
+}
+
+test "whatever the players do, seats stay distinct and the clock ends the round" (
+  steps: List<Step>,
+) {
+  var game = two_pairs(), now = at(0s)
+  for step in steps {
+    notices = game.take_step(step, edit now)
     for notice in notices {
       if notice is :to(name, _) { expect game.players.any(player => player.name == name) }
     }

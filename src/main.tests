@@ -108,21 +108,33 @@ test "an ambiguous spelling goes back to its author alone, before the reveal" wi
   with_small_tree(() => {
     join_all(["ann", "bo", "cy"])
     start_round(["ann", "bo", "cy"])
-    expect say("bo", "ab01") == "Your answer is ab1 (\"ab01\"), in abab > abb.\nbo is done.\n"
-    expect say("cy", "/pass") == "bo is done.\nYou passed.\ncy is done.\n"
+    expect say("bo", "ab01") == "Your answer is ab1 (\"ab01\"), in abab > abb.\n"
+    expect say("cy", "/pass") == "You passed.\n"
     expect say("ann", "aaab") == """
-      bo is done.
-      cy is done.
       Did you mean:
         1. ab2 ("aaab"), in abab > abb
         2. ab3 ("aaab"), in abab > aab
       Type its number, or another answer. Only you can see this.
 
       """
-    expect say("bo", "/who") == "cy is done.\nann  0  thinking\nbo   0  done\ncy   0  done\n"
+    expect say("bo", "/who") == "ann  0  playing\nbo   0  playing\ncy   0  playing\n"
 
     _ = say("ann", "2")
     expect hear("bo").contains("ab3  <- ann")
+  })
+}
+
+test "a question after an answer looks like silence, until the time is up" with scenarios {
+  lines = each("", "aaab", "ab1\naaab", "/pass\naaab")
+  with_small_tree(() => {
+    join_all(["ann", "bo", "cy"])
+    start_round(["ann", "bo", "cy"])
+    _ = say("ann", lines)
+    _ = say("cy", "ab4")
+    expect say("bo", "/pass") == "You passed.\n"
+    wait(55s)
+    expect hear("bo") == "15 seconds left.\n"
+    expect say("bo", "/who") == "ann  0  playing\nbo   0  playing\ncy   0  playing\n"
   })
 }
 

@@ -11,7 +11,7 @@ pub const overtime = 20s
 data Seat {
   name: Text,
   answer: Term? = none,
-  is_done: Bool = false,  // Whether they've answered or passed. Everyone may know this much.
+  is_done: Bool = false,  // Whether they've answered, passed or left.
 
   // What the player has been asked to choose from, if anything. It's frozen because it can be long,
   // and every change to the game copies the seats.
@@ -42,22 +42,42 @@ pub fn Round.new(
   names: [Text],
   time_up: MonotonicTime,
 ) -> Round {
+  claim identical(result.tree, tree) and result.challenge == challenge and result.time_up == time_up
+  claim result.seats.size == names.size
+  claim every index, seat in result.seats {
+    seat.name == names[index]
+      and seat.answer is none
+      and not seat.is_done
+      and seat.options.is_empty()
+  }
+
   Round { tree, challenge, time_up, seats: names.map(name => Seat { name }) }
 }
 
-pub fn Round.is_done(self, seat: Size) -> Bool { @seats[seat].is_done }
+// Whether two rounds are the same, apart from what one seat's player has done.
+pub spec fn Round.differs_only_at(self, seat: Int, other: Round) -> Bool {
+  identical(@tree, other.tree)
+    and @challenge == other.challenge
+    and @time_up == other.time_up
+    and @seats.size == other.seats.size
+    and every index, mine in @seats {
+      if index == seat { mine.name == other.seats[index].name } else { mine == other.seats[index] }
+    }
+}
+
+// Whether the round has a seat, and isn't waiting for it.
+pub spec fn Round.is_settled(self, seat: Int) -> Bool {
+  @seats.get(seat) is some(found) and found.is_done and found.options.is_empty()
+}
 
 // Takes a thing's name, or the number of an option. Any earlier answer stands until a new one is
 // clear.
 pub fn Round.submit(edit self, seat: Size, typed: Str, now: MonotonicTime) -> Receipt {
   require seat < @seats.size
-  claim @time_up == old @time_up and @seats.size == old @seats.size
-  claim every other in 0..@seats.size {
-    if other != seat { @seats[other] == (old @seats)[other] }
-  }
-
+  claim @differs_only_at(seat, old self)
+  claim result == (old self).consider((old @seats)[seat].options, typed, now)
   claim match result {
-    :read(:clear(term)) => @seats[seat].answer == term
+    :read(:clear(term)) => @seats[seat].answer == term and @is_settled(seat)
     :read(:unclear(options)) => now < @time_up
       and @seats[seat].options.value == options
       and @seats[seat] == Seat { ..(old @seats)[seat], options: @seats[seat].options }
@@ -75,6 +95,23 @@ pub fn Round.submit(edit self, seat: Size, typed: Str, now: MonotonicTime) -> Re
 }
 
 fn Round.consider(self, options: [Term], typed: Str, now: MonotonicTime) -> Receipt {
+  spec choice = unicode.trim(typed).to_int()
+  spec meant = lookup.interpret(@tree, @challenge, lookup.closest(@tree, typed))
+
+  // An option's number picks it. Anything else is looked up, and taken or put back if there's time.
+  claim if choice is some(n) and 1 <= n <= options.size {
+    result == :read(:clear(options[n - 1]))
+  } else if result is :read(found) {
+    found == meant
+  } else {
+    now >= @time_up or meant is :refused(_)
+  }
+
+  // After the time is up, a player can only take one of the things that they were offered.
+  claim if now >= @time_up and result is :read(found) {
+    found is :clear(term) and options.any(option => option.node == term.node)
+  }
+
   is_late = now >= @time_up
   if is_late and options.is_empty() { return :too_late }
   number = unicode.trim(typed).to_int()
@@ -96,6 +133,14 @@ fn Round.consider(self, options: [Term], typed: Str, now: MonotonicTime) -> Rece
 
 // Withdraws any answer.
 pub fn Round.pass(edit self, seat: Size, now: MonotonicTime) -> Receipt {
+  require seat < @seats.size
+  claim @differs_only_at(seat, old self)
+  claim if now < @time_up or not (old @seats)[seat].options.is_empty() {
+    result is :passed and @seats[seat].answer is none and @is_settled(seat)
+  } else {
+    result is :too_late and @seats[seat] == (old @seats)[seat]
+  }
+
   if now >= @time_up and @seats[seat].options.is_empty() { return :too_late }
   @seats[seat] = Seat { name: @seats[seat].name, is_done: true }
   :passed
@@ -103,6 +148,10 @@ pub fn Round.pass(edit self, seat: Size, now: MonotonicTime) -> Receipt {
 
 // Stops waiting for a player who has left. Any answer stands, since their partner relies on it.
 pub fn Round.abandon(edit self, seat: Size) {
+  require seat < @seats.size
+  claim @differs_only_at(seat, old self)
+  claim @is_settled(seat) and @seats[seat].answer == (old @seats)[seat].answer
+
   @seats[seat].options = Frozen.of([])
   @seats[seat].is_done = true
 }
@@ -123,6 +172,18 @@ pub fn Round.disclose(self, now: MonotonicTime) -> List<Entry>? {
 
   // Nobody can put the reveal off for longer.
   claim if now >= @time_up + 20s { result is not none }
+
+  // Only an open question puts it off at all, once everyone is done or the time is up.
+  claim if @seats.all(seat => seat.options.is_empty() and (seat.is_done or now >= @time_up)) {
+    result is not none
+  }
+
+  // Each seat gets its own name and its own answer.
+  claim if result is some(entries) {
+    entries.size == @seats.size and every index, entry in entries {
+      entry.name == @seats[index].name and entry.answer == @seats[index].answer
+    }
+  }
 
   is_settled = @seats.all(seat => seat.is_done and seat.options.is_empty())
   if not is_settled and now < @deadline() { return none }

@@ -40,7 +40,7 @@ test "an answer stands until another is clear" {
 test "a question that is asked at the last moment holds up the reveal" {
   var round = nearly_over()
   expect round.submit(0, "pepper", at(59999ms)) is :read(:unclear(_))
-  expect not round.is_done(0)
+  expect not round.seats[0].is_done
   expect round.answers(79999ms) is none
   expect round.answers(80s) == "- lime -"
 
