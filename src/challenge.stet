@@ -10,17 +10,31 @@ const things_per_player = 3  // With fewer to choose from, hardly any pair is le
 pub type Restriction = starts_with(Char) | has(Char) | lacks(Char)
 pub data Challenge { branch: Node, restriction: Restriction }
 
-fn Restriction.allows_key(self, key: Str) -> Bool {
+spec fn Restriction.is_met_by(self, letters: [Char]) -> Bool {
   match self {
-    :starts_with(letter) => key.starts_with("{letter}")
-    :has(letter) => key.contains("{letter}")
-    :lacks(letter) => not key.contains("{letter}")
+    :starts_with(letter) => letters.size > 0 and letters[0] == letter
+    :has(letter) => any c in letters { c == letter }
+    :lacks(letter) => every c in letters { c != letter }
+  }
+}
+
+fn Restriction.allows_key(self, key: Str) -> Bool {
+  claim result == @is_met_by(key.char_list())
+
+  match self {
+    :starts_with(letter) => key.chars.first() == letter
+    :has(letter) => key.chars.has(letter)
+    :lacks(letter) => not key.chars.has(letter)
   }
 }
 
 // The restriction applies to the name that was used, and not to the thing's other names.
 pub fn Challenge.allows(self, tree: Tree, term: Term) -> Bool {
   claim if result { tree.is_within(term.node, @branch) }
+  claim result
+    == (tree.is_thing(term.node)
+      and tree.is_within(term.node, @branch)
+      and @restriction.is_met_by(spelling.key(term.name).char_list()))
 
   tree.is_thing(term.node)
     and tree.holds(@branch, term.node)

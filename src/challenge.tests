@@ -17,6 +17,22 @@ expect not is_allowed("fruits", :lacks('o'), "lemon")
 expect not is_allowed("fruits", :lacks('o'), "pita")
 expect not is_allowed("fruits", :lacks('o'), "citrus")
 
+test "a restriction ignores case, accents and punctuation, in any alphabet" {
+  (name, first, later) =
+    each(("Éclair", 'e', 'r'), ("'Nduja", 'n', 'j'), ("bell PEPPER", 'b', 'p'), ("Лимон", 'л', 'н'))
+  tree = tree_file.parse("foods\n {name}")
+  for letter in [first, later, 'z', 'ж'] {
+    has_it = letter == first or letter == later
+    for (restriction, expected) in [
+      (Restriction.starts_with(letter), letter == first),
+      (Restriction.has(letter), has_it),
+      (Restriction.lacks(letter), not has_it),
+    ] {
+      expect Challenge { branch: 0, restriction }.allows(tree, Term { node: 1, name }) == expected
+    }
+  }
+}
+
 fn allowed_things(tree: Tree, challenge: Challenge) -> List<Node> {
   var things = List<Node>()
   for thing in 0..tree.size() {

@@ -51,3 +51,11 @@ test "a branch with very many parts is announced briefly" {
 
   expect task(tree, Challenge { branch: 0, restriction: :has('e') }).contains("part8 and more.\n")
 }
+
+test "a refusal names the rule that the answer broke" {
+  challenge = Challenge { branch: 1, restriction: :lacks('o') }
+  expect refusal(pantry(), challenge, :outside_branch("pita"))
+    == `You can't use "pita": it isn't in fruits.`
+  expect refusal(pantry(), challenge, :wrong_letters("lemon"))
+    == `You can't use "lemon": the name must not have the letter O.`
+}
