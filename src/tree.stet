@@ -13,17 +13,42 @@ pub type Tree {
   parents: List<Node>,  // The root's entry isn't used.
   children: List<List<Node>>,
   names: List<List<Text>>,  // Each node's usual name, and then its synonyms.
-  pub readonly terms_by_key: Map<Text, List<Term>> = Map(),
+  pub readonly terms_by_key: Index,
 }
   claim @parents.size > 0
   claim every node in 1..@parents.size { @parents[node] < node }
+  claim @children.size == @parents.size and @names.size == @parents.size
+
+  // The lists of children agree with the parents.
+  claim every node in 1..@parents.size { @children[@parents[node]].has(node) }
+  claim every parent, children in @children {
+    every child in children { 0 < child < @parents.size and @parents[child] == parent }
+  }
+
+  // The index has every name of every node under that name's key, and nothing else.
+  claim every node, names in @names {
+    every name in names { is_indexed(@terms_by_key, spelling.key(name), node, name) }
+  }
+  claim every key, terms in @terms_by_key {
+    terms.size > 0 and every term in terms {
+      term.node < @names.size
+        and @names[term.node].has(term.name)
+        and spelling.key(term.name) == key
+    }
+  }
+
+type Index = Map<Text, List<Term>>
+
+spec fn is_indexed(index: Index, key: Text, node: Int, name: Text) -> Bool {
+  index.get(key) is some(terms) and any term in terms { term.node == node and term.name == name }
+}
 
 pub fn Tree.new(take root_names: List<Text>) -> Tree {
   require root_names.size > 0
 
-  var tree = Tree { parents: [root], children: [[]], names: [root_names] }
-  tree.index_names(root)
-  tree
+  var terms_by_key: Index = Map()
+  index_names(edit terms_by_key, root, root_names)
+  Tree { parents: [root], children: [[]], names: [root_names], terms_by_key }
 }
 
 pub fn Tree.add(edit self, parent: Node, take names: List<Text>) -> Node {
@@ -33,14 +58,17 @@ pub fn Tree.add(edit self, parent: Node, take names: List<Text>) -> Node {
   @parents.push(parent)
   @children[parent].push(node)
   @children.push([])
+  index_names(edit @terms_by_key, node, names)
   @names.push(names)
-  @index_names(node)
   node
 }
 
-fn Tree.index_names(edit self, node: Node) {
-  for name in @names[node] {
-    @terms_by_key.get_or_insert(spelling.key(name), []).push(Term { node, name })
+fn index_names(edit index: Index, node: Node, names: [Text]) {
+  claim every name in names { is_indexed(index, spelling.key(name), node, name) }
+  claim every key, terms in old index { index.get(key) is some(now) and terms.is_prefix_of(now) }
+
+  for name in names {
+    index.get_or_insert(spelling.key(name), []).push(Term { node, name })
   }
 }
 
