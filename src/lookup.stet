@@ -25,14 +25,62 @@ table max_typos(length: Size) -> Size {
   else  => 2
 }
 
+// How like a known key a typed one is, from the best to the worst.
+pub type Likeness = exact | plural_or_singular | one_slip | two_slips | unlike
+
+pub spec fn likeness(typed: Str, known: Str) -> Likeness {
+  letters = typed.char_list()
+  if typed == known { return :exact }
+  if spelling.is_other_number(typed, known) { return :plural_or_singular }
+  if letters.size >= 3 and spelling.is_within_slips(letters, known.char_list(), 1) {
+    return :one_slip
+  }
+
+  if letters.size >= 6 and spelling.is_within_slips(letters, known.char_list(), 2) {
+    return :two_slips
+  }
+
+  :unlike
+}
+
+// Whether a key is like the typed one, and no other in the tree is more so.
+pub spec fn is_closest(tree: Tree, typed: Str, known: Str) -> Bool {
+  likeness(typed, known) is not :unlike and every other, _ in tree.terms_by_key {
+    Int(likeness(typed, known)) <= Int(likeness(typed, other))
+  }
+}
+
 // This searches the whole tree, so that a word which the round rules out is refused, and isn't
 // taken as a slip for one that it allows.
 pub fn closest(tree: Tree, typed: Str) -> Matches {
+  spec word = spelling.key(typed)
+
+  // Every name that ties for closest is found, and no other.
+  claim every known, terms in tree.terms_by_key {
+    if is_closest(tree, word, known) {
+      every term in terms { result.terms.has(term) }
+    }
+  }
+
+  claim every term in result.terms {
+    any known, terms in tree.terms_by_key { terms.has(term) and is_closest(tree, word, known) }
+  }
+
+  // Two slips make a match doubtful, and so does one in a word of fewer than five letters.
+  claim every known, _ in tree.terms_by_key {
+    if is_closest(tree, word, known) {
+      result.is_guess == match likeness(word, known) {
+        :one_slip => word.char_list().size < 5
+        :two_slips => true
+        else => false
+      }
+    }
+  }
+
   key = spelling.key(typed)
   if tree.terms_by_key.get(key) is some(terms) { return Matches { terms } }
 
-  var inflected = List<Term>()
-  for form in spelling.other_numbers(key) { inflected.extend(tree.terms_by_key.get(form) else []) }
+  inflected = terms_with_keys(tree, spelling.other_numbers(key))
   if not inflected.is_empty() { return Matches { terms: inflected } }
 
   letters = key.char_list()
@@ -45,7 +93,35 @@ pub fn closest(tree: Tree, typed: Str) -> Matches {
   Matches { terms: [] }
 }
 
+fn terms_with_keys(tree: Tree, keys: [Text]) -> List<Term> {
+  claim every key, terms in tree.terms_by_key {
+    if keys.has(key) {
+      not result.is_empty() and every term in terms { result.has(term) }
+    }
+  }
+
+  claim every term in result {
+    any key, terms in tree.terms_by_key { terms.has(term) and keys.has(key) }
+  }
+
+  var found = List<Term>()
+  for key in keys { found.extend(tree.terms_by_key.get(key) else []) }
+  found
+}
+
 fn terms_near(tree: Tree, letters: [Char], typos: Size) -> List<Term> {
+  claim every key, terms in tree.terms_by_key {
+    if spelling.is_within_slips(letters, key.char_list(), typos) {
+      not result.is_empty() and every term in terms { result.has(term) }
+    }
+  }
+
+  claim every term in result {
+    any key, terms in tree.terms_by_key {
+      terms.has(term) and spelling.is_within_slips(letters, key.char_list(), typos)
+    }
+  }
+
   var found = List<Term>()
   for key, terms in tree.terms_by_key {
     if spelling.is_near(letters, key.char_list(), typos) { found.extend(terms) }

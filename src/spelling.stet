@@ -23,8 +23,21 @@ const endings: List<(Text, Text)> = [
   ("fe", "ves"),
 ]
 
+// Whether two words are the same but for these endings.
+spec fn has_endings(first: [u8], first_end: [u8], second: [u8], second_end: [u8]) -> Bool {
+  first.ends_with(first_end) and second == first[..first.size - first_end.size] + second_end
+}
+
+pub spec fn is_other_number(word: [u8], other: [u8]) -> Bool {
+  any ending in endings {
+    has_endings(word, ending.0, other, ending.1) or has_endings(word, ending.1, other, ending.0)
+  }
+}
+
 // Returns what might be the plural or the singular of a word.
 pub fn other_numbers(word: Str) -> List<Text> {
+  claim every other: Text { result.has(other) == is_other_number(word, other) }
+
   var forms = List<Text>()
   for (singular, plural) in endings {
     if word.strip_suffix(singular) is some(stem) { forms.push(stem + plural) }
@@ -34,14 +47,36 @@ pub fn other_numbers(word: Str) -> List<Text> {
   forms
 }
 
-// Whether at most `typos` slips turn one word into the other. A slip adds, drops or changes a
-// letter, or swaps two neighbors. The time this takes grows as 4 to the power of `typos`.
+// Whether at most `slips` slips turn one word into the other. A slip adds, drops or changes a
+// letter, or swaps two neighbors.
+pub spec fn is_within_slips(a: [Char], b: [Char], slips: Int) -> Bool {
+  decreases a.size + b.size
+  claim if result { a.size - b.size <= slips and b.size - a.size <= slips }
+
+  if a.size == 0 or b.size == 0 { return a.size + b.size <= slips }
+  if a[0] == b[0] { return is_within_slips(a[1..], b[1..], slips) }
+  is_swap = a.size >= 2 and b.size >= 2 and a[0] == b[1] and a[1] == b[0]
+  is_within_slips(a[1..], b[1..], slips - 1)
+    or is_within_slips(a[1..], b, slips - 1)
+    or is_within_slips(a, b[1..], slips - 1)
+    or (is_swap and is_within_slips(a[2..], b[2..], slips - 1))
+}
+
+// The time this takes grows as 4 to the power of `typos`.
 pub fn is_near(typed: [Char], known: [Char], typos: Size) -> Bool {
   decreases typos
+  claim result == is_within_slips(typed, known, typos)
 
   if (typed.size - known.size).abs() > typos { return false }
   var same = 0
-  while same < typed.size and same < known.size and typed[same] == known[same] { same += 1 }
+  while same < typed.size and same < known.size and typed[same] == known[same] {
+    invariant same <= typed.size and same <= known.size
+    invariant is_within_slips(typed, known, typos)
+      == is_within_slips(typed[same..], known[same..], typos)
+
+    same += 1
+  }
+
   if same == typed.size or same == known.size { return true }
   if typos == 0 { return false }
 

@@ -30,3 +30,17 @@ test "is_near agrees with the edit distance" (first: Word, second: Word) {
   b = second.map(letter => Char(letter))
   for typos in 0..=2 { expect is_near(a, b, typos) == (distance(a, b) <= typos) }
 }
+
+test "is_near agrees with the edit distance on all words of up to four letters out of three" {
+  var words: List<List<Char>> = [[]]
+  for index in 0..1 + 3 + 9 + 27 {
+    for letter in "abc".chars { words.push(words[index] + [letter]) }
+  }
+
+  for a in words {
+    for b in words {
+      slips = distance(a, b)
+      for typos in 0..=2 { expect is_near(a, b, typos) == (slips <= typos) }
+    }
+  }
+}
