@@ -93,6 +93,12 @@ pub fn closest(tree: Tree, typed: Str) -> Matches {
   Matches { terms: [] }
 }
 
+// A name that's spelled correctly is always found, whatever else is in the tree.
+pub proof fn a_correct_name_is_found(tree: Tree, meant: Term, typed: Str) {
+  require meant.node < tree.size() and tree.names_of(meant.node).has(meant.name)
+  claim if spelling.key(typed) == spelling.key(meant.name) { closest(tree, typed).terms.has(meant) }
+}
+
 fn terms_with_keys(tree: Tree, keys: [Text]) -> List<Term> {
   claim every key, terms in tree.terms_by_key {
     if keys.has(key) {
@@ -142,6 +148,35 @@ pub fn interpret(tree: Tree, challenge: Challenge, matches: Matches) -> Reading 
     every term in options { challenge.allows(tree, term) }
   }
 
+  // It's picked just when the match isn't doubtful, and there's no other thing in the branch that
+  // it could be.
+  claim (result is :clear(_))
+    == (not matches.is_guess and any term in matches.terms {
+      challenge.allows(tree, term) and every other in matches.terms {
+        if tree.is_thing(other.node) and tree.is_within(other.node, challenge.branch) {
+          other.node == term.node
+        }
+      }
+    })
+
+  claim if result is :clear(picked) { matches.terms.has(picked) }
+
+  // A question offers each allowed thing that matched, once, and nothing else.
+  claim if result is :unclear(options) {
+    is_one_for_each_thing(options, matches.terms.filter(term => challenge.allows(tree, term)))
+  }
+
+  // Whichever allowed match the player meant, they either get it or are offered it.
+  claim every meant in matches.terms {
+    if challenge.allows(tree, meant) {
+      match result {
+        :clear(picked) => picked.node == meant.node
+        :unclear(options) => options.any(option => option.node == meant.node)
+        :refused(_) => false
+      }
+    }
+  }
+
   claim (result is :refused(_)) == not matches.terms.any(term => challenge.allows(tree, term))
 
   [nearest, ..] = matches.terms else return :refused(:unknown)
@@ -156,8 +191,16 @@ pub fn interpret(tree: Tree, challenge: Challenge, matches: Matches) -> Reading 
   if is_clear { :clear(first) } else { :unclear(one_for_each_thing(allowed)) }
 }
 
+spec fn is_one_for_each_thing(kept: [Term], terms: [Term]) -> Bool {
+  every term in kept { terms.has(term) }
+    and every term in terms { kept.any(other => other.node == term.node) }
+    and every later in 0..kept.size {
+      every earlier in 0..later { kept[earlier].node != kept[later].node }
+    }
+}
+
 fn one_for_each_thing(terms: [Term]) -> List<Term> {
-  claim every term in result { terms.has(term) }
+  claim is_one_for_each_thing(result, terms)
 
   var kept = List<Term>(), seen = Set<Int>()
   for term in terms {
