@@ -42,6 +42,11 @@ expect read_freely("berry") == :refused(:category("berries"))
 expect read_freely("bicycle") == :refused(:unknown)
 expect read_freely("...") == :refused(:unknown)
 
+test "a line of punctuation isn't taken for a thing that's named like a plural's ending" {
+  tree = tree_file.parse("elements\n {each("sulfur, S", "einsteinium, Es")}")
+  expect closest(tree, "...").terms.is_empty()
+}
+
 test "every name of a built-in thing leads to it" {
   tree = tree_file.parse(tree_file.built_in)
   anything = Challenge { branch: 0, restriction: :lacks('ж') }

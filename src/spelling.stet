@@ -29,7 +29,7 @@ spec fn has_endings(first: [u8], first_end: [u8], second: [u8], second_end: [u8]
 }
 
 pub spec fn is_other_number(word: [u8], other: [u8]) -> Bool {
-  any ending in endings {
+  word.size > 0 and any ending in endings {
     has_endings(word, ending.0, other, ending.1) or has_endings(word, ending.1, other, ending.0)
   }
 }
@@ -38,6 +38,7 @@ pub spec fn is_other_number(word: [u8], other: [u8]) -> Bool {
 pub fn other_numbers(word: Str) -> List<Text> {
   claim every other: Text { result.has(other) == is_other_number(word, other) }
 
+  if word.is_empty() { return [] }
   var forms = List<Text>()
   for (singular, plural) in endings {
     if word.strip_suffix(singular) is some(stem) { forms.push(stem + plural) }
