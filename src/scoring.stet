@@ -22,6 +22,10 @@ pub fn partner_of(seat: Size) -> Int {
 // Returns the seats of the rivals whose answers are in a category.
 pub fn intruders(tree: Tree, answers: [Node?], seat: Size, category: Node) -> List<Int> {
   claim result.is_empty() == is_free_of_rivals(tree, answers, seat, category)
+  claim every other, answer in answers {
+    result.has(other)
+      == (other / 2 != seat / 2 and answer is some(thing) and tree.is_within(thing, category))
+  }
 
   var found = List<Int>()
   for other, answer in answers {
@@ -71,6 +75,16 @@ pub fn points(tree: Tree, answers: [Node?], seat: Size) -> Size {
       }
   }
 
+  // It's 3 if both things are directly in their category, 2 if they're at most two levels down, and
+  // otherwise 1.
+  claim if result > 0
+      and answers[seat] is some(mine)
+      and answers[partner_of(seat)] is some(theirs) {
+    result == points_at(
+      max(tree.depth(mine), tree.depth(theirs)) - tree.depth(tree.smallest_shared(mine, theirs))
+    )
+  }
+
   // A rival in the smallest shared category is in every larger one too.
   prove every thing: Int, inner: Int, outer: Int {
     if tree.is_within(thing, inner) and tree.is_within(inner, outer) {
@@ -81,6 +95,18 @@ pub fn points(tree: Tree, answers: [Node?], seat: Size) -> Size {
   }
 
   if judge(tree, answers, seat) is :scored(_, closeness) { closeness.points } else { 0 }
+}
+
+pub proof fn partners_get_the_same(tree: Tree, answers: [Node?], first: Size, second: Size) {
+  require first < second < answers.size, first / 2 == second / 2
+  claim if points(tree, answers, first) returns mine
+      and points(tree, answers, second) returns theirs {
+    mine == theirs
+  }
+}
+
+spec fn points_at(levels_down: Int) -> Int {
+  if levels_down == 1 { 3 } else if levels_down == 2 { 2 } else { 1 }
 }
 
 spec fn is_free_of_rivals(tree: Tree, answers: [Node?], seat: Int, category: Int) -> Bool {

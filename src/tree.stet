@@ -78,8 +78,17 @@ pub fn Tree.names_of(self, node: Node) -> [Text] { @names[node] }
 pub fn Tree.children_of(self, node: Node) -> [Node] { @children[node] }
 pub fn Tree.is_thing(self, node: Node) -> Bool { @children[node].is_empty() }
 
+// How many levels below the root a node is.
+pub spec fn Tree.depth(self, node: Int) -> Int {
+  decreases max(node, 0)
+
+  if 0 < node < @parents.size { 1 + @depth(@parents[node]) } else { 0 }
+}
+
 // Returns the categories that a node is in, from the root down to its parent.
 pub fn Tree.ancestors(self, node: Node) -> List<Node> {
+  claim result.size == @depth(node)
+
   var found = List<Node>(), at = node
   while at != root {
     at = @parents[at]
