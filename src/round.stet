@@ -34,7 +34,12 @@ pub type Round {
 pub type Receipt = read(Reading) | passed | no_such_option | choose_now | too_late
 pub data Entry { name: Text, answer: Term? }
 
-pub fn things_named(entries: [Entry]) -> List<Node?> { entries.map(entry => entry.answer?.node) }
+pub fn things_named(entries: [Entry]) -> List<Node?> {
+  claim result.size == entries.size
+  claim every seat, entry in entries { result[seat] == entry.answer?.node }
+
+  entries.map(entry => entry.answer?.node)
+}
 
 pub fn Round.new(
   take tree: Frozen<Tree>,

@@ -3,7 +3,7 @@ import unicode
 import ./challenge { Challenge, Restriction }
 import ./drawing
 import ./lookup { Refusal }
-import ./round { Entry, Receipt }
+import ./round { Entry, Receipt, things_named }
 import ./scoring { partner_of }
 import ./tree { Node, Term, Tree }
 
@@ -80,37 +80,71 @@ fn refusal(tree: Tree, challenge: Challenge, reason: Refusal) -> Text {
 
 // The family tree of the answers, and how each pair did.
 pub fn results(tree: Tree, branch: Node, entries: [Entry]) -> Text {
-  var notes = Map<Node, List<Text>>(), lines = List<Text>()
+  claim result.ends_with(verdicts(tree, entries).join("\n"))
+
+  "{family_tree(tree, branch, entries)}\n\n{verdicts(tree, entries).join("\n")}"
+}
+
+fn family_tree(tree: Tree, branch: Node, entries: [Entry]) -> Text {
+  var notes = Map<Node, List<Text>>()
   for entry in entries {
     term = entry.answer else continue
     notes.get_or_insert(term.node, []).push(entry.name + synonym_note(tree, term))
   }
 
-  answers = round.things_named(entries)
+  answers = things_named(entries)
   for seat in 0..entries.size by 2 {
-    members = entries[seat..].first_items(2)
-    team = members.map(member => member.name).join(" + ")
-    verdict = scoring.judge(tree, answers, seat)
-    if verdict is :blocked(category) | :scored(category, _) {
-      notes.get_or_insert(category, []).push(team)
+    if scoring.judge(tree, answers, seat) is :blocked(category) | :scored(category, _) {
+      notes.get_or_insert(category, []).push(team(entries, seat))
     }
-
-    outcome = match verdict {
-      :no_partner => continue
-      :missing_answer => {
-        silent = members.filter(member => member.answer is none).map(member => member.name)
-        "no answer from {silent.join(" or ")}. No points."
-      }
-      :same_thing => "the very same thing! No points."
-      :blocked(category) => {
-        rivals = scoring.intruders(tree, answers, seat, category).map(other => entries[other].name)
-        "met in {tree.name(category)}, but {rivals.join(", ")} got in too. No points."
-      }
-      :scored(category, kinship) => "{kinship.title}, alone in {tree.name(category)}. {kinship.points.with_noun("point", "points")} each!"
-    }
-
-    lines.push("{team}: {outcome}")
   }
 
-  "{drawing.family_tree(tree, branch, notes)}\n\n{lines.join("\n")}"
+  drawing.family_tree(tree, branch, notes)
+}
+
+fn team(entries: [Entry], first_seat: Size) -> Text {
+  "{entries[first_seat].name} + {entries[first_seat + 1].name}"
+}
+
+fn verdicts(tree: Tree, entries: [Entry]) -> List<Text> {
+  // Each pair has a line, which starts with their names and ends with the points that they earned.
+  claim result.size == entries.size / 2
+  claim every pair, line in result {
+    line.starts_with("{entries[2 * pair].name} + {entries[2 * pair + 1].name}: ")
+      and line.ends_with(award(scoring.points(tree, things_named(entries), 2 * pair)))
+  }
+
+  List.filled_by(
+    entries.size / 2,
+    pair => "{team(entries, 2 * pair)}: {outcome(tree, entries, 2 * pair)}",
+  )
+}
+
+spec fn award(points: Int) -> [u8] {
+  match points {
+    0 => " No points."
+    1 => " 1 point each!"
+    else => " {points} points each!"
+  }
+}
+
+fn outcome(tree: Tree, entries: [Entry], seat: Size) -> Text {
+  require seat < entries.size
+  claim result.ends_with(award(scoring.points(tree, things_named(entries), seat)))
+
+  answers = things_named(entries)
+  match scoring.judge(tree, answers, seat) {
+    :no_partner => panic("only a pair has an outcome")
+    :missing_answer => {
+      silent =
+        entries[seat..seat + 2].filter(member => member.answer is none).map(member => member.name)
+      "no answer from {silent.join(" or ")}. No points."
+    }
+    :same_thing => "the very same thing! No points."
+    :blocked(category) => {
+      rivals = scoring.intruders(tree, answers, seat, category).map(other => entries[other].name)
+      "met in {tree.name(category)}, but {rivals.join(", ")} got in too. No points."
+    }
+    :scored(category, kinship) => "{kinship.title}, alone in {tree.name(category)}. {kinship.points.with_noun("point", "points")} each!"
+  }
 }

@@ -32,6 +32,14 @@ expect results_of(["lemon", "melon", "cherry", "grape", "eggplant", "aubergine",
   """
 
 expect results_of(["-", "-", "-"]) == "foods\n\np0 + p1: no answer from p0 or p1. No points."
+expect results_of(["lemon", "-", "pita"]).ends_with("\np0 + p1: no answer from p1. No points.")
+
+expect results_of(["lemon", "grape", "pita"])
+  .ends_with("\np0 + p1: close cousins, alone in fruits. 2 points each!")
+
+expect results_of(["lemon", "pita", "-"])
+  .ends_with("\np0 + p1: distant cousins, alone in foods. 1 point each!")
+
 expect lineup(["ann", "bo", "cy"]) == "ann + bo  vs  cy"
 
 expect task(pantry(), Challenge { branch: 1, restriction: :lacks('e') }) == """
