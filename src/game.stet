@@ -52,6 +52,31 @@ pub type Game {
   round_number: Int = 0,
   last_branch: Node? = none,
 }
+  claim are_distinct(@players.map(player => player.name))
+  claim if @phase is :playing(round) {
+    are_distinct(round.names()) and is_seated(@players, round)
+  } else {
+    every player in @players { player.status is not :playing(_) }
+  }
+
+spec fn are_distinct(names: [Text]) -> Bool {
+  every later in 0..names.size {
+    every earlier in 0..later {
+      unicode.name_key(names[earlier]) != unicode.name_key(names[later])
+    }
+  }
+}
+
+// A player's seat has their own name on it, and the round waits only for players who are here.
+spec fn is_seated(players: [Player], round: Round) -> Bool {
+  every player in players {
+    if player.status is :playing(seat) { round.names().get(seat) == player.name }
+  }
+    and every seat in 0..round.names().size {
+      round.is_settled(seat)
+        or any player in players { player.status is :playing(held) and held == seat }
+    }
+}
 
 // Returns none if no round could be won with this tree.
 pub fn Game.new(take tree: Tree, round_time: Duration, seed: u64) -> Game? {
@@ -187,6 +212,8 @@ fn Game.get_ready(edit self, name: Str) -> List<Notice> {
 fn Game.ready_count(self) -> Int { @players.count(player => player.status is :ready) }
 
 fn Game.advance_lobby(edit self, now: MonotonicTime) -> List<Notice> {
+  proved require @phase is not :playing(_)
+
   if @ready_count() < min_players {
     was_starting = replace(edit @phase, :gathering) is :starting(_)
     return if was_starting { [:to_all("Too few players are ready now.")] } else { [] }
@@ -202,8 +229,11 @@ fn Game.advance_lobby(edit self, now: MonotonicTime) -> List<Notice> {
 }
 
 fn Game.start_round(edit self, now: MonotonicTime) -> List<Notice> {
+  proved require @phase is not :playing(_)
+
   @round_number += 1
-  names = @seat_players()
+  names = draw_lineup(@players, edit @rng)
+  seat_players(edit @players, names, @round_number)
   challenge = @deck.draw(names.size, @last_branch, edit @rng)
   @phase = :playing(Round.new(@tree, challenge, names, now + @round_time))
   @reminders = reminders_for(@round_time, now)
@@ -217,22 +247,43 @@ fn Game.start_round(edit self, now: MonotonicTime) -> List<Notice> {
   notices
 }
 
-// Gives a seat to each player who is ready, and returns their names in the order of the seats.
-fn Game.seat_players(edit self) -> List<Text> {
-  var entrants = @players.filter(player => player.status is :ready).map(player => Entrant {
+// Returns the names of the players who are ready, in the order of their seats.
+fn draw_lineup(players: [Player], edit rng: random.Rng) -> List<Text> {
+  proved require are_distinct(players.map(player => player.name))
+  claim are_distinct(result)
+  claim every player in players { result.has(player.name) == (player.status is :ready) }
+  claim every name in result { players.any(player => player.name == name) }
+
+  var entrants = players.filter(player => player.status is :ready).map(player => Entrant {
     name: player.name,
     wanted_partner: player.wanted_partner,
     last_round_alone: player.last_round_alone,
   })
 
-  pairing.arrange(edit entrants, edit @rng)
-  for seat, entrant in entrants {
-    edit player = @player(entrant.name)
-    player.status = :playing(seat)
-    if scoring.partner_of(seat) >= entrants.size { player.last_round_alone = @round_number }
+  pairing.arrange(edit entrants, edit rng)
+  entrants.map(entrant => entrant.name)
+}
+
+fn seat_players(edit players: List<Player>, lineup: [Text], round_number: Int) {
+  claim players.size == old players.size
+  claim every index, was in old players {
+    if lineup.find(was.name) is some(seat) {
+      is_alone = lineup.size % 2 == 1 and seat == lineup.size - 1
+      players[index] == Player {
+        ..was,
+        status: :playing(seat),
+        last_round_alone: if is_alone { round_number } else { was.last_round_alone },
+      }
+    } else {
+      players[index] == was
+    }
   }
 
-  entrants.map(entrant => entrant.name)
+  for edit player in players {
+    seat = lineup.find(player.name) else continue
+    player.status = :playing(seat)
+    if scoring.partner_of(seat) >= lineup.size { player.last_round_alone = round_number }
+  }
 }
 
 // Takes a player's answer, or with none, their pass, and returns the reply. The others aren't told
