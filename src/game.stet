@@ -58,6 +58,10 @@ pub type Game {
   } else {
     every player in @players { player.status is not :playing(_) }
   }
+  // Scores change only when a round ends.
+  claim every pub method {
+    identical(@scores, old @scores) or (old @phase is :playing(_) and @phase is :gathering)
+  }
 
 spec fn are_distinct(names: [Text]) -> Bool {
   every later in 0..names.size {
@@ -311,38 +315,118 @@ fn reminders_for(round_time: Duration, start: MonotonicTime) -> List<Reminder> {
 }
 
 fn Game.advance_round(edit self, now: MonotonicTime) -> List<Notice> {
+  // At the reveal, everyone is sent the verdicts on the round's own answers, and each score goes up
+  // by just what those earned.
+  claim if old @phase is :playing(round) and round.disclose(now) is some(entries) {
+    @phase is :gathering
+      and result.first() is some(:to_all(text))
+      and text.ends_with("{wording.results(@tree, round.challenge.branch, entries)}\n")
+  }
+
+  claim if old @phase is :playing(round) and round.disclose(now) is some(entries) {
+    every player in @players {
+      score_in(@scores, player.name)
+        == score_in(old @scores, player.name)
+          + earned(entries, points_by_seat(@tree, entries), player.name)
+    }
+  }
+
+  claim if old @phase is :playing(round) and round.disclose(now) is none {
+    identical(self, Game { ..old self, reminders: @reminders })
+  }
+
   if @round().disclose(now) is some(entries) { return @finish_round(entries) }
   is_due = @reminders.first() is some(reminder) and reminder.due <= now
   if is_due { [:to_all(@reminders.remove(0).text)] } else { [] }
 }
 
+// The points of the seat with this name, or 0 if there's none.
+spec fn earned(entries: [Entry], points: [Size], name: Str) -> Int {
+  seat = entries.find_where(entry => unicode.name_key(entry.name) == unicode.name_key(name))
+    else return 0
+  points.get(seat) else 0
+}
+
 fn Game.finish_round(edit self, entries: [Entry]) -> List<Notice> {
+  proved require are_distinct(entries.map(entry => entry.name))
+  claim every player in @players {
+    score_in(@scores, player.name)
+      == score_in(old @scores, player.name)
+        + earned(entries, points_by_seat(@tree, entries), player.name)
+  }
+
   results = wording.results(@tree, @round().challenge.branch, entries)
-  @award_points(entries)
   for edit player in @players { player.status = :watching }
   @phase = :gathering
+  points = points_by_seat(@tree, entries)
+  award_points(edit @scores, entries, points)
+  prove every player in @players {
+    score_in(@scores, player.name)
+      == score_in(old @scores, player.name) + earned(entries, points, player.name)
+  }
+
+  forget_old_scores(edit @scores, @players)
+  prove every player in @players {
+    score_in(@scores, player.name)
+      == score_in(old @scores, player.name) + earned(entries, points, player.name)
+  }
+
   [
     :to_all("\n=== The family tree ===\n{results}\n"),
     :to_all("=== Scores ===\n{@scoreboard()}\nType /ready for the next round."),
   ]
 }
 
-fn Game.award_points(edit self, entries: [Entry]) {
+fn points_by_seat(tree: Tree, entries: [Entry]) -> List<Size> {
+  claim result.size == entries.size
+  claim every seat, points in result { points == scoring.points(tree, things_named(entries), seat) }
+
   answers = things_named(entries)
-  for seat, entry in entries {
-    points = scoring.points(@tree, answers, seat)
-    if points > 0 {
-      @scores.get_or_insert(unicode.name_key(entry.name), 0) += points
-    }
+  List.filled_by(entries.size, seat => scoring.points(tree, answers, seat))
+}
+
+fn award_points(edit scores: Map<Text, Int>, entries: [Entry], points: [Size]) {
+  proved require are_distinct(entries.map(entry => entry.name))
+  claim every name: Text {
+    score_in(scores, name) == score_in(old scores, name) + earned(entries, points, name)
   }
 
-  if @scores.size > max_scores {
-    present = Set.of(@players.map(player => unicode.name_key(player.name)))
-    @scores.retain((key, _) => present.has(key))
+  for seat, entry in entries {
+    invariant every name: Text {
+      score_in(scores, name) == score_in(old scores, name) + earned(entries[..seat], points, name)
+    }
+
+    prove every other in 0..seat {
+      unicode.name_key(entries[other].name) != unicode.name_key(entry.name)
+    }
+
+    if points[seat] > 0 {
+      scores.get_or_insert(unicode.name_key(entry.name), 0) += points[seat]
+    }
   }
 }
 
-fn Game.score(self, name: Str) -> Int { @scores.get(unicode.name_key(name)) else 0 }
+fn forget_old_scores(edit scores: Map<Text, Int>, players: [Player]) {
+  claim if old scores.size <= 500 { identical(scores, old scores) }
+  claim every player in players {
+    score_in(scores, player.name) == score_in(old scores, player.name)
+  }
+
+  if scores.size > max_scores {
+    present = Set.of(players.map(player => unicode.name_key(player.name)))
+    scores.retain((key, _) => present.has(key))
+  }
+}
+
+fn Game.score(self, name: Str) -> Int {
+  claim result == score_in(@scores, name)
+
+  @scores.get(unicode.name_key(name)) else 0
+}
+
+spec fn score_in(scores: Map<Text, Int>, name: Str) -> Int {
+  scores.get(unicode.name_key(name)) else 0
+}
 
 fn Game.scoreboard(self) -> Text {
   var rows = List<List<Text>>()

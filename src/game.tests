@@ -156,6 +156,19 @@ test "only the scores of players who have left are ever forgotten" {
   expect game.scores.size == 4 and game.score("ann") == 8
 }
 
+test "the points go to the seats' names, even that of a player who left before the reveal" {
+  var game = two_pairs()
+  for number in 0..498 { game.scores["gone{number}"] = 1 }
+  game.say("cy", "ab3")
+  _ = game.leave("cy", at(0s))
+  for name in ["ann", "bo"] { game.say(name, "ab1") }
+  [:to_all(results), :to_all(scores)] = game.say("di", "ab4")[1..] else panic("no reveal")
+  expect results.lines()
+    .any(line => line.contains("cy") and line.contains("di") and line.ends_with("3 points each!"))
+  expect scores == "=== Scores ===\ndi   3\nann  0\nbo   0\nType /ready for the next round."
+  expect game.score("cy") == 3 and game.scores.size == 500
+}
+
 type Who = u8 where it < 5
 type Step = come_or_go(Who) | type_line(Who, pick: u8) | all_ready | wait(seconds: u8)
 
