@@ -1,4 +1,6 @@
 // The table that everyone plays at. Each method takes an event and returns what to tell whom.
+part secrecy
+
 import random
 import unicode
 import ./challenge { Deck }
@@ -110,6 +112,11 @@ fn Game.player(self, name: Str) -> edit Player {
   @players.first_where(player => player.name == name) else panic("only players who have joined act")
 }
 
+spec fn Game.seat_of(self, name: Str) -> Size? {
+  player = try @players.first_where(player => player.name == name)
+  if player.status is :playing(seat) { seat } else { none }
+}
+
 fn Game.round(self) -> edit Round {
   :playing(round) = edit @phase else panic("players have seats only during a round")
   round
@@ -126,6 +133,19 @@ pub fn Game.join(edit self, name: Str) -> List<Notice> fails JoinRefusal {
 }
 
 pub fn Game.leave(edit self, name: Str, now: MonotonicTime) -> List<Notice> {
+  claim if old @phase is :playing(before) and @phase is :playing(after) {
+    identical(self, Game { ..old self, players: @players, phase: @phase, reminders: @reminders })
+      and @players == (old @players).filter(player => player.name != name)
+      and result.first() is some(:to_all(text))
+      and text == "{name} left."
+      and only_reminds(old @reminders, now, result[1..], @reminders)
+      and if (old self).seat_of(name) is some(own) {
+        after.has_abandoned(own, before)
+      } else {
+        identical(after, before)
+      }
+  }
+
   if @player(name).status is :playing(seat) { @round().abandon(seat) }
   @players.retain(player => player.name != name)
   [Notice.to_all("{name} left.")] + @advance(now)
@@ -171,7 +191,26 @@ pub fn Game.alarm(self) -> MonotonicTime? {
 
 // Starts a round, ends it or reminds its players of the time, if that's due.
 pub fn Game.advance(edit self, now: MonotonicTime) -> List<Notice> {
+  claim if old @phase is :playing(_) and @phase is :playing(_) {
+    identical(self, Game { ..old self, reminders: @reminders })
+      and only_reminds(old @reminders, now, result, @reminders)
+  }
+
   if @phase is :playing(_) { @advance_round(now) } else { @advance_lobby(now) }
+}
+
+// Whether the notices are just the next reminder, if that's due, and `left` has the rest.
+spec fn only_reminds(
+  reminders: [Reminder],
+  now: MonotonicTime,
+  notices: [Notice],
+  left: [Reminder],
+) -> Bool {
+  if reminders.first() is some(next) and next.due <= now {
+    notices == [:to_all(next.text)] and left == reminders[1..]
+  } else {
+    notices.is_empty() and left == reminders
+  }
 }
 
 fn Game.choose_partner(edit self, name: Str, typed: Str) -> List<Notice> {
@@ -294,6 +333,13 @@ fn seat_players(edit players: List<Player>, lineup: [Text], round_number: Int) {
 // who is done: if a round went on after they all were, they'd know that it was waiting on a
 // question.
 fn Game.play(edit self, name: Str, typed: Str?, now: MonotonicTime) -> Text {
+  claim identical(self, Game { ..old self, phase: @phase })
+  claim if old @phase is :playing(before) and (old self).seat_of(name) is some(own) {
+    @phase is :playing(after) and after.differs_only_at(own, before)
+  } else {
+    identical(@phase, old @phase)
+  }
+
   :playing(seat) = @player(name).status else return "You aren't in a round. /help says how to play."
   receipt = match typed {
     some(text) => @round().submit(seat, text, now)

@@ -156,11 +156,16 @@ pub fn Round.pass(edit self, seat: Size, now: MonotonicTime) -> Receipt {
 // Stops waiting for a player who has left. Any answer stands, since their partner relies on it.
 pub fn Round.abandon(edit self, seat: Size) {
   require seat < @seats.size
-  claim @differs_only_at(seat, old self)
-  claim @is_settled(seat) and @seats[seat].answer == (old @seats)[seat].answer
+  claim @has_abandoned(seat, old self)
 
   @seats[seat].options = Frozen.of([])
   @seats[seat].is_done = true
+}
+
+pub spec fn Round.has_abandoned(self, seat: Int, before: Round) -> Bool {
+  @differs_only_at(seat, before)
+    and @is_settled(seat)
+    and @seats[seat].answer == before.seats[seat].answer
 }
 
 // When the round ends, unless everyone is done before that.
