@@ -34,7 +34,17 @@ fn Hub.deliver(edit self, edit tx: Tx, notices: [Notice]) {
   }
 }
 
+spec fn lines_for(name: Str, notices: [Notice]) -> [u8] {
+  notices.flat_map(notice => match notice {
+    :to_all(text) => "{text}\n".bytes
+    :to(receiver, text) => if receiver == name { "{text}\n".bytes } else { [] }
+  })
+}
+
 fn text_for(name: Str, notices: [Notice]) -> Text {
+  // A player gets each notice that's for them or for everyone, in order, and no other.
+  claim result == lines_for(name, notices)
+
   var lines = ""
   for notice in notices {
     match notice {

@@ -164,6 +164,24 @@ test "players who answer at once get one reveal, with every answer" with scenari
   })
 }
 
+test "questions, answers and a departure at once reach only their own players" with scenarios {
+  with_small_tree(() => {
+    names: List<Str> = ["ann", "bo", "cy", "di"]
+    join_all(names)
+    start_round(names)
+    join_all(["ed"])
+    lines: List<Str> = ["aaab", "ab1", "ab4", "/quit"]
+    heard = simulate(only: [], () => tasks.map_index(4, i => say(names[i], lines[i])))
+    expect heard.map(text => text.contains("Did you mean")) == [true, false, false, false]
+    expect heard.map(text => text.contains("ab1")) == [false, true, false, false]
+    expect heard.map(text => text.contains("ab4")) == [false, false, true, false]
+    expect hear("ed") == "di left.\n"
+
+    close("ann")
+    expect hear("ed").starts_with("ann left.\n\n=== The family tree ===")
+  })
+}
+
 test "a question that is never answered holds up the reveal for 20 seconds" with scenarios {
   with_small_tree(() => {
     join_all(["ann", "bo", "cy"])
