@@ -60,6 +60,9 @@ pub type Game {
   } else {
     every player in @players { player.status is not :playing(_) }
   }
+  claim if @phase is :playing(round) {
+    identical(round.tree, @tree) and every reminder in @reminders { reminder.due <= round.time_up }
+  }
   // Scores change only when a round ends.
   claim every pub method {
     identical(@scores, old @scores) or (old @phase is :playing(_) and @phase is :gathering)
@@ -146,6 +149,8 @@ pub fn Game.leave(edit self, name: Str, now: MonotonicTime) -> List<Notice> {
       }
   }
 
+  claim if old @phase is :playing(_) and @phase is :playing(round) { round.is_waiting(now) }
+
   if @player(name).status is :playing(seat) { @round().abandon(seat) }
   @players.retain(player => player.name != name)
   [Notice.to_all("{name} left.")] + @advance(now)
@@ -163,6 +168,8 @@ pub fn Game.obey(edit self, name: Str, order: Command, now: MonotonicTime) -> Li
       }
     }
   }
+
+  claim if old @phase is :playing(_) and @phase is :playing(round) { round.is_waiting(now) }
 
   notices: List<Notice> = match order {
     :help => [:to(name, command.help)]
@@ -182,6 +189,9 @@ pub fn Game.obey(edit self, name: Str, order: Command, now: MonotonicTime) -> Li
 
 // When `advance` next has something to do, if no player acts first.
 pub fn Game.alarm(self) -> MonotonicTime? {
+  claim if @phase is :playing(round) { result is some(due) and due <= round.time_up + 20s }
+  claim if @phase is :starting(start) { result == start }
+
   match @phase {
     :gathering => none
     :starting(start) => start
@@ -195,6 +205,8 @@ pub fn Game.advance(edit self, now: MonotonicTime) -> List<Notice> {
     identical(self, Game { ..old self, reminders: @reminders })
       and only_reminds(old @reminders, now, result, @reminders)
   }
+
+  claim if old @phase is :playing(_) and @phase is :playing(round) { round.is_waiting(now) }
 
   if @phase is :playing(_) { @advance_round(now) } else { @advance_lobby(now) }
 }
@@ -257,6 +269,18 @@ fn Game.ready_count(self) -> Int { @players.count(player => player.status is :re
 fn Game.advance_lobby(edit self, now: MonotonicTime) -> List<Notice> {
   proved require @phase is not :playing(_)
 
+  // With three ready, a round starts once everyone is, or after a countdown that nobody can extend.
+  spec ready = (old @players).count(player => player.status is :ready)
+  claim if ready < 3 {
+    @phase is :gathering
+  } else if ready == old @players.size {
+    @phase is :playing(_)
+  } else if old @phase is :starting(due) {
+    if now >= due { @phase is :playing(_) } else { identical(@phase, old @phase) }
+  } else {
+    @phase is :starting(due) and due == now + 20s
+  }
+
   if @ready_count() < min_players {
     was_starting = replace(edit @phase, :gathering) is :starting(_)
     return if was_starting { [:to_all("Too few players are ready now.")] } else { [] }
@@ -273,6 +297,10 @@ fn Game.advance_lobby(edit self, now: MonotonicTime) -> List<Notice> {
 
 fn Game.start_round(edit self, now: MonotonicTime) -> List<Notice> {
   proved require @phase is not :playing(_)
+  claim @phase is :playing(round)
+    and round.time_up == now + @round_time
+    and @last_branch == round.challenge.branch
+    and every player in old @players { round.names().has(player.name) == (player.status is :ready) }
 
   @round_number += 1
   names = draw_lineup(@players, edit @rng)

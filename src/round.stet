@@ -19,7 +19,7 @@ data Seat {
 }
 
 pub type Round {
-  tree: Frozen<Tree>,
+  pub readonly tree: Frozen<Tree>,
   pub readonly challenge: Challenge,
   pub readonly time_up: MonotonicTime,
   seats: List<Seat>,
@@ -171,6 +171,13 @@ pub spec fn Round.has_abandoned(self, seat: Int, before: Round) -> Bool {
 // When the round ends, unless everyone is done before that.
 pub fn Round.deadline(self) -> MonotonicTime {
   if @seats.all(seat => seat.options.is_empty()) { @time_up } else { @time_up + overtime }
+}
+
+// Whether someone still has time to answer, or to say what they meant.
+pub spec fn Round.is_waiting(self, now: MonotonicTime) -> Bool {
+  any seat in @seats {
+    (not seat.is_done and now < @time_up) or (not seat.options.is_empty() and now < @time_up + 20s)
+  }
 }
 
 // Returns every seat's answer, or none if the round isn't over.
