@@ -7,6 +7,14 @@ pub data Entrant { name: Text, wanted_partner: Text? = none, last_round_alone: I
 // partners. Of the rest, the one who was alone longest ago is left out, and the others are drawn.
 pub fn arrange(edit entrants: List<Entrant>, edit rng: random.Rng) {
   claim is_permutation(entrants, old entrants)
+  claim if entrants.size % 2 == 1 and entrants.last() is some(odd_one) {
+    every other in old entrants {
+      if not has_chosen_partner(other, old entrants) {
+        not has_chosen_partner(odd_one, old entrants)
+          and odd_one.last_round_alone <= other.last_round_alone
+      }
+    }
+  }
 
   everyone = copy entrants
   rng.shuffle(edit entrants)
@@ -16,6 +24,12 @@ pub fn arrange(edit entrants: List<Entrant>, edit rng: random.Rng) {
       entrant => (is_matched(entrant, everyone), entrant.last_round_alone)
     ) else panic("an odd number of entrants is at least one")
     entrants.swap(alone, entrants.size - 1)
+  }
+}
+
+spec fn has_chosen_partner(entrant: Entrant, everyone: [Entrant]) -> Bool {
+  entrant.wanted_partner is some(wanted) and wanted != entrant.name and any other in everyone {
+    other.name == wanted and other.wanted_partner == entrant.name
   }
 }
 

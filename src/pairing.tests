@@ -1,3 +1,15 @@
+fn chosen_pairs_sit_together(entrants: [Entrant]) -> Bool {
+  every seat, one in entrants {
+    every other_seat, other in entrants {
+      if one.wanted_partner == other.name and other.wanted_partner == one.name {
+        seat / 2 == other_seat / 2
+      } else {
+        true
+      }
+    }
+  }
+}
+
 type Wish = u8 where it < 6
 
 test "players who want each other are partners" (wishes: List<Wish?>, seed: u8) {
@@ -8,13 +20,7 @@ test "players who want each other are partners" (wishes: List<Wish?>, seed: u8) 
 
   var rng = random.new(seed)
   arrange(edit entrants, edit rng)
-  for seat, one in entrants {
-    for other_seat, other in entrants {
-      if one.wanted_partner == other.name and other.wanted_partner == one.name {
-        expect seat / 2 == other_seat / 2
-      }
-    }
-  }
+  expect chosen_pairs_sit_together(entrants)
 }
 
 test "players take turns at being the odd one out" (seed: u8) {
@@ -33,4 +39,33 @@ test "players take turns at being the odd one out" (seed: u8) {
 
   expect Set.of(left_out[..5]).size == 5 and Set.of(left_out[5..10]).size == 5
   expect Set.of(left_out[10..]).size == 7
+}
+
+test "a chosen pair sits together, whatever five players wish and whoever was alone last" {
+  var rng = random.new(1)
+
+  // Each digit in base 6 is a player's wish, and p5 isn't playing.
+  for wishes in 0..6.pow(5) {
+    var entrants = List.filled_by(5, i => Entrant {
+      name: "p{i}",
+      wanted_partner: "p{wishes / 6.pow(i) % 6}",
+      last_round_alone: rng.below(3),
+    })
+
+    arrange(edit entrants, edit rng)
+    expect chosen_pairs_sit_together(entrants)
+  }
+}
+
+test "a wish that isn't returned leaves the draw open" {
+  var rng = random.new(1), partners = Set<Text>()
+  for _ in 0..50 {
+    var entrants =
+      List.filled_by(4, i => Entrant { name: "p{i}", wanted_partner: "p{(i + 1) % 4}" })
+    arrange(edit entrants, edit rng)
+    seat = entrants.find_where(entrant => entrant.name == "p0") else panic("p0 has no seat")
+    partners.add(entrants[seat ^ 1].name)
+  }
+
+  expect partners.size == 3
 }
