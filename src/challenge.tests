@@ -56,6 +56,18 @@ test "every built-in challenge has room for two pairs to score" {
   }
 }
 
+test "the built-in restrictions are of all three kinds, and each rules out a quarter of its branch" {
+  tree = tree_file.parse(tree_file.built_in)
+  deck = Deck.of(tree) else panic("no deck")
+  expect deck.cards.any(card => card.challenge.restriction is :starts_with(_))
+  expect deck.cards.any(card => card.challenge.restriction is :has(_))
+  expect deck.cards.any(card => card.challenge.restriction is :lacks(_))
+  for card in deck.cards {
+    everything = allowed_things(tree, Challenge { ..card.challenge, restriction: :lacks('ж') })
+    expect 4 * (everything.size - card.allowed_things) >= everything.size
+  }
+}
+
 test "a drawn challenge is in a new branch, with enough things for the players" {
   tree = tree_file.parse(tree_file.built_in)
   deck = Deck.of(tree) else panic("no deck")

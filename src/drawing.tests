@@ -15,3 +15,12 @@ test "a large category is shown a level at a time" {
   for number in 0..500 { _ = tree.add(node(tree, "citrus"), ["hybrid {number}"]) }
   expect catalog(tree, node(tree, "fruits")) == "fruits: melon\n├─ citrus ...\n└─ berries ..."
 }
+
+test "a category of 500 entries is shown whole, and one of 501 isn't" {
+  var tree = Tree.new(["foods"])
+  citrus = tree.add(root, ["citrus"])
+  while tree.size() < 500 { _ = tree.add(citrus, ["hybrid {tree.size()}"]) }
+  expect catalog(tree, root).ends_with("hybrid 499")
+  _ = tree.add(citrus, ["lime"])
+  expect catalog(tree, root) == "foods\n└─ citrus ..."
+}

@@ -118,6 +118,43 @@ test "no two rounds in a row have the same branch of the built-in tree" {
   expect branches.size == 60
 }
 
+test "each player is told the partner that they're scored with" (seed: u8) {
+  names: List<Str> = ["ann", "bo", "cy", "di", "ed", "flo", "gus"]
+  var game = game_of(names, pantry(), seed)
+  for name in names[1..] { game.say(name, "/ready") }
+  announcement = game.say("ann", "/ready")
+  [:to_all(results), ..] = game.advance(at(60s)) else panic("no reveal")
+  verdicts = results.lines().filter(line => line.contains(" + "))
+  expect verdicts.size == 3
+  for line in verdicts {
+    [one, "+", other] = line.cut(':').0.words().list() else panic("not a pair")
+    for (name, partner) in [(one, other), (other, one)] {
+      expect announcement.has(
+        :to(name, "Your partner is {partner}. Get close, but don't name the same thing.")
+      )
+    }
+  }
+}
+
+test "a table holds 100 players, who get the largest branch" {
+  names = List.filled_by(100, i => "p{i}")
+  var game =
+    game_of(names.map(name => name[..]), tree_file.parse(tree_file.built_in), each(1, 2, 3))
+  expect game.join("late") fails :table_full
+  for name in names { game.say(name, "/ready") }
+  expect game.round().challenge.branch == root
+}
+
+test "/help and /who answer just the player who asked" {
+  var game = game_of(["ann", "bo"], pantry())
+  game.say("bo", "/ready")
+  expect game.say("ann", "/help") == [:to("ann", command.help)]
+  expect game.say("ann", "/who") == [:to("ann", "ann  0\nbo   0  ready")]
+}
+
+// A short round has no warning.
+expect reminders_for(15s, at(1h)).map(reminder => reminder.due) == [at(1h + 15s)]
+
 // All that bo hears or can find out while ann types these lines.
 fn overheard(lines: [Str]) -> List<Notice> {
   var game = two_pairs(), heard = List<Notice>()

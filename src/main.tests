@@ -193,7 +193,9 @@ test "a question that is never answered holds up the reveal for 20 seconds" with
       Time is up. Anyone who was asked what they meant has 20 seconds to say.
 
       """
-    wait(3s)
+    expect say("bo", "ab1\n/pass") == "Time is up.\nTime is up.\n"
+    expect say("ann", "ab1").ends_with("You can only type one of the numbers, or /pass.\n")
+    wait(2800ms)
     expect hear("bo").contains("=== The family tree ===\nabab\n\n")
   })
 }

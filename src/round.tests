@@ -1,4 +1,5 @@
 import ./samples { at, pantry }
+import ./tree_file
 
 fn new_round() -> Round {
   challenge = Challenge { branch: 0, restriction: :has('e') }
@@ -51,6 +52,16 @@ test "a question that is asked at the last moment holds up the reveal" {
   expect round.submit(0, each("1", "bell pepper"), at(70s)) is :read(:clear(term))
     and pantry().name(term.node) == "bell pepper"
   expect round.answers(70s) is not none
+}
+
+test "any of a question's options can be picked by its number or its name, even in overtime" {
+  tree = Frozen.of(tree_file.parse("foods\n batter\n bitter\n butter"))
+  var round = Round.new(tree, Challenge { branch: 0, restriction: :has('e') }, ["ann"], at(60s))
+  (number, name) = each(("1", "batter"), ("2", "bitter"), ("3", "butter"))
+  elapsed = each(2s, 79s)
+  _ = round.submit(0, "botter", at(1s))
+  _ = round.submit(0, each(number, name), at(elapsed))
+  expect round.answers(elapsed) == name
 }
 
 test "a number that wasn't offered leaves the question open" {

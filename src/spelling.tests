@@ -1,10 +1,12 @@
 expect key(" Crème-Brûlée ") == "cremebrulee"
 expect key("St. John’s wort") == key("st johns wort")
 expect key("e\u{301}clair") == key("éclair")
+expect key("le\u{ad}mon\u{200b}") == "lemon"
 expect key("C++") != key("C")
 
 expect other_numbers("cherries").has("cherry") and other_numbers("cherry").has("cherries")
 expect other_numbers("tomatoes").has("tomato") and other_numbers("loaf").has("loaves")
+expect other_numbers("knives").has("knife") and other_numbers("knife").has("knives")
 
 // The textbook table of edit distances, with swaps.
 fn distance(a: [Char], b: [Char]) -> Int {
