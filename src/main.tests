@@ -78,6 +78,38 @@ test "a bad line doesn't cost a player their place" with scenarios {
   })
 }
 
+test "a line may have 512 bytes" with scenarios {
+  with_server(() => {
+    join_all(["ann"])
+    expect say("ann", "/who".pad_end(512)) == "ann  0\n"
+    expect say("ann", "/who".pad_end(513)) == "That line is too long.\n"
+  })
+}
+
+test "a client has a minute to give a name, and can then stay quiet for good" with scenarios {
+  with_server(() => {
+    join_all(["ann"])
+    expect hear("shy") == greeting
+    wait(58s)
+    expect hear("shy") == ""
+    wait(3s)
+    expect hear("shy") == "You took too long. Goodbye.\n"
+    wait(2h)
+    expect say("ann", "/who") == "ann  0\n"
+  })
+}
+
+test "a round lasts 90 seconds unless the host says otherwise" with scenarios {
+  with_server(() => {
+    join_all(["ann", "bo", "cy"])
+    start_round(["ann", "bo", "cy"])
+    wait(88s)
+    expect hear("ann") == "15 seconds left.\n"
+    wait(2s)
+    expect hear("ann").contains("The family tree")
+  })
+}
+
 test "a shutdown doesn't wait for an idle player" with scenarios {
   with_server(() => {
     join_all(["ann"])
@@ -235,5 +267,18 @@ test "a player who stops reading is dropped, and delays nobody" with scenarios {
     wait(30s)
     expect hear("ann").contains("The family tree")
     expect hear("deaf").ends_with("You fell too far behind.\n")
+  })
+}
+
+test "a player who leaves their output unread for a minute is dropped" with scenarios {
+  with_server(() => {
+    join_all(["ann", "deaf"])
+
+    // This fills the deaf player's socket, but not their outbox.
+    for _ in 0..4 { _ = say("ann", "/partner deaf\n/partner\n".repeat(500)) }
+    wait(55s)
+    expect not hear("ann").contains("deaf left.")
+    wait(6s)
+    expect hear("ann") == "deaf left.\n"
   })
 }
