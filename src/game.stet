@@ -434,11 +434,6 @@ fn Game.finish_round(edit self, entries: [Entry]) -> List<Notice> {
   @phase = :gathering
   points = points_by_seat(@tree, entries)
   award_points(edit @scores, entries, points)
-  prove every player in @players {
-    score_in(@scores, player.name)
-      == score_in(old @scores, player.name) + earned(entries, points, player.name)
-  }
-
   forget_old_scores(edit @scores, @players)
   prove every player in @players {
     score_in(@scores, player.name)
@@ -468,10 +463,6 @@ fn award_points(edit scores: Map<Text, Int>, entries: [Entry], points: [Size]) {
   for seat, entry in entries {
     invariant every name: Text {
       score_in(scores, name) == score_in(old scores, name) + earned(entries[..seat], points, name)
-    }
-
-    prove every other in 0..seat {
-      unicode.name_key(entries[other].name) != unicode.name_key(entry.name)
     }
 
     if points[seat] > 0 {

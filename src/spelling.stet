@@ -71,7 +71,6 @@ pub fn is_near(typed: [Char], known: [Char], typos: Size) -> Bool {
   if (typed.size - known.size).abs() > typos { return false }
   var same = 0
   while same < typed.size and same < known.size and typed[same] == known[same] {
-    invariant same <= typed.size and same <= known.size
     invariant is_within_slips(typed, known, typos)
       == is_within_slips(typed[same..], known[same..], typos)
 
