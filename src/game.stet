@@ -6,6 +6,7 @@ import unicode
 import ./challenge { Deck }
 import ./command { Command }
 import ./drawing
+import ./lookup
 import ./pairing { Entrant }
 import ./round { Entry, Round, overtime, things_named }
 import ./scoring
@@ -366,6 +367,21 @@ fn Game.play(edit self, name: Str, typed: Str?, now: MonotonicTime) -> Text {
     @phase is :playing(after) and after.differs_only_at(own, before)
   } else {
     identical(@phase, old @phase)
+  }
+
+  // A word that's typed in time becomes its author's answer if it's clear. If it's unclear, any
+  // earlier answer stands, and the round waits.
+  claim if old @phase is :playing(before)
+      and (old self).seat_of(name) is some(own)
+      and typed is some(word)
+      and unicode.trim(word).to_int() is none
+      and now < before.time_up {
+    @phase is :playing(after)
+      and match lookup.interpret(before.tree, before.challenge, lookup.closest(before.tree, word)) {
+        :clear(term) => after.answer_at(own) == term
+        :unclear(_) => after.answer_at(own) == before.answer_at(own) and not after.is_settled(own)
+        :refused(_) => after.answer_at(own) == before.answer_at(own)
+      }
   }
 
   :playing(seat) = @player(name).status else return "You aren't in a round. /help says how to play."

@@ -72,6 +72,8 @@ pub spec fn Round.differs_only_at(self, seat: Int, other: Round) -> Bool {
 
 pub spec fn Round.names(self) -> [Text] { @seats.map(seat => seat.name) }
 
+pub spec fn Round.answer_at(self, seat: Int) -> Term? { (try @seats.get(seat)).answer }
+
 // Whether the round has a seat, and isn't waiting for it.
 pub spec fn Round.is_settled(self, seat: Int) -> Bool {
   @seats.get(seat) is some(found) and found.is_done and found.options.is_empty()

@@ -76,7 +76,10 @@ pub fn commands_tell_nothing(
 ) -> ProofOnly<Bool> fails nothing {
   proved require are_alike_but_for(seat, game, other)
   proved require order is not :answer(_) | :pass
-  claim result
+  claim result by {
+    // This only shortens the search.
+    cases order
+  }
 
   is_same = game.obey(name, order, now) == other.obey(name, order, now)
   proof_only(if both_go_on(game, other) { is_same and are_alike_but_for(seat, game, other) })
