@@ -8,6 +8,7 @@ SPEC.md is silent on these. Each says what the program does today.
 - **Which spelling has to meet the letter restriction?** The name or synonym that the player used, as the tree spells it. "Aubergine" has a B, and "eggplant" doesn't.
 - **How long may an ambiguous spelling hold up the reveal?** Until 20 seconds after the round's time is up. An author who hasn't chosen by then has no answer.
 - **May the others see who has answered?** No: nobody is announced as done, and `/who` says only who is playing. A player who has answered can still be asked about a new answer, so a round that went on with everyone shown as done would give that question away. To show who is done, such a question would have to stop holding up the reveal, against rule 4.
+- **Which matters more, a new branch or a large enough one?** A large enough one. So with the built-in tree, a round of 14 or more players always has all of foods as its branch.
 - **When does a game end?** It doesn't. A server has one table, whose scores run until it stops.
 
 ## Rules that must always hold
