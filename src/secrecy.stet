@@ -63,6 +63,9 @@ pub fn another_answer_tells_nothing(
   claim result
 
   is_same = game.obey(name, order, now) == other.obey(name, order, now)
+
+  // Proving one half first shortens the search.
+  prove if both_go_on(game, other) { is_same }
   proof_only(if both_go_on(game, other) { is_same and are_alike_but_for(seat, game, other) })
 }
 
@@ -76,12 +79,12 @@ pub fn commands_tell_nothing(
 ) -> ProofOnly<Bool> fails nothing {
   proved require are_alike_but_for(seat, game, other)
   proved require order is not :answer(_) | :pass
-  claim result by {
-    // This only shortens the search.
-    cases order
-  }
+  claim result
 
   is_same = game.obey(name, order, now) == other.obey(name, order, now)
+
+  // Proving one half first shortens the search.
+  prove if both_go_on(game, other) { is_same }
   proof_only(if both_go_on(game, other) { is_same and are_alike_but_for(seat, game, other) })
 }
 
