@@ -9,6 +9,12 @@ test "an outline may have comments, tabs, a byte-order mark and CR LF" {
   expect tree.is_thing(node(tree, "cat")) and not tree.is_thing(node(tree, "dogs"))
 }
 
+test "a no-break space indents a line as a space does" {
+  tree = parse("pets\n  birds\n    crow\n  \u{a0}\u{a0}budgie\n  \u{a0}# aside\n  cat")
+  expect tree.ancestors(node(tree, "budgie")) == [root, node(tree, "birds")]
+  expect tree.size() == 5
+}
+
 expect parse("# nothing\n") fails BadTree { line_number: 1, problem: :empty }
 expect parse("a\n b\n\nc") fails BadTree { line_number: 4, problem: :second_root }
 expect parse("a\n    b\n  c") fails BadTree { line_number: 3, problem: :bad_indentation }
