@@ -37,3 +37,38 @@ test "any text is read or refused, without a panic" (lines: List<(u8, Text)>) {
   text = lines.map(((indent, content)) => " ".repeat(indent % 4) + content).join("\n")
   _ = parse(text) catch e { expect 1 <= e.line_number <= max(text.lines().size, 1) }
 }
+
+const blanks: List<Char> = List
+  .filled_by(0x3001, code => code)
+  .filter_map(code => Char.of(u32(code)))
+  .filter(c => c.is_space() and c != '\n')
+
+const invisibles: List<Text> = ["", "\u{ad}", "\u{200b}", "\u{2060}", "\u{feff}"]
+
+// A line of an outline: how far it's indented, by which blank, and what's hidden among the blanks.
+data Row { depth: u8, blank: u8, invisible: u8 }
+
+test "an outline gives the tree that it shows, whatever it's indented with" (
+  rows: List<Row>,
+  usual_blank: u8,
+  is_mixed: Bool,
+) {
+  var outline = "n0", path: List<Node> = [root], expected: List<List<Node>> = [[]]
+  for row in rows {
+    depth = 1 + Int(row.depth) % min(path.size, 5)
+    blank = blanks[Int(if is_mixed { row.blank } else { usual_blank }) % blanks.size]
+    indentation = "{invisibles[Int(row.invisible) % invisibles.size]}{blank}".repeat(depth)
+    outline.add("\n{indentation}n{expected.size}\n{indentation}\n{indentation}# aside")
+    path.truncate(depth)
+    expected.push(path)
+    path.push(expected.size - 1)
+  }
+
+  // Blanks of different kinds needn't line up, but then the host has to be told.
+  tree = parse(outline) catch e {
+    expect is_mixed and e.problem is :bad_indentation
+    return
+  }
+
+  expect List.filled_by(tree.size(), at => tree.ancestors(at)) == expected
+}
