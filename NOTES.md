@@ -34,4 +34,5 @@ SPEC.md is silent on these. Each says what the program does today.
 - A score belongs to a name, so whoever comes back under that name has it, but not its seat in a round. Once over 500 names have scores, those of players who have left are forgotten. Nothing is saved when the server stops.
 - A table holds 100 players, and a line 512 bytes. A client is disconnected if it falls 1 MiB behind, or leaves the server's output unread for a minute.
 - A tree may have 1 MiB, 32 levels and names of 100 bytes. The server doesn't start with one in which no pair could score against a rival.
+- A tree may be indented with any kind of blank. A no-break space counts as a space, and an invisible character as nothing. Other kinds, such as tabs and spaces, never line up with each other.
 - `/tree` shows the round's branch, or between rounds the whole tree. A category with over 500 entries is shown a level at a time.

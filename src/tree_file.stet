@@ -45,17 +45,30 @@ pub fn parse(text: Str) -> Tree fails BadTree {
   tree
 }
 
-data Line { number: Int, indentation: Str, content: Str }
+data Line { number: Int, indentation: Text, content: Str }
 
 fn significant_lines(text: Str) -> List<Line> {
   var lines = List<Line>()
-  for index, line in text.trim_prefix("\u{feff}").lines() {
-    content = line.trim_start()
+  for index, line in text.lines() {
+    (margin, content) =
+      unicode.split_prefix_where(line, c => c.is_space() or unicode.is_default_ignorable(c))
     if content.is_empty() or content.starts_with("#") { continue }
-    lines.push(Line { number: index + 1, indentation: line.trim_suffix(content), content })
+    lines.push(Line { number: index + 1, indentation: as_shown(margin), content })
   }
 
   lines
+}
+
+// On the host's screen, a no-break space looks like any other, and a byte-order mark like nothing.
+fn as_shown(margin: Str) -> Text {
+  var shown = ""
+  for c in margin.chars {
+    if c.is_space() {
+      shown.push_char(if c == '\u{a0}' { ' ' } else { c })
+    }
+  }
+
+  shown
 }
 
 fn Line.error(self, problem: Problem) -> BadTree { BadTree { line_number: @number, problem } }
