@@ -47,6 +47,17 @@ test "a line of punctuation isn't taken for a thing that's named like a plural's
   expect closest(tree, "...").terms.is_empty()
 }
 
+test "a name is found whether its letters are typed whole or in parts" {
+  (whole, in_parts) = each(
+    ("\u{306d}\u{304e}", "\u{306d}\u{304d}\u{3099}"),           // Japanese for a leek
+    ("\u{bc30}", "\u{1107}\u{1162}"),                           // Korean for a pear
+    ("\u{92e}\u{947}\u{95b}", "\u{92e}\u{947}\u{91c}\u{93c}"),  // Hindi for a table
+  )
+  name = each(whole, in_parts)
+  found = closest(tree_file.parse("things\n {name}"), each(whole, in_parts))
+  expect found == Matches { terms: [Term { node: 1, name }] }
+}
+
 test "every name of a built-in thing leads to it" {
   tree = tree_file.parse(tree_file.built_in)
   anything = Challenge { branch: 0, restriction: :lacks('ж') }
