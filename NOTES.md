@@ -25,7 +25,7 @@ SPEC.md is silent on these. Each says what the program does today.
 - If a round runs past its time, the others can tell that someone was asked what they meant, but not what about.
 - An answer stands until a new one is clear, or its author passes. After the time is up, only a player with an open question can act, by picking an option or passing.
 - A rival's answer gets in the way even if that rival can't score, or has left.
-- Spellings ignore case, accents, spaces, hyphens, periods and apostrophes. An exact name comes first, then an English plural or singular, and then the nearest misspelling.
+- Spellings ignore case, accents, spaces, hyphens, periods and apostrophes, and whether a letter is one Unicode character or several. An exact name comes first, then an English plural or singular, and then the nearest misspelling.
 - One slip in a word of five or more letters is corrected. One in a word of three or four, or two in a word of six or more, is put back to its author. A word that isn't in the tree, or that the round rules out, is refused in private, and the player can try again.
 - A name that several things share isn't ambiguous if just one of them is in the branch. Things that the host lists in two categories count as two things.
 - A restriction is to start with a letter, have it or not have it. Where the tree allows, a round has a new branch, room for two pairs to score, and a restriction that rules out at least a quarter of the branch. A larger table gets larger branches.

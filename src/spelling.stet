@@ -3,10 +3,10 @@ import text_search
 import unicode
 
 // Two spellings are the same if their keys are. A key ignores case, accents, spaces and the
-// punctuation that people often leave out.
+// punctuation that people often leave out, and whether a letter is written whole or in parts.
 pub fn key(text: Str) -> Text {
   var kept = ""
-  for c in text_search.fold(text).chars {
+  for c in text_search.fold(unicode.nfc(text)).chars {
     is_ignored = c.is_space() or c is '-' | '.' | '\'' | '’' or unicode.is_default_ignorable(c)
     if not is_ignored { kept.push_char(c) }
   }
