@@ -91,16 +91,32 @@ fn Game.pass_a_round(edit self, names: [Str]) -> List<Notice> {
   notices
 }
 
+fn odd_one_out(notices: [Notice]) -> Text? {
+  for notice in notices {
+    if notice is :to(name, text) and text.starts_with("You're on your own") { return name }
+  }
+
+  none
+}
+
 test "each player is the odd one out in turn" (seed: u8) {
   names: List<Str> = ["ann", "bo", "cy", "di", "ed"]
   var game = game_of(names, pantry(), seed), alone = List<Text>()
   for _ in 0..10 {
-    for notice in game.pass_a_round(names) {
-      if notice is :to(name, text) and text.starts_with("You're on your own") { alone.push(name) }
-    }
+    alone.push(odd_one_out(game.pass_a_round(names)) else panic("nobody was alone"))
   }
 
   expect Set.of(alone).size == 5 and alone[..5] == alone[5..]
+}
+
+test "a player who was just alone isn't alone again for having reconnected" {
+  names: List<Str> = ["ann", "bo", "cy"]
+  var game = game_of(names, pantry())
+  for _ in 0..2 { _ = game.pass_a_round(names) }
+  name = odd_one_out(game.pass_a_round(names)) else panic("nobody was alone")
+  _ = game.leave(name, at(0s))
+  _ = game.join(name)
+  expect odd_one_out(game.pass_a_round(names)) is some(next) and next != name
 }
 
 test "no two rounds in a row have the same branch of the built-in tree" {
