@@ -310,3 +310,32 @@ test "whatever the players do, seats stay distinct and the clock ends the round"
 
   expect game.phase is not :playing(_)
 }
+
+// Before a round, a player leaves if they're here, and may come back at once, perhaps in capitals.
+data Visit { who: Who, comes_back: Bool, in_capitals: Bool }
+
+test "whoever comes and goes, the odd one out is the one who was alone longest ago" (
+  rounds: List<Visit?>,
+  seed: u8,
+) {
+  var game = game_of(some_names.map(name => name[..]), pantry(), seed)
+  var last_alone = Map<Text, Int>()
+  for number, visit in rounds {
+    if visit is some(Visit { who, comes_back, in_capitals }) {
+      name = some_names[who]
+      if game.find_player(name) is some(index) { _ = game.leave(game.players[index].name, at(0s)) }
+
+      if comes_back or game.players.size < 3 {
+        _ = game.join(if in_capitals { name.upper_ascii() } else { name })
+      }
+    }
+
+    present = game.players.map(player => player.name)
+    alone = odd_one_out(game.pass_a_round(present.map(name => name[..])))
+    expect (alone is not none) == (present.size % 2 == 1)
+    key = (alone else continue).lower_ascii()
+    longest_ago = present.map(name => last_alone.get(name.lower_ascii()) else -1).min()
+    expect (last_alone.get(key) else -1) == longest_ago
+    last_alone[key] = number
+  }
+}
