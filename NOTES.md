@@ -29,7 +29,7 @@ SPEC.md is silent on these. Each says what the program does today.
 - One slip in a word of five or more letters is corrected. One in a word of three or four, or two in a word of six or more, is put back to its author. A word that isn't in the tree, or that the round rules out, is refused in private, and the player can try again.
 - A name that several things share isn't ambiguous if just one of them is in the branch. Things that the host lists in two categories count as two things.
 - A restriction is to start with a letter, have it or not have it. Where the tree allows, a round has a new branch, room for two pairs to score, and a restriction that rules out at least a quarter of the branch. A larger table gets larger branches.
-- The odd one out is whoever was alone longest ago, of those with no chosen partner.
+- The odd one out is whoever was alone longest ago, of those with no chosen partner. That goes by name, as a score does, and is forgotten in the same way. Someone who has never been alone comes first.
 - A player's name is up to 20 letters or digits, and is unique apart from case. A client gets five tries, and a minute for each.
 - A score belongs to a name, so whoever comes back under that name has it, but not its seat in a round. Once over 500 names have scores, those of players who have left are forgotten. Nothing is saved when the server stops.
 - A table holds 100 players, and a line 512 bytes. A client is disconnected if it falls 1 MiB behind, or leaves the server's output unread for a minute.

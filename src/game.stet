@@ -16,7 +16,7 @@ import ./wording
 
 const min_players = 3  // A pair and a rival.
 const max_players = 100
-const max_scores = 500  // Past this many, the scores of players who have left are forgotten.
+const max_remembered = 500  // Past this many names, those of players who have left are forgotten.
 const max_name_length = 20
 const countdown = 20s  // How long a round that has enough players waits for the rest.
 const warning_time = 15s
@@ -31,17 +31,15 @@ pub table JoinRefusal | message: Str {
 
 type Status = watching | ready | playing(seat: Size)
 
-data Player {
-  name: Text,
-  status: Status = :watching,
-  last_round_alone: Int = 0,
-  wanted_partner: Text? = none,
-}
+data Player { name: Text, status: Status = :watching, wanted_partner: Text? = none }
 
 type Phase = gathering | starting(at: MonotonicTime) | playing(Round)
 
 // Something to announce if the round is still going at that time.
 data Reminder { due: MonotonicTime, text: Text }
+
+// A number for each name, under the name's key, so that it outlasts a connection.
+type ByName = Map<Text, Int>
 
 pub type Game {
   tree: Frozen<Tree>,
@@ -49,18 +47,15 @@ pub type Game {
   round_time: Duration,
   rng: random.Rng,
   players: List<Player> = [],
-  scores: Map<Text, Int> = Map(),  // By the name's key, so that a score outlasts a connection.
+  scores: ByName = Map(),
+  last_round_alone: ByName = Map(),
   phase: Phase = :gathering,
   reminders: List<Reminder> = [],  // Soonest first.
   round_number: Int = 0,
   last_branch: Node? = none,
 }
   claim are_distinct(@players.map(player => player.name))
-  claim if @phase is :playing(round) {
-    are_distinct(round.names()) and is_seated(@players, round)
-  } else {
-    every player in @players { player.status is not :playing(_) }
-  }
+  claim has_proper_seats(@players, @phase)
   claim if @phase is :playing(round) {
     identical(round.tree, @tree) and every reminder in @reminders { reminder.due <= round.time_up }
   }
@@ -68,12 +63,25 @@ pub type Game {
   claim every pub method {
     identical(@scores, old @scores) or (old @phase is :playing(_) and @phase is :gathering)
   }
+  // Who was alone when changes only when a round starts.
+  claim every pub method {
+    identical(@last_round_alone, old @last_round_alone)
+      or (old @phase is not :playing(_) and @phase is :playing(_))
+  }
 
 spec fn are_distinct(names: [Text]) -> Bool {
   every later in 0..names.size {
     every earlier in 0..later {
       unicode.name_key(names[earlier]) != unicode.name_key(names[later])
     }
+  }
+}
+
+spec fn has_proper_seats(players: [Player], phase: Phase) -> Bool {
+  if phase is :playing(round) {
+    are_distinct(round.names()) and is_seated(players, round)
+  } else {
+    every player in players { player.status is not :playing(_) }
   }
 }
 
@@ -304,8 +312,10 @@ fn Game.start_round(edit self, now: MonotonicTime) -> List<Notice> {
     and every player in old @players { round.names().has(player.name) == (player.status is :ready) }
 
   @round_number += 1
-  names = draw_lineup(@players, edit @rng)
-  seat_players(edit @players, names, @round_number)
+  names = draw_lineup(@players, @last_round_alone, edit @rng)
+  seat_players(edit @players, names)
+  record_odd_one_out(edit @last_round_alone, names, @round_number)
+  forget_old_names(edit @last_round_alone, @players)
   challenge = @deck.draw(names.size, @last_branch, edit @rng)
   @phase = :playing(Round.new(@tree, challenge, names, now + @round_time))
   @reminders = reminders_for(@round_time, now)
@@ -320,7 +330,7 @@ fn Game.start_round(edit self, now: MonotonicTime) -> List<Notice> {
 }
 
 // Returns the names of the players who are ready, in the order of their seats.
-fn draw_lineup(players: [Player], edit rng: random.Rng) -> List<Text> {
+fn draw_lineup(players: [Player], last_round_alone: ByName, edit rng: random.Rng) -> List<Text> {
   proved require are_distinct(players.map(player => player.name))
   claim are_distinct(result)
   claim every player in players { result.has(player.name) == (player.status is :ready) }
@@ -329,23 +339,18 @@ fn draw_lineup(players: [Player], edit rng: random.Rng) -> List<Text> {
   var entrants = players.filter(player => player.status is :ready).map(player => Entrant {
     name: player.name,
     wanted_partner: player.wanted_partner,
-    last_round_alone: player.last_round_alone,
+    last_round_alone: last_round_alone.get(unicode.name_key(player.name)) else 0,
   })
 
   pairing.arrange(edit entrants, edit rng)
   entrants.map(entrant => entrant.name)
 }
 
-fn seat_players(edit players: List<Player>, lineup: [Text], round_number: Int) {
+fn seat_players(edit players: List<Player>, lineup: [Text]) {
   claim players.size == old players.size
   claim every index, was in old players {
     if lineup.find(was.name) is some(seat) {
-      is_alone = lineup.size % 2 == 1 and seat == lineup.size - 1
-      players[index] == Player {
-        ..was,
-        status: :playing(seat),
-        last_round_alone: if is_alone { round_number } else { was.last_round_alone },
-      }
+      players[index] == Player { ..was, status: :playing(seat) }
     } else {
       players[index] == was
     }
@@ -354,7 +359,19 @@ fn seat_players(edit players: List<Player>, lineup: [Text], round_number: Int) {
   for edit player in players {
     seat = lineup.find(player.name) else continue
     player.status = :playing(seat)
-    if scoring.partner_of(seat) >= lineup.size { player.last_round_alone = round_number }
+  }
+}
+
+fn record_odd_one_out(edit last_round_alone: ByName, lineup: [Text], round_number: Int) {
+  claim every name: Text {
+    is_alone =
+      lineup.size % 2 == 1 and unicode.name_key(lineup[lineup.size - 1]) == unicode.name_key(name)
+    number_for(last_round_alone, name)
+      == if is_alone { round_number } else { number_for(old last_round_alone, name) }
+  }
+
+  if lineup.size % 2 == 1 {
+    last_round_alone[unicode.name_key(lineup[lineup.size - 1])] = round_number
   }
 }
 
@@ -415,8 +432,8 @@ fn Game.advance_round(edit self, now: MonotonicTime) -> List<Notice> {
 
   claim if old @phase is :playing(round) and round.disclose(now) is some(entries) {
     every player in @players {
-      score_in(@scores, player.name)
-        == score_in(old @scores, player.name)
+      number_for(@scores, player.name)
+        == number_for(old @scores, player.name)
           + earned(entries, points_by_seat(@tree, entries), player.name)
     }
   }
@@ -440,8 +457,8 @@ spec fn earned(entries: [Entry], points: [Size], name: Str) -> Int {
 fn Game.finish_round(edit self, entries: [Entry]) -> List<Notice> {
   proved require are_distinct(entries.map(entry => entry.name))
   claim every player in @players {
-    score_in(@scores, player.name)
-      == score_in(old @scores, player.name)
+    number_for(@scores, player.name)
+      == number_for(old @scores, player.name)
         + earned(entries, points_by_seat(@tree, entries), player.name)
   }
 
@@ -450,10 +467,10 @@ fn Game.finish_round(edit self, entries: [Entry]) -> List<Notice> {
   @phase = :gathering
   points = points_by_seat(@tree, entries)
   award_points(edit @scores, entries, points)
-  forget_old_scores(edit @scores, @players)
+  forget_old_names(edit @scores, @players)
   prove every player in @players {
-    score_in(@scores, player.name)
-      == score_in(old @scores, player.name) + earned(entries, points, player.name)
+    number_for(@scores, player.name)
+      == number_for(old @scores, player.name) + earned(entries, points, player.name)
   }
 
   [
@@ -470,15 +487,16 @@ fn points_by_seat(tree: Tree, entries: [Entry]) -> List<Size> {
   List.filled_by(entries.size, seat => scoring.points(tree, answers, seat))
 }
 
-fn award_points(edit scores: Map<Text, Int>, entries: [Entry], points: [Size]) {
+fn award_points(edit scores: ByName, entries: [Entry], points: [Size]) {
   proved require are_distinct(entries.map(entry => entry.name))
   claim every name: Text {
-    score_in(scores, name) == score_in(old scores, name) + earned(entries, points, name)
+    number_for(scores, name) == number_for(old scores, name) + earned(entries, points, name)
   }
 
   for seat, entry in entries {
     invariant every name: Text {
-      score_in(scores, name) == score_in(old scores, name) + earned(entries[..seat], points, name)
+      number_for(scores, name)
+        == number_for(old scores, name) + earned(entries[..seat], points, name)
     }
 
     if points[seat] > 0 {
@@ -487,27 +505,25 @@ fn award_points(edit scores: Map<Text, Int>, entries: [Entry], points: [Size]) {
   }
 }
 
-fn forget_old_scores(edit scores: Map<Text, Int>, players: [Player]) {
-  claim if old scores.size <= 500 { identical(scores, old scores) }
+fn forget_old_names(edit numbers: ByName, players: [Player]) {
+  claim if old numbers.size <= 500 { identical(numbers, old numbers) }
   claim every player in players {
-    score_in(scores, player.name) == score_in(old scores, player.name)
+    number_for(numbers, player.name) == number_for(old numbers, player.name)
   }
 
-  if scores.size > max_scores {
+  if numbers.size > max_remembered {
     present = Set.of(players.map(player => unicode.name_key(player.name)))
-    scores.retain((key, _) => present.has(key))
+    numbers.retain((key, _) => present.has(key))
   }
 }
 
 fn Game.score(self, name: Str) -> Int {
-  claim result == score_in(@scores, name)
+  claim result == number_for(@scores, name)
 
   @scores.get(unicode.name_key(name)) else 0
 }
 
-spec fn score_in(scores: Map<Text, Int>, name: Str) -> Int {
-  scores.get(unicode.name_key(name)) else 0
-}
+spec fn number_for(numbers: ByName, name: Str) -> Int { numbers.get(unicode.name_key(name)) else 0 }
 
 fn Game.scoreboard(self) -> Text {
   var rows = List<List<Text>>()

@@ -209,6 +209,16 @@ test "only the scores of players who have left are ever forgotten" {
   expect game.scores.size == 4 and game.score("ann") == 8
 }
 
+test "past 500 names, only the rounds alone of players who have left are forgotten" {
+  names: List<Str> = ["ann", "bo", "cy"]
+  var game = game_of(names, pantry())
+  for number in 0..498 { game.last_round_alone["gone{number}"] = 1 }
+  for _ in 0..2 { _ = game.pass_a_round(names) }
+  expect game.last_round_alone.size == 500
+  _ = game.pass_a_round(names)
+  expect game.last_round_alone.values().sorted() == [1, 2, 3]
+}
+
 test "the points go to the seats' names, even that of a player who left before the reveal" {
   var game = two_pairs()
   for number in 0..498 { game.scores["gone{number}"] = 1 }
