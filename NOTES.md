@@ -6,8 +6,14 @@ SPEC.md is silent on these. Each says what the program does today.
 - **How many points does a pair get?** Closer cousins get more: 3, 2 or 1 for each partner. Landing between a pair earns nothing, since the spec gives points only to pairs.
 - **Who are partners?** Two players who choose each other. The rest are drawn for each round, and an odd one out plays as everyone's rival. So a round needs three players.
 - **Which spelling has to meet the letter restriction?** The name or synonym that the player used, as the tree spells it. "Aubergine" has a B, and "eggplant" doesn't.
-- **How long may an ambiguous spelling hold up the reveal?** Until 20 seconds after the round's time is up. An author who hasn't chosen by then has no answer.
+- **How long may an ambiguous spelling hold up the reveal?** Until 20 seconds after the round's time is up. An author who hasn't chosen by then keeps their earlier answer, if they gave one. To keep it once the time is up, they have to wait out those seconds, since `/pass` withdraws it.
 - **May the others see who has answered?** No: nobody is announced as done, and `/who` says only who is playing. A player who has answered can still be asked about a new answer, so a round that went on with everyone shown as done would give that question away. To show who is done, such a question would have to stop holding up the reveal, against rule 4.
+- **Should a round end as soon as everyone is done?** It does. So players who know that they're all done can tell that someone else isn't, which bends rule 1. And the last to answer can't undo a correction, as of "batter" to butter. Running every round to its time would mend both.
+- **Should a slip in a plural be corrected?** Slips are counted from names as the tree spells them. So "strawberies" is refused, and "crebs" is taken as cress without asking about crab. Counting from plurals too would find those, and would put more words back to their authors.
+- **Is a thing that the host lists in two categories one thing?** It's two, since the server can't tell it from two things that share a name. So partners who both type "tomato", and pick one each, can score.
+- **What if only an accent or a period tells two things apart?** They share a name, as Vietnamese "dưa" and "dừa" do, or "1.5" and "15". A player who types either is asked which, and the server doesn't start if they're the first names of two things in one category.
+- **Does choosing a partner outlast the partner's connection?** Yes. Whoever next has that name, in the same case, only has to agree, and isn't told of the wish.
+- **Which challenges suit a small tree?** If any has both room for two pairs to score and a restriction that rules out a quarter of its branch, only those are used, however few. Otherwise any that one pair could win is used. So with README.md's animals, most rounds have room for one pair, though a restriction that ruled out nothing would leave room for two.
 - **Which matters more, a new branch or a large enough one?** A large enough one. So with the built-in tree, a round of 14 or more players always has all of foods as its branch.
 - **When does a game end?** It doesn't. A server has one table, whose scores run until it stops.
 
@@ -27,12 +33,12 @@ SPEC.md is silent on these. Each says what the program does today.
 - A rival's answer gets in the way even if that rival can't score, or has left.
 - Spellings ignore case, accents, spaces, hyphens, periods and apostrophes, and whether a letter is one Unicode character or several. An exact name comes first, then an English plural or singular, and then the nearest misspelling.
 - One slip in a word of five or more letters is corrected. One in a word of three or four, or two in a word of six or more, is put back to its author. A word that isn't in the tree, or that the round rules out, is refused in private, and the player can try again.
-- A name that several things share isn't ambiguous if just one of them is in the branch. Things that the host lists in two categories count as two things.
-- A restriction is to start with a letter, have it or not have it. Where the tree allows, a round has a new branch, room for two pairs to score, and a restriction that rules out at least a quarter of the branch. A larger table gets larger branches.
+- A name that several things share isn't ambiguous if just one of them is in the branch.
+- A restriction is to start with a letter, have it or not have it. Where the tree's challenges allow, a round has a new branch. A larger table gets larger branches.
 - The odd one out is whoever was alone longest ago, of those with no chosen partner. That goes by name, as a score does, and is forgotten in the same way. Someone who has never been alone comes first.
 - A player's name is up to 20 letters or digits, and is unique apart from case. A client gets five tries, and a minute for each.
 - A score belongs to a name, so whoever comes back under that name has it, but not its seat in a round. Once over 500 names have scores, those of players who have left are forgotten. Nothing is saved when the server stops.
 - A table holds 100 players, and a line 512 bytes. A client is disconnected if it falls 1 MiB behind, or leaves the server's output unread for a minute.
-- A tree may have 1 MiB, 32 levels and names of 100 bytes. The server doesn't start with one in which no pair could score against a rival.
+- A tree may have 1 MiB, 32 levels and names of 100 bytes. The server doesn't start with one in which no letter restriction would let a pair score against a rival, such as one with no letters.
 - A tree may be indented with any kind of blank. A no-break space counts as a space, and an invisible character as nothing. Other kinds, such as tabs and spaces, never line up with each other.
 - `/tree` shows the round's branch, or between rounds the whole tree. A category with over 500 entries is shown a level at a time.
