@@ -19,7 +19,8 @@ data Options is cli.Cli {
 
 type RoundSeconds = Int where 1 <= it <= 86_400
 
-// The exit code is 2 for a bad option or tree, and 1 for any other failure.
+// The exit code is 2 for a bad option or outline, and 1 for any other failure, such as a tree file
+// that's missing, too large or not UTF-8.
 fn main() {
   Options { listen: address, tree: file, seconds } = cli.read<Options>("close-cousins")
   seed = Random.bytes(8).load_le64(0)
