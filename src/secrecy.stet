@@ -62,12 +62,7 @@ pub fn another_answer_tells_nothing(
   proved require order is :answer(_) | :pass and game.seat_of(name) != seat
   claim result
 
-  // This claim of Game's is quick to prove straight after each call, and slow at the end.
-  notices = game.obey(name, order, now)
-  prove has_proper_seats(game.players, game.phase)
-  other_notices = other.obey(name, order, now)
-  prove has_proper_seats(other.players, other.phase)
-  is_same = notices == other_notices
+  is_same = game.obey(name, order, now) == other.obey(name, order, now)
 
   // Proving one half first shortens the search.
   prove if both_go_on(game, other) { is_same }
