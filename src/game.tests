@@ -1,3 +1,4 @@
+import ./challenge { Challenge }
 import ./samples { at, pantry, syllables_outline }
 import ./tree_file
 
@@ -26,6 +27,18 @@ fn two_pairs() -> Game {
     game.say(name, "/ready")
   }
 
+  game
+}
+
+// Starts a round of the whole tree, in which ann and bo play cy, and the name must have this
+// letter.
+fn round_of(outline: Str, letter: Char) -> Game {
+  var game = game_of(["ann", "bo", "cy"], tree_file.parse(outline))
+  names: List<Text> = ["ann", "bo", "cy"]
+  for name in names { game.say(name, "/ready") }
+  seat_players(edit game.players, names)
+  challenge = Challenge { branch: root, restriction: :has(letter) }
+  game.phase = :playing(Round.new(game.tree, challenge, names, at(60s)))
   game
 }
 
@@ -348,4 +361,28 @@ test "whoever comes and goes, the odd one out is the one who was alone longest a
     expect (last_alone.get(key) else -1) == longest_ago
     last_alone[key] = number
   }
+}
+
+test "a slip in a plural is put back to its author, beside a name that is as near" {
+  var game = round_of(tree_file.built_in, 'r')
+  question = """
+    Did you mean:
+      1. watercress ("cress"), in foods > vegetables > greens > leaves
+      2. crab, in foods > animal foods > seafood > shellfish
+    Type its number, or another answer. Only you can see this.
+    """
+  expect game.say("ann", "crebs") == [:to("ann", question)]
+  expect game.say("ann", "2") is [:to("ann", reply)] and reply.starts_with("Your answer is crab,")
+}
+
+test "a slip in a plural is no answer until it's picked" {
+  (typed, meant) =
+    each(("strawberies", "strawberry"), ("strawbaries", "strawberry"), ("fries", "brie"))
+  is_picked = each(false, true)
+  var game = round_of(tree_file.built_in, 'r')
+  game.say("ann", typed)
+  if is_picked { game.say("ann", "1") }
+  [:to_all(results), ..] = game.advance(at(80s)) else panic("no reveal")
+  expect results.count("<-") == if is_picked { 1 } else { 0 }
+  expect results.contains("{meant}  <- ann") == is_picked
 }

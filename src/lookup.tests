@@ -72,3 +72,25 @@ test "every name of a built-in thing leads to it" {
     }
   }
 }
+
+// Reads a word in a round of the built-in tree where the name must have the letter R.
+fn read_built_in(branch: Str, typed: Str) -> Text {
+  tree = tree_file.parse(tree_file.built_in)
+  challenge = Challenge { branch: node(tree, branch), restriction: :has('r') }
+  match interpret(tree, challenge, closest(tree, typed)) {
+    :clear(found) => "takes {found.name}"
+    :unclear(options) => "asks {options.map(option => option.name).join(", ")}"
+    :refused(_) => "refuses"
+  }
+}
+
+test read_built_in {
+  "foods", "crebs"       => "asks cress, crab"
+  "foods", "strawberies" => "asks strawberry"
+  "foods", "strawbaries" => "asks strawberry"
+  "foods", "fries"       => "asks brie"
+  "foods", "crabs"       => "takes crab"
+  "foods", "strawbery"   => "takes strawberry"
+  "seafood", "crebs"     => "asks crab"
+  "greens", "crebs"      => "takes cress"
+}
