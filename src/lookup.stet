@@ -32,15 +32,15 @@ pub spec fn likeness(typed: Str, known: Str) -> Likeness {
   letters = typed.char_list()
   if typed == known { return :exact }
   if spelling.is_other_number(typed, known) { return :plural_or_singular }
-  if letters.size >= 3 and spelling.is_within_slips(letters, known.char_list(), 1) {
-    return :one_slip
-  }
-
-  if letters.size >= 6 and spelling.is_within_slips(letters, known.char_list(), 2) {
-    return :two_slips
-  }
-
+  if letters.size >= 3 and is_near_a_form(letters, known, 1) { return :one_slip }
+  if letters.size >= 6 and is_near_a_form(letters, known, 2) { return :two_slips }
   :unlike
+}
+
+// A name is as near as its nearest form: itself, its plural or its singular.
+spec fn is_near_a_form(typed: [Char], known: Str, slips: Int) -> Bool {
+  spelling.is_within_slips(typed, known.char_list(), slips)
+    or spelling.is_within_slips_of_other_number(typed, known, slips)
 }
 
 // Whether a key is like the typed one, and no other in the tree is more so.
@@ -189,6 +189,19 @@ pub fn interpret(tree: Tree, challenge: Challenge, matches: Matches) -> Reading 
 
   is_clear = not matches.is_guess and in_branch.all(term => term.node == first.node)
   if is_clear { :clear(first) } else { :unclear(one_for_each_thing(allowed)) }
+}
+
+// The server never picks for a player if another thing in the branch is as like what they typed.
+pub proof fn a_tie_is_never_picked(tree: Tree, challenge: Challenge, typed: Str, other: Term) {
+  require other.node < tree.size() and tree.names_of(other.node).has(other.name)
+
+  spec word = spelling.key(typed)
+  claim if interpret(tree, challenge, closest(tree, typed)) is :clear(picked)
+      and other.node != picked.node
+      and tree.is_thing(other.node)
+      and tree.is_within(other.node, challenge.branch) {
+    Int(likeness(word, spelling.key(picked.name))) < Int(likeness(word, spelling.key(other.name)))
+  }
 }
 
 spec fn is_one_for_each_thing(kept: [Term], terms: [Term]) -> Bool {

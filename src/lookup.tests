@@ -1,5 +1,5 @@
 import ./challenge { Restriction }
-import ./samples { node, pantry }
+import ./samples { distance, node, pantry }
 import ./tree_file
 
 fn read_in(branch: Str, restriction: Restriction, typed: Str) -> Reading {
@@ -93,4 +93,74 @@ test read_built_in {
   "foods", "strawbery"   => "takes strawberry"
   "seafood", "crebs"     => "asks crab"
   "greens", "crebs"      => "takes cress"
+}
+
+// Every word that's accepted for a name when it's spelled right, apart from the name.
+fn plurals_and_singulars(name: Str) -> List<Text> {
+  var forms = List<Text>()
+  for (one, many) in [("", "s"), ("", "es"), ("y", "ies"), ("f", "ves"), ("fe", "ves")] {
+    if name.ends_with(one) { forms.push(name.trim_suffix(one) + many) }
+    if name.ends_with(many) { forms.push(name.trim_suffix(many) + one) }
+  }
+
+  forms
+}
+
+fn slips(typed: Str, form: Str) -> Int { distance(typed.char_list(), form.char_list()) }
+
+// 0 is for the name itself, 1 for its plural or singular, and then each slip adds one.
+fn rank(typed: Str, name: Str) -> Int? {
+  if typed == name { return 0 }
+  fewest = (
+    plurals_and_singulars(name).map(form => slips(typed, form)) + [slips(typed, name)]
+  ).min() else panic("a name is a form")
+  length = typed.char_count()
+  allowed = if length < 3 { 0 } else if length < 6 { 1 } else { 2 }
+  if fewest <= allowed { 1 + fewest } else { none }
+}
+
+// With so few parts, words are often near each other, and near each other's plurals.
+const stems: List<Text> = ["br", "bri", "crab", "creb", "cres", "carb", "kni", "berr", "ры"]
+const tails: List<Text> = ["", "s", "es", "e", "y", "ies", "f", "fe", "ves", "se", "eis", "x"]
+
+data Word { stem: u8, tail: u8 }
+data Listing { name: Word, synonym: Word, is_in_branch: Bool }
+
+fn Word.text(self) -> Text {
+  stems[Int(@stem) % stems.size] + tails[Int(@tail) % tails.size]
+}
+
+test "any word is read as a plain search of every form would read it" (
+  listings: List<Listing>,
+  stem: u8,
+) {
+  var tree = Tree.new(["1"]), terms = List<Term>()
+  challenge = Challenge { branch: tree.add(0, ["2"]), restriction: :lacks('y') }
+  for listing in listings.first_items(8) {
+    names: List<Text> = [listing.name.text(), listing.synonym.text()]
+    thing = tree.add(if listing.is_in_branch { challenge.branch } else { 0 }, names)
+    for name in names { terms.push(Term { node: thing, name }) }
+  }
+
+  for tail in 0..tails.size {
+    typed = Word { stem, tail: u8(tail) }.text()
+    best = terms.filter_map(known => rank(typed, known.name)).min()
+    nearest = terms.filter(known => best is not none and rank(typed, known.name) == best)
+    in_branch = nearest.filter(known => tree.holds(challenge.branch, known.node))
+    allowed = in_branch.filter(known => not known.name.contains("y"))
+    safe = allowed.filter(
+      known => in_branch.all(other => other.node == known.node)
+        and (best is some(0 | 1) or (typed.char_count() >= 5 and slips(typed, known.name) == 1))
+    )
+
+    match interpret(tree, challenge, closest(tree, typed)) {
+      :clear(picked) => expect safe.has(picked)
+      :unclear(options) => {
+        expect safe.is_empty() and options.all(option => allowed.has(option))
+        expect options.map(option => option.node).sorted()
+          == Set.of(allowed.map(known => known.node)).keys()
+      }
+      :refused(_) => expect allowed.is_empty()
+    }
+  }
 }

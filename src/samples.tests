@@ -1,4 +1,4 @@
-// Trees and times that the tests share.
+// Trees, times and a count of slips that the tests share.
 import ./tree { Node, Tree }
 import ./tree_file
 
@@ -55,3 +55,19 @@ pub const syllables_outline = """
       ab3, aaab
       ab4
   """
+
+// The textbook table of edit distances, with swaps.
+pub fn distance(a: [Char], b: [Char]) -> Int {
+  var cost = List.filled_by(a.size + 1, i => List.filled_by(b.size + 1, j => i + j))
+  for i in 1..=a.size {
+    for j in 1..=b.size {
+      change = if a[i - 1] == b[j - 1] { 0 } else { 1 }
+      cost[i][j] = min(cost[i - 1][j - 1] + change, min(cost[i - 1][j], cost[i][j - 1]) + 1)
+      if i > 1 and j > 1 and a[i - 1] == b[j - 2] and a[i - 2] == b[j - 1] {
+        cost[i][j] = min(cost[i][j], cost[i - 2][j - 2] + 1)
+      }
+    }
+  }
+
+  cost[a.size][b.size]
+}

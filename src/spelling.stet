@@ -63,6 +63,13 @@ pub spec fn is_within_slips(a: [Char], b: [Char], slips: Int) -> Bool {
     or (is_swap and is_within_slips(a[2..], b[2..], slips - 1))
 }
 
+// The same, from a word's plural or its singular.
+pub spec fn is_within_slips_of_other_number(typed: [Char], word: [u8], slips: Int) -> Bool {
+  any form: Text {
+    is_other_number(word, form) and is_within_slips(typed, form.char_list(), slips)
+  }
+}
+
 // The time this takes grows as 4 to the power of `typos`.
 pub fn is_near(typed: [Char], known: [Char], typos: Size) -> Bool {
   decreases typos
