@@ -9,7 +9,6 @@ SPEC.md is silent on these. Each says what the program does today.
 - **How long may an ambiguous spelling hold up the reveal?** Until 20 seconds after the round's time is up. An author who hasn't chosen by then keeps their earlier answer, if they gave one. To keep it once the time is up, they have to wait out those seconds, since `/pass` withdraws it.
 - **May the others see who has answered?** No: nobody is announced as done, and `/who` says only who is playing. A player who has answered can still be asked about a new answer, so a round that went on with everyone shown as done would give that question away. To show who is done, such a question would have to stop holding up the reveal, against rule 4.
 - **Should a round end as soon as everyone is done?** It does. So players who know that they're all done can tell that someone else isn't, which bends rule 1. And the last to answer can't undo a correction, as of "batter" to butter. Running every round to its time would mend both.
-- **Should a slip in a plural be corrected?** Slips are counted from names as the tree spells them. So "strawberies" is refused, and "crebs" is taken as cress without asking about crab. Counting from plurals too would find those, and would put more words back to their authors.
 - **Is a thing that the host lists in two categories one thing?** It's two, since the server can't tell it from two things that share a name. So partners who both type "tomato", and pick one each, can score.
 - **What if only an accent or a period tells two things apart?** They share a name, as Vietnamese "dưa" and "dừa" do, or "1.5" and "15". A player who types either is asked which, and the server doesn't start if they're the first names of two things in one category.
 - **Does choosing a partner outlast the partner's connection?** Yes. Whoever next has that name, in the same case, only has to agree, and isn't told of the wish.
@@ -21,7 +20,7 @@ SPEC.md is silent on these. Each says what the program does today.
 1. Nobody learns anything about my answer before the reveal, not even whether I've given one.
 2. My partner and I score when the smallest category that holds both our answers has no rival's answer in it, and never otherwise.
 3. If we name the same thing, even by different synonyms, we score nothing.
-4. If my spelling could mean several things, the server never picks for me. It asks me alone, and gives me time to choose before anything is revealed.
+4. If my spelling could mean several things, the server never picks for me. It asks me alone, and gives me time to choose before anything is revealed. That includes a misspelling that's as near to one thing in the branch as to another, by a name or its plural.
 5. An answer counts only if it's in the round's branch and meets its letter restriction.
 6. I have one seat in a round, and at most one partner.
 7. A player who goes quiet, stops reading or leaves can't hold up the game.
@@ -32,7 +31,9 @@ SPEC.md is silent on these. Each says what the program does today.
 - An answer stands until a new one is clear, or its author passes. After the time is up, only a player with an open question can act, by picking an option or passing.
 - A rival's answer gets in the way even if that rival can't score, or has left.
 - Spellings ignore case, accents, spaces, hyphens, periods and apostrophes, and whether a letter is one Unicode character or several. An exact name comes first, then an English plural or singular, and then the nearest misspelling.
-- One slip in a word of five or more letters is corrected. One in a word of three or four, or two in a word of six or more, is put back to its author. A word that isn't in the tree, or that the round rules out, is refused in private, and the player can try again.
+- Slips are counted from a name, its plural and its singular, and a name is as near as the nearest of those. A word of three to five letters may have one slip, and a longer word two.
+- A misspelling is taken without a question only if it has five or more letters, is one slip from a name as the tree spells it, and no other thing in the branch is as near. Any other is put back to its author, so "fries" doesn't quietly become brie. A question lists first the names that are near as the tree spells them.
+- A word that isn't in the tree, or that the round rules out, is refused in private, and the player can try again.
 - A name that several things share isn't ambiguous if just one of them is in the branch.
 - A restriction is to start with a letter, have it or not have it. Where the tree's challenges allow, a round has a new branch. A larger table gets larger branches.
 - The odd one out is whoever was alone longest ago, of those with no chosen partner. That goes by name, as a score does, and is forgotten in the same way. Someone who has never been alone comes first.

@@ -12,9 +12,9 @@ pub type Refusal =
 // `unclear` has several things to choose from, or one that is only a guess.
 pub type Reading = clear(Term) | unclear(options: List<Term>) | refused(Refusal)
 
-// The names that are closest to what was typed. If `is_guess` is set, none is close enough to use
-// without asking.
-pub data Matches { terms: List<Term>, is_guess: Bool = false }
+// The names that are closest to what was typed. Only those in `sure` may be used without asking.
+pub type Matches { pub readonly terms: List<Term>, pub readonly sure: List<Term> = [] }
+  claim every term in @sure { @terms.has(term) }
 
 // Short words are too often one slip from another word.
 const min_length_to_correct = 5
@@ -50,6 +50,14 @@ pub spec fn is_closest(tree: Tree, typed: Str, known: Str) -> Bool {
   }
 }
 
+// A misspelling is sure only if it has five or more letters, and is one slip from the name as the
+// tree spells it. One slip from a plural isn't enough, or "fries" would quietly become brie.
+pub spec fn is_sure(typed: Str, known: Str) -> Bool {
+  letters = typed.char_list()
+  likeness(typed, known) is :exact | :plural_or_singular
+    or (letters.size >= 5 and spelling.is_within_slips(letters, known.char_list(), 1))
+}
+
 // This searches the whole tree, so that a word which the round rules out is refused, and isn't
 // taken as a slip for one that it allows.
 pub fn closest(tree: Tree, typed: Str) -> Matches {
@@ -66,28 +74,28 @@ pub fn closest(tree: Tree, typed: Str) -> Matches {
     any known, terms in tree.terms_by_key { terms.has(term) and is_closest(tree, word, known) }
   }
 
-  // Two slips make a match doubtful, and so does one in a word of fewer than five letters.
-  claim every known, _ in tree.terms_by_key {
-    if is_closest(tree, word, known) {
-      result.is_guess == match likeness(word, known) {
-        :one_slip => word.char_list().size < 5
-        :two_slips => true
-        else => false
-      }
+  // The sure ones are just those that need no question.
+  claim every known, terms in tree.terms_by_key {
+    if is_closest(tree, word, known) and is_sure(word, known) {
+      every term in terms { result.sure.has(term) }
     }
   }
 
+  claim every term in result.sure { is_sure(word, spelling.key(term.name)) }
+
   key = spelling.key(typed)
-  if tree.terms_by_key.get(key) is some(terms) { return Matches { terms } }
+  if tree.terms_by_key.get(key) is some(terms) { return Matches { terms, sure: terms } }
 
   inflected = terms_with_keys(tree, spelling.other_numbers(key))
-  if not inflected.is_empty() { return Matches { terms: inflected } }
+  if not inflected.is_empty() { return Matches { terms: inflected, sure: inflected } }
 
   letters = key.char_list()
   for typos in 1..=max_typos(letters.size) {
-    terms = terms_near(tree, letters, typos)
-    is_guess = typos > 1 or letters.size < min_length_to_correct
-    if not terms.is_empty() { return Matches { terms, is_guess } }
+    near = matches_near(tree, letters, typos)
+    is_doubtful = typos > 1 or letters.size < min_length_to_correct
+    if not near.terms.is_empty() {
+      return if is_doubtful { Matches { terms: near.terms } } else { near }
+    }
   }
 
   Matches { terms: [] }
@@ -115,25 +123,40 @@ fn terms_with_keys(tree: Tree, keys: [Text]) -> List<Term> {
   found
 }
 
-fn terms_near(tree: Tree, letters: [Char], typos: Size) -> List<Term> {
+// Those that are near as the tree spells them come first, and only they can be sure.
+fn matches_near(tree: Tree, letters: [Char], typos: Size) -> Matches {
   claim every key, terms in tree.terms_by_key {
-    if spelling.is_within_slips(letters, key.char_list(), typos) {
-      not result.is_empty() and every term in terms { result.has(term) }
+    if is_near_a_form(letters, key, typos) {
+      not result.terms.is_empty() and every term in terms { result.terms.has(term) }
     }
   }
 
-  claim every term in result {
+  claim every term in result.terms {
+    any key, terms in tree.terms_by_key { terms.has(term) and is_near_a_form(letters, key, typos) }
+  }
+
+  claim every key, terms in tree.terms_by_key {
+    if spelling.is_within_slips(letters, key.char_list(), typos) {
+      every term in terms { result.sure.has(term) }
+    }
+  }
+
+  claim every term in result.sure {
     any key, terms in tree.terms_by_key {
       terms.has(term) and spelling.is_within_slips(letters, key.char_list(), typos)
     }
   }
 
-  var found = List<Term>()
+  var by_name = List<Term>(), by_other_number = List<Term>()
   for key, terms in tree.terms_by_key {
-    if spelling.is_near(letters, key.char_list(), typos) { found.extend(terms) }
+    if spelling.is_near(letters, key.char_list(), typos) {
+      by_name.extend(terms)
+    } else if spelling.is_near_other_number(letters, key, typos) {
+      by_other_number.extend(terms)
+    }
   }
 
-  found
+  Matches { terms: by_name + by_other_number, sure: by_name }
 }
 
 pub fn interpret(tree: Tree, challenge: Challenge, matches: Matches) -> Reading {
@@ -148,18 +171,17 @@ pub fn interpret(tree: Tree, challenge: Challenge, matches: Matches) -> Reading 
     every term in options { challenge.allows(tree, term) }
   }
 
-  // It's picked just when the match isn't doubtful, and there's no other thing in the branch that
-  // it could be.
-  claim (result is :clear(_))
-    == (not matches.is_guess and any term in matches.terms {
-      challenge.allows(tree, term) and every other in matches.terms {
-        if tree.is_thing(other.node) and tree.is_within(other.node, challenge.branch) {
-          other.node == term.node
-        }
+  // It's picked just when the match is sure, and there's no other thing in the branch that it could
+  // be.
+  claim (result is :clear(_)) == (any term in matches.sure {
+    challenge.allows(tree, term) and every other in matches.terms {
+      if tree.is_thing(other.node) and tree.is_within(other.node, challenge.branch) {
+        other.node == term.node
       }
-    })
+    }
+  })
 
-  claim if result is :clear(picked) { matches.terms.has(picked) }
+  claim if result is :clear(picked) { matches.sure.has(picked) }
 
   // A question offers each allowed thing that matched, once, and nothing else.
   claim if result is :unclear(options) {
@@ -187,8 +209,12 @@ pub fn interpret(tree: Tree, challenge: Challenge, matches: Matches) -> Reading 
   allowed = in_branch.filter(term => challenge.allows(tree, term))
   [first, ..] = allowed else return :refused(:wrong_letters(in_branch[0].name))
 
-  is_clear = not matches.is_guess and in_branch.all(term => term.node == first.node)
-  if is_clear { :clear(first) } else { :unclear(one_for_each_thing(allowed)) }
+  is_one_thing = in_branch.all(term => term.node == first.node)
+  if is_one_thing and matches.sure.first_where(term => challenge.allows(tree, term)) is some(term) {
+    return :clear(term)
+  }
+
+  :unclear(one_for_each_thing(allowed))
 }
 
 // The server never picks for a player if another thing in the branch is as like what they typed.
@@ -196,11 +222,30 @@ pub proof fn a_tie_is_never_picked(tree: Tree, challenge: Challenge, typed: Str,
   require other.node < tree.size() and tree.names_of(other.node).has(other.name)
 
   spec word = spelling.key(typed)
-  claim if interpret(tree, challenge, closest(tree, typed)) is :clear(picked)
+  claim if closest(tree, typed) returns matches
+      and interpret(tree, challenge, matches) returns :clear(picked)
       and other.node != picked.node
       and tree.is_thing(other.node)
       and tree.is_within(other.node, challenge.branch) {
     Int(likeness(word, spelling.key(picked.name))) < Int(likeness(word, spelling.key(other.name)))
+  }
+
+  prove tree.terms_by_key.get(spelling.key(other.name)) is some(terms) and terms.has(other)
+  prove if closest(tree, typed) returns matches {
+    every term in matches.terms { is_closest(tree, word, spelling.key(term.name)) }
+  }
+
+  prove if closest(tree, typed) returns matches
+      and is_closest(tree, word, spelling.key(other.name)) {
+    matches.terms.has(other)
+  }
+}
+
+// Nor does it pick a name that's near only by its plural or singular, or by two slips.
+pub proof fn a_guess_is_never_picked(tree: Tree, challenge: Challenge, typed: Str) {
+  claim if closest(tree, typed) returns matches
+      and interpret(tree, challenge, matches) returns :clear(picked) {
+    is_sure(spelling.key(typed), spelling.key(picked.name))
   }
 }
 

@@ -55,7 +55,8 @@ test "a name is found whether its letters are typed whole or in parts" {
   )
   name = each(whole, in_parts)
   found = closest(tree_file.parse("things\n {name}"), each(whole, in_parts))
-  expect found == Matches { terms: [Term { node: 1, name }] }
+  terms: List<Term> = [Term { node: 1, name }]
+  expect found == Matches { terms, sure: terms }
 }
 
 test "every name of a built-in thing leads to it" {

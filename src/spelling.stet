@@ -97,3 +97,9 @@ pub fn is_near(typed: [Char], known: [Char], typos: Size) -> Bool {
     or is_near(a, b[1..], typos - 1)
     or (is_swap and is_near(a[2..], b[2..], typos - 1))
 }
+
+pub fn is_near_other_number(typed: [Char], known: Str, typos: Size) -> Bool {
+  claim result == is_within_slips_of_other_number(typed, known, typos)
+
+  other_numbers(known).any(form => is_near(typed, form.char_list(), typos))
+}
