@@ -1,5 +1,5 @@
 import ./challenge { Challenge }
-import ./samples { at, pantry, syllables_outline }
+import ./samples { at, node, pantry, syllables_outline }
 import ./tree_file
 
 fn game_of(names: [Str], take tree: Tree, seed: u64 = 1) -> Game {
@@ -30,14 +30,13 @@ fn two_pairs() -> Game {
   game
 }
 
-// Starts a round of the whole tree, in which ann and bo play cy, and the name must have this
-// letter.
-fn round_of(outline: Str, letter: Char) -> Game {
+// Starts a round in which ann and bo play cy, and the name must have this letter.
+fn round_of(outline: Str, letter: Char, branch: Str = "foods") -> Game {
   var game = game_of(["ann", "bo", "cy"], tree_file.parse(outline))
   names: List<Text> = ["ann", "bo", "cy"]
   for name in names { game.say(name, "/ready") }
   seat_players(edit game.players, names)
-  challenge = Challenge { branch: root, restriction: :has(letter) }
+  challenge = Challenge { branch: node(game.tree, branch), restriction: :has(letter) }
   game.phase = :playing(Round.new(game.tree, challenge, names, at(60s)))
   game
 }
@@ -385,4 +384,59 @@ test "a slip in a plural is no answer until it's picked" {
   [:to_all(results), ..] = game.advance(at(80s)) else panic("no reveal")
   expect results.count("<-") == if is_picked { 1 } else { 0 }
   expect results.contains("{meant}  <- ann") == is_picked
+}
+
+const tomato_twice = """
+  foods
+    plants
+      fruits
+        tomato, love apple
+        plum
+        pâte
+      vegetables
+        Tomato
+        leek
+        pâté
+    meats
+      ham
+      lamb
+      veal
+  """
+
+test "partners get nothing for a thing that the host listed twice" {
+  var game = round_of(tomato_twice, 'a')
+  game.say("ann", "love apple")
+  expect game.say("bo", "tomato") is [:to("bo", question)]
+    and question.contains("2. Tomato, in foods > plants > vegetables")
+  game.say("bo", "2")
+  [_, :to_all(results), ..] = game.say("cy", "ham") else panic("no reveal")
+  expect results == """
+
+    === The family tree ===
+    foods
+    ├─ plants
+    │  ├─ fruits
+    │  │  └─ tomato  <- ann ("love apple")
+    │  └─ vegetables
+    │     └─ Tomato  <- bo
+    └─ meats
+       └─ ham  <- cy
+
+    ann + bo: the very same thing! No points.
+
+    """
+  expect game.scores.is_empty()
+}
+
+test "an accent tells two things apart, and a shared synonym doesn't make them one" {
+  (outline, letter, branch, typed, rival, points) = each(
+    (tomato_twice, 'a', "foods", "pate", "ham", 2),
+    (tree_file.built_in, 'e', "vegetables", "pepper", "leek", 3),
+  )
+  var game = round_of(outline, letter, branch)
+  for (name, line) in [("ann", typed), ("ann", "1"), ("bo", typed), ("bo", "2"), ("cy", rival)] {
+    game.say(name, line)
+  }
+
+  expect game.players.map(player => game.score(player.name)) == [points, points, 0]
 }
