@@ -68,6 +68,7 @@ pub fn points(tree: Tree, answers: [Node?], seat: Size) -> Size {
       and answers[seat] is some(mine)
       and answers[partner] is some(theirs)
       and mine != theirs
+      and not tree.share_first_name(mine, theirs)
       and any category: Int {
         tree.is_within(mine, category)
           and tree.is_within(theirs, category)

@@ -1,4 +1,5 @@
 // The tree of categories. A node with children is a category, and any other is a thing.
+import unicode
 import ./spelling
 
 // A node's position in its tree. A parent comes before its children.
@@ -77,6 +78,13 @@ pub fn Tree.name(self, node: Node) -> Str { @names[node][0] }
 pub fn Tree.names_of(self, node: Node) -> [Text] { @names[node] }
 pub fn Tree.children_of(self, node: Node) -> [Node] { @children[node] }
 pub fn Tree.is_thing(self, node: Node) -> Bool { @children[node].is_empty() }
+
+// Whether two nodes' first names match, apart from case and from how Unicode composes a letter.
+pub spec fn Tree.share_first_name(self, first: Int, second: Int) -> Bool {
+  @names.get(first) is some([one, ..])
+    and @names.get(second) is some([other, ..])
+    and unicode.name_key(one) == unicode.name_key(other)
+}
 
 // How many levels below the root a node is.
 pub spec fn Tree.depth(self, node: Int) -> Int {
