@@ -9,7 +9,6 @@ SPEC.md is silent on these. Each says what the program does today.
 - **How long may an ambiguous spelling hold up the reveal?** Until 20 seconds after the round's time is up. An author who hasn't chosen by then keeps their earlier answer, if they gave one. To keep it once the time is up, they have to wait out those seconds, since `/pass` withdraws it.
 - **May the others see who has answered?** No: nobody is announced as done, and `/who` says only who is playing. A player who has answered can still be asked about a new answer, so a round that went on with everyone shown as done would give that question away. To show who is done, such a question would have to stop holding up the reveal, against rule 4.
 - **Should a round end as soon as everyone is done?** It does. So players who know that they're all done can tell that someone else isn't, which bends rule 1. And the last to answer can't undo a correction, as of "batter" to butter. Running every round to its time would mend both.
-- **Is a thing that the host lists in two categories one thing?** It's two, since the server can't tell it from two things that share a name. So partners who both type "tomato", and pick one each, can score.
 - **What if only an accent or a period tells two things apart?** They share a name, as Vietnamese "dưa" and "dừa" do, or "1.5" and "15". A player who types either is asked which, and the server doesn't start if they're the first names of two things in one category.
 - **Does choosing a partner outlast the partner's connection?** Yes. Whoever next has that name, in the same case, only has to agree, and isn't told of the wish.
 - **Which challenges suit a small tree?** If any has both room for two pairs to score and a restriction that rules out a quarter of its branch, only those are used, however few. Otherwise any that one pair could win is used. So with README.md's animals, most rounds have room for one pair, though a restriction that ruled out nothing would leave room for two.
@@ -19,7 +18,7 @@ SPEC.md is silent on these. Each says what the program does today.
 ## Rules that must always hold
 1. Nobody learns anything about my answer before the reveal, not even whether I've given one.
 2. My partner and I score when the smallest category that holds both our answers has no rival's answer in it, and never otherwise.
-3. If we name the same thing, even by different synonyms, we score nothing.
+3. If we name the same thing, even by different synonyms, we score nothing, wherever the host listed it.
 4. If my spelling could mean several things, the server never picks for me. It asks me alone, and gives me time to choose before anything is revealed. That includes a misspelling that's as near to one thing in the branch as to another, by a name or its plural.
 5. An answer counts only if it's in the round's branch and meets its letter restriction.
 6. I have one seat in a round, and at most one partner.
@@ -35,6 +34,7 @@ SPEC.md is silent on these. Each says what the program does today.
 - A misspelling is taken without a question only if it has five or more letters, is one slip from a name as the tree spells it, and no other thing in the branch is as near. Any other is put back to its author, so "fries" doesn't quietly become brie. A question lists first the names that are near as the tree spells them.
 - A word that isn't in the tree, or that the round rules out, is refused in private, and the player can try again.
 - A name that several things share isn't ambiguous if just one of them is in the branch.
+- A thing that's listed in several places is one thing only for partners' points. Everywhere else, each place counts as a thing of its own, as it does when the server judges whether a tree or a challenge lets a pair score.
 - A restriction is to start with a letter, have it or not have it. Where the tree's challenges allow, a round has a new branch. A larger table gets larger branches.
 - The odd one out is whoever was alone longest ago, of those with no chosen partner. That goes by name, as a score does, and is forgotten in the same way. Someone who has never been alone comes first.
 - A player's name is up to 20 letters or digits, and is unique apart from case. A client gets five tries, and a minute for each.

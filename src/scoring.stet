@@ -42,7 +42,7 @@ pub fn judge(tree: Tree, answers: [Node?], seat: Size) -> Verdict {
   if partner_of(seat) >= answers.size { return :no_partner }
   mine = answers[seat] else return :missing_answer
   theirs = answers[partner_of(seat)] else return :missing_answer
-  if mine == theirs { return :same_thing }
+  if tree.is_same_thing(mine, theirs) { return :same_thing }
   category = tree.smallest_shared(mine, theirs)
   if not intruders(tree, answers, seat, category).is_empty() { return :blocked(category) }
   :scored(category, kinship(tree, category, mine, theirs))

@@ -86,6 +86,13 @@ pub spec fn Tree.share_first_name(self, first: Int, second: Int) -> Bool {
     and unicode.name_key(one) == unicode.name_key(other)
 }
 
+// A host may list one thing in several places. A shared synonym isn't enough.
+pub fn Tree.is_same_thing(self, first: Node, second: Node) -> Bool {
+  claim result == @share_first_name(first, second)
+
+  unicode.name_key(@name(first)) == unicode.name_key(@name(second))
+}
+
 // How many levels below the root a node is.
 pub spec fn Tree.depth(self, node: Int) -> Int {
   decreases max(node, 0)
