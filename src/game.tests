@@ -440,3 +440,29 @@ test "an accent tells two things apart, and a shared synonym doesn't make them o
 
   expect game.players.map(player => game.score(player.name)) == [points, points, 0]
 }
+
+// The others are done. Ann has given this line, and is then asked about another word.
+fn with_ann_asked(earlier: Str) -> Game {
+  var game = round_of(tree_file.built_in, 'r')
+  for (name, line) in [("ann", earlier), ("ann", "strwbery"), ("bo", "pear"), ("cy", "rice")] {
+    game.say(name, line)
+  }
+
+  game
+}
+
+test "once the time is up, a pass drops only the question" {
+  var game = with_ann_asked("crab")
+  [:to("ann", reply), :to_all(results), ..] =
+    game.say("ann", "/pass", at(each(60s, 79s))) else panic("no reveal")
+  expect results.contains("crab  <- ann")
+  expect reply == "Your earlier answer stands: crab, in foods > animal foods > seafood > shellfish."
+}
+
+test "a pass leaves no answer if it's in time, or if there was none" {
+  (earlier, elapsed) = each(("crab", 59999ms), ("/who", 60s), ("/pass", 60s))
+  var game = with_ann_asked(earlier)
+  [:to("ann", reply), :to_all(results), ..] =
+    game.say("ann", "/pass", at(elapsed)) else panic("no reveal")
+  expect reply == "You passed." and results.contains("no answer from ann.")
+}
