@@ -401,6 +401,16 @@ fn Game.play(edit self, name: Str, typed: Str?, now: MonotonicTime) -> Text {
       }
   }
 
+  // Once the time is up, an answer stands unless its author picks a thing that they were offered.
+  claim if old @phase is :playing(before)
+      and (old self).seat_of(name) is some(own)
+      and before.answer_at(own) is some(earlier)
+      and now >= before.time_up {
+    @phase is :playing(after)
+      and after.answer_at(own) is some(term)
+      and (term == earlier or (typed is not none and before.offers(own, term.node)))
+  }
+
   :playing(seat) = @player(name).status else return "You aren't in a round. /help says how to play."
   receipt = match typed {
     some(text) => @round().submit(seat, text, now)

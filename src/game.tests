@@ -466,3 +466,40 @@ test "a pass leaves no answer if it's in time, or if there was none" {
     game.say("ann", "/pass", at(elapsed)) else panic("no reveal")
   expect reply == "You passed." and results.contains("no answer from ann.")
 }
+
+test "an answer that stands when the time is up is revealed, unless its author picks an option" (
+  steps: List<Step>,
+  unasked: Who,
+) {
+  var game = two_pairs(), expected = Map<Text, Text>(), asked = Set<Text>()
+  for who, name in some_names[..4] {
+    game.say(name, "ab4")
+    expected[name] = "ab4"
+    if who == unasked { continue }
+    game.say(name, "aaab")
+    asked.add(name)
+  }
+
+  var now = at(60s), heard = List<Notice>()
+  for step in steps {
+    if game.phase is not :playing(_) { break }
+    if step is :come_or_go(who) { asked.swap_remove(some_names[who]) }
+    if step is :type_line(who, pick) and asked.has(some_names[who]) {
+      (name, line) = (some_names[who], line_for(pick))
+      if line == "1" { expected[name] = "ab2" }
+      if line == "ab3" { expected[name] = "ab3" }
+      if ["1", "ab3", "/pass"].has(line) { asked.swap_remove(name) }
+    }
+
+    heard.append(game.take_step(step, edit now))
+    expect (game.phase is :playing(_)) == (now < at(80s) and not asked.is_empty())
+  }
+
+  heard.append(game.advance(at(80s)))
+  lines = heard.flat_map(notice => if notice is :to_all(text) { text.lines() } else { [] })
+  for name, thing in expected {
+    expect lines.any(
+      line => line.cut_text("{thing}  <- ").1 is some(names) and names.contains(name)
+    )
+  }
+}

@@ -74,6 +74,10 @@ pub spec fn Round.names(self) -> [Text] { @seats.map(seat => seat.name) }
 
 pub spec fn Round.answer_at(self, seat: Int) -> Term? { (try @seats.get(seat)).answer }
 
+pub spec fn Round.offers(self, seat: Int, thing: Int) -> Bool {
+  @seats.get(seat) is some(found) and any option in found.options { option.node == thing }
+}
+
 // Whether the round has a seat, and isn't waiting for it.
 pub spec fn Round.is_settled(self, seat: Int) -> Bool {
   @seats.get(seat) is some(found) and found.is_done and found.options.is_empty()
