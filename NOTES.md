@@ -6,7 +6,6 @@ SPEC.md is silent on these. Each says what the program does today.
 - **How many points does a pair get?** Closer cousins get more: 3, 2 or 1 for each partner. Landing between a pair earns nothing, since the spec gives points only to pairs.
 - **Who are partners?** Two players who choose each other. The rest are drawn for each round, and an odd one out plays as everyone's rival. So a round needs three players.
 - **Which spelling has to meet the letter restriction?** The name or synonym that the player used, as the tree spells it. "Aubergine" has a B, and "eggplant" doesn't.
-- **How long may an ambiguous spelling hold up the reveal?** Until 20 seconds after the round's time is up. An author who hasn't chosen by then keeps their earlier answer, if they gave one. To keep it once the time is up, they have to wait out those seconds, since `/pass` withdraws it.
 - **May the others see who has answered?** No: nobody is announced as done, and `/who` says only who is playing. A player who has answered can still be asked about a new answer, so a round that went on with everyone shown as done would give that question away. To show who is done, such a question would have to stop holding up the reveal, against rule 4.
 - **Should a round end as soon as everyone is done?** It does. So players who know that they're all done can tell that someone else isn't, which bends rule 1. And the last to answer can't undo a correction, as of "batter" to butter. Running every round to its time would mend both.
 - **What if only an accent or a period tells two things apart?** They share a name, as Vietnamese "dưa" and "dừa" do, or "1.5" and "15". A player who types either is asked which, and the server doesn't start if they're the first names of two things in one category.
@@ -23,11 +22,13 @@ SPEC.md is silent on these. Each says what the program does today.
 5. An answer counts only if it's in the round's branch and meets its letter restriction.
 6. I have one seat in a round, and at most one partner.
 7. A player who goes quiet, stops reading or leaves can't hold up the game.
+8. An answer that stands when the time is up is revealed, unless I pick one of the things that I was offered.
 
 ## Other rules
 - A round starts when everyone is ready, or 20 seconds after three are. The rest watch. It ends as soon as all its players are done: each has answered, passed or left, and has no open question.
 - If a round runs past its time, the others can tell that someone was asked what they meant, but not what about.
-- An answer stands until a new one is clear, or its author passes. After the time is up, only a player with an open question can act, by picking an option or passing.
+- An answer stands until a new one is clear, or its author passes before the time is up.
+- An open question holds up the reveal until 20 seconds after the time is up. Only a player who has one can act in those seconds, by picking an option or passing. Such a pass drops just the question: the reply names any earlier answer, which stands, and the round stops waiting for that player.
 - A rival's answer gets in the way even if that rival can't score, or has left.
 - Spellings ignore case, accents, spaces, hyphens, periods and apostrophes, and whether a letter is one Unicode character or several. An exact name comes first, then an English plural or singular, and then the nearest misspelling.
 - Slips are counted from a name, its plural and its singular, and a name is as near as the nearest of those. A word of three to five letters may have one slip, and a longer word two.

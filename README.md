@@ -51,7 +51,7 @@ Connect with any line-by-line client, as in `nc 127.0.0.1 9000`, and give a name
 | `/ready` | play in the next round |
 | a thing's name | give your answer, or change it |
 | a number | say what you meant, when the server asks |
-| `/pass` | give no answer |
+| `/pass` | give no answer, or once the time is up, drop a question and keep any earlier answer |
 | `/partner NAME` | choose a partner, who has to choose you too |
 | `/partner` | go back to having a partner drawn for each round |
 | `/tree`, `/tree CATEGORY` | see the categories and what's in them |
@@ -63,7 +63,7 @@ Each item says what's proved, and then where the proof stops. The proofs are abo
 
 - **Secrecy.** For as long as a round goes on, the game tells the others just what it would if you had given no answer, whatever they type and whoever comes or goes ([src/secrecy.stet](src/secrecy.stet)). When it ends does depend on you: a round that goes on after the others are done shows that you aren't, and one that runs past its time shows that someone was asked a question. The text that's put together for a player has the notices for them or for everyone, and no others. Carrying that text to the right connection is only tested.
 - **Spellings.** The search finds every name in the tree that ties for closest to what you typed, counting slips from its plural and singular too, and no other. A thing is taken without a question exactly when it's the only thing found in the branch, and by a name that the round allows and that's sure: you spelled it, its plural or its singular right, or typed five or more letters with one slip from the name itself. So nothing is picked for you while another thing in the branch is as near. Otherwise you're offered each allowed thing that was found, or refused if there's none. Ignoring case, accents and punctuation, the list of plural endings, that slips are counted as in the textbook edit distance, and the question's wording are only tested.
-- **Answers.** A name is allowed exactly when it's of a thing in the branch and its letters meet the restriction, and a round holds no other answers. A clear word that's typed in time becomes your answer, and an option's number picks that option. After the time is up, you can only take a thing that you were offered, or pass on your question, which also withdraws any earlier answer. Nobody's answer, pass or departure changes another seat, and the reveal gives each seat its own answer. Telling answers from commands, and handing a number or a pass to your seat, are only tested.
+- **Answers.** A name is allowed exactly when it's of a thing in the branch and its letters meet the restriction, and a round holds no other answers. A clear word that's typed in time becomes your answer, and an option's number picks that option. After the time is up, you can only take a thing that you were offered, or pass on your question, which leaves any earlier answer standing. A pass before that withdraws your answer. Nobody's answer, pass or departure changes another seat, and the reveal gives each seat its own answer. Telling answers from commands, handing a number or a pass to your seat, and the reply's words are only tested.
 - **Points.** You earn points exactly when you and your partner named things with different first names, and some category holds both and no rival's answer. Then you both get 3, 2 or 1, as described above. Each pair's printed verdict starts with its names and ends with those points. At the reveal, the score of each player at the table goes up by just what the seat with their name earned, and scores change at no other time. That first names are compared apart from case and composition, the rest of a verdict's words, the drawing, the printed scoreboard and the scores of players who have left are only tested.
 - **Seats.** A round has one seat for each player who was ready, and none for one who wasn't. If some players have no chosen partner, any odd one out in the draw is the one of them who was alone longest ago. The record of who was alone changes only when a round starts. That the draw gets the right record, that the seats follow the draw, that chosen partners sit together, and that you're told the right partner are only tested.
 - **Time.** A round's answers aren't revealed while someone has time left to answer or to say what they meant. Once nobody has, they're revealed at the end of the command, departure or alarm that finds it so. A round never waits for a player who has left, and always has an alarm that's due at most 20 seconds after its time is up. While three players are ready, their countdown isn't extended. The timer that rings the alarms is only tested.

@@ -232,6 +232,22 @@ test "a question that is never answered holds up the reveal for 20 seconds" with
   })
 }
 
+test "players who pass at once in overtime each keep their own answer" with scenarios {
+  with_small_tree(() => {
+    names: List<Str> = ["ann", "bo", "cy"]
+    join_all(names)
+    start_round(names)
+    for index, name in names { _ = say(name, "ab{index + 1}\naaab") }
+    wait(60s)
+    heard = simulate(only: [], () => tasks.map_index(3, i => say(names[i], "/pass")))
+    for index, name in names {
+      everything = heard[index] + hear(name)
+      expect everything.count("stands") == 1 and everything.contains("stands: ab{index + 1},")
+      expect everything.contains("ab{index + 1}  <- {name}")
+    }
+  })
+}
+
 test "a round starts without a player who isn't ready, who then watches" with scenarios {
   with_small_tree(() => {
     join_all(["ann", "bo", "cy", "di"])

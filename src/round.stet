@@ -31,7 +31,14 @@ pub type Round {
     every term in seat.options { @challenge.allows(@tree, term) }
   }
 
-pub type Receipt = read(Reading) | passed | no_such_option | choose_now | too_late
+pub type Receipt =
+  | read(Reading)
+  | passed
+  | answer_stands(Term)
+  | no_such_option
+  | choose_now
+  | too_late
+
 pub data Entry { name: Text, answer: Term? }
 
 pub fn things_named(entries: [Entry]) -> List<Node?> {
@@ -144,19 +151,24 @@ fn Round.consider(self, options: [Term], typed: Str, now: MonotonicTime) -> Rece
   }
 }
 
-// Withdraws any answer.
+// Drops any question. Before the time is up, this also withdraws any answer.
 pub fn Round.pass(edit self, seat: Size, now: MonotonicTime) -> Receipt {
   require seat < @seats.size
+  spec before = (old @seats)[seat]
   claim @differs_only_at(seat, old self)
-  claim if now < @time_up or not (old @seats)[seat].options.is_empty() {
-    result is :passed and @seats[seat].answer is none and @is_settled(seat)
+  claim if now >= @time_up and before.options.is_empty() {
+    result is :too_late and @seats[seat] == before
+  } else if now >= @time_up and before.answer is some(term) {
+    result == :answer_stands(term) and @seats[seat].answer == term and @is_settled(seat)
   } else {
-    result is :too_late and @seats[seat] == (old @seats)[seat]
+    result is :passed and @seats[seat].answer is none and @is_settled(seat)
   }
 
-  if now >= @time_up and @seats[seat].options.is_empty() { return :too_late }
-  @seats[seat] = Seat { name: @seats[seat].name, is_done: true }
-  :passed
+  is_late = now >= @time_up
+  if is_late and @seats[seat].options.is_empty() { return :too_late }
+  answer = if is_late { @seats[seat].answer } else { none }
+  @seats[seat] = Seat { name: @seats[seat].name, answer, is_done: true }
+  if answer is some(term) { :answer_stands(term) } else { :passed }
 }
 
 // Stops waiting for a player who has left. Any answer stands, since their partner relies on it.
