@@ -40,7 +40,7 @@ For partners, two things are the same if their first names match letter for lett
 
 A line with nothing under it is a thing. [src/foods.txt](src/foods.txt) is a larger example.
 
-Give different things different first names, such as "orange fruit" and "orange paint", or partners who name one each will get nothing.
+Give different things different first names, such as "orange fruit" and "orange paint", or partners who name one each will get nothing. Names that differ only by an accent or a period, such as "dưa" and "dừa" or "1.5" and "15", are one spelling. They can't be first names in one category, and the server won't start if they are.
 
 ## Playing
 
