@@ -231,9 +231,6 @@ pub proof fn a_tie_is_never_picked(tree: Tree, challenge: Challenge, typed: Str,
   }
 
   prove tree.terms_by_key.get(spelling.key(other.name)) is some(terms) and terms.has(other)
-  prove if closest(tree, typed) returns matches {
-    every term in matches.terms { is_closest(tree, word, spelling.key(term.name)) }
-  }
 
   prove if closest(tree, typed) returns matches
       and is_closest(tree, word, spelling.key(other.name)) {
