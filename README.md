@@ -19,7 +19,7 @@ A word game for three or more players, served over TCP. Each round announces a b
 
 A pair scores if the smallest category that holds both its things has no rival's thing in it. Each partner gets 3 points if both things are directly in that category, 2 if they're at most two levels down, and otherwise 1. Partners who name the same thing get nothing, even by different synonyms.
 
-For partners, two things are the same if their first names match letter for letter, apart from case and from how Unicode composes a letter. So a tomato under fruits is the same as one under vegetables, but pâte isn't pâté, and a shared synonym doesn't make two things the same. A player who types a name that's in several places is asked which they mean. Their answer is drawn there, and gets in their rivals' way there.
+For partners, two things are the same if their first names match letter for letter, apart from case and from how Unicode composes a letter. So a tomato under fruits is the same as one under vegetables, but pâte isn't pâté, and a shared synonym doesn't make two things the same. A player who types a name that's in several places in the branch is asked which they mean. Their answer is drawn there, and gets in their rivals' way there.
 
 ## Hosting
 
