@@ -3,8 +3,7 @@
 ## Open questions
 Each says what the program does today.
 
-- **Should a thing that's listed twice count once when a challenge is chosen?** It counts once for each place, since such a tree has to load. So a round can be drawn in which the only two things that a pair could be alone with are the same thing, and nobody can score.
-- **Is ß the same letter as ss, apart from case?** It is, as Unicode has it, so "Weißkohl" and "WEISSKOHL" are the same thing for partners. But then so are "Maße" and "Masse". By the same rules, Turkish ı and İ don't pair with I and i.
+- **Should a full table keep room for a match's player who is away?** It doesn't. Their place in the match and their points last, but if watchers bring the table to 100, they can't come back until someone leaves.
 
 ## Rules that must always hold
 1. Nobody learns anything about my answer before the reveal, not even whether I've given one. Only the moment of the reveal can show anything.
@@ -15,11 +14,16 @@ Each says what the program does today.
 6. I have one seat in a round, and at most one partner.
 7. A player who goes quiet, stops reading or leaves can't hold up the game.
 8. An answer that stands when the time is up is revealed, unless I pick one of the things that I was offered.
+9. If nobody misses a round of a match, then in each whole turn I partner every other rotating player exactly once, and am alone as often as each of them.
+10. My match points are just what I earned in its rounds, and the winners are exactly those with the most, if that's above zero.
+11. Players who go quiet or leave can't keep a match from ending.
+
+The first eight hold in matches too.
 
 ## Other rules
 - A round starts when everyone is ready, or 20 seconds after three are. The rest watch. It ends as soon as all its players are done: each has answered, passed or left, and has no open question. So the last to answer can't undo a correction, as of "batter" to butter.
 - Who is done stays hidden: nobody is announced as done, and `/who` says only who is playing. But players who know that they're all done can tell that someone else isn't. If a round runs past its time, they can tell that someone was asked what they meant, but not what about.
-- Two players who choose each other are partners. The rest are drawn for each round, and an odd one out plays as everyone's rival.
+- Outside a match, two players who choose each other are partners. The rest are drawn for each round, and an odd one out plays as everyone's rival.
 - Choosing a partner outlasts that partner's connection. Whoever next has the name, in the same case, only has to agree, and isn't told of the wish.
 - An answer stands until a new one is clear, or its author passes before the time is up.
 - An open question holds up the reveal until 20 seconds after the time is up. Only a player who has one can act in those seconds, by picking an option or passing. Such a pass drops just the question: the reply names any earlier answer, which stands, and the round stops waiting for that player.
@@ -27,16 +31,24 @@ Each says what the program does today.
 - Spellings ignore case, accents, spaces, hyphens, periods and apostrophes, and whether a letter is one Unicode character or several. An exact name comes first, then an English plural or singular, and then the nearest misspelling.
 - Slips are counted from a name, its plural and its singular, and a name is as near as the nearest of those. A word of three to five letters may have one slip, and a longer word two.
 - A misspelling is taken without a question only if it has five or more letters, is one slip from a name as the tree spells it, and no other thing in the branch is as near. Any other is put back to its author, so "fries" doesn't quietly become brie. A question lists first the names that are near as the tree spells them.
+- "Apart from case" follows Unicode, so ß is ss: for partners, "Weißkohl" is "WEISSKOHL", and "Maße" is "Masse". Turkish ı and İ don't pair with I and i.
 - A word that isn't in the tree, or that the round rules out, is refused in private, and the player can try again.
 - A player who types a name that only an accent or a period tells from another is asked which they mean, as for any name that several things share. A shared name isn't ambiguous if just one of them is in the branch.
 - A restriction is to start with a letter, have it or not have it. It applies to the name or synonym that the player used, as the tree spells it: "aubergine" has a B, and "eggplant" doesn't.
 - If any of a tree's challenges has both room for two pairs to score and a restriction that rules out a quarter of its branch, only those are used, however few. Otherwise any that one pair could win is used. So with README.md's animals, most rounds have room for one pair.
 - A larger table gets larger branches, and where those allow, a round has a new branch. So with the built-in tree, a round of 14 or more players always has all of foods.
-- The odd one out is whoever was alone longest ago, of those with no chosen partner. That goes by name, as a score does, and is forgotten in the same way. Someone who has never been alone comes first.
+- The odd one out is whoever was alone longest ago, of those with no chosen partner. That goes by name, as a score does, and is forgotten in the same way. A match's rounds count too. Someone who has never been alone comes first.
 - A player's name is up to 20 letters or digits, and is unique apart from case. A client gets five tries, and a minute for each.
-- A game doesn't end. A server has one table, whose scores run until it stops.
+- A server has one table, whose running scores last until it stops, through any matches.
 - A score belongs to a name, so whoever comes back under that name has it, but not its seat in a round. Once over 500 names have scores, those of players who have left are forgotten. Nothing is saved when the server stops.
 - A table holds 100 players, and a line 512 bytes. A client is disconnected if it falls 1 MiB behind, or leaves the server's output unread for a minute.
-- A tree may have 1 MiB, 32 levels and names of 100 bytes. The server doesn't start with one in which no letter restriction would let a pair score against a rival, such as one with no letters. For that, a thing that's listed twice counts as two.
+- A tree may have 1 MiB, 32 levels and names of 100 bytes. The server doesn't start with one in which no letter restriction would let a pair score against a rival, such as one with no letters. For that, and when a challenge is chosen, a thing that's listed twice counts as two. So a round can be drawn in which nobody can score.
 - A tree may be indented with any kind of blank. A no-break space counts as a space, and an invisible character as nothing. Other kinds, such as tabs and spaces, never line up with each other.
 - `/tree` shows the round's branch, or between rounds the whole tree. A category with over 500 entries is shown a level at a time.
+- Between rounds, `/match` or `/match N` (1 to 99, in digits) proposes a match and makes its author ready. The next round to start is its first, and that round's players are its players. The proposal lapses if its author leaves first. A bad N, a second proposal or one during a round is refused in private, and changes nothing.
+- Two of a match's players who have chosen each other at its start stay together, even if one reconnects. A later `/partner` takes effect after the match, and its reply says so. The rest rotate by a schedule that's drawn at the start, and every turn of it is the same. Plain `/match` plays the fewest whole turns that make five rounds or more.
+- When someone misses a match's round, each scheduled pair that's there sits together, and the rest are drawn as if they had chosen nobody. The schedule doesn't shift.
+- In a match, "everyone" is its players who are connected. Anyone else watches, is told so on joining, and can't be ready until it ends.
+- A place in a match and its points belong to a name, apart from case, and are never forgotten while it lasts. The standings spell a name as its player is connected, or if they're away, as it was at the start.
+- From two minutes after a reveal, a match ends early whenever no round is on and fewer than three are ready, even if all its players left long before. Whoever is ready stays ready. There's one warning, at 90 seconds, and only if fewer than three are ready at that moment.
+- In a match, the standings replace the scoreboard after a reveal, and plain `/match` shows them in private. Until the first reveal they're "after round 0". `/who` still shows the running scores.
