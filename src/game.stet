@@ -3,6 +3,7 @@ part secrecy
 
 import random
 import unicode
+import ./by_name { ByName, are_distinct, award_points, earned, number_for }
 import ./challenge { Deck }
 import ./command { Command }
 import ./drawing
@@ -38,9 +39,6 @@ type Phase = gathering | starting(at: MonotonicTime) | playing(Round)
 // Something to announce if the round is still going at that time.
 data Reminder { due: MonotonicTime, text: Text }
 
-// A number for each name, under the name's key, so that it outlasts a connection.
-type ByName = Map<Text, Int>
-
 pub type Game {
   tree: Frozen<Tree>,
   deck: Frozen<Deck>,
@@ -68,14 +66,6 @@ pub type Game {
     identical(@last_round_alone, old @last_round_alone)
       or (old @phase is not :playing(_) and @phase is :playing(_))
   }
-
-spec fn are_distinct(names: [Text]) -> Bool {
-  every later in 0..names.size {
-    every earlier in 0..later {
-      unicode.name_key(names[earlier]) != unicode.name_key(names[later])
-    }
-  }
-}
 
 spec fn has_proper_seats(players: [Player], phase: Phase) -> Bool {
   if phase is :playing(round) {
@@ -457,13 +447,6 @@ fn Game.advance_round(edit self, now: MonotonicTime) -> List<Notice> {
   if is_due { [:to_all(@reminders.remove(0).text)] } else { [] }
 }
 
-// The points of the seat with this name, or 0 if there's none.
-spec fn earned(entries: [Entry], points: [Size], name: Str) -> Int {
-  seat = entries.find_where(entry => unicode.name_key(entry.name) == unicode.name_key(name))
-    else return 0
-  points.get(seat) else 0
-}
-
 fn Game.finish_round(edit self, entries: [Entry]) -> List<Notice> {
   proved require are_distinct(entries.map(entry => entry.name))
   claim every player in @players {
@@ -497,24 +480,6 @@ fn points_by_seat(tree: Tree, entries: [Entry]) -> List<Size> {
   List.filled_by(entries.size, seat => scoring.points(tree, answers, seat))
 }
 
-fn award_points(edit scores: ByName, entries: [Entry], points: [Size]) {
-  proved require are_distinct(entries.map(entry => entry.name))
-  claim every name: Text {
-    number_for(scores, name) == number_for(old scores, name) + earned(entries, points, name)
-  }
-
-  for seat, entry in entries {
-    invariant every name: Text {
-      number_for(scores, name)
-        == number_for(old scores, name) + earned(entries[..seat], points, name)
-    }
-
-    if points[seat] > 0 {
-      scores.get_or_insert(unicode.name_key(entry.name), 0) += points[seat]
-    }
-  }
-}
-
 fn forget_old_names(edit numbers: ByName, players: [Player]) {
   claim if old numbers.size <= 500 { identical(numbers, old numbers) }
   claim every player in players {
@@ -532,8 +497,6 @@ fn Game.score(self, name: Str) -> Int {
 
   @scores.get(unicode.name_key(name)) else 0
 }
-
-spec fn number_for(numbers: ByName, name: Str) -> Int { numbers.get(unicode.name_key(name)) else 0 }
 
 fn Game.scoreboard(self) -> Text {
   var rows = List<List<Text>>()
