@@ -27,7 +27,7 @@ pub fn arrange(edit entrants: List<Entrant>, edit rng: random.Rng) {
   }
 }
 
-spec fn has_chosen_partner(entrant: Entrant, everyone: [Entrant]) -> Bool {
+pub spec fn has_chosen_partner(entrant: Entrant, everyone: [Entrant]) -> Bool {
   entrant.wanted_partner is some(wanted) and wanted != entrant.name and any other in everyone {
     other.name == wanted and other.wanted_partner == entrant.name
   }
@@ -42,7 +42,7 @@ fn seating_key(entrant: Entrant, everyone: [Entrant]) -> (Bool, Text) {
   }
 }
 
-fn is_matched(entrant: Entrant, everyone: [Entrant]) -> Bool {
+pub fn is_matched(entrant: Entrant, everyone: [Entrant]) -> Bool {
   everyone.any(
     other => other.name != entrant.name
       and entrant.wanted_partner == other.name
