@@ -1,5 +1,6 @@
 // What a player can type.
 import unicode
+import ./matches { Length }
 
 pub type Command =
   | help
@@ -8,6 +9,8 @@ pub type Command =
   | partner(name: Text)
   | no_partner
   | ready
+  | play_match(Length?)
+  | bad_length
   | answer(Text)
   | pass
   | unknown
@@ -42,6 +45,9 @@ pub fn parse(line: [u8]) -> Input {
     ("/help", "") => :command(:help)
     ("/who", "") => :command(:who)
     ("/ready", "") => :command(:ready)
+    ("/match", "") => :command(:play_match(none))
+    ("/match", rounds) =>
+      :command(if parse_length(rounds) is some(length) { :play_match(length) } else { :bad_length })
     ("/pass", "") => :command(:pass)
     ("/partner", "") => :command(:no_partner)
     ("/partner", name) => :command(:partner(name))
@@ -50,9 +56,13 @@ pub fn parse(line: [u8]) -> Input {
   }
 }
 
+fn parse_length(text: Str) -> Length? { Length.of(try text.parse_digits(10)) }
+
 expect parse(" /WHO ") == :command(:who)
 expect parse("/who else") == :command(:unknown)
 expect parse("/tree stone  fruits") == :command(:show_tree("stone fruits"))
+expect parse("/match") == :command(:play_match(none))
+expect parse("/Match  99") == :command(:play_match(99))
 expect parse(" bell  pepper") == :command(:answer("bell pepper"))
 expect parse(" \t") == :blank
 expect parse([0xff]) == :unreadable

@@ -8,6 +8,7 @@ import ./challenge { Deck }
 import ./command { Command }
 import ./drawing
 import ./lookup
+import ./matches { Length, Match }
 import ./pairing { Entrant }
 import ./round { Entry, Round, overtime, things_named }
 import ./scoring
@@ -36,6 +37,8 @@ data Player { name: Text, status: Status = :watching, wanted_partner: Text? = no
 
 type Phase = gathering | starting(at: MonotonicTime) | playing(Round)
 
+type Mode = ordinary | proposed(author: Text, length: Length?) | in_match(Match)
+
 // Something to announce if the round is still going at that time.
 data Reminder { due: MonotonicTime, text: Text }
 
@@ -48,12 +51,14 @@ pub type Game {
   scores: ByName = Map(),
   last_round_alone: ByName = Map(),
   phase: Phase = :gathering,
+  mode: Mode = :ordinary,
   reminders: List<Reminder> = [],  // Soonest first.
   round_number: Int = 0,
   last_branch: Node? = none,
 }
   claim are_distinct(@players.map(player => player.name))
   claim has_proper_seats(@players, @phase)
+  claim if @mode is :proposed(_, _) { @phase is not :playing(_) }
   claim if @phase is :playing(round) {
     identical(round.tree, @tree) and every reminder in @reminders { reminder.due <= round.time_up }
   }
@@ -124,13 +129,23 @@ fn Game.round(self) -> edit Round {
   round
 }
 
+// Whether a match is on that this name has no place in.
+fn Mode.leaves_out(self, name: Str) -> Bool { self is :in_match(contest) and not contest.has(name) }
+
 pub fn Game.join(edit self, name: Str) -> List<Notice> fails JoinRefusal {
   if not is_valid_name(name) { fail JoinRefusal.bad_name }
   if @find_player(name) is not none { fail JoinRefusal.name_taken }
   if @players.size >= max_players { fail JoinRefusal.table_full }
 
   @players.push(Player { name })
-  next_step = if @phase is :playing(_) { "A round is under way." } else { "Type /ready to play." }
+  next_step = if @mode.leaves_out(name) {
+    "A match is under way, and you can watch."
+  } else if @phase is :playing(_) {
+    "A round is under way."
+  } else {
+    "Type /ready to play."
+  }
+
   [:to_all("{name} joined."), :to(name, "Type /help for the rules. {next_step}")]
 }
 
@@ -152,7 +167,13 @@ pub fn Game.leave(edit self, name: Str, now: MonotonicTime) -> List<Notice> {
 
   if @player(name).status is :playing(seat) { @round().abandon(seat) }
   @players.retain(player => player.name != name)
-  [Notice.to_all("{name} left.")] + @advance(now)
+  var notices: List<Notice> = [:to_all("{name} left.")]
+  if @mode is :proposed(author, _) and author == name {
+    @mode = :ordinary
+    notices.push(:to_all("{name}'s proposal of a match has lapsed."))
+  }
+
+  notices + @advance(now)
 }
 
 pub fn Game.obey(edit self, name: Str, order: Command, now: MonotonicTime) -> List<Notice> {
@@ -175,9 +196,11 @@ pub fn Game.obey(edit self, name: Str, order: Command, now: MonotonicTime) -> Li
     :who => [:to(name, @scoreboard())]
     :show_tree(category) => [:to(name, @catalog(category))]
     :partner(typed) => @choose_partner(name, typed)
-    :no_partner =>
-      @set_partner(name, none) + [Notice.to(name, "Your partner will be drawn for each round.")]
+    :no_partner => @set_partner(name, none)
+      + [Notice.to(name, "Your partner will be drawn for each round.{@delay_note()}")]
     :ready => @get_ready(name)
+    :play_match(length) => @propose_match(name, length)
+    :bad_length => [:to(name, "A match has 1 to 99 rounds, as in /match 4")]
     :answer(typed) => [:to(name, @play(name, typed, now))]
     :pass => [:to(name, @play(name, none, now))]
     :unknown => [:to(name, "That isn't a command. /help lists them.")]
@@ -229,14 +252,20 @@ fn Game.choose_partner(edit self, name: Str, typed: Str) -> List<Notice> {
   other = @players[index]
   if other.name == name { return [:to(name, "You can't be your own partner.")] }
   if @player(name).wanted_partner == other.name {
-    return [:to(name, "You've chosen {other.name} already.")]
+    return [:to(name, "You've chosen {other.name} already.{@delay_note()}")]
   }
 
   var notices = @set_partner(name, other.name)
   if other.wanted_partner == name {
-    notices.push(:to_all("{name} and {other.name} are partners from the next round on."))
+    news = if @mode is :in_match(_) {
+      "have chosen each other"
+    } else {
+      "are partners from the next round on"
+    }
+
+    notices.push(:to_all("{name} and {other.name} {news}.{@delay_note()}"))
   } else {
-    notices.push(:to(name, "You've asked {other.name}."))
+    notices.push(:to(name, "You've asked {other.name}.{@delay_note()}"))
     notices.push(:to(other.name, "{name} wants to be your partner. To agree, type /partner {name}"))
   }
 
@@ -248,10 +277,31 @@ fn Game.set_partner(edit self, name: Str, take wanted: Text?) -> List<Notice> {
   former = replace(edit @player(name).wanted_partner, wanted)
   @players
     .filter(other => former == other.name and other.wanted_partner == name)
-    .map(other => Notice.to(other.name, "{name} no longer chooses you as a partner."))
+    .map(
+      other => Notice.to(other.name, "{name} no longer chooses you as a partner.{@delay_note()}")
+    )
+}
+
+// What to add to the news of a choice of partner.
+fn Game.delay_note(self) -> Text {
+  if @mode is :in_match(_) { " That takes effect after the match." } else { "" }
+}
+
+fn Game.propose_match(edit self, name: Str, length: Length?) -> List<Notice> {
+  if @mode is :in_match(_) { return [:to(name, "A match is under way already.")] }
+  if @mode is :proposed(author, _) { return [:to(name, "{author} has proposed a match already.")] }
+  if @phase is :playing(_) { return [:to(name, "Wait for this round to end.")] }
+
+  @mode = :proposed(name, length)
+  notices: List<Notice> = [:to_all(wording.proposal(name, length))]
+  if @player(name).status is :ready { notices } else { notices + @get_ready(name) }
 }
 
 fn Game.get_ready(edit self, name: Str) -> List<Notice> {
+  if @mode.leaves_out(name) {
+    return [:to(name, "You aren't in this match. Wait for it to end.")]
+  }
+
   if @phase is :playing(_) { return [:to(name, "Wait for this round to end.")] }
   if @player(name).status is :ready { return [:to(name, "You're ready already.")] }
   @player(name).status = :ready
@@ -269,10 +319,11 @@ fn Game.advance_lobby(edit self, now: MonotonicTime) -> List<Notice> {
   proved require @phase is not :playing(_)
 
   // With three ready, a round starts once everyone is, or after a countdown that nobody can extend.
+  // In a match, "everyone" is its own players.
   spec ready = (old @players).count(player => player.status is :ready)
   claim if ready < 3 {
     @phase is :gathering
-  } else if ready == old @players.size {
+  } else if ready == (old @players).count(player => not (old @mode).leaves_out(player.name)) {
     @phase is :playing(_)
   } else if old @phase is :starting(due) {
     if now >= due { @phase is :playing(_) } else { identical(@phase, old @phase) }
@@ -285,7 +336,8 @@ fn Game.advance_lobby(edit self, now: MonotonicTime) -> List<Notice> {
     return if was_starting { [:to_all("Too few players are ready now.")] } else { [] }
   }
 
-  if @ready_count() == @players.size { return @start_round(now) }
+  everyone = @players.count(player => not @mode.leaves_out(player.name))
+  if @ready_count() == everyone { return @start_round(now) }
   if @phase is :starting(start) {
     return if now >= start { @start_round(now) } else { [] }
   }
@@ -302,7 +354,11 @@ fn Game.start_round(edit self, now: MonotonicTime) -> List<Notice> {
     and every player in old @players { round.names().has(player.name) == (player.status is :ready) }
 
   @round_number += 1
-  names = draw_lineup(@players, @last_round_alone, edit @rng)
+  if @mode is :proposed(_, length) {
+    @mode = :in_match(Match.new(ready_entrants(@players, @last_round_alone), length, edit @rng))
+  }
+
+  names = draw_lineup(@players, @mode, @last_round_alone, edit @rng)
   seat_players(edit @players, names)
   record_odd_one_out(edit @last_round_alone, names, @round_number)
   forget_old_names(edit @last_round_alone, @players)
@@ -311,29 +367,42 @@ fn Game.start_round(edit self, now: MonotonicTime) -> List<Notice> {
   @reminders = reminders_for(@round_time, now)
   @last_branch = challenge.branch
 
-  var notices: List<Notice> = [
-    :to_all("\n=== Round {@round_number}: {wording.lineup(names)} ==="),
-    :to_all("{wording.task(@tree, challenge)} You have {@round_time.seconds()} seconds."),
-  ]
+  var notices: List<Notice> = [:to_all("\n=== Round {@round_number}: {wording.lineup(names)} ===")]
+  if @mode is :in_match(contest) {
+    notices.push(:to_all("Match round {contest.played + 1} of {contest.rounds}."))
+  }
+
+  notices.push(
+    :to_all("{wording.task(@tree, challenge)} You have {@round_time.seconds()} seconds.")
+  )
   for seat, name in names { notices.push(:to(name, wording.role(names, seat))) }
   notices
 }
 
 // Returns the names of the players who are ready, in the order of their seats.
-fn draw_lineup(players: [Player], last_round_alone: ByName, edit rng: random.Rng) -> List<Text> {
+fn draw_lineup(
+  players: [Player],
+  mode: Mode,
+  last_round_alone: ByName,
+  edit rng: random.Rng,
+) -> List<Text> {
   proved require are_distinct(players.map(player => player.name))
   claim are_distinct(result)
   claim every player in players { result.has(player.name) == (player.status is :ready) }
   claim every name in result { players.any(player => player.name == name) }
 
-  var entrants = players.filter(player => player.status is :ready).map(player => Entrant {
+  var entrants = ready_entrants(players, last_round_alone)
+  if mode is :in_match(contest) { contest.assign_partners(edit entrants) }
+  pairing.arrange(edit entrants, edit rng)
+  entrants.map(entrant => entrant.name)
+}
+
+fn ready_entrants(players: [Player], last_round_alone: ByName) -> List<Entrant> {
+  players.filter(player => player.status is :ready).map(player => Entrant {
     name: player.name,
     wanted_partner: player.wanted_partner,
     last_round_alone: last_round_alone.get(unicode.name_key(player.name)) else 0,
   })
-
-  pairing.arrange(edit entrants, edit rng)
-  entrants.map(entrant => entrant.name)
 }
 
 fn seat_players(edit players: List<Player>, lineup: [Text]) {
@@ -464,6 +533,11 @@ fn Game.finish_round(edit self, entries: [Entry]) -> List<Notice> {
   prove every player in @players {
     number_for(@scores, player.name)
       == number_for(old @scores, player.name) + earned(entries, points, player.name)
+  }
+
+  if edit @mode is :in_match(contest) {
+    contest.finish_round()
+    if contest.is_complete() { @mode = :ordinary }
   }
 
   [

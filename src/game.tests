@@ -503,3 +503,199 @@ test "an answer that stands when the time is up is revealed, unless its author p
     )
   }
 }
+
+// A table of the first few of ann, bo, cy, di and ed, where any round allows every thing.
+fn table_of(count: Size, seed: u64 = 1) -> Game {
+  game_of(some_names[..count].map(name => name[..]), tree_file.parse(syllables_outline), seed)
+}
+
+fn public_lines(notices: [Notice]) -> List<Text> {
+  notices.flat_map(notice => if notice is :to_all(text) {
+    text.lines().map(line => copy line)
+  } else {
+    []
+  })
+}
+
+// Has everyone who's connected type a line, and returns what the whole table is told.
+fn Game.all_say(edit self, line: Str, now: MonotonicTime = at(0s)) -> ignorable List<Text> {
+  public_lines(@players.map(player => player.name).flat_map(name => @say(name, line, now)))
+}
+
+// The teams that a round was announced with, in order, as in ["ann + cy", "bo"].
+fn teams_in(lines: [Text]) -> List<Text> {
+  heading = lines.first_where(line => line.starts_with("=== Round")) else panic("no round began")
+  lineup = (heading.cut_text(": ").1 else panic("no lineup")).trim_suffix(" ===")
+  lineup.split_text("  vs  ")
+    .map(team => team.split_text(" + ").list().sorted().join(" + "))
+    .sorted()
+}
+
+fn partner_in(teams: [Text], name: Str) -> Text? {
+  team = try teams.first_where(team => team.split_text(" + ").has(name))
+  try team.split_text(" + ").first_where(other => other != name)
+}
+
+// Plays rounds in which everyone passes, and returns all their teams.
+fn Game.pass_rounds(edit self, count: Size) -> List<Text> {
+  var teams = List<Text>()
+  for _ in 0..count {
+    teams.append(teams_in(@all_say("/ready")))
+    @all_say("/pass")
+  }
+
+  teams.sorted()
+}
+
+test "four players meet in every pair twice, and then play an ordinary round" (seed: u8) {
+  var game = table_of(4, seed)
+  expect game.say("ann", "/match") == [
+    :to_all("ann proposes a match, for whoever plays in the next round."),
+    :to_all("ann is ready. A round needs 2 more."),
+  ]
+
+  for turn in 0..2 {
+    var teams = List<Text>()
+    for round in 1..=3 {
+      announcement = game.all_say("/ready")
+      expect announcement.has("Match round {3 * turn + round} of 6.")
+      teams.append(teams_in(announcement))
+      game.all_say("/pass")
+    }
+
+    expect teams.sorted() == ["ann + bo", "ann + cy", "ann + di", "bo + cy", "bo + di", "cy + di"]
+  }
+
+  expect not game.all_say("/ready").any(line => line.contains("Match"))
+  expect game.all_say("/pass").has("=== Scores ===")
+}
+
+test "a plain match has the fewest whole turns that make five rounds" {
+  (players, rounds) = each((3, 6), (5, 5), (6, 5), (8, 7), (100, 99))
+  names = List.filled_by(players, i => "p{i}")
+  var game = game_of(names.map(name => name[..]), pantry())
+  game.say("p0", "/match")
+  expect game.all_say("/ready").has("Match round 1 of {rounds}.")
+}
+
+test "five players meet in every pair once, and each is alone once" (seed: u8) {
+  var game = table_of(5, seed)
+
+  // It makes no difference who was alone before, or that a wish isn't returned.
+  _ = game.pass_rounds(2)
+  game.say("ann", "/partner bo")
+  game.say("ann", "/match")
+  teams = game.pass_rounds(5)
+  expect teams.size == 15 and Set.of(teams).size == 15
+  expect teams.filter(team => not team.contains("+")) == some_names
+}
+
+test "a chosen pair stays together, and is parted only after the match" (seed: u8) {
+  var game = table_of(5, seed)
+  game.say("ann", "/partner bo")
+  game.say("bo", "/partner ann")
+  game.say("ann", "/match")
+  first_round = game.pass_rounds(1)
+  expect game.say("bo", "/partner") == [
+    :to("ann", "bo no longer chooses you as a partner. That takes effect after the match."),
+    :to("bo", "Your partner will be drawn for each round. That takes effect after the match."),
+  ]
+
+  teams = first_round + game.pass_rounds(5)
+  expect ["ann + bo", "cy", "di", "ed"].map(team => teams.count(each => each == team))
+    == [6, 2, 2, 2]
+  expect game.mode is :ordinary
+
+  // Ann and bo have never been alone, so once they're in the draw, it's their turn.
+  expect game.pass_rounds(1).any(team => team == "ann" or team == "bo")
+}
+
+test "a partner who is chosen during a match is for after it" (seed: u8) {
+  var game = table_of(4, seed)
+  game.say("ann", "/match 3")
+  game.all_say("/ready")
+  note = "That takes effect after the match."
+  expect game.say("ann", "/partner bo").has(:to("ann", "You've asked bo. {note}"))
+  expect game.say("ann", "/partner bo") == [:to("ann", "You've chosen bo already. {note}")]
+  expect game.say("bo", "/partner ann") == [:to_all("bo and ann have chosen each other. {note}")]
+  game.all_say("/pass")
+  expect Set.of(game.pass_rounds(2)).size == 4
+  expect game.pass_rounds(2) == ["ann + bo", "ann + bo", "cy + di", "cy + di"]
+}
+
+test "a chosen pair outlasts a connection, and a missed round" (seed: u8) {
+  var game = table_of(5, seed)
+  game.say("ann", "/partner bo")
+  game.say("bo", "/partner ann")
+  game.say("ann", "/match")
+  _ = game.pass_rounds(1)
+  _ = game.leave("bo", at(0s))
+  expect game.pass_rounds(1).map(team => team.contains("+")) == [true, true]
+  expect game.join("BO").has(:to("BO", "Type /help for the rules. Type /ready to play."))
+  expect game.pass_rounds(4).count(team => team == "BO + ann") == 4
+}
+
+test "a player whose chosen partner isn't in the match rotates" {
+  var game = table_of(4)
+  game.say("ann", "/partner di")
+  game.say("di", "/partner ann")
+  for (name, line) in [("ann", "/match"), ("bo", "/ready"), ("cy", "/ready")] {
+    game.say(name, line)
+  }
+
+  expect public_lines(game.advance(at(20s))).has("Match round 1 of 6.")
+}
+
+test "a newcomer watches a match, and isn't waited for" {
+  var game = table_of(3)
+  game.say("ann", "/match 2")
+  game.all_say("/ready")
+  expect game.join("ed")
+    .has(:to("ed", "Type /help for the rules. A match is under way, and you can watch."))
+  for line in ["/pass", "/ready", "/pass"] {
+    expect game.say("ed", "/ready") == [:to("ed", "You aren't in this match. Wait for it to end.")]
+    for name in ["ann", "bo", "cy"] { game.say(name, line) }
+    expect (game.phase is :playing(_)) == (line == "/ready")
+  }
+
+  expect game.say("ed", "/ready") == [:to_all("ed is ready. A round needs 2 more.")]
+}
+
+test "a bad length is refused, and changes nothing" {
+  var game = table_of(3)
+  line = each(
+    "/match 0",
+    "/match 100",
+    "/match two",
+    "/match -1",
+    "/match 2 3",
+    "/match {"9".repeat(30)}",
+  )
+  expect game.say("ann", line) == [:to("ann", "A match has 1 to 99 rounds, as in /match 4")]
+  expect game.mode is :ordinary and game.ready_count() == 0
+}
+
+test "a proposal lapses when its author leaves, and a second one is refused" {
+  var game = table_of(5)
+  expect game.say("ann", "/match 4")
+    .has(:to_all("ann proposes a match of 4 rounds, for whoever plays in the next round."))
+  expect game.say("bo", "/match 2") == [:to("bo", "ann has proposed a match already.")]
+  expect game.ready_count() == 1
+  expect game.leave("ed", at(0s)) == [:to_all("ed left.")]
+  expect game.leave("ann", at(0s))
+    == [:to_all("ann left."), :to_all("ann's proposal of a match has lapsed.")]
+  expect not game.all_say("/ready").any(line => line.contains("Match"))
+  expect game.phase is :playing(_)
+}
+
+test "a match can be proposed during a countdown, but not during a round or a match" {
+  var game = table_of(4)
+  game.all_say("/ready")
+  expect game.say("ann", each("/match", "/match 2")) == [:to("ann", "Wait for this round to end.")]
+  game.all_say("/pass")
+  for name in ["ann", "bo", "cy"] { game.say(name, "/ready") }
+  expect game.say("ann", "/match 1", at(19s))
+    == [:to_all("ann proposes a match of 1 round, for whoever plays in the next round.")]
+  expect public_lines(game.advance(at(20s))).has("Match round 1 of 1.")
+  expect game.say("di", "/match 2", at(20s)) == [:to("di", "A match is under way already.")]
+}

@@ -91,6 +91,15 @@ pub fn Match.partner(self, name: Str) -> Text? {
   rotating[try rotation.partner(rotating.size, @played, place)]
 }
 
+// Replaces each entrant's wish with their partner for this round, or with none if that partner is
+// missing.
+pub fn Match.assign_partners(self, edit entrants: List<Entrant>) {
+  names = Map.of(entrants, entrant => (unicode.name_key(entrant.name), entrant.name))
+  for edit entrant in entrants {
+    entrant.wanted_partner = if @partner(entrant.name) is some(key) { names.get(key) } else { none }
+  }
+}
+
 pub fn Match.finish_round(edit self) { @played += 1 }
 
 pub fn Match.is_complete(self) -> Bool { @played >= @rounds }

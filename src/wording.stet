@@ -1,8 +1,9 @@
-// What the players are told during a round.
+// What the players are told during a round or a match.
 import unicode
 import ./challenge { Challenge, Restriction }
 import ./drawing
 import ./lookup { Refusal }
+import ./matches { Length }
 import ./round { Entry, Receipt, things_named }
 import ./scoring { partner_of }
 import ./tree { Node, Term, Tree }
@@ -148,4 +149,9 @@ fn outcome(tree: Tree, entries: [Entry], seat: Size) -> Text {
     }
     :scored(category, kinship) => "{kinship.title}, alone in {tree.name(category)}. {kinship.points.with_noun("point", "points")} each!"
   }
+}
+
+pub fn proposal(author: Str, length: Length?) -> Text {
+  of_rounds = if length is some(rounds) { " of {rounds.with_noun("round", "rounds")}" } else { "" }
+  "{author} proposes a match{of_rounds}, for whoever plays in the next round."
 }
