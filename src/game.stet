@@ -199,7 +199,7 @@ pub fn Game.obey(edit self, name: Str, order: Command, now: MonotonicTime) -> Li
     :no_partner => @set_partner(name, none)
       + [Notice.to(name, "Your partner will be drawn for each round.{@delay_note()}")]
     :ready => @get_ready(name)
-    :play_match(length) => @propose_match(name, length)
+    :play_match(length) => @ask_for_match(name, length)
     :bad_length => [:to(name, "A match has 1 to 99 rounds, as in /match 4")]
     :answer(typed) => [:to(name, @play(name, typed, now))]
     :pass => [:to(name, @play(name, none, now))]
@@ -287,8 +287,13 @@ fn Game.delay_note(self) -> Text {
   if @mode is :in_match(_) { " That takes effect after the match." } else { "" }
 }
 
-fn Game.propose_match(edit self, name: Str, length: Length?) -> List<Notice> {
-  if @mode is :in_match(_) { return [:to(name, "A match is under way already.")] }
+// Proposes a match, or if one is on, shows its standings.
+fn Game.ask_for_match(edit self, name: Str, length: Length?) -> List<Notice> {
+  if @mode is :in_match(contest) {
+    if length is not none { return [:to(name, "A match is under way already.")] }
+    return [:to(name, wording.standings(contest, names_of(@players)))]
+  }
+
   if @mode is :proposed(author, _) { return [:to(name, "{author} has proposed a match already.")] }
   if @phase is :playing(_) { return [:to(name, "Wait for this round to end.")] }
 
@@ -535,16 +540,26 @@ fn Game.finish_round(edit self, entries: [Entry]) -> List<Notice> {
       == number_for(old @scores, player.name) + earned(entries, points, player.name)
   }
 
-  if edit @mode is :in_match(contest) {
-    contest.finish_round()
-    if contest.is_complete() { @mode = :ordinary }
+  if edit @mode is :in_match(contest) { contest.finish_round(entries, points) }
+  scores = match @mode {
+    :in_match(contest) if contest.is_complete() => @end_match()
+    :in_match(contest) => wording.standings(contest, names_of(@players))
+    :ordinary | :proposed(_, _) => "=== Scores ===\n{@scoreboard()}"
   }
 
   [
     :to_all("\n=== The family tree ===\n{results}\n"),
-    :to_all("=== Scores ===\n{@scoreboard()}\nType /ready for the next round."),
+    :to_all("{scores}\nType /ready for the next round."),
   ]
 }
+
+// Returns the last standings and the result.
+fn Game.end_match(edit self) -> Text {
+  :in_match(contest) = replace(edit @mode, :ordinary) else panic("only a match that's on can end")
+  wording.conclusion(contest, names_of(@players))
+}
+
+fn names_of(players: [Player]) -> List<Text> { players.map(player => player.name) }
 
 fn points_by_seat(tree: Tree, entries: [Entry]) -> List<Size> {
   claim result.size == entries.size

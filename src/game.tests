@@ -519,7 +519,7 @@ fn public_lines(notices: [Notice]) -> List<Text> {
 
 // Has everyone who's connected type a line, and returns what the whole table is told.
 fn Game.all_say(edit self, line: Str, now: MonotonicTime = at(0s)) -> ignorable List<Text> {
-  public_lines(@players.map(player => player.name).flat_map(name => @say(name, line, now)))
+  public_lines(names_of(@players).flat_map(name => @say(name, line, now)))
 }
 
 // The teams that a round was announced with, in order, as in ["ann + cy", "bo"].
@@ -560,7 +560,8 @@ test "four players meet in every pair twice, and then play an ordinary round" (s
       announcement = game.all_say("/ready")
       expect announcement.has("Match round {3 * turn + round} of 6.")
       teams.append(teams_in(announcement))
-      game.all_say("/pass")
+      has_result = game.all_say("/pass").has("Nobody scored, so nobody wins the match.")
+      expect has_result == (turn == 1 and round == 3)
     }
 
     expect teams.sorted() == ["ann + bo", "ann + cy", "ann + di", "bo + cy", "bo + di", "cy + di"]
@@ -698,4 +699,119 @@ test "a match can be proposed during a countdown, but not during a round or a ma
     == [:to_all("ann proposes a match of 1 round, for whoever plays in the next round.")]
   expect public_lines(game.advance(at(20s))).has("Match round 1 of 1.")
   expect game.say("di", "/match 2", at(20s)) == [:to("di", "A match is under way already.")]
+}
+
+// Ann and her partner name these things, and the others pass. Returns all that the table is told.
+fn Game.let_ann_name(edit self, teams: [Text], mine: Str, theirs: Str) -> List<Text> {
+  partner = partner_in(teams, "ann") else panic("ann is alone")
+  public_lines(
+    names_of(@players).flat_map(
+      name => @say(
+        name,
+        if name == "ann" { mine } else if name == partner { theirs } else { "/pass" },
+      )
+    )
+  )
+}
+
+// What follows the family tree and its verdicts, up to the call to get ready.
+fn after_reveal(lines: [Text]) -> Text {
+  start = lines.find_where(line => line.starts_with("=== Match")) else panic("no standings")
+  lines[start..].join("\n").trim_suffix("\nType /ready for the next round.")
+}
+
+test "match points start at zero, and also go on the running scores" (seed: u8) {
+  var game = table_of(4, seed)
+  game.scores["ann"] = 4
+  game.say("ann", "/match 2")
+  teams = teams_in(game.all_say("/ready"))
+  first = partner_in(teams, "ann") else panic("ann is alone")
+  halfway = game.let_ann_name(teams, "ab1", "ab2")
+  expect not halfway.has("=== Scores ===")
+  expect after_reveal(halfway)
+    .starts_with("=== Match: after round 1 of 2 ===\nann  3\n{first}   3\n")
+
+  next_teams = teams_in(game.all_say("/ready"))
+  second = partner_in(next_teams, "ann") else panic("ann is alone")
+  other =
+    some_names[1..4].first_where(name => name != first and name != second) else panic("nobody")
+  expect after_reveal(game.let_ann_name(next_teams, "ab1", "ab3")) == """
+    === Match: after round 2 of 2 ===
+    ann  5
+    {first}   3
+    {second}   2
+    {other}   0
+    ann wins the match with 5 points!
+    """
+  expect game.say("bo", "/who") is [:to("bo", scores)] and scores.starts_with("ann  9\n")
+}
+
+test "a match can be shared, or won by nobody" {
+  outline = "abab\n abb\n  aab\n   ab1\n  ab2\n ab3"
+  var game = game_of(["cy", "bo", "ann"], tree_file.parse(outline))
+  game.say("ann", "/partner bo")
+  game.say("bo", "/partner ann")
+  game.say("ann", "/match 1")
+  teams = teams_in(game.all_say("/ready"))
+  expect after_reveal(game.let_ann_name(teams, "ab1", "ab3")) == """
+    === Match: after round 1 of 1 ===
+    ann  1
+    bo   1
+    cy   0
+    ann, bo share the match with 1 point each!
+    """
+
+  game.say("cy", "/match 1")
+  game.all_say("/ready")
+  expect after_reveal(game.all_say("/pass")) == """
+    === Match: after round 1 of 1 ===
+    ann  0
+    bo   0
+    cy   0
+    Nobody scored, so nobody wins the match.
+    """
+}
+
+test "a player who misses a round keeps their points, and their place in the schedule" (seed: u8) {
+  var game = table_of(4, seed)
+  game.say("ann", "/match 3")
+  teams = teams_in(game.all_say("/ready"))
+  absent = partner_in(teams, "ann") else panic("ann is alone")
+  _ = game.let_ann_name(teams, "ab1", "ab2")
+  _ = game.leave(absent, at(0s))
+  _ = game.join("ed")
+
+  // Ed's /ready is refused, and the round doesn't wait for it.
+  second = partner_in(teams_in(game.all_say("/ready")), "ann") else panic("ann is alone")
+  expect game.all_say("/pass").has("{absent}   3  away")
+  _ = game.join(absent)
+  expect partner_in(teams_in(game.all_say("/ready")), absent) == second
+  expect game.all_say("/pass").has("ann, {absent} share the match with 3 points each!")
+}
+
+test "a player who is away can win, even if their running score is forgotten" {
+  var game = table_of(4)
+  for number in 0..500 { game.scores["gone{number}"] = 1 }
+  game.say("ann", "/match 1")
+  partner = partner_in(teams_in(game.all_say("/ready")), "ann") else panic("ann is alone")
+  game.say("ann", "ab1")
+  _ = game.leave("ann", at(0s))
+  lines = public_lines(game.say(partner, "ab2")) + public_lines(game.advance(at(60s)))
+  expect lines.has("ann  3  away")
+    and lines.has("ann, {partner} share the match with 3 points each!")
+  expect not game.scores.has("ann")
+}
+
+test "during a match, anyone can see the standings in private, and they give no answer away" {
+  var game = table_of(3)
+  game.say("ann", "/match 2")
+  game.all_say("/ready")
+  _ = game.join("ed")
+  for name, thing in Map.of_pairs([("ann", "ab1"), ("bo", "ab2")]) { game.say(name, thing) }
+  asker = each("cy", "ed")
+  rows = "ann  0\nbo   0\ncy   0"
+  expect game.say(asker, "/match") == [:to(asker, "=== Match: after round 0 of 2 ===\n{rows}")]
+  game.all_say("/pass")
+  expect game.say(asker, "/match") == [:to(asker, "=== Match: after round 1 of 2 ===\n{rows}")]
+  expect game.ready_count() == 0
 }

@@ -1,9 +1,10 @@
 // A match: a set number of rounds among the same players.
 import random
 import unicode
-import ./by_name { are_distinct }
+import ./by_name { ByName, are_distinct, award_points, earned, number_for }
 import ./pairing { Entrant, has_chosen_partner }
 import ./rotation
+import ./round { Entry }
 
 const min_default_rounds = 5
 
@@ -18,6 +19,7 @@ pub type Match {
   members: List<Member>,  // Those who rotate take their places in the schedule in this order.
   pub readonly rounds: Int,
   pub readonly played: Size = 0,
+  pub readonly points: ByName = Map(),
 }
   claim are_distinct(@members.map(member => member.name))
   claim every member in @members { member.key == unicode.name_key(member.name) }
@@ -31,7 +33,7 @@ pub type Match {
 // With no length, it has the fewest whole turns that make at least five rounds.
 pub fn Match.new(entrants: [Entrant], length: Length?, edit rng: random.Rng) -> Match {
   proved require are_distinct(entrants.map(entrant => entrant.name))
-  claim result.played == 0
+  claim result.played == 0 and result.points.is_empty()
   claim if length is some(rounds) {
     result.rounds == rounds
   } else {
@@ -100,6 +102,54 @@ pub fn Match.assign_partners(self, edit entrants: List<Entrant>) {
   }
 }
 
-pub fn Match.finish_round(edit self) { @played += 1 }
+// `points` has what each entry's seat earned.
+pub fn Match.finish_round(edit self, entries: [Entry], points: [Size]) {
+  proved require are_distinct(entries.map(entry => entry.name))
+  claim identical(self, Match { ..old self, played: old @played + 1, points: @points })
+  claim every name: Text {
+    number_for(@points, name) == number_for(old @points, name) + earned(entries, points, name)
+  }
+
+  award_points(edit @points, entries, points)
+  @played += 1
+}
 
 pub fn Match.is_complete(self) -> Bool { @played >= @rounds }
+
+pub data Standing { name: Text, points: Int, is_away: Bool }
+
+// Whoever is connected is listed under the name that they're connected with.
+pub fn Match.standings(self, connected: [Text]) -> List<Standing> {
+  // Each of the match's players is listed once, with their own points, and nobody else is.
+  claim are_distinct(result.map(standing => standing.name))
+  claim every name: Text {
+    @has(name) == result.any(standing => unicode.name_key(standing.name) == unicode.name_key(name))
+  }
+
+  claim every standing in result {
+    standing.points == number_for(@points, standing.name)
+      and standing.is_away
+        == connected.all(name => unicode.name_key(name) != unicode.name_key(standing.name))
+  }
+
+  claim every later in 1..result.size { result[later - 1].points >= result[later].points }
+
+  names = Map.of(connected, name => (unicode.name_key(name), name))
+  var standings = @members.map(member => Standing {
+    name: names.get(member.key) else member.name,
+    points: @points.get(member.key) else 0,
+    is_away: not names.has(member.key),
+  })
+
+  standings.sort_by(standing => (-standing.points, unicode.name_key(standing.name)))
+  standings
+}
+
+pub fn winners(standings: [Standing]) -> List<Standing> {
+  claim result == standings.filter(
+    standing => standing.points > 0 and standings.all(other => other.points <= standing.points)
+  )
+
+  most = standings.map(standing => standing.points).max()
+  standings.filter(standing => standing.points > 0 and standing.points == most)
+}

@@ -22,7 +22,7 @@ test "a chosen pair stays together, and the rest take turns" (seed: u8) {
   while not contest.is_complete() {
     expect contest.partner("P0") == "p1" and contest.partner("p1") == "p0"
     partners.push(contest.partner("P2") else "nobody")
-    contest.finish_round()
+    contest.finish_round([], [])
   }
 
   expect partners[..3].sorted() == ["nobody", "p3", "p4"] and partners[..3] == partners[3..]
@@ -30,4 +30,18 @@ test "a chosen pair stays together, and the rest take turns" (seed: u8) {
 
 test "the schedule is drawn" {
   expect Set.of(List.filled_by(50, seed => match_of(4, seed: u64(seed)).partner("P0"))).size == 3
+}
+
+test "standings go by points, and then by name apart from case" {
+  var contest = match_of(4)
+  contest.finish_round(
+    [Entry { name: "p3", answer: none }, Entry { name: "P2", answer: none }],
+    [2, 0],
+  )
+  expect contest.standings(["P2", "p1", "watcher"]) == [
+    Standing { name: "P3", points: 2, is_away: true },
+    Standing { name: "P0", points: 0, is_away: true },
+    Standing { name: "p1", points: 0, is_away: false },
+    Standing { name: "P2", points: 0, is_away: false },
+  ]
 }

@@ -3,7 +3,7 @@ import unicode
 import ./challenge { Challenge, Restriction }
 import ./drawing
 import ./lookup { Refusal }
-import ./matches { Length }
+import ./matches { Length, Match, Standing }
 import ./round { Entry, Receipt, things_named }
 import ./scoring { partner_of }
 import ./tree { Node, Term, Tree }
@@ -154,4 +154,29 @@ fn outcome(tree: Tree, entries: [Entry], seat: Size) -> Text {
 pub fn proposal(author: Str, length: Length?) -> Text {
   of_rounds = if length is some(rounds) { " of {rounds.with_noun("round", "rounds")}" } else { "" }
   "{author} proposes a match{of_rounds}, for whoever plays in the next round."
+}
+
+pub fn standings(contest: Match, connected: [Text]) -> Text {
+  var rows = List<List<Text>>()
+  for standing in contest.standings(connected) {
+    var row: List<Text> = [standing.name, "{standing.points}"]
+    if standing.is_away { row.push("away") }
+    rows.push(row)
+  }
+
+  heading = "=== Match: after round {contest.played} of {contest.rounds} ==="
+  "{heading}\n{unicode.format_table(rows, [:left, :right]).trim_end()}"
+}
+
+// The last standings and the result.
+pub fn conclusion(contest: Match, connected: [Text]) -> Text {
+  winners = matches.winners(contest.standings(connected))
+  "{standings(contest, connected)}\n{match_result(winners)}"
+}
+
+fn match_result(winners: [Standing]) -> Text {
+  [first, ..] = winners else return "Nobody scored, so nobody wins the match."
+  points = first.points.with_noun("point", "points")
+  if winners.size == 1 { return "{first.name} wins the match with {points}!" }
+  "{winners.map(winner => winner.name).join(", ")} share the match with {points} each!"
 }
