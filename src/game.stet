@@ -22,6 +22,7 @@ const max_remembered = 500  // Past this many names, those of players who have l
 const max_name_length = 20
 const countdown = 20s  // How long a round that has enough players waits for the rest.
 const warning_time = 15s
+const call_to_play = "Type /ready for the next round."
 
 pub type Notice = to(name: Text, text: Text) | to_all(text: Text)
 
@@ -213,15 +214,18 @@ pub fn Game.obey(edit self, name: Str, order: Command, now: MonotonicTime) -> Li
 pub fn Game.alarm(self) -> MonotonicTime? {
   claim if @phase is :playing(round) { result is some(due) and due <= round.time_up + 20s }
   claim if @phase is :starting(start) { result == start }
+  claim if @phase is :gathering and @mode is :in_match(contest) {
+    result is some(due) and due <= contest.last_reveal + 2m
+  }
 
   match @phase {
-    :gathering => none
+    :gathering => if @mode is :in_match(contest) { contest.alarm() } else { none }
     :starting(start) => start
     :playing(round) => @reminders.first()?.due else round.deadline()
   }
 }
 
-// Starts a round, ends it or reminds its players of the time, if that's due.
+// Starts a round, ends it or a match, or reminds the players of the time, if that's due.
 pub fn Game.advance(edit self, now: MonotonicTime) -> List<Notice> {
   claim if old @phase is :playing(_) and @phase is :playing(_) {
     identical(self, Game { ..old self, reminders: @reminders })
@@ -338,7 +342,13 @@ fn Game.advance_lobby(edit self, now: MonotonicTime) -> List<Notice> {
 
   if @ready_count() < min_players {
     was_starting = replace(edit @phase, :gathering) is :starting(_)
-    return if was_starting { [:to_all("Too few players are ready now.")] } else { [] }
+    notices: List<Notice> = if was_starting {
+      [:to_all("Too few players are ready now.")]
+    } else {
+      []
+    }
+
+    return notices + @wait_in_match(now, was_starting)
   }
 
   everyone = @players.count(player => not @mode.leaves_out(player.name))
@@ -349,6 +359,17 @@ fn Game.advance_lobby(edit self, now: MonotonicTime) -> List<Notice> {
 
   @phase = :starting(now + countdown)
   [:to_all("The round starts in {countdown.seconds()} seconds. Type /ready to be in it.")]
+}
+
+// With too few players ready, ends any match early or warns of that, if it's due.
+fn Game.wait_in_match(edit self, now: MonotonicTime, was_starting: Bool) -> List<Notice> {
+  :in_match(contest) = edit @mode else return []
+  if now >= contest.deadline() { return [:to_all("{@end_match()}\n{call_to_play}")] }
+
+  // If the warning fell due during a countdown, then enough players were ready at the time.
+  if not contest.take_warning(now) or was_starting { return [] }
+  seconds = matches.notice_period.seconds()
+  [:to_all("The match ends early in {seconds} seconds, unless three of its players are ready.")]
 }
 
 fn Game.start_round(edit self, now: MonotonicTime) -> List<Notice> {
@@ -516,12 +537,12 @@ fn Game.advance_round(edit self, now: MonotonicTime) -> List<Notice> {
     identical(self, Game { ..old self, reminders: @reminders })
   }
 
-  if @round().disclose(now) is some(entries) { return @finish_round(entries) }
+  if @round().disclose(now) is some(entries) { return @finish_round(entries, now) }
   is_due = @reminders.first() is some(reminder) and reminder.due <= now
   if is_due { [:to_all(@reminders.remove(0).text)] } else { [] }
 }
 
-fn Game.finish_round(edit self, entries: [Entry]) -> List<Notice> {
+fn Game.finish_round(edit self, entries: [Entry], now: MonotonicTime) -> List<Notice> {
   proved require are_distinct(entries.map(entry => entry.name))
   claim every player in @players {
     number_for(@scores, player.name)
@@ -540,17 +561,14 @@ fn Game.finish_round(edit self, entries: [Entry]) -> List<Notice> {
       == number_for(old @scores, player.name) + earned(entries, points, player.name)
   }
 
-  if edit @mode is :in_match(contest) { contest.finish_round(entries, points) }
+  if edit @mode is :in_match(contest) { contest.finish_round(entries, points, now) }
   scores = match @mode {
     :in_match(contest) if contest.is_complete() => @end_match()
     :in_match(contest) => wording.standings(contest, names_of(@players))
     :ordinary | :proposed(_, _) => "=== Scores ===\n{@scoreboard()}"
   }
 
-  [
-    :to_all("\n=== The family tree ===\n{results}\n"),
-    :to_all("{scores}\nType /ready for the next round."),
-  ]
+  [:to_all("\n=== The family tree ===\n{results}\n"), :to_all("{scores}\n{call_to_play}")]
 }
 
 // Returns the last standings and the result.

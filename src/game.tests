@@ -815,3 +815,86 @@ test "during a match, anyone can see the standings in private, and they give no 
   expect game.say(asker, "/match") == [:to(asker, "=== Match: after round 1 of 2 ===\n{rows}")]
   expect game.ready_count() == 0
 }
+
+const match_warning = "The match ends early in 30 seconds, unless three of its players are ready."
+
+// The first of three rounds was revealed at 0s. Ann and bo are ready, and cy and di aren't.
+fn match_on_hold() -> Game {
+  var game = table_of(4)
+  game.say("ann", "/match 3")
+  _ = game.pass_rounds(1)
+  for name in ["ann", "bo"] { game.say(name, "/ready") }
+  game
+}
+
+// Rings each alarm that's due by then, as the hub does, and returns what the table is told.
+fn Game.wait_until(edit self, end: MonotonicTime) -> ignorable List<Text> {
+  var lines = List<Text>()
+  while @alarm() is some(due) and due <= end {
+    lines.append(public_lines(@advance(due)))
+    if @alarm() == due { panic("an alarm would ring forever") }
+  }
+
+  lines
+}
+
+test "a match that is short of players warns once, and ends two minutes after the reveal" {
+  var game = match_on_hold()
+  expect game.advance(at(89999ms)).is_empty()
+  expect game.wait_until(at(90s)) == [match_warning]
+
+  // Coming, going and getting ready again put nothing off.
+  _ = game.leave("bo", at(100s))
+  _ = game.join("bo")
+  expect game.say("bo", "/ready", at(119999ms)).size == 1
+  _ = game.leave("di", at(119999ms))
+  expect game.wait_until(at(120s)).join("\n") == """
+    The match ended early, after 1 of 3 rounds.
+    === Match: after round 1 of 3 ===
+    ann  0
+    bo   0
+    cy   0
+    di   0  away
+    Nobody scored, so nobody wins the match.
+    Type /ready for the next round.
+    """
+  expect game.ready_count() == 2 and game.alarm() is none
+}
+
+test "a countdown may run past the two minutes, and the next reveal starts them again" {
+  var game = match_on_hold()
+  game.wait_until(at(119s))
+  game.say("cy", "/ready", at(119s))
+  expect game.advance(at(120s)).is_empty()
+  expect game.wait_until(at(139s)).has("Match round 2 of 3.")
+  game.all_say("/pass", at(140s))
+  expect game.wait_until(at(259s)) == [match_warning]
+  expect game.wait_until(at(260s)).has("The match ended early, after 2 of 3 rounds.")
+}
+
+test "a match ends at once if its countdown stops after the two minutes" {
+  var game = match_on_hold()
+  game.wait_until(at(110s))
+  game.say("cy", "/ready", at(110s))
+  expect public_lines(game.leave("cy", at(125s)))[..3]
+    == ["cy left.", "Too few players are ready now.", "The match ended early, after 1 of 3 rounds."]
+}
+
+test "there's a warning only if too few are ready 30 seconds before the end" {
+  (leaves_at, is_warned) = each((89s, true), (91s, false))
+  var game = match_on_hold()
+  game.say("cy", "/ready", at(80s))
+  heard = game.wait_until(at(leaves_at))
+    + public_lines(game.leave("cy", at(leaves_at)))
+    + game.wait_until(at(120s))
+  expect heard.has(match_warning) == is_warned
+  expect heard.has("The match ended early, after 1 of 3 rounds.")
+}
+
+test "a match ends even if all its players leave during a round" {
+  var game = table_of(3)
+  game.say("ann", "/match")
+  game.all_say("/ready")
+  for name in ["ann", "bo", "cy"] { _ = game.leave(name, at(5s)) }
+  expect game.wait_until(at(125s)).has("The match ended early, after 1 of 6 rounds.")
+}

@@ -298,3 +298,34 @@ test "a player who leaves their output unread for a minute is dropped" with scen
     expect hear("ann") == "deaf left.\n"
   })
 }
+
+test "a match ends early without a silent player, and then a watcher can play" with scenarios {
+  with_small_tree(() => {
+    join_all(["ann", "bo", "cy"])
+    _ = say("ann", "/match 3")
+    start_round(["bo", "cy"])
+    join_all(["ed"])
+    for name in ["cy", "bo", "ann"] { _ = say(name, "/pass") }
+    start_round(["ann", "bo"])
+    _ = hear("ed")
+    wait(88s)
+    expect hear("ed") == ""
+    wait(1s)
+    expect hear("ed").starts_with("The match ends early in 30 seconds")
+    wait(28s)
+    expect hear("ed") == ""
+    wait(2s)
+    expect hear("ed") == """
+      The match ended early, after 1 of 3 rounds.
+      === Match: after round 1 of 3 ===
+      ann  0
+      bo   0
+      cy   0
+      Nobody scored, so nobody wins the match.
+      Type /ready for the next round.
+
+      """
+    expect say("ed", "/ready")
+      == "ed is ready.\nThe round starts in 20 seconds. Type /ready to be in it.\n"
+  })
+}

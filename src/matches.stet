@@ -7,6 +7,8 @@ import ./rotation
 import ./round { Entry }
 
 const min_default_rounds = 5
+const patience = 2m  // How long after a reveal a match waits for enough players to be ready.
+pub const notice_period = 30s
 
 // How many rounds a player may ask for.
 pub type Length = Int where 1 <= it <= 99
@@ -20,6 +22,10 @@ pub type Match {
   pub readonly rounds: Int,
   pub readonly played: Size = 0,
   pub readonly points: ByName = Map(),
+
+  // These matter only between rounds, and each reveal sets them.
+  pub readonly last_reveal: MonotonicTime = MonotonicTime.distant_past(),
+  pub readonly is_warning_pending: Bool = false,
 }
   claim are_distinct(@members.map(member => member.name))
   claim every member in @members { member.key == unicode.name_key(member.name) }
@@ -103,15 +109,39 @@ pub fn Match.assign_partners(self, edit entrants: List<Entrant>) {
 }
 
 // `points` has what each entry's seat earned.
-pub fn Match.finish_round(edit self, entries: [Entry], points: [Size]) {
+pub fn Match.finish_round(edit self, entries: [Entry], points: [Size], now: MonotonicTime) {
   proved require are_distinct(entries.map(entry => entry.name))
-  claim identical(self, Match { ..old self, played: old @played + 1, points: @points })
+  claim identical(self, Match {
+    ..old self,
+    played: old @played + 1,
+    points: @points,
+    last_reveal: now,
+    is_warning_pending: true,
+  })
+
   claim every name: Text {
     number_for(@points, name) == number_for(old @points, name) + earned(entries, points, name)
   }
 
   award_points(edit @points, entries, points)
   @played += 1
+  @last_reveal = now
+  @is_warning_pending = true
+}
+
+// From this time on, the match ends early if too few players are ready.
+pub fn Match.deadline(self) -> MonotonicTime { @last_reveal + patience }
+
+// When the match next has something to do, if too few players are ready.
+pub fn Match.alarm(self) -> MonotonicTime {
+  if @is_warning_pending { @deadline() - notice_period } else { @deadline() }
+}
+
+// Returns true once after each reveal, when the time for a warning has come.
+pub fn Match.take_warning(edit self, now: MonotonicTime) -> Bool {
+  is_due = @is_warning_pending and now >= @alarm()
+  if is_due { @is_warning_pending = false }
+  is_due
 }
 
 pub fn Match.is_complete(self) -> Bool { @played >= @rounds }

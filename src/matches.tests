@@ -1,3 +1,5 @@
+import ./samples { at }
+
 // The players are P0, P1 and so on. The first few pairs of them have chosen each other, and the
 // rest want P0 in vain.
 fn match_of(players: Size, chosen_pairs: Size = 0, seed: u64 = 1) -> Match {
@@ -22,7 +24,7 @@ test "a chosen pair stays together, and the rest take turns" (seed: u8) {
   while not contest.is_complete() {
     expect contest.partner("P0") == "p1" and contest.partner("p1") == "p0"
     partners.push(contest.partner("P2") else "nobody")
-    contest.finish_round([], [])
+    contest.finish_round([], [], at(0s))
   }
 
   expect partners[..3].sorted() == ["nobody", "p3", "p4"] and partners[..3] == partners[3..]
@@ -37,6 +39,7 @@ test "standings go by points, and then by name apart from case" {
   contest.finish_round(
     [Entry { name: "p3", answer: none }, Entry { name: "P2", answer: none }],
     [2, 0],
+    at(0s),
   )
   expect contest.standings(["P2", "p1", "watcher"]) == [
     Standing { name: "P3", points: 2, is_away: true },

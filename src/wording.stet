@@ -168,10 +168,12 @@ pub fn standings(contest: Match, connected: [Text]) -> Text {
   "{heading}\n{unicode.format_table(rows, [:left, :right]).trim_end()}"
 }
 
-// The last standings and the result.
+// The last standings and the result, after a word on an early end.
 pub fn conclusion(contest: Match, connected: [Text]) -> Text {
   winners = matches.winners(contest.standings(connected))
-  "{standings(contest, connected)}\n{match_result(winners)}"
+  text = "{standings(contest, connected)}\n{match_result(winners)}"
+  if contest.is_complete() { return text }
+  "The match ended early, after {contest.played} of {contest.rounds} rounds.\n{text}"
 }
 
 fn match_result(winners: [Standing]) -> Text {
