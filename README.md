@@ -49,6 +49,8 @@ Connect with any line-by-line client, as in `nc 127.0.0.1 9000`, and give a name
 | Type | To |
 |-|-|
 | `/ready` | play in the next round |
+| `/match`, `/match N` | propose a match, of N rounds if you like |
+| `/match`, during a match | see the standings |
 | a thing's name | give your answer, or change it |
 | a number | say what you meant, when the server asks |
 | `/pass` | give no answer, or once the time is up, drop a question and keep any earlier answer |
@@ -56,6 +58,25 @@ Connect with any line-by-line client, as in `nc 127.0.0.1 9000`, and give a name
 | `/partner` | go back to having a partner drawn for each round |
 | `/tree`, `/tree CATEGORY` | see the categories and what's in them |
 | `/who`, `/help`, `/quit` | see the scores, see the rules, or leave |
+
+## Matches
+
+Between rounds, `/match` proposes a match and makes you ready. Whoever plays in the next round is in it, and everyone else watches until it ends. The proposal lapses if you leave first.
+
+Players who have chosen each other by then stay together, and any later `/partner` takes effect after the match. The rest rotate: in each turn of the schedule, each partners each of the others once, and is alone once if their number is odd. Plain `/match` plays the fewest whole turns that make at least five rounds, and `/match N` plays 1 to 99 rounds. If you miss a round, the scheduled pairs that are there still sit together, and the rest are drawn.
+
+Match points start at zero, and go on the running scores too. After each reveal, the standings replace the scores:
+
+    === Match: after round 6 of 6 ===
+    ann  8
+    di   5  away
+    bo   3
+    cy   0
+    ann wins the match with 8 points!
+
+The most points win, if that's above zero, and a tie is shared. Your place and your points belong to your name, so you can leave and come back, or win while you're away.
+
+Type `/ready` for each round. Once two minutes have passed since a reveal, the match ends early whenever no round is on and fewer than three of its players are ready. If that's so 30 seconds beforehand, everyone is warned.
 
 ## What's proved, and what's tested
 

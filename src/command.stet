@@ -24,7 +24,12 @@ pub const help = """
   directly in it, 2 if they're at most two levels down, and otherwise 1.
   If you both name the same thing, you get nothing.
 
+  In a match, the players of its first round play a set number of rounds, and
+  the most points win. Chosen partners stay together, and the rest take turns.
+  From two minutes after a reveal, it ends early if fewer than three are ready.
+
     /ready            play in the next round
+    /match [ROUNDS]   propose a match, or during one, /match shows the standings
     THING             give your answer, or change it
     /pass             give no answer
     /partner NAME     choose a partner, who has to choose you too
