@@ -20,8 +20,9 @@ fn Game.say(
 }
 
 // Starts a round in which ann and bo play cy and di.
-fn two_pairs() -> Game {
+fn two_pairs(is_match: Bool = false) -> Game {
   var game = game_of(["ann", "bo", "cy", "di"], tree_file.parse(syllables_outline))
+  if is_match { game.say("ann", "/match 3") }
   for (name, partner) in [("ann", "bo"), ("bo", "ANN"), ("cy", "di"), ("di", "cy")] {
     game.say(name, "/partner {partner}")
     game.say(name, "/ready")
@@ -249,6 +250,7 @@ type Step = come_or_go(Who) | type_line(Who, pick: u8) | all_ready | wait(second
 
 const some_lines: List<Text> = [
   "/ready", "/pass", "/who", "/partner", "/partner ann", "/partner ed", "ab1", "ab3", "aaab", "1",
+  "/match", "/match 2",
 ]
 
 const some_names: List<Text> = ["ann", "bo", "cy", "di", "ed"]
@@ -279,9 +281,10 @@ fn Game.is_a_try_by_ann(self, step: Step) -> Bool {
 // none.
 test "until the reveal or the time is up, the others hear what they would of a silent player" (
   steps: List<(List<u8>, Step)>,
+  is_match: Bool,
 ) {
   anything: List<Str> = ["ab1", "ab01", "ab3", "/pass", "aaab", "ab5", "1", "abb", "nonsense"]
-  var game = two_pairs(), now = at(0s), silent = two_pairs(), silent_now = at(0s)
+  var game = two_pairs(is_match), now = at(0s), silent = two_pairs(is_match), silent_now = at(0s)
   for (tries, step) in steps {
     var heard = List<Notice>()
     if game.find_player("ann") is not none {
@@ -305,8 +308,9 @@ test "until the reveal or the time is up, the others hear what they would of a s
 
 test "whatever the players do, seats stay distinct and the clock ends the round" (
   steps: List<Step>,
+  is_match: Bool,
 ) {
-  var game = two_pairs(), now = at(0s)
+  var game = two_pairs(is_match), now = at(0s)
   for step in steps {
     notices = game.take_step(step, edit now)
     for notice in notices {
@@ -897,4 +901,103 @@ test "a match ends even if all its players leave during a round" {
   game.all_say("/ready")
   for name in ["ann", "bo", "cy"] { _ = game.leave(name, at(5s)) }
   expect game.wait_until(at(125s)).has("The match ended early, after 1 of 6 rounds.")
+}
+
+// Two tables draw the same schedule. At one, nobody misses a round, and at the other, up to two do.
+test "whoever misses a round, scheduled pairs sit together, and the rest are drawn as usual" (
+  absences: List<(Who?, Who?)>,
+  has_chosen_pair: Bool,
+  seed: u8,
+) {
+  var full = table_of(5, seed)
+  full.say("ann", "/partner bo")
+  if has_chosen_pair { full.say("bo", "/partner ann") }
+  full.say("ann", "/match 99")
+  var last_alone = Map<Text, Int>()
+  for team in full.pass_rounds(1) { last_alone[team] = -1 }
+
+  var game = copy full
+  for round, (one, other) in absences.first_items(20) {
+    absent = Set.of([one, other].filter_map(who => who.map(index => some_names[index])))
+    for name in absent { _ = game.leave(name, at(0s)) }
+    teams = game.pass_rounds(1)
+    for name in absent { _ = game.join(name) }
+
+    var left_over = some_names.filter(name => not absent.has(name))
+    for team in full.pass_rounds(1) {
+      if not team.contains("+") or absent.any(name => team.contains(name)) { continue }
+      expect teams.has(team)
+      left_over.retain(name => not team.contains(name))
+    }
+
+    alone = teams.first_where(team => not team.contains("+")) else continue
+    expect (last_alone.get(alone) else -2)
+      == left_over.map(name => last_alone.get(name) else -2).min()
+    last_alone[alone] = round
+  }
+}
+
+// The standings and the result, worked out from the verdicts that the table was told.
+fn expected_ending(players: [Text], heard: [Text], connected: [Text]) -> List<Text> {
+  verdicts = heard.filter(line => line.contains(", alone in "))
+  totals = players.map(
+    name => (
+      name,
+      verdicts
+        .filter(line => line.cut(':').0.words().has(name))
+        .sum(
+          line => line.words().list().reversed()[2].to_int() else panic("no points in a verdict")
+        ),
+    )
+  )
+
+  var lines = List<Text>(), leaders = List<Text>(), best = 0
+  for points in reverse 0..=9 {
+    for (name, total) in totals {
+      if total != points { continue }
+      lines.push("{name} {points}{if connected.has(name) { "" } else { " away" }}")
+      best = max(best, points)
+      if points == best { leaders.push(name) }
+    }
+  }
+
+  amount = if best == 1 { "1 point" } else { "{best} points" }
+  lines.push(
+    if best == 0 {
+      "Nobody scored, so nobody wins the match."
+    } else if leaders.size == 1 {
+      "{leaders[0]} wins the match with {amount}!"
+    } else {
+      "{leaders.join(", ")} share the match with {amount} each!"
+    }
+  )
+
+  lines
+}
+
+test "whatever its players do, a match ends, and its result follows from its verdicts" (
+  steps: List<(Step, Who?)>,
+) {
+  var game = two_pairs(is_match: true), now = at(0s), heard = List<Text>()
+  for (step, answerer) in steps {
+    if answerer is some(who) and game.find_player(some_names[who]) is not none {
+      heard.append(public_lines(game.say(some_names[who], "ab{who % 4 + 1}", now)))
+    }
+
+    if game.mode is :in_match(_) { heard.append(public_lines(game.take_step(step, edit now))) }
+    if game.mode is not :in_match(_) { break }
+  }
+
+  // If everyone goes quiet, a countdown, a round with its overtime and two minutes are the most
+  // that's left.
+  if game.mode is :in_match(_) { heard.append(game.wait_until(now + 20s + 80s + 2m)) }
+  expect game.mode is :ordinary
+
+  reveals = heard.count(line => line == "=== The family tree ===")
+  expect reveals <= 3
+  expect heard.has("The match ended early, after {reveals} of 3 rounds.") == (reveals < 3)
+  heading = heard.find_last_where(line => line == "=== Match: after round {reveals} of 3 ===")
+    else panic("no standings")
+  expect heard[heading + 1..heading + 6].map(line => line.words().list().join(" "))
+    == expected_ending(some_names[..4], heard, names_of(game.players))
 }

@@ -329,3 +329,17 @@ test "a match ends early without a silent player, and then a watcher can play" w
       == "ed is ready.\nThe round starts in 20 seconds. Type /ready to be in it.\n"
   })
 }
+
+test "players who propose at once get one match, and one result" with scenarios {
+  with_small_tree(() => {
+    names: List<Str> = ["ann", "bo", "cy"]
+    join_all(names)
+    replies = simulate(only: [], () => tasks.map_index(3, i => say(names[i], "/match 1")))
+    expect replies.count(reply => reply.contains("has proposed a match already.")) == 2
+    start_round(names)
+    heard = simulate(only: [], () => tasks.map_index(3, i => say(names[i], "/pass")))
+    for index, name in names {
+      expect (heard[index] + hear(name)).count("Nobody scored, so nobody wins the match.") == 1
+    }
+  })
+}

@@ -17,7 +17,8 @@ fn main() {
 
   server = start_server(port, largest_outline())
   if Exec.stream(server, :output)?.next() is none { panic("the server didn't start") }
-  play_at_a_full_table(port)
+  clients = play_at_a_full_table(port)
+  play_longest_match(clients)
 
   // On Windows, :term is a kill.
   stopped = exec.stop(server, :term, 10s)
@@ -49,7 +50,7 @@ fn largest_outline() -> Text {
   outline.pad_end(max_file_size)
 }
 
-fn play_at_a_full_table(port: net.Port) {
+fn play_at_a_full_table(port: net.Port) -> List<net.Conn> {
   var clients = List<net.Conn>()
   for number in 0..100 { clients.push(join(port, "p{number}")) }
   latecomer = net.connect("127.0.0.1", port)
@@ -65,6 +66,29 @@ fn play_at_a_full_table(port: net.Port) {
   // They have to read together, since a client's next line waits until it has read its last reply.
   heard = tasks.map_index(clients.size, i => read_until(clients[i], "for the next round"))
   if heard.any(text => text.count("<- p") != 100) { panic("an answer was lost") }
+  clients
+}
+
+fn play_longest_match(clients: [net.Conn]) {
+  clients[0].add("/match\n".bytes)
+  _ = read_until(clients[0], "proposes a match")
+  partners = tasks.map_index(clients.size, i => play_match_rounds(clients[i]))
+  if partners.any(names => names.size != 99) { panic("someone had a partner twice") }
+}
+
+// Passes in all 99 rounds, and returns the partners that the player had.
+fn play_match_rounds(client: net.Conn) -> Set<Text> {
+  var partners = Set<Text>()
+  for round in 1..=99 {
+    client.add("/ready\n".bytes)
+    announcement = read_until(client, "Get close")
+    role = announcement.cut_text("Your partner is ").1 else panic("no partner")
+    partners.add(role.cut('.').0)
+    client.add("/pass\n".bytes)
+    _ = read_until(client, if round < 99 { "for the next round" } else { "nobody wins" })
+  }
+
+  partners
 }
 
 fn join(port: net.Port, name: Str) -> net.Conn {
