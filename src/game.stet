@@ -59,6 +59,9 @@ pub type Game {
 }
   claim are_distinct(@players.map(player => player.name))
   claim has_proper_seats(@players, @phase)
+  claim every player in @players {
+    player.status is :watching or not @mode.leaves_out(player.name)
+  }
   claim if @mode is :proposed(_, _) { @phase is not :playing(_) }
   claim if @phase is :playing(round) {
     identical(round.tree, @tree) and every reminder in @reminders { reminder.due <= round.time_up }
@@ -71,6 +74,25 @@ pub type Game {
   claim every pub method {
     identical(@last_round_alone, old @last_round_alone)
       or (old @phase is not :playing(_) and @phase is :playing(_))
+  }
+  // A match keeps its players, its schedule and its length. Only a reveal changes its points or
+  // puts off its end, and each reveal uses up one of its rounds.
+  claim every pub method {
+    if old @mode is :in_match(before) and @mode is :in_match(after) {
+      if old @phase is :playing(_) and @phase is :gathering {
+        after.has_schedule_of(before)
+          and after.played == before.played + 1
+          and after.played < after.rounds
+      } else {
+        after.stands_as(before)
+      }
+    }
+  }
+  // A match begins with a round, and with no points.
+  claim every pub method {
+    if old @mode is not :in_match(_) and @mode is :in_match(contest) {
+      @phase is :playing(_) and contest.played == 0 and contest.points.is_empty()
+    }
   }
 
 spec fn has_proper_seats(players: [Player], phase: Phase) -> Bool {
@@ -340,6 +362,29 @@ fn Game.advance_lobby(edit self, now: MonotonicTime) -> List<Notice> {
     @phase is :starting(due) and due == now + 20s
   }
 
+  // A match that's short of players ends two minutes after its last reveal, and no sooner.
+  claim if old @mode is :in_match(contest) {
+    if ready < 3 and now >= contest.last_reveal + 2m {
+      @mode is :ordinary
+        and @players == old @players
+        and result.last() is some(:to_all(text))
+        and text.starts_with(wording.conclusion(contest, names_of(@players)))
+    } else {
+      @mode is :in_match(after) and after.stands_as(contest)
+    }
+  }
+
+  claim identical(@scores, old @scores)
+  claim if old @mode is not :in_match(_) and @mode is :in_match(contest) {
+    @phase is :playing(_) and contest.played == 0 and contest.points.is_empty()
+  }
+
+  // Until a round starts, no match begins and nobody is alone.
+  claim if @phase is not :playing(_) {
+    identical(@last_round_alone, old @last_round_alone)
+      and (old @mode is :in_match(_) or identical(@mode, old @mode))
+  }
+
   if @ready_count() < min_players {
     was_starting = replace(edit @phase, :gathering) is :starting(_)
     notices: List<Notice> = if was_starting {
@@ -363,8 +408,15 @@ fn Game.advance_lobby(edit self, now: MonotonicTime) -> List<Notice> {
 
 // With too few players ready, ends any match early or warns of that, if it's due.
 fn Game.wait_in_match(edit self, now: MonotonicTime, was_starting: Bool) -> List<Notice> {
+  claim identical(self, Game { ..old self, mode: @mode })
+  claim if old @mode is not :in_match(_) { identical(@mode, old @mode) }
+
   :in_match(contest) = edit @mode else return []
-  if now >= contest.deadline() { return [:to_all("{@end_match()}\n{call_to_play}")] }
+  if now >= contest.deadline() {
+    conclusion = wording.conclusion(contest, names_of(@players))
+    @mode = :ordinary
+    return [:to_all("{conclusion}\n{call_to_play}")]
+  }
 
   // If the warning fell due during a countdown, then enough players were ready at the time.
   if not contest.take_warning(now) or was_starting { return [] }
@@ -378,6 +430,21 @@ fn Game.start_round(edit self, now: MonotonicTime) -> List<Notice> {
     and round.time_up == now + @round_time
     and @last_branch == round.challenge.branch
     and every player in old @players { round.names().has(player.name) == (player.status is :ready) }
+
+  // A match that was proposed begins, with this round's players.
+  claim if old @mode is :proposed(_, length) {
+    @mode is :in_match(contest)
+      and contest.played == 0
+      and contest.points.is_empty()
+      and (length is none or length == contest.rounds)
+      and every player in old @players { contest.has(player.name) == (player.status is :ready) }
+  } else {
+    identical(@mode, old @mode)
+  }
+
+  claim if @mode is :in_match(contest) {
+    @phase is :playing(round) and contest.is_followed_by(round.names())
+  }
 
   @round_number += 1
   if @mode is :proposed(_, length) {
@@ -416,14 +483,26 @@ fn draw_lineup(
   claim are_distinct(result)
   claim every player in players { result.has(player.name) == (player.status is :ready) }
   claim every name in result { players.any(player => player.name == name) }
+  claim if mode is :in_match(contest) { contest.is_followed_by(result) }
 
   var entrants = ready_entrants(players, last_round_alone)
-  if mode is :in_match(contest) { contest.assign_partners(edit entrants) }
-  pairing.arrange(edit entrants, edit rng)
+  if mode is :in_match(contest) {
+    contest.arrange(edit entrants, edit rng)
+  } else {
+    pairing.arrange(edit entrants, edit rng)
+  }
+
   entrants.map(entrant => entrant.name)
 }
 
 fn ready_entrants(players: [Player], last_round_alone: ByName) -> List<Entrant> {
+  proved require are_distinct(players.map(player => player.name))
+  claim are_distinct(result.map(entrant => entrant.name))
+  claim every player in players {
+    result.any(entrant => unicode.name_key(entrant.name) == unicode.name_key(player.name))
+      == (player.status is :ready)
+  }
+
   players.filter(player => player.status is :ready).map(player => Entrant {
     name: player.name,
     wanted_partner: player.wanted_partner,
@@ -526,11 +605,34 @@ fn Game.advance_round(edit self, now: MonotonicTime) -> List<Notice> {
   }
 
   claim if old @phase is :playing(round) and round.disclose(now) is some(entries) {
-    every player in @players {
-      number_for(@scores, player.name)
-        == number_for(old @scores, player.name)
-          + earned(entries, points_by_seat(@tree, entries), player.name)
+    if points_by_seat(@tree, entries) returns by_seat {
+      every player in @players {
+        number_for(@scores, player.name)
+          == number_for(old @scores, player.name) + earned(entries, by_seat, player.name)
+      }
     }
+  }
+
+  claim if old @mode is not :in_match(_) { identical(@mode, old @mode) }
+  claim if old @mode is :in_match(before) and @mode is :in_match(after) and @phase is :gathering {
+    after.has_schedule_of(before)
+      and after.played == before.played + 1
+      and after.played < after.rounds
+  }
+
+  // In a match, they're then sent its standings, and after its last round, its result.
+  claim if old @phase is :playing(round)
+      and round.disclose(now) is some(entries)
+      and old @mode is :in_match(before) {
+    after = before.after_round(entries, points_by_seat(@tree, entries), now)
+    result.last() is some(:to_all(text))
+      and if after.played < after.rounds {
+        @mode is :in_match(contest)
+          and identical(contest, after)
+          and text.starts_with(wording.standings(after, names_of(@players)))
+      } else {
+        @mode is :ordinary and text.starts_with(wording.conclusion(after, names_of(@players)))
+      }
   }
 
   claim if old @phase is :playing(round) and round.disclose(now) is none {
@@ -538,16 +640,18 @@ fn Game.advance_round(edit self, now: MonotonicTime) -> List<Notice> {
   }
 
   if @round().disclose(now) is some(entries) { return @finish_round(entries, now) }
+
   is_due = @reminders.first() is some(reminder) and reminder.due <= now
   if is_due { [:to_all(@reminders.remove(0).text)] } else { [] }
 }
 
 fn Game.finish_round(edit self, entries: [Entry], now: MonotonicTime) -> List<Notice> {
   proved require are_distinct(entries.map(entry => entry.name))
-  claim every player in @players {
-    number_for(@scores, player.name)
-      == number_for(old @scores, player.name)
-        + earned(entries, points_by_seat(@tree, entries), player.name)
+  claim if points_by_seat(@tree, entries) returns by_seat {
+    every player in @players {
+      number_for(@scores, player.name)
+        == number_for(old @scores, player.name) + earned(entries, by_seat, player.name)
+    }
   }
 
   results = wording.results(@tree, @round().challenge.branch, entries)
@@ -561,20 +665,31 @@ fn Game.finish_round(edit self, entries: [Entry], now: MonotonicTime) -> List<No
       == number_for(old @scores, player.name) + earned(entries, points, player.name)
   }
 
-  if edit @mode is :in_match(contest) { contest.finish_round(entries, points, now) }
-  scores = match @mode {
-    :in_match(contest) if contest.is_complete() => @end_match()
-    :in_match(contest) => wording.standings(contest, names_of(@players))
-    :ordinary | :proposed(_, _) => "=== Scores ===\n{@scoreboard()}"
-  }
-
+  scores = @mode.finish_round(entries, points, names_of(@players), now)
+    else "=== Scores ===\n{@scoreboard()}"
   [:to_all("\n=== The family tree ===\n{results}\n"), :to_all("{scores}\n{call_to_play}")]
 }
 
-// Returns the last standings and the result.
-fn Game.end_match(edit self) -> Text {
-  :in_match(contest) = replace(edit @mode, :ordinary) else panic("only a match that's on can end")
-  wording.conclusion(contest, names_of(@players))
+// If a match is on, counts a round in it and returns its standings, with the result if that was its
+// last.
+fn Mode.finish_round(
+  edit self,
+  entries: [Entry],
+  points: [Size],
+  connected: [Text],
+  now: MonotonicTime,
+) -> Text? {
+  proved require are_distinct(entries.map(entry => entry.name))
+
+  :in_match(before) = self else return none
+  contest = before.after_round(entries, points, now)
+  if contest.is_complete() {
+    self = :ordinary
+    return wording.conclusion(contest, connected)
+  }
+
+  self = :in_match(contest)
+  wording.standings(contest, connected)
 }
 
 fn names_of(players: [Player]) -> List<Text> { players.map(player => player.name) }

@@ -1,10 +1,13 @@
 // A match: a set number of rounds among the same players.
+part full_rounds
+
 import random
 import unicode
 import ./by_name { ByName, are_distinct, award_points, earned, number_for }
 import ./pairing { Entrant, has_chosen_partner }
 import ./rotation
 import ./round { Entry }
+import ./scoring { partner_of }
 
 const min_default_rounds = 5
 const patience = 2m  // How long after a reveal a match waits for enough players to be ready.
@@ -27,14 +30,23 @@ pub type Match {
   pub readonly last_reveal: MonotonicTime = MonotonicTime.distant_past(),
   pub readonly is_warning_pending: Bool = false,
 }
-  claim are_distinct(@members.map(member => member.name))
+  claim have_own_keys(@members)
   claim every member in @members { member.key == unicode.name_key(member.name) }
-  claim every member in @members {
+  claim are_mutual(@members)
+
+spec fn have_own_keys(members: [Member]) -> Bool {
+  opaque
+  every later in 0..members.size, earlier in 0..later { members[earlier].key != members[later].key }
+}
+
+spec fn are_mutual(members: [Member]) -> Bool {
+  opaque
+  every member in members {
     if member.chosen is some(key) {
-      key != member.key
-        and any other in @members { other.key == key and other.chosen == member.key }
+      key != member.key and any other in members { other.key == key and other.chosen == member.key }
     }
   }
+}
 
 // With no length, it has the fewest whole turns that make at least five rounds.
 pub fn Match.new(entrants: [Entrant], length: Length?, edit rng: random.Rng) -> Match {
@@ -55,14 +67,20 @@ pub fn Match.new(entrants: [Entrant], length: Length?, edit rng: random.Rng) -> 
 
   claim every entrant in entrants {
     if has_chosen_partner(entrant, entrants) {
-      result.chosen_by(entrant.name) == entrant.wanted_partner.map(name => unicode.name_key(name))
+      entrant.wanted_partner is some(wanted)
+        and result.chosen_by(entrant.name) == unicode.name_key(wanted)
     } else {
       result.rotating().has(unicode.name_key(entrant.name))
     }
   }
 
   var members = entrants.map(entrant => member_for(entrant, entrants))
+  prove every index, entrant in entrants { members[index] == member_for(entrant, entrants) }
+  prove have_own_keys(members)
+  prove are_mutual(members)
   rng.shuffle(edit members)
+  prove have_own_keys(members)
+  prove every entrant in entrants { members.has(member_for(entrant, entrants)) }
   turn = rotation.turn_length(members.count(member => member.chosen is none))
   Match { members, rounds: length else min_default_rounds.round_up(turn) }
 }
@@ -83,25 +101,119 @@ fn Match.member(self, name: Str) -> read Member? {
 
 pub fn Match.has(self, name: Str) -> Bool { @member(name) is not none }
 
-pub fn Match.chosen_by(self, name: Str) -> Text? { (try @member(name)).chosen }
+pub fn Match.chosen_by(self, name: Str) -> Text? {
+  claim every member in @members {
+    if member.key == unicode.name_key(name) { result == member.chosen }
+  }
+
+  (try @member(name)).chosen
+}
 
 // The keys of those who rotate, each at its place in the schedule.
-pub fn Match.rotating(self) -> List<Text> {
+pub spec fn Match.rotating(self) -> [Text] {
   @members.filter(member => member.chosen is none).map(member => member.key)
+}
+
+// Whether the players with these keys are to be partners in the round that's on or next. Two who
+// rotate are so in just one round of each turn.
+pub spec fn Match.are_due(self, one: [u8], other: [u8]) -> Bool {
+  opaque
+  count = @rotating().size
+  @members.any(member => member.key == one and member.chosen is some(key) and key == other)
+    or any place in 0..count, other_place in 0..count {
+      @rotating()[place] == one
+        and @rotating()[other_place] == other
+        and place != other_place
+        and @played % rotation.turn_length(count) == rotation.meeting(count, place, other_place)
+    }
+}
+
+// Whether each pair that's due, and is in the lineup, sits together.
+pub spec fn Match.is_followed_by(self, lineup: [Text]) -> Bool {
+  every seat in 0..lineup.size, other in 0..lineup.size {
+    if unicode.name_key(lineup[seat]) returns key
+        and unicode.name_key(lineup[other]) returns other_key
+        and @are_due(key, other_key) {
+      seat / 2 == other / 2
+    }
+  }
 }
 
 // Returns the key of a player's partner in the round that's on or next, or none if they're due to
 // be alone.
-pub fn Match.partner(self, name: Str) -> Text? {
+fn Match.partner(self, name: Str) -> Text? {
+  claim every other: Text { (result == other) == @are_due(unicode.name_key(name), other) }
+
   if @chosen_by(name) is some(key) { return key }
-  rotating = @rotating()
+  rotating = @members.filter(member => member.chosen is none).map(member => member.key)
   place = try rotating.find(unicode.name_key(name))
+  prove every other in 0..rotating.size {
+    if other != place {
+      (rotation.partner(rotating.size, @played, place) == other)
+        == (@played % rotation.turn_length(rotating.size)
+          == rotation.meeting(rotating.size, place, other))
+    }
+  } by {
+    rotation.each_meets_once_a_turn(rotating.size, @played, place, other)
+  }
+
   rotating[try rotation.partner(rotating.size, @played, place)]
+}
+
+proof fn partners_agree(contest: Match) {
+  claim every one: Text, other: Text { contest.are_due(one, other) == contest.are_due(other, one) }
+}
+
+// Seats each pair that's due in this round and is there. The rest are drawn, whoever they've
+// chosen.
+pub fn Match.arrange(self, edit entrants: List<Entrant>, edit rng: random.Rng) {
+  proved require are_distinct(entrants.map(entrant => entrant.name))
+  claim is_permutation(
+    entrants.map(entrant => entrant.name),
+    (old entrants).map(entrant => entrant.name),
+  )
+  claim @is_followed_by(entrants.map(entrant => entrant.name))
+
+  @assign_partners(edit entrants)
+  prove entrants.map(entrant => entrant.name) == (old entrants).map(entrant => entrant.name)
+  prove pairing.have_own_names(entrants)
+  prove every one in entrants, other in entrants {
+    if @are_due(unicode.name_key(one.name), unicode.name_key(other.name)) {
+      pairing.want_each_other(one, other)
+    }
+  } by {
+    partners_agree(self)
+  }
+
+  pairing.arrange(edit entrants, edit rng)
+  prove every one in entrants, other in entrants {
+    if @are_due(unicode.name_key(one.name), unicode.name_key(other.name)) {
+      pairing.want_each_other(one, other)
+    }
+  }
+
+  prove every seat in 0..entrants.size, other in 0..entrants.size {
+    if @are_due(unicode.name_key(entrants[seat].name), unicode.name_key(entrants[other].name)) {
+      seat / 2 == other / 2
+    }
+  }
 }
 
 // Replaces each entrant's wish with their partner for this round, or with none if that partner is
 // missing.
-pub fn Match.assign_partners(self, edit entrants: List<Entrant>) {
+fn Match.assign_partners(self, edit entrants: List<Entrant>) {
+  claim entrants.size == old entrants.size
+  claim every index, was in old entrants {
+    entrants[index].name == was.name and entrants[index].last_round_alone == was.last_round_alone
+  }
+
+  claim if are_distinct((old entrants).map(entrant => entrant.name)) {
+    every one in entrants, other in entrants {
+      (one.wanted_partner == other.name)
+        == @are_due(unicode.name_key(one.name), unicode.name_key(other.name))
+    }
+  }
+
   names = Map.of(entrants, entrant => (unicode.name_key(entrant.name), entrant.name))
   for edit entrant in entrants {
     entrant.wanted_partner = if @partner(entrant.name) is some(key) { names.get(key) } else { none }
@@ -109,24 +221,28 @@ pub fn Match.assign_partners(self, edit entrants: List<Entrant>) {
 }
 
 // `points` has what each entry's seat earned.
-pub fn Match.finish_round(edit self, entries: [Entry], points: [Size], now: MonotonicTime) {
+pub fn Match.after_round(self, entries: [Entry], points: [Size], now: MonotonicTime) -> Match {
   proved require are_distinct(entries.map(entry => entry.name))
-  claim identical(self, Match {
-    ..old self,
-    played: old @played + 1,
-    points: @points,
-    last_reveal: now,
-    is_warning_pending: true,
-  })
-
+  claim result.has_schedule_of(self) and result.played == @played + 1 and result.last_reveal == now
   claim every name: Text {
-    number_for(@points, name) == number_for(old @points, name) + earned(entries, points, name)
+    number_for(result.points, name) == number_for(@points, name) + earned(entries, points, name)
   }
 
-  award_points(edit @points, entries, points)
-  @played += 1
-  @last_reveal = now
-  @is_warning_pending = true
+  var next = Match { ..self, played: @played + 1, last_reveal: now, is_warning_pending: true }
+  award_points(edit next.points, entries, points)
+  next
+}
+
+pub spec fn Match.has_schedule_of(self, other: Match) -> Bool {
+  @members == other.members and @rounds == other.rounds
+}
+
+// Whether two matches are the same, apart from whether a warning has been given.
+pub spec fn Match.stands_as(self, other: Match) -> Bool {
+  @has_schedule_of(other)
+    and @played == other.played
+    and identical(@points, other.points)
+    and @last_reveal == other.last_reveal
 }
 
 // From this time on, the match ends early if too few players are ready.

@@ -24,7 +24,7 @@ test "a chosen pair stays together, and the rest take turns" (seed: u8) {
   while not contest.is_complete() {
     expect contest.partner("P0") == "p1" and contest.partner("p1") == "p0"
     partners.push(contest.partner("P2") else "nobody")
-    contest.finish_round([], [], at(0s))
+    contest = contest.after_round([], [], at(0s))
   }
 
   expect partners[..3].sorted() == ["nobody", "p3", "p4"] and partners[..3] == partners[3..]
@@ -36,7 +36,7 @@ test "the schedule is drawn" {
 
 test "standings go by points, and then by name apart from case" {
   var contest = match_of(4)
-  contest.finish_round(
+  contest = contest.after_round(
     [Entry { name: "p3", answer: none }, Entry { name: "P2", answer: none }],
     [2, 0],
     at(0s),
