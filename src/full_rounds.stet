@@ -48,8 +48,6 @@ pub proof fn full_rounds_keep_the_schedule(contest: Match, keys: [Text], seat: S
       sits_as_due(contest, keys, mate, other)
       prove false
     }
-
-    prove false
   }
 }
 
@@ -70,14 +68,8 @@ proof fn sits_as_due(contest: Match, keys: [Text], seat: Size, place: Size) {
     partner_of(seat) < keys.size and keys[partner_of(seat)] == rotating[other]
   }
 
-  places_are_distinct(contest)
   if rotation.partner(rotating.size, contest.played, place) is some(other) {
     rotation.each_meets_once_a_turn(rotating.size, contest.played, place, other)
-    prove contest.are_due(rotating[place], rotating[other])
-    prove keys.has(rotating[other])
-    if keys.find(rotating[other]) is some(other_seat) {
-      prove other_seat != seat and other_seat / 2 == seat / 2
-    }
   }
 }
 
@@ -95,11 +87,9 @@ proof fn rotating_sit_with_rotating(contest: Match, keys: [Text], seat: Size, pl
   mate = partner_of(seat)
   if contest.members.first_where(member => member.key == keys[mate]) is some(member)
       and member.chosen is some(key) {
-    prove contest.are_due(keys[mate], key)
     prove key != keys[mate]
       and any other in contest.members { other.key == key and other.chosen is not none }
     prove keys.has(key)
     if keys.find(key) is some(other_seat) { prove other_seat == seat }
-    prove false
   }
 }

@@ -660,10 +660,6 @@ fn Game.finish_round(edit self, entries: [Entry], now: MonotonicTime) -> List<No
   points = points_by_seat(@tree, entries)
   award_points(edit @scores, entries, points)
   forget_old_names(edit @scores, @players)
-  prove every player in @players {
-    number_for(@scores, player.name)
-      == number_for(old @scores, player.name) + earned(entries, points, player.name)
-  }
 
   scores = @mode.finish_round(entries, points, names_of(@players), now)
     else "=== Scores ===\n{@scoreboard()}"

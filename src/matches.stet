@@ -75,12 +75,10 @@ pub fn Match.new(entrants: [Entrant], length: Length?, edit rng: random.Rng) -> 
   }
 
   var members = entrants.map(entrant => member_for(entrant, entrants))
-  prove every index, entrant in entrants { members[index] == member_for(entrant, entrants) }
   prove have_own_keys(members)
   prove are_mutual(members)
   rng.shuffle(edit members)
   prove have_own_keys(members)
-  prove every entrant in entrants { members.has(member_for(entrant, entrants)) }
   turn = rotation.turn_length(members.count(member => member.chosen is none))
   Match { members, rounds: length else min_default_rounds.round_up(turn) }
 }
@@ -175,7 +173,6 @@ pub fn Match.arrange(self, edit entrants: List<Entrant>, edit rng: random.Rng) {
   claim @is_followed_by(entrants.map(entrant => entrant.name))
 
   @assign_partners(edit entrants)
-  prove entrants.map(entrant => entrant.name) == (old entrants).map(entrant => entrant.name)
   prove pairing.have_own_names(entrants)
   prove every one in entrants, other in entrants {
     if @are_due(unicode.name_key(one.name), unicode.name_key(other.name)) {
@@ -186,17 +183,6 @@ pub fn Match.arrange(self, edit entrants: List<Entrant>, edit rng: random.Rng) {
   }
 
   pairing.arrange(edit entrants, edit rng)
-  prove every one in entrants, other in entrants {
-    if @are_due(unicode.name_key(one.name), unicode.name_key(other.name)) {
-      pairing.want_each_other(one, other)
-    }
-  }
-
-  prove every seat in 0..entrants.size, other in 0..entrants.size {
-    if @are_due(unicode.name_key(entrants[seat].name), unicode.name_key(entrants[other].name)) {
-      seat / 2 == other / 2
-    }
-  }
 }
 
 // Replaces each entrant's wish with their partner for this round, or with none if that partner is

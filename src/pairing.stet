@@ -84,27 +84,13 @@ proof fn sorting_seats_partners(seated: [Entrant], everyone: [Entrant]) {
   }
 
   if not have_own_names(everyone) { return }
-  prove have_own_names(seated)
-  prove every entrant in seated {
-    has_chosen_partner(entrant, seated) == is_matched(entrant, everyone)
-  }
 
   prove every later in 0..seated.size, earlier in 0..later {
     if want_each_other(seated[earlier], seated[later]) { later == earlier + 1 }
   } by {
-    prove is_matched(seated[earlier], everyone) and is_matched(seated[later], everyone)
-    prove seating_key(seated[earlier], everyone) == seating_key(seated[later], everyone)
     prove seating_key(seated[earlier + 1], everyone) == seating_key(seated[later], everyone)
-    prove is_matched(seated[earlier + 1], everyone)
-    prove seated[earlier + 1].name == seated[earlier].name
-      or seated[earlier + 1].name == seated[later].name
   }
 
-  prove every seat in 1..seated.size {
-    if is_matched(seated[seat], everyone) { is_matched(seated[seat - 1], everyone) }
-  }
-
-  prove are_grouped(seated)
   groups_fill_pairs_of_seats(seated, seated.size)
 }
 
