@@ -155,7 +155,11 @@ fn Match.partner(self, name: Str) -> Text? {
     rotation.each_meets_once_a_turn(rotating.size, @played, place, other)
   }
 
-  rotating[try rotation.partner(rotating.size, @played, place)]
+  other_place = try rotation.partner(rotating.size, @played, place)
+
+  // Naming the two places shortens the search.
+  prove @are_due(rotating[place], rotating[other_place])
+  rotating[other_place]
 }
 
 proof fn partners_agree(contest: Match) {

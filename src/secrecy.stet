@@ -83,8 +83,8 @@ pub fn commands_tell_nothing(
 
   is_same = game.obey(name, order, now) == other.obey(name, order, now)
 
-  // Proving one half first shortens the search.
-  prove if both_go_on(game, other) { is_same }
+  // Proving one half first, a command at a time, shortens the search.
+  prove if both_go_on(game, other) { is_same } by { cases order }
   proof_only(if both_go_on(game, other) { is_same and are_alike_but_for(seat, game, other) })
 }
 
