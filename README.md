@@ -90,6 +90,6 @@ Each item says what's proved, and then where the proof stops. The proofs are abo
 - **Time.** A round's answers aren't revealed while someone has time left to answer or to say what they meant. Once nobody has, they're revealed at the end of the command, departure or alarm that finds it so. A round never waits for a player who has left, and always has an alarm that's due at most 20 seconds after its time is up. While three players are ready, their countdown isn't extended. The timer that rings the alarms is only tested.
 - **A match's partners.** A match's players are those of its first round, nobody else can be ready or play while it lasts, and its schedule and length never change. Every pair that's due in a round, and is in it, sits together. A chosen pair is due in every round. If nobody misses a round, then in each whole turn any two who rotate sit together exactly once, and each is alone exactly once if their number is odd, and otherwise never ([src/full_rounds.stet](src/full_rounds.stet)). A plain match has the fewest whole turns that make five rounds. That the match is given the right choices of partner, that the schedule is random, and the rules for proposals are only tested.
 - **A match's points.** They start at zero, and change only at a reveal, by just what the seat with your name earned, even if you've left. The standings have each of the match's players once, with those points, highest first, and away exactly if they aren't connected. The winners are exactly those with the most, if that's above zero. The order of a tie, and putting the standings and the winners into words, are only tested.
-- **A match's end.** Each reveal uses up a round, and the last one ends the match. Between rounds there's always an alarm, for the countdown or at most two minutes after the reveal, and only another reveal puts those two minutes off. Once they're up, the command, departure or alarm that finds fewer than three ready ends the match, and nothing ends it early before that. The warning is only tested.
+- **A match's end.** Each reveal uses up a round, and the last one ends the match. Between rounds there's always an alarm, for the countdown or at most two minutes after the reveal, and only another reveal puts those two minutes off. The check between rounds ends the match exactly when they're up and fewer than three are ready. That every command, departure and alarm makes that check, that nothing else ends a match early, and the warning are only tested.
 
 Everything else is only tested, including reading a tree, choosing a round's challenge, the limits in NOTES.md, players who act at once or stop reading, and a table of 100 with a tree of the largest size. Indexes, arithmetic and plain `require` lines that the compiler can't prove safe are checked at run time.

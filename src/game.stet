@@ -59,8 +59,8 @@ pub type Game {
 }
   claim are_distinct(@players.map(player => player.name))
   claim has_proper_seats(@players, @phase)
-  claim every player in @players {
-    player.status is :watching or not @mode.leaves_out(player.name)
+  claim if @mode is :in_match(contest) {
+    every player in @players { player.status is :watching or contest.has(player.name) }
   }
   claim if @mode is :proposed(_, _) { @phase is not :playing(_) }
   claim if @phase is :playing(round) {
