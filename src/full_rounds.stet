@@ -44,10 +44,7 @@ pub proof fn full_rounds_keep_the_schedule(contest: Match, keys: [Text], seat: S
   mate = partner_of(seat)
   if rotation.partner(rotating.size, contest.played, place) is none and mate < keys.size {
     rotating_sit_with_rotating(contest, keys, seat, place)
-    if rotating.find(keys[mate]) is some(other) {
-      sits_as_due(contest, keys, mate, other)
-      prove false
-    }
+    if rotating.find(keys[mate]) is some(other) { sits_as_due(contest, keys, mate, other) }
   }
 }
 
@@ -89,7 +86,6 @@ proof fn rotating_sit_with_rotating(contest: Match, keys: [Text], seat: Size, pl
       and member.chosen is some(key) {
     prove key != keys[mate]
       and any other in contest.members { other.key == key and other.chosen is not none }
-    prove keys.has(key)
     if keys.find(key) is some(other_seat) { prove other_seat == seat }
   }
 }
