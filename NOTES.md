@@ -3,7 +3,7 @@
 ## Open questions
 Each says what the program does today.
 
-- **Should a full table keep room for a match's player who is away?** It doesn't. Their place in the match and their points last, but if watchers bring the table to 100, they can't come back until someone leaves.
+- **Should whoever takes a seat back be told an answer that an earlier connection gave?** Catching up doesn't show it. But a pass on a question after the time is up names any earlier answer, as it does for anyone. The name alone gets the seat, so someone who borrows the name of a player who is away could read that answer up to 20 seconds before the reveal, just as they could replace it.
 
 ## Rules that must always hold
 1. Nobody learns anything about my answer before the reveal, not even whether I've given one. Only the moment of the reveal can show anything.
@@ -17,11 +17,13 @@ Each says what the program does today.
 9. If nobody misses a round of a match, then in each whole turn I partner every other rotating player exactly once, and am alone as often as each of them.
 10. My match points are just what I earned in its rounds, and the winners are exactly those with the most, if that's above zero.
 11. Players who go quiet or leave can't keep a match from ending.
+12. If I'm back before the time is up and the round is still on, I have my own seat and partner, and earn what that seat earns.
+13. Leaving and coming back never gives anyone a second seat, or extra time.
 
-The first eight hold in matches too.
+The rules about a round hold in matches too. There are no passwords, so "I" am whoever has my name.
 
 ## Other rules
-- A round starts when everyone is ready, or 20 seconds after three are. The rest watch. It ends as soon as all its players are done: each has answered, passed or left, and has no open question. So the last to answer can't undo a correction, as of "batter" to butter.
+- A round starts when everyone is ready, or 20 seconds after three are. The rest watch. It ends as soon as all its players are done: each has answered or passed, or is away, and has no open question. So the last to answer can't undo a correction, as of "batter" to butter.
 - Who is done stays hidden: nobody is announced as done, and `/who` says only who is playing. But players who know that they're all done can tell that someone else isn't. If a round runs past its time, they can tell that someone was asked what they meant, but not what about.
 - Outside a match, two players who choose each other are partners. The rest are drawn for each round, and an odd one out plays as everyone's rival.
 - Choosing a partner outlasts that partner's connection. Whoever next has the name, in the same case, only has to agree, and isn't told of the wish.
@@ -40,7 +42,10 @@ The first eight hold in matches too.
 - The odd one out is whoever was alone longest ago, of those with no chosen partner. That goes by name, as a score does, and is forgotten in the same way. A match's rounds count too. Someone who has never been alone comes first.
 - A player's name is up to 20 letters or digits, and is unique apart from case. A client gets five tries, and a minute for each.
 - A server has one table, whose running scores last until it stops, through any matches.
-- A score belongs to a name, so whoever comes back under that name has it, but not its seat in a round. Once over 500 names have scores, those of players who have left are forgotten. Nothing is saved when the server stops.
+- A seat in a round belongs to a name, apart from case, so whoever joins under that name before the time is up has it back. An answer or a pass stands, and a question stays dropped. Catching up doesn't say whether there's an answer.
+- "Ann is back in the round." spells the name as it's now connected, as `/who` does. The heading, the line that names a partner, the family tree and the verdicts spell it as it was when the round began.
+- A score belongs to a name, so whoever comes back under that name has it. Once over 500 names have scores, those of players who have left are forgotten. Nothing is saved when the server stops.
+- A full table keeps no room for anyone who is away, even if they have a seat in the round or a place in the match. They can't come back until someone leaves.
 - A table holds 100 players, and a line 512 bytes. A client is disconnected if it falls 1 MiB behind, or leaves the server's output unread for a minute.
 - A tree may have 1 MiB, 32 levels and names of 100 bytes. The server doesn't start with one in which no letter restriction would let a pair score against a rival, such as one with no letters. For that, and when a challenge is chosen, a thing that's listed twice counts as two. So a round can be drawn in which nobody can score.
 - A tree may be indented with any kind of blank. A no-break space counts as a space, and an invisible character as nothing. Other kinds, such as tabs and spaces, never line up with each other.
