@@ -11,7 +11,8 @@ pub const overtime = 20s
 data Seat {
   name: Text,
   answer: Term? = none,
-  is_done: Bool = false,  // Whether they've answered, passed or left.
+  is_done: Bool = false,  // Whether they've answered or passed.
+  is_away: Bool = false,
 
   // What the player has been asked to choose from, if anything. It's frozen because it can be long,
   // and every change to the game copies the seats.
@@ -60,6 +61,7 @@ pub fn Round.new(
     seat.name == names[index]
       and seat.answer is none
       and not seat.is_done
+      and not seat.is_away
       and seat.options.is_empty()
   }
 
@@ -87,7 +89,7 @@ pub spec fn Round.offers(self, seat: Int, thing: Int) -> Bool {
 
 // Whether the round has a seat, and isn't waiting for it.
 pub spec fn Round.is_settled(self, seat: Int) -> Bool {
-  @seats.get(seat) is some(found) and found.is_done and found.options.is_empty()
+  @seats.get(seat) is some(found) and (found.is_done or found.is_away) and found.options.is_empty()
 }
 
 // Takes a thing's name, or the number of an option. Any earlier answer stands until a new one is
@@ -177,13 +179,24 @@ pub fn Round.abandon(edit self, seat: Size) {
   claim @has_abandoned(seat, old self)
 
   @seats[seat].options = Frozen.of([])
-  @seats[seat].is_done = true
+  @seats[seat].is_away = true
 }
 
 pub spec fn Round.has_abandoned(self, seat: Int, before: Round) -> Bool {
   @differs_only_at(seat, before)
     and @is_settled(seat)
     and @seats[seat].answer == before.seats[seat].answer
+    and @seats[seat].is_done == before.seats[seat].is_done
+}
+
+// Gives a player who is back in time the seat with their name, and returns it. Unless they had
+// answered or passed, the round waits for them again.
+pub fn Round.reclaim(edit self, name: Str, now: MonotonicTime) -> Size? {
+  if now >= @time_up { return none }
+  key = unicode.name_key(name)
+  own = try @seats.find_where(seat => unicode.name_key(seat.name) == key)
+  @seats[own].is_away = false
+  own
 }
 
 // When the round ends, unless everyone is done before that.
@@ -194,7 +207,8 @@ pub fn Round.deadline(self) -> MonotonicTime {
 // Whether someone still has time to answer, or to say what they meant.
 pub spec fn Round.is_waiting(self, now: MonotonicTime) -> Bool {
   any seat in @seats {
-    (not seat.is_done and now < @time_up) or (not seat.options.is_empty() and now < @time_up + 20s)
+    (not seat.is_done and not seat.is_away and now < @time_up)
+      or (not seat.options.is_empty() and now < @time_up + 20s)
   }
 }
 
@@ -203,15 +217,18 @@ pub fn Round.disclose(self, now: MonotonicTime) -> List<Entry>? {
   // Nothing is revealed while someone still has time to answer, or to say what they meant.
   claim if result is not none {
     every seat in @seats {
-      (seat.is_done or now >= @time_up) and (seat.options.is_empty() or now >= @time_up + 20s)
+      (seat.is_done or seat.is_away or now >= @time_up)
+        and (seat.options.is_empty() or now >= @time_up + 20s)
     }
   }
 
   // Nobody can put the reveal off for longer.
   claim if now >= @time_up + 20s { result is not none }
 
-  // Only an open question puts it off at all, once everyone is done or the time is up.
-  claim if @seats.all(seat => seat.options.is_empty() and (seat.is_done or now >= @time_up)) {
+  // Only an open question puts it off at all, once everyone is done or away, or the time is up.
+  claim if @seats.all(
+    seat => seat.options.is_empty() and (seat.is_done or seat.is_away or now >= @time_up)
+  ) {
     result is not none
   }
 
@@ -222,7 +239,7 @@ pub fn Round.disclose(self, now: MonotonicTime) -> List<Entry>? {
     }
   }
 
-  is_settled = @seats.all(seat => seat.is_done and seat.options.is_empty())
+  is_settled = @seats.all(seat => (seat.is_done or seat.is_away) and seat.options.is_empty())
   if not is_settled and now < @deadline() { return none }
   @seats.map(seat => Entry { name: seat.name, answer: seat.answer })
 }

@@ -78,3 +78,23 @@ test "a player who leaves isn't waited for, and their answer stands" {
   for seat in 0..3 { round.abandon(seat) }
   expect round.answers(2s) == "lemon - -"
 }
+
+test "a seat can be reclaimed by its own name in any case, until the time is up" {
+  var round = new_round()
+  round.abandon(1)
+  expect round.reclaim("di", at(1s)) is none
+  expect round.reclaim("bo", at(60s)) is none
+  expect round.reclaim(each("bo", "BO"), at(59999ms)) == 1
+}
+
+test "a reclaimed seat is waited for unless it has an answer or a pass, and has no question" {
+  (earlier, answers) = each(("lemon", some("lemon lime -")), ("", some("- lime -")), ("zzz", none))
+  var round = nearly_over()
+  _ = if earlier == "" { round.pass(0, at(1s)) } else { round.submit(0, earlier, at(1s)) }
+  expect round.submit(0, "pepper", at(2s)) is :read(:unclear(_))
+  round.abandon(0)
+  expect round.reclaim("ann", at(3s)) == 0
+  expect round.submit(0, "1", at(4s)) == :no_such_option
+  expect round.answers(59s) == answers
+  expect round.answers(60s) is not none
+}
