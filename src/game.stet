@@ -103,10 +103,14 @@ spec fn has_proper_seats(players: [Player], phase: Phase) -> Bool {
   }
 }
 
-// A player's seat has their own name on it, and the round waits only for players who are here.
+// A player's seat has their own name on it, apart from case, and the round waits only for players
+// who are here.
 spec fn is_seated(players: [Player], round: Round) -> Bool {
   every player in players {
-    if player.status is :playing(seat) { round.names().get(seat) == player.name }
+    if player.status is :playing(seat) {
+      round.names().get(seat) is some(name)
+        and unicode.name_key(name) == unicode.name_key(player.name)
+    }
   }
     and every seat in 0..round.names().size {
       round.is_settled(seat)
@@ -155,10 +159,17 @@ fn Game.round(self) -> edit Round {
 // Whether a match is on that this name has no place in.
 fn Mode.leaves_out(self, name: Str) -> Bool { self is :in_match(contest) and not contest.has(name) }
 
-pub fn Game.join(edit self, name: Str) -> List<Notice> fails JoinRefusal {
+pub fn Game.join(edit self, name: Str, now: MonotonicTime) -> List<Notice> fails JoinRefusal {
   if not is_valid_name(name) { fail JoinRefusal.bad_name }
   if @find_player(name) is not none { fail JoinRefusal.name_taken }
   if @players.size >= max_players { fail JoinRefusal.table_full }
+
+  if @phase is :playing(_) and @round().reclaim(name, now) is some(seat) {
+    @players.push(Player { name, status: :playing(seat) })
+    return [Notice.to_all("{name} is back in the round.")]
+      + @announcement(now).map(text => Notice.to(name, text))
+      + [Notice.to(name, wording.role(@round().lineup(), seat))]
+  }
 
   @players.push(Player { name })
   next_step = if @mode.leaves_out(name) {
@@ -460,16 +471,22 @@ fn Game.start_round(edit self, now: MonotonicTime) -> List<Notice> {
   @reminders = reminders_for(@round_time, now)
   @last_branch = challenge.branch
 
-  var notices: List<Notice> = [:to_all("\n=== Round {@round_number}: {wording.lineup(names)} ===")]
-  if @mode is :in_match(contest) {
-    notices.push(:to_all("Match round {contest.played + 1} of {contest.rounds}."))
-  }
-
-  notices.push(
-    :to_all("{wording.task(@tree, challenge)} You have {@round_time.seconds()} seconds.")
-  )
+  var notices = @announcement(now).map(text => Notice.to_all(text))
   for seat, name in names { notices.push(:to(name, wording.role(names, seat))) }
   notices
+}
+
+// What everyone is told when a round starts, and a player is told again on coming back to it.
+fn Game.announcement(self, now: MonotonicTime) -> List<Text> {
+  round = @round()
+  var texts: List<Text> = ["\n=== Round {@round_number}: {wording.lineup(round.lineup())} ==="]
+  if @mode is :in_match(contest) {
+    texts.push("Match round {contest.played + 1} of {contest.rounds}.")
+  }
+
+  seconds = (round.time_up - now).round_up(1s).seconds()
+  texts.push("{wording.task(@tree, round.challenge)} You have {seconds} seconds.")
+  texts
 }
 
 // Returns the names of the players who are ready, in the order of their seats.

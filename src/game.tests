@@ -2,9 +2,9 @@ import ./challenge { Challenge }
 import ./samples { at, node, pantry, syllables_outline }
 import ./tree_file
 
-fn game_of(names: [Str], take tree: Tree, seed: u64 = 1) -> Game {
-  var game = Game.new(tree, 60s, seed) else panic("the tree can't be won")
-  for name in names { _ = game.join(name) }
+fn game_of(names: [Str], take tree: Tree, seed: u64 = 1, round_time: Duration = 60s) -> Game {
+  var game = Game.new(tree, round_time, seed) else panic("the tree can't be won")
+  for name in names { _ = game.join(name, at(0s)) }
   game
 }
 
@@ -128,7 +128,7 @@ test "a player who was just alone isn't alone again for having reconnected" {
   for _ in 0..2 { _ = game.pass_a_round(names) }
   name = odd_one_out(game.pass_a_round(names)) else panic("nobody was alone")
   _ = game.leave(name, at(0s))
-  _ = game.join(name)
+  _ = game.join(name, at(0s))
   expect odd_one_out(game.pass_a_round(names)) is some(next) and next != name
 }
 
@@ -169,7 +169,7 @@ test "a table holds 100 players, who get the largest branch" {
   names = List.filled_by(100, i => "p{i}")
   var game =
     game_of(names.map(name => name[..]), tree_file.parse(tree_file.built_in), each(1, 2, 3))
-  expect game.join("late") fails :table_full
+  expect game.join("late", at(0s)) fails :table_full
   for name in names { game.say(name, "/ready") }
   expect game.round().challenge.branch == root
 }
@@ -204,13 +204,16 @@ test "the others hear the same whatever a player tries and settles on" (tries: L
   expect overheard(lines) == overheard(["ab4"])
 }
 
-test "a player who comes back has their score, but can't see or change their answer" {
+test "a player who comes back too late has their score, but can't see or change their answer" {
   var game = two_pairs()
   game.say("ann", "ab1")
   _ = game.leave("ann", at(0s))
-  expect not "{game.join("Ann")}".contains("ab1")
-  expect game.say("Ann", "ab4") == [:to("Ann", "You aren't in a round. /help says how to play.")]
-  for (name, thing) in [("bo", "ab2"), ("cy", "ab3"), ("di", "ab3")] { game.say(name, thing) }
+  for (name, line) in [("bo", "ab2"), ("cy", "ab3"), ("di", "aaab")] { game.say(name, line) }
+  game.wait_until(at(60s))
+  expect not "{game.join("Ann", at(60s))}".contains("ab1")
+  expect game.say("Ann", "ab4", at(60s))
+    == [:to("Ann", "You aren't in a round. /help says how to play.")]
+  game.say("di", "2", at(60s))
   expect game.scoreboard() == "bo   3\nAnn  3\ncy   0\ndi   0"
 }
 
@@ -260,7 +263,7 @@ fn line_for(pick: u8) -> Text { some_lines[Int(pick) % some_lines.size] }
 fn Game.take_step(edit self, step: Step, edit now: MonotonicTime) -> List<Notice> {
   match step {
     :come_or_go(who) | :type_line(who, _) if @find_player(some_names[who]) is none =>
-      @join(some_names[who])
+      @join(some_names[who], now)
     :come_or_go(who) => @leave(some_names[who], now)
     :type_line(who, pick) => @say(some_names[who], line_for(pick), now)
     :all_ready => @players.map(player => player.name).flat_map(name => @obey(name, :ready, now))
@@ -352,7 +355,7 @@ test "whoever comes and goes, the odd one out is the one who was alone longest a
       if game.find_player(name) is some(index) { _ = game.leave(game.players[index].name, at(0s)) }
 
       if comes_back or game.players.size < 3 {
-        _ = game.join(if in_capitals { name.upper_ascii() } else { name })
+        _ = game.join(if in_capitals { name.upper_ascii() } else { name }, at(0s))
       }
     }
 
@@ -636,7 +639,7 @@ test "a chosen pair outlasts a connection, and a missed round" (seed: u8) {
   _ = game.pass_rounds(1)
   _ = game.leave("bo", at(0s))
   expect game.pass_rounds(1).map(team => team.contains("+")) == [true, true]
-  expect game.join("BO").has(:to("BO", "Type /help for the rules. Type /ready to play."))
+  expect game.join("BO", at(0s)).has(:to("BO", "Type /help for the rules. Type /ready to play."))
   expect game.pass_rounds(4).count(team => team == "BO + ann") == 4
 }
 
@@ -655,7 +658,7 @@ test "a newcomer watches a match, and isn't waited for" {
   var game = table_of(3)
   game.say("ann", "/match 2")
   game.all_say("/ready")
-  expect game.join("ed")
+  expect game.join("ed", at(0s))
     .has(:to("ed", "Type /help for the rules. A match is under way, and you can watch."))
   for line in ["/pass", "/ready", "/pass"] {
     expect game.say("ed", "/ready") == [:to("ed", "You aren't in this match. Wait for it to end.")]
@@ -783,12 +786,12 @@ test "a player who misses a round keeps their points, and their place in the sch
   absent = partner_in(teams, "ann") else panic("ann is alone")
   _ = game.let_ann_name(teams, "ab1", "ab2")
   _ = game.leave(absent, at(0s))
-  _ = game.join("ed")
+  _ = game.join("ed", at(0s))
 
   // Ed's /ready is refused, and the round doesn't wait for it.
   second = partner_in(teams_in(game.all_say("/ready")), "ann") else panic("ann is alone")
   expect game.all_say("/pass").has("{absent}   3  away")
-  _ = game.join(absent)
+  _ = game.join(absent, at(0s))
   expect partner_in(teams_in(game.all_say("/ready")), absent) == second
   expect game.all_say("/pass").has("ann, {absent} share the match with 3 points each!")
 }
@@ -810,7 +813,7 @@ test "during a match, anyone can see the standings in private, and they give no 
   var game = table_of(3)
   game.say("ann", "/match 2")
   game.all_say("/ready")
-  _ = game.join("ed")
+  _ = game.join("ed", at(0s))
   for name, thing in Map.of_pairs([("ann", "ab1"), ("bo", "ab2")]) { game.say(name, thing) }
   asker = each("cy", "ed")
   rows = "ann  0\nbo   0\ncy   0"
@@ -849,7 +852,7 @@ test "a match that is short of players warns once, and ends two minutes after th
 
   // Coming, going and getting ready again put nothing off.
   _ = game.leave("bo", at(100s))
-  _ = game.join("bo")
+  _ = game.join("bo", at(100s))
   expect game.say("bo", "/ready", at(119999ms)).size == 1
   _ = game.leave("di", at(119999ms))
   expect game.wait_until(at(120s)).join("\n") == """
@@ -921,7 +924,7 @@ test "whoever misses a round, scheduled pairs sit together, and the rest are dra
     absent = Set.of([one, other].filter_map(who => who.map(index => some_names[index])))
     for name in absent { _ = game.leave(name, at(0s)) }
     teams = game.pass_rounds(1)
-    for name in absent { _ = game.join(name) }
+    for name in absent { _ = game.join(name, at(0s)) }
 
     var left_over = some_names.filter(name => not absent.has(name))
     for team in full.pass_rounds(1) {
@@ -1000,4 +1003,157 @@ test "whatever its players do, a match ends, and its result follows from its ver
     else panic("no standings")
   expect heard[heading + 1..heading + 6].map(line => line.words().list().join(" "))
     == expected_ending(some_names[..4], heard, names_of(game.players))
+}
+
+// Starts a round of 90 seconds in which ann and bo are partners, and cy is on his own.
+fn pair_and_rival(is_match: Bool = false) -> Game {
+  var game = game_of(["ann", "bo", "cy"], tree_file.parse(syllables_outline), round_time: 90s)
+  game.say("ann", "/partner bo")
+  game.say("bo", "/partner ann")
+  if is_match { game.say("ann", "/match 3") }
+  game.all_say("/ready")
+  game
+}
+
+// A player leaves and joins again at once. Returns the notices of the joining.
+fn Game.reconnect(edit self, name: Str, now: MonotonicTime) -> ignorable List<Notice> {
+  _ = @leave(name, now)
+  @join(name, now)
+}
+
+// The family tree and the verdicts, if the notices have a reveal.
+fn reveal_in(notices: [Notice]) -> Text? {
+  for notice in notices {
+    if notice is :to_all(text) and text.contains("=== The family tree ===") { return text }
+  }
+
+  none
+}
+
+const with_bo = "Your partner is bo. Get close, but don't name the same thing."
+
+test "a player who comes back is caught up in private, is waited for, and scores" {
+  var game = pair_and_rival()
+  task = wording.task(game.tree, game.round().challenge)
+  _ = game.leave("ann", at(10s))
+  expect game.join("ann", at(29500ms)) == [
+    :to_all("ann is back in the round."),
+    :to("ann", "\n=== Round 1: {wording.lineup(game.round().lineup())} ==="),
+    :to("ann", "{task} You have 61 seconds."),
+    :to("ann", with_bo),
+  ]
+
+  expect game.scoreboard() == "bo   0  playing\ncy   0  playing\nann  0  playing"
+  expect reveal_in(game.say("bo", "ab1", at(30s)) + game.say("cy", "/pass", at(30s))) is none
+  expect reveal_in(game.say("ann", "ab2", at(31s))) is some(text)
+    and text.contains("siblings, alone in abb. 3 points each!")
+  expect game.scoreboard() == "bo   3\nann  3\ncy   0"
+}
+
+test "the seconds that are left are rounded up" {
+  (elapsed, seconds) = each((0s, 90), (1us, 90), (30s, 60), (90s - 1us, 1))
+  var game = pair_and_rival()
+  expect "{game.reconnect("ann", at(elapsed))}".contains("You have {seconds} second")
+}
+
+test "an earlier answer stands, and is revealed under the name in the round's heading" {
+  var game = pair_and_rival()
+  game.say("ann", "ab1")
+  _ = game.leave("ann", at(1s))
+  notices = game.join("Ann", at(2s))
+  expect public_lines(notices) == ["Ann is back in the round."]
+  expect notices.has(:to("Ann", with_bo)) and not "{notices}".contains("ab1")
+  expect game.reconnect("bo", at(2s)).last() is some(:to("bo", role))
+    and role.starts_with("Your partner is ann.")
+  game.say("bo", "ab2", at(3s))
+  expect reveal_in(game.say("cy", "ab3", at(3s))) is some(text)
+    and text.contains("ab1  <- ann")
+    and not text.contains("Ann")
+  expect game.scoreboard() == "Ann  3\nbo   3\ncy   0"
+}
+
+test "a player who comes back can change their answer" {
+  var game = pair_and_rival()
+  game.say("ann", "ab4")
+  game.reconnect("ann", at(1s))
+  game.say("ann", "ab1", at(2s))
+  game.say("bo", "ab2", at(3s))
+  expect reveal_in(game.say("cy", "ab3", at(3s))) is some(text)
+    and text.contains("ab1  <- ann")
+    and not text.contains("ab4")
+}
+
+test "a player who comes back after the reveal has only joined" {
+  var game = pair_and_rival()
+  _ = game.leave("ann", at(1s))
+  game.say("bo", "ab2", at(2s))
+  expect reveal_in(game.say("cy", "ab3", at(2s))) is some(text)
+    and text.contains("no answer from ann.")
+  expect game.join("ann", at(3s))
+    == [:to_all("ann joined."), :to("ann", "Type /help for the rules. Type /ready to play.")]
+}
+
+test "coming back again and again gives the same seat, and no more time" {
+  var game = pair_and_rival()
+  for elapsed in [10s, 40s, 70s] {
+    expect game.reconnect("cy", at(elapsed))
+      .has(:to("cy", "You're on your own this round. Try to land between a pair!"))
+  }
+
+  game.say("ann", "ab1", at(71s))
+  game.say("bo", "ab2", at(71s))
+  expect game.wait_until(at(89999ms)) == ["15 seconds left."]
+  expect reveal_in(game.advance(at(89999ms))) is none
+  expect game.wait_until(at(90s)).has("=== The family tree ===")
+}
+
+test "a player who comes back once the time is up watches" {
+  var game = pair_and_rival()
+  _ = game.leave("ann", at(1s))
+  game.say("bo", "aaab", at(2s))
+  now = at(each(90s, 95s))
+  game.wait_until(now)
+  expect game.join("ann", now)
+    == [:to_all("ann joined."), :to("ann", "Type /help for the rules. A round is under way.")]
+  expect game.say("ann", "ab1", now)
+    == [:to("ann", "You aren't in a round. /help says how to play.")]
+}
+
+test "a player who comes back in a match earns match points, and a newcomer still watches" {
+  var game = pair_and_rival(is_match: true)
+  game.all_say("/pass")
+  game.all_say("/ready")
+  _ = game.leave("ann", at(1s))
+  expect game.join("ed", at(2s)) == [
+    :to_all("ed joined."),
+    :to("ed", "Type /help for the rules. A match is under way, and you can watch."),
+  ]
+
+  expect game.join("ann", at(3s)).has(:to("ann", "Match round 2 of 3."))
+  for (name, line) in [("ed", "ab1"), ("bo", "ab2"), ("cy", "/pass")] {
+    game.say(name, line, at(4s))
+  }
+
+  expect after_reveal(public_lines(game.say("ann", "ab1", at(5s))))
+    == "=== Match: after round 2 of 3 ===\nann  3\nbo   3\ncy   0"
+}
+
+test "a match's player who has no seat in this round watches it" {
+  var game = table_of(4)
+  game.say("ann", "/match 3")
+  _ = game.pass_rounds(1)
+  _ = game.leave("di", at(0s))
+  game.all_say("/ready")
+  expect game.join("di", at(1s))
+    == [:to_all("di joined."), :to("di", "Type /help for the rules. A round is under way.")]
+}
+
+test "a seat isn't given back while its name is connected, or the table is full" {
+  var game = pair_and_rival()
+  expect game.join("ANN", at(1s)) fails :name_taken
+  _ = game.leave("ann", at(1s))
+  for number in 0..98 { _ = game.join("p{number}", at(2s)) }
+  expect game.join("ann", at(3s)) fails :table_full
+  game.say("bo", "ab2", at(4s))
+  expect reveal_in(game.say("cy", "ab3", at(4s))) is not none
 }

@@ -76,7 +76,7 @@ pub unique type Member { name: Text } cleanup leave(name)
 
 pub fn join(name: Str) -> Member fails JoinRefusal {
   shared_state.change(SharedHub, (hub, tx) => {
-    notices = hub.game.join(name)
+    notices = hub.game.join(name, Clock.monotonic())
     hub.outboxes.put(name, Outbox {})
     hub.deliver(edit tx, notices)
   })

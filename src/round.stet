@@ -81,6 +81,13 @@ pub spec fn Round.differs_only_at(self, seat: Int, other: Round) -> Bool {
 
 pub spec fn Round.names(self) -> [Text] { @seats.map(seat => seat.name) }
 
+// The names on the seats, as they were spelled when the round began.
+pub fn Round.lineup(self) -> List<Text> {
+  claim result == @names()
+
+  @seats.map(seat => seat.name)
+}
+
 pub spec fn Round.answer_at(self, seat: Int) -> Term? { (try @seats.get(seat)).answer }
 
 pub spec fn Round.offers(self, seat: Int, thing: Int) -> Bool {

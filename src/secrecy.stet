@@ -107,16 +107,17 @@ pub fn joining_tells_nothing(
   edit other: Game,
   seat: Size,
   name: Str,
+  now: MonotonicTime,
 ) -> ProofOnly<Bool> fails nothing {
   proved require are_alike_but_for(seat, game, other)
   claim result
 
-  is_same = game.try_joining(name) == other.try_joining(name)
+  is_same = game.try_joining(name, now) == other.try_joining(name, now)
   proof_only(is_same and are_alike_but_for(seat, game, other))
 }
 
 type Admission = joined(List<Notice>) | refused(JoinRefusal)
 
-fn Game.try_joining(edit self, name: Str) -> Admission {
-  :joined(@join(name) catch refusal { return :refused(refusal) })
+fn Game.try_joining(edit self, name: Str, now: MonotonicTime) -> Admission {
+  :joined(@join(name, now) catch refusal { return :refused(refusal) })
 }
