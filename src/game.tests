@@ -1157,3 +1157,84 @@ test "a seat isn't given back while its name is connected, or the table is full"
   game.say("bo", "ab2", at(4s))
   expect reveal_in(game.say("cy", "ab3", at(4s))) is not none
 }
+
+type Move = come_or_go(in_capitals: Bool) | name_a_thing | be_asked | pass
+
+// What the rules say of one of ann, bo, cy, di and ed during a round.
+data Model {
+  is_seated: Bool,
+  has_answer: Bool = false,
+  is_done: Bool = false,
+  is_asked: Bool = false,
+}
+
+test "whoever comes and goes, a round waits, reveals and scores as a plain model does" (
+  moves: List<(Who, Move, u8)>,
+  is_match: Bool,
+) {
+  var game = two_pairs(is_match), now = at(0s), heard = List<Notice>()
+  var models = List.filled_by(5, who => Model { is_seated: who < 4 })
+  for (who, move, delay) in moves {
+    now += Duration.from_seconds(delay % 8)
+    heard.append(game.advance(now))
+    if game.phase is not :playing(_) { break }
+
+    is_in_time = now < at(60s)
+    connected = game.find_player(some_names[who]).map(index => game.players[index].name)
+    edit model = models[who]
+    match (connected, move) {
+      (none, _) => {
+        name = if move is :come_or_go(true) {
+          some_names[who].upper_ascii()
+        } else {
+          some_names[who]
+        }
+
+        model.is_seated = who < 4 and is_in_time
+        notices = game.join(name, now)
+        expect public_lines(notices)
+          == [if model.is_seated { "{name} is back in the round." } else { "{name} joined." }]
+        if model.is_seated {
+          expect "{notices}".contains("Your partner is {some_names[who ^ 1]}.")
+        }
+      }
+      (some(name), :come_or_go(_)) => {
+        heard.append(game.leave(name, now))
+        model = Model { ..model, is_seated: false, is_asked: false }
+      }
+      (some(name), :name_a_thing) if is_in_time => {
+        heard.append(game.say(name, "ab{who % 4 + 1}", now))
+        if model.is_seated {
+          model = Model { is_seated: true, has_answer: true, is_done: true }
+        }
+      }
+      (some(name), :be_asked) if is_in_time => {
+        heard.append(game.say(name, "aaab", now))
+        model.is_asked = model.is_seated
+      }
+      (some(name), _) => {
+        heard.append(game.say(name, "/pass", now))
+        if model.is_seated {
+          model = Model {
+            is_seated: true,
+            has_answer: model.has_answer and not is_in_time,
+            is_done: true,
+          }
+        }
+      }
+    }
+
+    expect (game.phase is :playing(_))
+      == models.any(each => each.is_asked or (each.is_seated and not each.is_done and is_in_time))
+    if game.phase is not :playing(_) { break }
+  }
+
+  end = at(if models.any(each => each.is_asked) { 80s } else { 60s })
+  if game.phase is :playing(_) { heard.append(game.advance(end)) }
+  results = reveal_in(heard) else panic("no reveal")
+  for who, name in some_names[..4] {
+    expect results.contains("ab{who + 1}  <- {name}") == models[who].has_answer
+    expect game.score(name)
+      == if models[who].has_answer and models[who ^ 1].has_answer { 3 } else { 0 }
+  }
+}

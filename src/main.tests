@@ -343,3 +343,56 @@ test "players who propose at once get one match, and one result" with scenarios 
     }
   })
 }
+
+test "a player who drops or quits gets their seat back, and only they are caught up"
+    with scenarios {
+  has_quit = each(false, true)
+  with_small_tree(() => {
+    join_all(["ann", "bo", "cy"])
+    _ = say("ann", "/partner bo")
+    _ = say("bo", "/partner ann")
+    start_round(["ann", "bo", "cy"])
+    if has_quit { _ = say("ann", "/quit") } else { close("ann") }
+    wait(28500ms)
+    caught_up = say("again", "Ann")
+    expect caught_up.starts_with("{greeting}Ann is back in the round.\n\n=== Round 1: ")
+    expect caught_up.contains("You have 31 seconds.")
+    expect caught_up.ends_with("Your partner is bo. Get close, but don't name the same thing.\n")
+    expect hear("bo") == "ann left.\nAnn is back in the round.\n"
+
+    _ = say("bo", "ab1")
+    _ = say("cy", "/pass")
+    wait(28s)
+    expect say("again", "ab2").contains("ab2  <- ann")
+  })
+}
+
+test "of several clients that come back for one seat at once, just one gets it" with scenarios {
+  with_small_tree(() => {
+    join_all(["ann", "bo", "cy"])
+    start_round(["ann", "bo", "cy"])
+    for name in ["ann", "bo"] { _ = say(name, "/quit") }
+    names: List<Str> = ["ann", "Ann", "bo", "BO"]
+    replies = simulate(only: [], () => tasks.map_index(4, i => say("client-{i}", names[i])))
+    for rivals in replies.chunks(2) {
+      expect rivals.count(reply => reply.contains("=== Round 1")) == 1
+      expect rivals.count(reply => reply.contains("That name is taken.")) == 1
+    }
+
+    expect say("cy", "/who").count("playing") == 3
+  })
+}
+
+test "a return and the last answer at once give either a seat or a reveal" with scenarios {
+  with_small_tree(() => {
+    join_all(["ann", "bo", "cy"])
+    start_round(["ann", "bo", "cy"])
+    _ = say("ann", "/quit")
+    _ = say("cy", "/pass")
+    lines: List<(Str, Str)> = [("bo", "ab1"), ("again", "ann")]
+    _ = simulate(only: [], () => tasks.map(lines, ((client, line)) => say(client, line)))
+    heard = hear("cy")
+    expect heard == "ann is back in the round.\n"
+      or (heard.starts_with("\n=== The family tree ===") and heard.ends_with("ann joined.\n"))
+  })
+}

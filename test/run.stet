@@ -60,6 +60,15 @@ fn play_at_a_full_table(port: net.Port) -> List<net.Conn> {
   for client in clients { client.add("/ready\n".bytes) }
   for client in clients { _ = read_until(client, "Your partner is") }
 
+  // The first stays, so that the round goes on while the rest leave and come back.
+  for number in 1..100 {
+    clients[number].add("/quit\n".bytes)
+    _ = read_until(clients[0], "p{number} left.")
+    clients[number] = net.connect("127.0.0.1", port)
+    clients[number].add("P{number}\n".bytes)
+    _ = read_until(clients[number], "Your partner is")
+  }
+
   // A word that's like no other takes the longest search.
   for number, client in clients { client.add("/tree\nzzzzzzz\na{number}\n".bytes) }
 
