@@ -59,6 +59,24 @@ Connect with any line-by-line client, as in `nc 127.0.0.1 9000`, and give a name
 | `/tree`, `/tree CATEGORY` | see the categories and what's in them |
 | `/who`, `/help`, `/quit` | see the scores, see the rules, or leave |
 
+## Coming back
+
+If your connection drops or you type `/quit` during a round, join again under the same name, in any case, before the time is up. You get your seat and your partner back, as often as it takes, and are caught up in private:
+
+    ann is back in the round.
+
+    === Round 1: ann + bo  vs  cy ===
+    The branch is fruits: citrus, berries.
+    Name one thing in it. The name must not have the letter E.
+    /tree shows what's there. You have 61 seconds.
+    Your partner is bo. Get close, but don't name the same thing.
+
+An answer or a pass from before you left stands until you change it, and a question that was open is dropped. If you had neither answered nor passed, the round waits for you again.
+
+There are no passwords, so the name alone gets the seat. While you're away, anyone who gives your name plays as you, and can change your answer. A name that's still connected is taken.
+
+A round doesn't wait for you while you're away, so it may be over when you return. If you join after the time is up, you watch. A full table keeps no room for anyone who is away.
+
 ## Matches
 
 Between rounds, `/match` proposes a match and makes you ready. Whoever plays in the next round is in it, and everyone else watches until it ends. The proposal lapses if you leave first.
