@@ -62,9 +62,18 @@ pub type Game {
   claim if @mode is :in_match(contest) {
     every player in @players { player.status is :watching or contest.has(player.name) }
   }
+  claim if @mode is :in_match(contest) and @phase is :playing(round) {
+    every name in round.names() { contest.has(name) }
+  }
   claim if @mode is :proposed(_, _) { @phase is not :playing(_) }
   claim if @phase is :playing(round) {
     identical(round.tree, @tree) and every reminder in @reminders { reminder.due <= round.time_up }
+  }
+  // Whoever comes or goes, a round keeps its seats, and so its partners, and its time.
+  claim every pub method {
+    if old @phase is :playing(before) and @phase is :playing(after) {
+      after.names() == before.names() and after.time_up == before.time_up
+    }
   }
   // Scores change only when a round ends.
   claim every pub method {
@@ -103,13 +112,14 @@ spec fn has_proper_seats(players: [Player], phase: Phase) -> Bool {
   }
 }
 
-// A player's seat has their own name on it, apart from case, and the round waits only for players
-// who are here.
+// A player's seat has their own name on it, apart from case, and isn't marked as away. The round
+// waits only for players who are here.
 spec fn is_seated(players: [Player], round: Round) -> Bool {
   every player in players {
     if player.status is :playing(seat) {
       round.names().get(seat) is some(name)
         and unicode.name_key(name) == unicode.name_key(player.name)
+        and not round.is_away(seat)
     }
   }
     and every seat in 0..round.names().size {
@@ -160,15 +170,42 @@ fn Game.round(self) -> edit Round {
 fn Mode.leaves_out(self, name: Str) -> Bool { self is :in_match(contest) and not contest.has(name) }
 
 pub fn Game.join(edit self, name: Str, now: MonotonicTime) -> List<Notice> fails JoinRefusal {
+  claim succeeds
+    == (is_valid_name(name)
+      and (old @players).size < 100
+      and every player in old @players { unicode.name_key(player.name) != unicode.name_key(name) })
+  claim if fails { identical(self, old self) }
+  claim identical(self, Game { ..old self, players: @players, phase: @phase })
+
+  // Whoever is back in time has the seat with their name, just as they left it, and only they are
+  // told more than that they're back. Anyone else watches.
+  claim if succeeds {
+    if old @phase is :playing(before)
+        and now < before.time_up
+        and before.seat_named(name) is some(own) {
+      @seat_of(name) == own
+        and @phase is :playing(after)
+        and after.has_reclaimed(own, before)
+        and result.last() is some(:to(_, role))
+        and role == wording.role(before.lineup(), own)
+        and every notice in result {
+          match notice {
+            :to(receiver, _) => receiver == name
+            :to_all(text) => text == "{name} is back in the round."
+          }
+        }
+    } else {
+      @seat_of(name) is none and identical(@phase, old @phase)
+    }
+  }
+
   if not is_valid_name(name) { fail JoinRefusal.bad_name }
   if @find_player(name) is not none { fail JoinRefusal.name_taken }
   if @players.size >= max_players { fail JoinRefusal.table_full }
 
   if @phase is :playing(_) and @round().reclaim(name, now) is some(seat) {
     @players.push(Player { name, status: :playing(seat) })
-    return [Notice.to_all("{name} is back in the round.")]
-      + @announcement(now).map(text => Notice.to(name, text))
-      + [Notice.to(name, wording.role(@round().lineup(), seat))]
+    return @welcome_back(name, seat, now)
   }
 
   @players.push(Player { name })
@@ -181,6 +218,15 @@ pub fn Game.join(edit self, name: Str, now: MonotonicTime) -> List<Notice> fails
   }
 
   [:to_all("{name} joined."), :to(name, "Type /help for the rules. {next_step}")]
+}
+
+fn Game.welcome_back(self, name: Str, seat: Size, now: MonotonicTime) -> List<Notice> {
+  lineup = @round().lineup()
+  task = wording.task(@tree, @round().challenge)
+  texts = announcement(@round_number, lineup, @mode, task, @round().time_up - now)
+  [Notice.to_all("{name} is back in the round.")]
+    + texts.map(text => Notice.to(name, text))
+    + [Notice.to(name, wording.role(lineup, seat))]
 }
 
 pub fn Game.leave(edit self, name: Str, now: MonotonicTime) -> List<Notice> {
@@ -471,21 +517,27 @@ fn Game.start_round(edit self, now: MonotonicTime) -> List<Notice> {
   @reminders = reminders_for(@round_time, now)
   @last_branch = challenge.branch
 
-  var notices = @announcement(now).map(text => Notice.to_all(text))
+  task = wording.task(@tree, challenge)
+  var notices =
+    announcement(@round_number, names, @mode, task, @round_time).map(text => Notice.to_all(text))
   for seat, name in names { notices.push(:to(name, wording.role(names, seat))) }
   notices
 }
 
 // What everyone is told when a round starts, and a player is told again on coming back to it.
-fn Game.announcement(self, now: MonotonicTime) -> List<Text> {
-  round = @round()
-  var texts: List<Text> = ["\n=== Round {@round_number}: {wording.lineup(round.lineup())} ==="]
-  if @mode is :in_match(contest) {
+fn announcement(
+  round_number: Int,
+  lineup: [Text],
+  mode: Mode,
+  task: Str,
+  time_left: Duration,
+) -> List<Text> {
+  var texts: List<Text> = ["\n=== Round {round_number}: {wording.lineup(lineup)} ==="]
+  if mode is :in_match(contest) {
     texts.push("Match round {contest.played + 1} of {contest.rounds}.")
   }
 
-  seconds = (round.time_up - now).round_up(1s).seconds()
-  texts.push("{wording.task(@tree, round.challenge)} You have {seconds} seconds.")
+  texts.push("{task} You have {time_left.round_up(1s).seconds()} seconds.")
   texts
 }
 

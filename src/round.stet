@@ -88,6 +88,14 @@ pub fn Round.lineup(self) -> List<Text> {
   @seats.map(seat => seat.name)
 }
 
+pub spec fn Round.seat_named(self, name: Str) -> Int? {
+  @names().find_where(other => unicode.name_key(other) == unicode.name_key(name))
+}
+
+pub spec fn Round.is_away(self, seat: Int) -> Bool {
+  @seats.get(seat) is some(found) and found.is_away
+}
+
 pub spec fn Round.answer_at(self, seat: Int) -> Term? { (try @seats.get(seat)).answer }
 
 pub spec fn Round.offers(self, seat: Int, thing: Int) -> Bool {
@@ -192,6 +200,7 @@ pub fn Round.abandon(edit self, seat: Size) {
 pub spec fn Round.has_abandoned(self, seat: Int, before: Round) -> Bool {
   @differs_only_at(seat, before)
     and @is_settled(seat)
+    and @is_away(seat)
     and @seats[seat].answer == before.seats[seat].answer
     and @seats[seat].is_done == before.seats[seat].is_done
 }
@@ -199,11 +208,20 @@ pub spec fn Round.has_abandoned(self, seat: Int, before: Round) -> Bool {
 // Gives a player who is back in time the seat with their name, and returns it. Unless they had
 // answered or passed, the round waits for them again.
 pub fn Round.reclaim(edit self, name: Str, now: MonotonicTime) -> Size? {
+  claim result == if now < @time_up { (old self).seat_named(name) } else { none }
+  claim if result is some(own) { @has_reclaimed(own, old self) } else { identical(self, old self) }
+
   if now >= @time_up { return none }
   key = unicode.name_key(name)
   own = try @seats.find_where(seat => unicode.name_key(seat.name) == key)
   @seats[own].is_away = false
   own
+}
+
+pub spec fn Round.has_reclaimed(self, seat: Int, before: Round) -> Bool {
+  @differs_only_at(seat, before)
+    and before.seats.get(seat) is some(was)
+    and @seats[seat] == Seat { ..was, is_away: false }
 }
 
 // When the round ends, unless everyone is done before that.
