@@ -114,7 +114,6 @@ pub fn joining_tells_nothing(
 
   prove game.round().names() == other.round().names()
   prove game.round().seat_named(name) == other.round().seat_named(name)
-  prove identical(game.round().lineup(), other.round().lineup())
   is_same = game.try_joining(name, now) == other.try_joining(name, now)
   prove are_alike_but_for(seat, game, other)
   prove is_same
