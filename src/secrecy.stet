@@ -112,9 +112,12 @@ pub fn joining_tells_nothing(
   proved require are_alike_but_for(seat, game, other)
   claim result
 
+  // Which seat a name gets back depends only on the seats' names, which both games share.
   prove game.round().names() == other.round().names()
   prove game.round().seat_named(name) == other.round().seat_named(name)
   is_same = game.try_joining(name, now) == other.try_joining(name, now)
+
+  // Proving each half by itself shortens the search.
   prove are_alike_but_for(seat, game, other)
   prove is_same
   proof_only(is_same and are_alike_but_for(seat, game, other))
