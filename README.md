@@ -98,17 +98,70 @@ Type `/ready` for each round. Once two minutes have passed since a reveal, the m
 
 ## What's proved, and what's tested
 
-Each item says what's proved, and then where the proof stops. The proofs are about calls that finish, so they don't rule out a crash, and they say nothing of how long a reply takes.
+The rules below are proved of the game's own steps, such as taking an answer or ending a round. Four gaps apply to all of them:
 
-- **Secrecy.** For as long as a round goes on, the game tells the others just what it would if you had given no answer, whatever they type and whoever comes or goes ([src/secrecy.stet](src/secrecy.stet)). Whoever takes your seat back under your name counts as you: catching up tells them nothing of your answer, but they get your replies from then on. When a round ends does depend on you: a round that goes on after the others are done shows that you aren't, and one that runs past its time shows that someone was asked a question. The text that's put together for a player has the notices for them or for everyone, and no others. Carrying that text to the right connection is only tested.
-- **Spellings.** The search finds every name in the tree that ties for closest to what you typed, counting slips from its plural and singular too, and no other. A thing is taken without a question exactly when it's the only thing found in the branch, and by a name that the round allows and that's sure: you spelled it, its plural or its singular right, or typed five or more letters with one slip from the name itself. So nothing is picked for you while another thing in the branch is as near. Otherwise you're offered each allowed thing that was found, or refused if there's none. Ignoring case, accents and punctuation, the list of plural endings, that slips are counted as in the textbook edit distance, and the question's wording are only tested.
-- **Answers.** A name is allowed exactly when it's of a thing in the branch and its letters meet the restriction, and a round holds no other answers. A clear word that's typed in time becomes your answer, and an option's number picks that option. After the time is up, you can only take a thing that you were offered, or pass on your question, which leaves any earlier answer standing. A pass before that withdraws your answer. Nobody's answer, pass or departure changes another seat, and the reveal gives each seat its own answer. Telling answers from commands, handing a number or a pass to your seat, and the reply's words are only tested.
-- **Points.** You earn points exactly when you and your partner named things with different first names, and some category holds both and no rival's answer. Then you both get 3, 2 or 1, as described above. Each pair's printed verdict starts with its names and ends with those points. At the reveal, the score of each player at the table goes up by just what the seat with their name earned, and scores change at no other time. That first names are compared apart from case and composition, the rest of a verdict's words, the drawing, the printed scoreboard and the scores of players who have left are only tested.
-- **Seats.** A round has one seat for each player who was ready, and none for one who wasn't. In the draw, two players who want each other sit together, and if some players have no partner, any odd one out is the one of them who was alone longest ago. The record of who was alone changes only when a round starts. That the draw gets the right record and wishes, that an ordinary round's seats follow the draw, and that you're told the right partner are only tested.
-- **Coming back.** You can join exactly when your name is valid, nobody connected has it and the table has room. If a round is on, its time isn't up and a seat has your name, apart from case, you get that seat, and otherwise none. Its answer or pass is as you left it, with no question open, and the round waits for you as for anyone else. Nobody has two seats, no seat has two players, and a round's seats and the moment that its time is up never change. The others are told only that you're back. The words that catch you up, including the seconds and your partner's name, are only tested, as is reading the clock when you join.
-- **Time.** A round's answers aren't revealed while someone has time left to answer or to say what they meant. Once nobody has, they're revealed at the end of the command, departure or alarm that finds it so. A round never waits for a player who has left, and always has an alarm that's due at most 20 seconds after its time is up. While three players are ready, their countdown isn't extended. The timer that rings the alarms is only tested.
-- **A match's partners.** A match's players are those of its first round, nobody else can be ready or play while it lasts, and its schedule and length never change. Every pair that's due in a round, and is in it, sits together. A chosen pair is due in every round. If nobody misses a round, then in each whole turn any two who rotate sit together exactly once, and each is alone exactly once if their number is odd, and otherwise never ([src/full_rounds.stet](src/full_rounds.stet)). A plain match has the fewest whole turns that make five rounds. That the match is given the right choices of partner, that the schedule is random, and the rules for proposals are only tested.
-- **A match's points.** They start at zero, and change only at a reveal, by just what the seat with your name earned, even if you've left. The standings have each of the match's players once, with those points, highest first, and away exactly if they aren't connected. The winners are exactly those with the most, if that's above zero. The order of a tie, and putting the standings and the winners into words, are only tested.
-- **A match's end.** Each reveal uses up a round, and the last one ends the match. Between rounds there's always an alarm, for the countdown or at most two minutes after the reveal, and only another reveal puts those two minutes off. The check between rounds ends the match exactly when they're up and fewer than three are ready. That every command, departure and alarm makes that check, that nothing else ends a match early, and the warning are only tested.
+- Reading what you type, and handing it to the right step, are only tested. So is noticing that your connection has dropped.
+- The wording of what you're told is only tested, unless a rule says otherwise. That includes whether the branch, restriction, partner and seconds that you're told are the round's own.
+- The clock and the timer are only tested. "In time" goes by when the server gets to your line, and a busy server may get to it late.
+- The proofs don't rule out a crash or a slow reply.
+
+**Secrecy** ([src/secrecy.stet](src/secrecy.stet))
+- While a round goes on, the others are told just what they would be if you had given no answer, whatever they type and whoever comes or goes.
+- Two things aren't secret. A round that goes on after the others are done shows that you aren't, and one that runs past its time shows that someone was asked a question.
+- Whoever takes your seat under your name counts as you. Catching up tells them nothing of your answer, but they can be told it before the reveal, by passing on a question after the time is up.
+- The text that's put together for you has only what's meant for you or for everyone. Sending it to the right connection is only tested.
+
+**Spellings**
+- The search finds just the names that are closest to what you typed, counting their plurals and singulars. It allows one slip in a word of three to five letters, and two in a longer one.
+- A thing is taken without a question exactly when it's the only one found in the branch, the round allows its name, and your spelling is sure. Sure means that you spelled the name, its plural or its singular right, or typed five or more letters with one slip from the name itself.
+- Otherwise you're offered each allowed thing that was found, or refused if there's none.
+- Only tested: ignoring case, accents and punctuation, the list of plural endings, and that slips are counted as in the textbook edit distance.
+
+**Answers**
+- A name is allowed exactly when its thing is in the branch and its letters meet the restriction. A round holds no other answers. Which characters count as the same letter is only tested.
+- A clear word that's given in time becomes your answer, an option's number picks that option, and a pass withdraws your answer.
+- After the time is up, you can only pick a thing that you were offered, or pass, which leaves any earlier answer standing.
+- Nobody's answer, pass or departure changes another seat, and the reveal gives each seat its own answer. That other commands leave the answers alone isn't proved.
+
+**Points**
+- You earn points exactly when you and your partner named things with different first names, and some category holds both and no rival's answer. You then both get 3, 2 or 1, as described above.
+- Each pair's printed verdict starts with their names and ends with those points.
+- At the reveal, each connected player's score goes up by just what their seat earned. Scores change at no other time.
+- Only tested: that first names are compared apart from case and Unicode composition, the drawing, and the scores of players who have left.
+
+**Seats**
+- A round has one seat for each player who was ready, and none for one who wasn't.
+- The draw puts two players who want each other together. Of the rest, any odd one out is whoever was alone longest ago, by a record that changes only when a round starts.
+- Only tested: that the draw is given the right wishes and record, and that an ordinary round's seats follow the draw.
+
+**Coming back**
+- You can join exactly when your name is valid, nobody connected has it, and the table has room. Which names are valid is only tested.
+- You get a seat back exactly when it has your name, apart from case, and its round is still on and the time isn't up.
+- Leaving and coming back keep its answer or pass, and drop any question. The round then waits for you as for anyone else, and the others are told only that you're back.
+- Nobody has two seats, and no seat has two players. A round's seats, and the moment that its time is up, never change.
+
+**Time**
+- The reveal waits until the time is up for any connected player who has neither answered nor passed, and 20 seconds longer for one who has a question open.
+- It waits for nobody else, so not for a player who has left. It comes with the first command, departure or alarm that finds nobody to wait for.
+- A round always has an alarm set, for at most 20 seconds after its time is up.
+- While three players are ready, nobody can extend their countdown.
+
+**A match's partners**
+- A match's players are those of its first round, and nobody else can be ready or play while it lasts. Its schedule and length never change.
+- Two players who are due to be partners sit together if both are in the round. A chosen pair is due in every round.
+- If nobody misses a round, then in each whole turn any two who rotate are partners exactly once. Each is alone once if their number is odd, and otherwise never ([src/full_rounds.stet](src/full_rounds.stet)).
+- A plain `/match` has the fewest whole turns that make at least five rounds.
+- Only tested: that the match is given the right choices of partner, that its schedule is random, and the rules for proposals.
+
+**A match's points**
+- They start at zero, and change only at a reveal, by just what your seat earned, even if you've left.
+- The standings have each of the match's players once, with those points, highest first, and marked away exactly if they aren't connected. The order of a tie is only tested.
+- The winners are exactly those with the most points, if that's above zero.
+
+**A match's end**
+- Each reveal uses up a round, and the last one ends the match.
+- Between rounds, the match checks whether to end early. It does so exactly when two minutes have passed since the last reveal and fewer than three are ready.
+- An alarm is always set between rounds, for the countdown or for no later than the end of those two minutes.
+- Only tested: that every command, departure and alarm makes that check, that nothing else ends a match early, and the warning.
 
 Everything else is only tested, including reading a tree, choosing a round's challenge, the limits in NOTES.md, players who act at once or stop reading, and a table of 100 with a tree of the largest size. Indexes, arithmetic and plain `require` lines that the compiler can't prove safe are checked at run time.
