@@ -35,3 +35,49 @@ README.md or NOTES.md names or allows each of these, so I don't count them as bu
 - **A thing that's listed twice with its names in another order counts as two.** With "eggplant, aubergine" in one place and "aubergine, eggplant" in another, partners who both typed "eggplant" and picked one each got 2 points. README.md allows that, but rule 3 of NOTES.md reads as if it didn't.
 - **A question that's too large disconnects its player without a word.** I gave 26,402 things one synonym, 31 levels down under names of nearly 100 bytes. Typing it took that connection past its memory limit. The others played on. The limits allow such a tree, but I doubt that a host would write one.
 - Already settled, and as described: watchers can fill the table and keep a seated player from coming back, and the last to answer can't undo "batter" becoming butter.
+
+## 2027-01-08, second review, of commit c6937ac
+
+The code is the same as in the review above, so I looked elsewhere and didn't retry its findings. Everything here was seen on the built server, over loopback sockets.
+
+### What I tried
+- 400 random trees against a separate model, with repeated names, synonyms, mixed indentation, comments, CRLF and byte-order marks. They agreed on which trees start, on `/tree`, on which challenges may be drawn, on the reading of 138,912 words (31,982 of them questions), and on the points and the whole drawing in 2,984 rounds.
+- The built-in tree with real foods that it lacks, and its branches for tables of 3 to 30. Trees of numbers, and the restrictions in nine languages.
+- A tree through a link or a pipe, one that's empty, cut inside a character or in UTF-16, a second server on the same port, and a restart.
+- Lines around 512 bytes that arrive in pieces, half a line while news arrives, a half-closed connection, telnet's opening bytes, and names and lines that look like HTTP.
+- Rounds of 1, 15 and 16 seconds, and a server that was suspended past the end of a round's time, with a question open.
+- 18,000 rounds, 18,000 visitors and 180,000 commands on one server, whose memory stayed at 3 to 4 MB.
+
+### Bugs
+
+**1. Partners score with the same thing, if its two listings differ by an invisible character or by the shape of an apostrophe.** This is minor. It needs a host who lists a thing twice, as when pasting from two sources.
+
+- Input: this tree, whose second shepherd’s pie has a curly apostrophe (U+2019). Pass until a round of foods says "The name must have the letter P". Partners ann and bo both type `shepherd's pie`, and are asked. Ann picks 1 and bo picks 2. Cy answers pear.
+
+      foods
+        dinners
+          pies
+            shepherd's pie
+            quiche
+          bakes
+            shepherd’s pie
+            lasagne
+        fruits
+          apple
+          pear
+          plum
+
+- Right answer: "the very same thing! No points.", by SPEC.md and rule 3 of NOTES.md. The first names match letter for letter, as README.md asks. With both in one category, the server itself refuses the tree for having "something of that name" already.
+- What happened: "close cousins, alone in dinners. 2 points each!"
+- The same happened with two straight apostrophes, when the second listing had a zero-width space (U+200B) at its end or a soft hyphen (U+00AD) inside it. The host can't see those. With two identical listings, the pair rightly got nothing.
+
+### For the owner to decide
+README.md or NOTES.md names or allows each of these, or you could fairly want it, so I don't count them as bugs.
+
+- **A short drop between a match's rounds costs a whole round.** In a match of four, ann and bo have chosen each other, and everyone but ann is ready. The countdown has just said 20 seconds. Ann drops, and the round starts at once without her. She's back 0.05 s later and can only watch, and bo is on his own. This is TICKET.md's complaint, a moment earlier.
+- **In a match of three, whoever leads can end it and win.** Cy and bo scored in round 1 of 6, and cy quit. The others were both ready. Two minutes later cy and bo shared the match, and ann had never had a partner.
+- **A passer-by can commit the table to 99 rounds.** Three players are ready for an ordinary round. A fourth types `/match 99`, which starts it at once, and quits. Nobody was asked, and newcomers can only watch. The way out is for fewer than three to be ready two minutes after a reveal.
+- **On a large tree, a watcher can tell when someone misspells an answer.** With 79,185 things, a watcher who kept sending a command saw one reply take 8 to 10 ms for each of 30 answers with a slip. With an exact answer or none, no reply took 1 ms. It doesn't show who or what, but rule 1 says that only the moment of the reveal shows anything.
+- **Danish æ counts as an A and an E.** "blåbær" is taken when the name must have the letter E. That suits French œ, but in Danish æ is a letter of its own. NOTES.md mentions only accents and ß.
+- **"ice cream" and "ice-cream" are one spelling, but two things.** With each in its own category, partners who picked one each got 2 points. So did partners who named "tomato" and "tomatoes".
+- **In a tree of numbers, a reply to a question can be misread.** While a question is open, "2" picks option 2, though 2 is a thing too. And "1.", as the list prints it, becomes the thing 1 and not option 1. The reply says what was taken, but that's too late for the last to answer.
