@@ -1238,3 +1238,51 @@ test "whoever comes and goes, a round waits, reveals and scores as a plain model
       == if models[who].has_answer and models[who ^ 1].has_answer { 3 } else { 0 }
   }
 }
+
+// Ann types this line and drops. Cy takes her seat on a second connection, and passes there after
+// the time is up. Returns all that's said until he picks watercress in his own seat.
+fn Game.borrow_anns_seat(edit self, earlier: Str) -> List<Notice> {
+  @say("ann", earlier)
+  var heard = @leave("ann", at(1s))
+  heard.append(@say("bo", "lobster", at(2s)))
+  heard.append(@say("cy", "crebs", at(3s)))
+  heard.append(@join("ann", at(4s)))
+  heard.append(@say("ann", "fries", at(5s)))
+  heard.append(@advance(at(45s)))
+  heard.append(@advance(at(60s)))
+  heard + @say("ann", "/pass", at(61s))
+}
+
+const question_dropped = "Your question is dropped. Any answer from before you came back stands."
+
+test "a late pass doesn't tell whoever took a seat back what its answer is" {
+  var game = round_of(tree_file.built_in, 'r'), other = round_of(tree_file.built_in, 'r')
+  heard = game.borrow_anns_seat("crab")
+  expect heard.last() == :to("ann", question_dropped)
+  expect heard == other.borrow_anns_seat(each("/who", "/pass"))
+  expect reveal_in(game.say("cy", "1", at(62s))) is some(text) and text.contains("crab  <- ann")
+  expect ["ann", "bo", "cy"].map(name => game.score(name)) == [3, 3, 0]
+}
+
+test "a player who has answered or passed since coming back gets the usual reply to a late pass" {
+  (line, reply) = each(
+    (
+      "shrimp",
+      "Your earlier answer stands: shrimp, in foods > animal foods > seafood > shellfish.",
+    ),
+    ("/pass", "You passed."),
+  )
+  var game = round_of(tree_file.built_in, 'r')
+  game.say("ann", "crab")
+  game.reconnect("ann", at(1s))
+  for typed in [line, "fries"] { game.say("ann", typed, at(2s)) }
+  expect game.say("ann", "/pass", at(60s)).first() == :to("ann", reply)
+}
+
+test "a player who came back and has no question can't pass once the time is up" {
+  var game = round_of(tree_file.built_in, 'r')
+  game.say("ann", each("crab", "/who"))
+  game.say("cy", "crebs")
+  game.reconnect("ann", at(1s))
+  expect game.say("ann", "/pass", at(60s)).first() == :to("ann", "Time is up.")
+}
