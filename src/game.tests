@@ -1286,3 +1286,32 @@ test "a player who came back and has no question can't pass once the time is up"
   game.reconnect("ann", at(1s))
   expect game.say("ann", "/pass", at(60s)).first() == :to("ann", "Time is up.")
 }
+
+const tries_at_a_seat: List<Text> = [
+  "ab1", "aaab", "1", "/pass", "/who", "(reconnect)", "(time up)",
+]
+
+// All that anyone is told, under any name, from when ann drops until the reveal. Each digit of
+// `tries` in base 7 is something that whoever takes her seat does.
+fn heard_after_ann_drops(take game: Game, tries: Size) -> List<Notice> {
+  var now = at(0s), heard = game.leave("ann", at(0s)) + game.join("ann", at(0s))
+  for place in 0..4 {
+    match tries_at_a_seat[tries / 7.pow(place) % 7][..] {
+      "(reconnect)" => heard.append(game.reconnect("ann", now))
+      "(time up)" => now = at(60s)
+      line => heard.append(game.say("ann", line, now))
+    }
+  }
+
+  heard
+}
+
+test "whatever they try, someone who takes a seat is told what they would be had it been silent" {
+  var silent = two_pairs(each(false, true))
+  silent.say("bo", "aaab")  // This puts off the reveal.
+  var game = copy silent
+  for line in each("ab4", "/pass", "aaab", "ab4 aaab", "aaab 2").words() { game.say("ann", line) }
+  for tries in 0..7.pow(4) {
+    expect heard_after_ann_drops(game, tries) == heard_after_ann_drops(silent, tries)
+  }
+}
