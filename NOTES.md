@@ -3,10 +3,10 @@
 ## Open questions
 Each says what the program does today.
 
-- **Should whoever takes a seat back be told an answer that an earlier connection gave?** Catching up doesn't show it. But a pass on a question after the time is up names any earlier answer, as it does for anyone. The name alone gets the seat, so someone who borrows the name of a player who is away could read that answer up to 20 seconds before the reveal, just as they could replace it.
+- **What should a late `/pass` get from a player who came back and has no question open?** There's nothing to drop, so it gets "Time is up.", as anyone's does, whether or not the seat has an answer. "Your question is dropped. …" is only for a pass on a question.
 
 ## Rules that must always hold
-1. Nobody learns anything about my answer before the reveal, not even whether I've given one. Only the moment of the reveal can show anything.
+1. Nobody learns anything about my answer before the reveal, not even whether I've given one, and not even by taking my name. Only the moment of the reveal can show anything.
 2. My partner and I score when the smallest category that holds both our answers has no rival's answer in it, and never otherwise.
 3. If we name the same thing, even by different synonyms, we score nothing, wherever the host listed it.
 4. If my spelling could mean several things, the server never picks for me. It asks me alone, and gives me time to choose before anything is revealed. That includes a misspelling that's as near to one thing in the branch as to another, by a name or its plural.
@@ -20,7 +20,7 @@ Each says what the program does today.
 12. If I'm back before the time is up and the round is still on, I have my own seat and partner, and earn what that seat earns.
 13. Leaving and coming back never gives anyone a second seat, or extra time.
 
-The rules about a round hold in matches too. There are no passwords, so "I" am whoever has my name.
+The rules about a round hold in matches too. There are no passwords, so a seat, a score and a place in a match go to whoever has my name. But an answer is secret from every connection except the one that gave it.
 
 ## Other rules
 - A round starts when everyone is ready, or 20 seconds after three are. The rest watch. It ends as soon as all its players are done: each has answered or passed, or is away, and has no open question. So the last to answer can't undo a correction, as of "batter" to butter.
@@ -28,7 +28,7 @@ The rules about a round hold in matches too. There are no passwords, so "I" am w
 - Outside a match, two players who choose each other are partners. The rest are drawn for each round, and an odd one out plays as everyone's rival.
 - Choosing a partner outlasts that partner's connection. Whoever next has the name, in the same case, only has to agree, and isn't told of the wish.
 - An answer stands until a new one is clear, or its author passes before the time is up.
-- An open question holds up the reveal until 20 seconds after the time is up. Only a player who has one can act in those seconds, by picking an option or passing. Such a pass drops just the question: the reply names any earlier answer, which stands, and the round stops waiting for that player.
+- An open question holds up the reveal until 20 seconds after the time is up. Only a player who has one can act in those seconds, by picking an option or passing. Such a pass drops just the question: the reply names any earlier answer, which stands, and the round stops waiting for that player. If the connection has neither answered nor passed since it took its seat back, the reply says only that any answer from before stands.
 - A rival's answer gets in the way even if that rival can't score, or has left. Landing between a pair earns nothing.
 - Spellings ignore case, accents, spaces, hyphens, periods and apostrophes, and whether a letter is one Unicode character or several. An exact name comes first, then an English plural or singular, and then the nearest misspelling.
 - Slips are counted from a name, its plural and its singular, and a name is as near as the nearest of those. A word of three to five letters may have one slip, and a longer word two.

@@ -73,7 +73,7 @@ If your connection drops or you type `/quit` during a round, join again under th
 
 An answer or a pass from before you left stands until you change it, and a question that was open is dropped. If you had neither answered nor passed, the round waits for you again.
 
-There are no passwords, so the name alone gets the seat. While you're away, anyone who gives your name plays as you, and can change your answer. A name that's still connected is taken.
+There are no passwords, so the name alone gets the seat. While you're away, anyone who gives your name plays as you, and can change your answer. They can't read it, or tell whether you gave one, so you aren't reminded of it either. A name that's still connected is taken.
 
 A round doesn't wait for you while you're away, so it may be over when you return. If you join after the time is up, you watch. A full table keeps no room for anyone who is away.
 
@@ -108,7 +108,7 @@ The rules below are proved of the game's own steps, such as taking an answer or 
 **Secrecy** ([src/secrecy.stet](src/secrecy.stet))
 - While a round goes on, the others are told just what they would be if you had given no answer, whatever they type and whoever comes or goes.
 - Two things aren't secret. A round that goes on after the others are done shows that you aren't, and one that runs past its time shows that someone was asked a question.
-- Whoever takes your seat under your name counts as you. Catching up tells them nothing of your answer, but they can be told it before the reveal, by passing on a question after the time is up.
+- Catching up tells whoever takes your seat nothing of your answer. That their own answers and passes tell them nothing is only tested.
 - The text that's put together for you has only what's meant for you or for everyone. Sending it to the right connection is only tested.
 
 **Spellings**

@@ -1,5 +1,5 @@
-// One round's secret answers. They leave this module only in their author's Receipt, and through
-// `disclose` once the round is over.
+// One round's secret answers. They leave this module only in a Receipt for the connection that gave
+// them, and through `disclose` once the round is over.
 import unicode
 import ./challenge { Challenge }
 import ./lookup { Reading }
@@ -13,6 +13,10 @@ data Seat {
   answer: Term? = none,
   is_done: Bool = false,  // Whether they've answered or passed.
   is_away: Bool = false,
+
+  // Whether any answer is from a connection that has ended. Anyone can take the seat by giving its
+  // name, so they mustn't be told that answer, or whether there is one.
+  is_inherited: Bool = false,
 
   // What the player has been asked to choose from, if anything. It's frozen because it can be long,
   // and every change to the game copies the seats.
@@ -36,6 +40,7 @@ pub type Receipt =
   | read(Reading)
   | passed
   | answer_stands(Term)
+  | question_dropped
   | no_such_option
   | choose_now
   | too_late
@@ -175,6 +180,8 @@ pub fn Round.pass(edit self, seat: Size, now: MonotonicTime) -> Receipt {
   claim @differs_only_at(seat, old self)
   claim if now >= @time_up and before.options.is_empty() {
     result is :too_late and @seats[seat] == before
+  } else if now >= @time_up and before.is_inherited {
+    result is :question_dropped and @seats[seat].answer == before.answer and @is_settled(seat)
   } else if now >= @time_up and before.answer is some(term) {
     result == :answer_stands(term) and @seats[seat].answer == term and @is_settled(seat)
   } else {
@@ -184,7 +191,9 @@ pub fn Round.pass(edit self, seat: Size, now: MonotonicTime) -> Receipt {
   is_late = now >= @time_up
   if is_late and @seats[seat].options.is_empty() { return :too_late }
   answer = if is_late { @seats[seat].answer } else { none }
-  @seats[seat] = Seat { name: @seats[seat].name, answer, is_done: true }
+  is_inherited = is_late and @seats[seat].is_inherited
+  @seats[seat] = Seat { name: @seats[seat].name, answer, is_done: true, is_inherited }
+  if is_inherited { return :question_dropped }
   if answer is some(term) { :answer_stands(term) } else { :passed }
 }
 
@@ -195,6 +204,7 @@ pub fn Round.abandon(edit self, seat: Size) {
 
   @seats[seat].options = Frozen.of([])
   @seats[seat].is_away = true
+  @seats[seat].is_inherited = true
 }
 
 pub spec fn Round.has_abandoned(self, seat: Int, before: Round) -> Bool {

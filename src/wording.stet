@@ -48,6 +48,7 @@ pub fn receipt(tree: Tree, challenge: Challenge, given: Receipt) -> Text {
     :read(:refused(reason)) => refusal(tree, challenge, reason)
     :passed => "You passed."
     :answer_stands(term) => "Your earlier answer stands: {with_lineage(tree, term)}."
+    :question_dropped => "Your question is dropped. Any answer from before you came back stands."
     :no_such_option => "That number isn't one of your choices."
     :choose_now => "Time is up. You can only type one of the numbers, or /pass."
     :too_late => "Time is up."
