@@ -396,3 +396,25 @@ test "a return and the last answer at once give either a seat or a reveal" with 
       or (heard.starts_with("\n=== The family tree ===") and heard.ends_with("ann joined.\n"))
   })
 }
+
+test "a player who falls behind a stranger's flood keeps her seat, and gets the reveal"
+    with scenarios {
+  with_small_tree(() => {
+    join_all(["ann", "bo", "cy"])
+    _ = say("ann", "/partner bo")
+    _ = say("bo", "/partner ann")
+    start_round(["ann", "bo", "cy"])
+    _ = say("ann", "ab1")
+    _ = say("bo", "ab2")
+
+    // In a few seconds, this sends ann more than her socket and her outbox hold.
+    pest = "𠀀".repeat(20)
+    join_all([pest])
+    for _ in 0..14 { _ = say(pest, "/partner ann\n/partner\n".repeat(500)) }
+    wait(45s)
+    expect say("ann", "/who").ends_with(" 0\n")
+    expect say("thief", "ann").contains("That name is taken.")
+    expect not say("cy", "ab3").contains("ann left.")
+    expect hear("ann").contains("siblings, alone in abb. 3 points each!")
+  })
+}
