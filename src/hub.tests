@@ -14,3 +14,83 @@ test "a player may fall 1 MiB behind, and past that gets one last line" {
   outbox = hub.outboxes.at("ann")
   expect outbox.is_last and outbox.text.ends_with("xone\nYou fell too far behind.\n")
 }
+
+type Who = u8 where it < 4
+type Step = come_or_go(Who) | type_line(Who, pick: u8) | all_ready | all_pass | wait(seconds: u8)
+
+const some_names: List<Text> = ["ann", "bo", "cy", "di"]
+
+const some_lines: List<Text> = [
+  "/ready", "/match 2", "/partner", "/partner ann", "/partner bo", "/who", "lime", "/pass",
+]
+
+// The members are in the order of `some_names`. Ann never leaves.
+fn take_step(edit members: List<Member?>, step: Step) {
+  match step {
+    :come_or_go(0) => {}
+    :come_or_go(who) => members[who] = if members[who] is none {
+      join(some_names[who])
+    } else {
+      none
+    }
+    :type_line(who, pick) => {
+      line = some_lines[Int(pick) % some_lines.size]
+      :command(order) = command.parse(line) else panic("not a command")
+      if members[who] is some(member) { member.submit(order) }
+    }
+    :all_ready | :all_pass => for member in members[1..] {
+      if member is some(other) {
+        other.submit(if step is :all_ready { :ready } else { :pass })
+      }
+    }
+    :wait(seconds) => _ = tasks.within(Duration.from_seconds(seconds % 64), keep_time)
+  }
+}
+
+// Ann gets ready, and stays this far behind. Returns what each step adds to her outbox, as far as
+// the reveal, and fails if she's disconnected before that.
+fn sent_to_ann(steps: [Step], backlog: Size) -> List<Text> {
+  with SharedHub = new(Game.new(pantry(), 60s, 1) else panic("no game")) {
+    var members: List<Member?> = some_names.map(name => some(join(name))), sent = List<Text>()
+    take_step(edit members, :type_line(0, 0))
+    for step in steps {
+      behind = Outbox { text: " ".repeat(backlog) }
+      shared_state.change(SharedHub, (hub, _) => hub.outboxes.put("ann", behind))
+      take_step(edit members, step)
+      outbox = shared_state.read(SharedHub, hub => copy hub.outboxes.at("ann"))
+      sent.push(outbox.text[backlog..])
+      if outbox.text[backlog..].contains("=== The family tree ===") { break }
+      expect not outbox.is_last
+    }
+
+    sent
+  }
+}
+
+fn is_of_comings_or_partners(line: Str) -> Bool {
+  [
+    " joined.", " left.", " is back in", " wants to be", " no longer", " are partners",
+    " have chosen",
+  ].any(words => line.contains(words) and not line.contains("seconds left"))
+}
+
+test "however far behind she is, a player keeps her place, and gets her replies and her round" (
+  before: List<Step>,
+  during: List<Step>,
+) {
+  steps = before + [Step.all_ready] + during + [Step.wait(63), Step.wait(63)]
+  in_full = sent_to_ann(steps, 0)
+  when_behind = sent_to_ann(steps, max_backlog + 1)
+  expect when_behind.size == in_full.size
+
+  var is_in_round = false
+  for index, text in in_full {
+    if steps[index] is :type_line(0, _) { expect when_behind[index] == text }
+    for line in text.lines() {
+      if line.starts_with("=== Round") { is_in_round = true }
+      if is_in_round and not is_of_comings_or_partners(line) {
+        expect when_behind[index].lines().has(line)
+      }
+    }
+  }
+}
