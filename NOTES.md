@@ -4,6 +4,7 @@
 Each says what the program does today.
 
 - **What should a late `/pass` get from a player who came back and has no question open?** There's nothing to drop, so it gets "Time is up.", as anyone's does, whether or not the seat has an answer. "Your question is dropped. …" is only for a pass on a question.
+- **Should strangers be able to disconnect a slow reader between rounds?** Only news of arrivals, departures and choices of partner may be left out. So strangers who keep joining, getting ready or proposing a match, and leaving can still put a watcher 1 MiB behind, which disconnects them. Someone who is ready stays connected instead, and misses what's said between rounds while they're that far behind.
 
 ## Rules that must always hold
 1. Nobody learns anything about my answer before the reveal, not even whether I've given one, and not even by taking my name. Only the moment of the reveal can show anything.
@@ -19,6 +20,7 @@ Each says what the program does today.
 11. Players who go quiet or leave can't keep a match from ending.
 12. If I'm back before the time is up and the round is still on, I have my own seat and partner, and earn what that seat earns.
 13. Leaving and coming back never gives anyone a second seat, or extra time.
+14. While I play in a round and read at 100 KB a second or more, nothing that others send can disconnect me. My own replies, and the round's announcement, warnings and reveal, all reach me.
 
 The rules about a round hold in matches too. There are no passwords, so a seat, a score and a place in a match go to whoever has my name. But an answer is secret from every connection except the one that gave it.
 
@@ -46,7 +48,8 @@ The rules about a round hold in matches too. There are no passwords, so a seat, 
 - "Ann is back in the round." spells the name as it's now connected, as `/who` does. The heading, the line that names a partner, the family tree and the verdicts spell it as it was when the round began.
 - A score belongs to a name, so whoever comes back under that name has it. Once over 500 names have scores, those of players who have left are forgotten. Nothing is saved when the server stops.
 - A full table keeps no room for anyone who is away, even if they have a seat in the round or a place in the match. They can't come back until someone leaves.
-- A table holds 100 players, and a line 512 bytes. A client is disconnected if it falls 1 MiB behind, or leaves the server's output unread for a minute.
+- A table holds 100 players, and a line 512 bytes. A client is disconnected if it leaves the server's output unread for a minute, or falls 1 MiB behind while it's neither ready nor playing.
+- A client that's over 256 KiB behind may miss news of arrivals, departures and others' choices of partner, and isn't told so. Nobody is slowed for flooding.
 - A tree may have 1 MiB, 32 levels and names of 100 bytes. The server doesn't start with one in which no letter restriction would let a pair score against a rival, such as one with no letters. For that, and when a challenge is chosen, a thing that's listed twice counts as two. So a round can be drawn in which nobody can score.
 - A tree may be indented with any kind of blank. A no-break space counts as a space, and an invisible character as nothing. Other kinds, such as tabs and spaces, never line up with each other.
 - `/tree` shows the round's branch, or between rounds the whole tree. A category with over 500 entries is shown a level at a time.

@@ -75,6 +75,8 @@ An answer or a pass from before you left stands until you change it, and a quest
 
 There are no passwords, so the name alone gets the seat. While you're away, anyone who gives your name plays as you, and can change your answer. They can't read it, or tell whether you gave one, so you aren't reminded of it either. A name that's still connected is taken.
 
+Nobody can flood you out of a round, so long as you read at 100 KB a second or more. If you fall far behind, you miss only news of who came, left or chose a partner.
+
 A round doesn't wait for you while you're away, so it may be over when you return. If you join after the time is up, you watch. A full table keeps no room for anyone who is away.
 
 ## Matches
@@ -164,4 +166,4 @@ The rules below are proved of the game's own steps, such as taking an answer or 
 - An alarm is always set between rounds, for the countdown or for no later than the end of those two minutes.
 - Only tested: that every command, departure and alarm makes that check, that nothing else ends a match early, and the warning.
 
-Everything else is only tested, including reading a tree, choosing a round's challenge, the limits in NOTES.md, players who act at once or stop reading, and a table of 100 with a tree of the largest size. Indexes, arithmetic and plain `require` lines that the compiler can't prove safe are checked at run time.
+Everything else is only tested, including reading a tree, choosing a round's challenge, the limits in NOTES.md, players who act at once, flood, read slowly or stop reading, and a table of 100 with a tree of the largest size. Indexes, arithmetic and plain `require` lines that the compiler can't prove safe are checked at run time.

@@ -24,7 +24,13 @@ const countdown = 20s  // How long a round that has enough players waits for the
 const warning_time = 15s
 const call_to_play = "Type /ready for the next round."
 
-pub type Notice = to(name: Text, text: Text) | to_all(text: Text)
+// News is of arrivals, departures and choices of partner. Anyone can make any amount of it, even
+// during a round, so a player who is far behind goes without.
+pub type Notice =
+  | to(name: Text, text: Text)
+  | to_all(text: Text)
+  | news_to(name: Text, text: Text)
+  | news_to_all(text: Text)
 
 pub table JoinRefusal | message: Str {
   bad_name            | "A name is one word of up to 20 letters or digits."
@@ -32,7 +38,7 @@ pub table JoinRefusal | message: Str {
   table_full          | "The table is full."
 }
 
-type Status = watching | ready | playing(seat: Size)
+pub type Status = watching | ready | playing(seat: Size)
 
 data Player { name: Text, status: Status = :watching, wanted_partner: Text? = none }
 
@@ -156,6 +162,8 @@ fn Game.player(self, name: Str) -> edit Player {
   @players.first_where(player => player.name == name) else panic("only players who have joined act")
 }
 
+pub fn Game.status(self, name: Str) -> Status { @player(name).status }
+
 spec fn Game.seat_of(self, name: Str) -> Size? {
   player = try @players.first_where(player => player.name == name)
   if player.status is :playing(seat) { seat } else { none }
@@ -191,7 +199,8 @@ pub fn Game.join(edit self, name: Str, now: MonotonicTime) -> List<Notice> fails
         and every notice in result {
           match notice {
             :to(receiver, _) => receiver == name
-            :to_all(text) => text == "{name} is back in the round."
+            :news_to_all(text) => text == "{name} is back in the round."
+            else => false
           }
         }
     } else {
@@ -217,14 +226,14 @@ pub fn Game.join(edit self, name: Str, now: MonotonicTime) -> List<Notice> fails
     "Type /ready to play."
   }
 
-  [:to_all("{name} joined."), :to(name, "Type /help for the rules. {next_step}")]
+  [:news_to_all("{name} joined."), :to(name, "Type /help for the rules. {next_step}")]
 }
 
 fn Game.welcome_back(self, name: Str, seat: Size, now: MonotonicTime) -> List<Notice> {
   lineup = @round().lineup()
   task = wording.task(@tree, @round().challenge)
   texts = announcement(@round_number, lineup, @mode, task, @round().time_up - now)
-  [Notice.to_all("{name} is back in the round.")]
+  [Notice.news_to_all("{name} is back in the round.")]
     + texts.map(text => Notice.to(name, text))
     + [Notice.to(name, wording.role(lineup, seat))]
 }
@@ -233,7 +242,7 @@ pub fn Game.leave(edit self, name: Str, now: MonotonicTime) -> List<Notice> {
   claim if old @phase is :playing(before) and @phase is :playing(after) {
     identical(self, Game { ..old self, players: @players, phase: @phase, reminders: @reminders })
       and @players == (old @players).filter(player => player.name != name)
-      and result.first() is some(:to_all(text))
+      and result.first() is some(:news_to_all(text))
       and text == "{name} left."
       and only_reminds(old @reminders, now, result[1..], @reminders)
       and if (old self).seat_of(name) is some(own) {
@@ -247,7 +256,7 @@ pub fn Game.leave(edit self, name: Str, now: MonotonicTime) -> List<Notice> {
 
   if @player(name).status is :playing(seat) { @round().abandon(seat) }
   @players.retain(player => player.name != name)
-  var notices: List<Notice> = [:to_all("{name} left.")]
+  var notices: List<Notice> = [:news_to_all("{name} left.")]
   if @mode is :proposed(author, _) and author == name {
     @mode = :ordinary
     notices.push(:to_all("{name}'s proposal of a match has lapsed."))
@@ -265,6 +274,7 @@ pub fn Game.obey(edit self, name: Str, order: Command, now: MonotonicTime) -> Li
         :to(receiver, _) => receiver == name
         :to_all(text) =>
           (old @reminders).first() is some(next) and next.due <= now and text == next.text
+        else => false
       }
     }
   }
@@ -346,10 +356,12 @@ fn Game.choose_partner(edit self, name: Str, typed: Str) -> List<Notice> {
       "are partners from the next round on"
     }
 
-    notices.push(:to_all("{name} and {other.name} {news}.{@delay_note()}"))
+    notices.push(:news_to_all("{name} and {other.name} {news}.{@delay_note()}"))
   } else {
     notices.push(:to(name, "You've asked {other.name}.{@delay_note()}"))
-    notices.push(:to(other.name, "{name} wants to be your partner. To agree, type /partner {name}"))
+    notices.push(
+      :news_to(other.name, "{name} wants to be your partner. To agree, type /partner {name}")
+    )
   }
 
   notices
@@ -361,7 +373,10 @@ fn Game.set_partner(edit self, name: Str, take wanted: Text?) -> List<Notice> {
   @players
     .filter(other => former == other.name and other.wanted_partner == name)
     .map(
-      other => Notice.to(other.name, "{name} no longer chooses you as a partner.{@delay_note()}")
+      other => Notice.news_to(
+        other.name,
+        "{name} no longer chooses you as a partner.{@delay_note()}",
+      )
     )
 }
 

@@ -75,8 +75,8 @@ test "a partner has to agree, and hears when it's over" {
   expect game.say("ann", "/partner zed") == [:to("ann", "Nobody here has that name.")]
   expect game.say("ann", "/partner bo").has(:to("ann", "You've asked bo."))
   expect game.say("bo", "/partner ann")
-    == [:to_all("bo and ann are partners from the next round on.")]
-  expect game.say("bo", "/partner").has(:to("ann", "bo no longer chooses you as a partner."))
+    == [:news_to_all("bo and ann are partners from the next round on.")]
+  expect game.say("bo", "/partner").has(:news_to("ann", "bo no longer chooses you as a partner."))
 }
 
 test "changing partners during a round doesn't change its pairs" {
@@ -317,7 +317,9 @@ test "whatever the players do, seats stay distinct and the clock ends the round"
   for step in steps {
     notices = game.take_step(step, edit now)
     for notice in notices {
-      if notice is :to(name, _) { expect game.players.any(player => player.name == name) }
+      if notice is :to(name, _) | :news_to(name, _) {
+        expect game.players.any(player => player.name == name)
+      }
     }
 
     seats = game.players.filter_map(player => if player.status is :playing(seat) {
@@ -517,7 +519,7 @@ fn table_of(count: Size, seed: u64 = 1) -> Game {
 }
 
 fn public_lines(notices: [Notice]) -> List<Text> {
-  notices.flat_map(notice => if notice is :to_all(text) {
+  notices.flat_map(notice => if notice is :to_all(text) | :news_to_all(text) {
     text.lines().map(line => copy line)
   } else {
     []
@@ -605,7 +607,7 @@ test "a chosen pair stays together, and is parted only after the match" (seed: u
   game.say("ann", "/match")
   first_round = game.pass_rounds(1)
   expect game.say("bo", "/partner") == [
-    :to("ann", "bo no longer chooses you as a partner. That takes effect after the match."),
+    :news_to("ann", "bo no longer chooses you as a partner. That takes effect after the match."),
     :to("bo", "Your partner will be drawn for each round. That takes effect after the match."),
   ]
 
@@ -625,7 +627,8 @@ test "a partner who is chosen during a match is for after it" (seed: u8) {
   note = "That takes effect after the match."
   expect game.say("ann", "/partner bo").has(:to("ann", "You've asked bo. {note}"))
   expect game.say("ann", "/partner bo") == [:to("ann", "You've chosen bo already. {note}")]
-  expect game.say("bo", "/partner ann") == [:to_all("bo and ann have chosen each other. {note}")]
+  expect game.say("bo", "/partner ann")
+    == [:news_to_all("bo and ann have chosen each other. {note}")]
   game.all_say("/pass")
   expect Set.of(game.pass_rounds(2)).size == 4
   expect game.pass_rounds(2) == ["ann + bo", "ann + bo", "cy + di", "cy + di"]
@@ -689,9 +692,9 @@ test "a proposal lapses when its author leaves, and a second one is refused" {
     .has(:to_all("ann proposes a match of 4 rounds, for whoever plays in the next round."))
   expect game.say("bo", "/match 2") == [:to("bo", "ann has proposed a match already.")]
   expect game.ready_count() == 1
-  expect game.leave("ed", at(0s)) == [:to_all("ed left.")]
+  expect game.leave("ed", at(0s)) == [:news_to_all("ed left.")]
   expect game.leave("ann", at(0s))
-    == [:to_all("ann left."), :to_all("ann's proposal of a match has lapsed.")]
+    == [:news_to_all("ann left."), :to_all("ann's proposal of a match has lapsed.")]
   expect not game.all_say("/ready").any(line => line.contains("Match"))
   expect game.phase is :playing(_)
 }
@@ -1037,7 +1040,7 @@ test "a player who comes back is caught up in private, is waited for, and scores
   task = wording.task(game.tree, game.round().challenge)
   _ = game.leave("ann", at(10s))
   expect game.join("ann", at(29500ms)) == [
-    :to_all("ann is back in the round."),
+    :news_to_all("ann is back in the round."),
     :to("ann", "\n=== Round 1: {wording.lineup(game.round().lineup())} ==="),
     :to("ann", "{task} You have 61 seconds."),
     :to("ann", with_bo),
@@ -1090,7 +1093,7 @@ test "a player who comes back after the reveal has only joined" {
   expect reveal_in(game.say("cy", "ab3", at(2s))) is some(text)
     and text.contains("no answer from ann.")
   expect game.join("ann", at(3s))
-    == [:to_all("ann joined."), :to("ann", "Type /help for the rules. Type /ready to play.")]
+    == [:news_to_all("ann joined."), :to("ann", "Type /help for the rules. Type /ready to play.")]
 }
 
 test "coming back again and again gives the same seat, and no more time" {
@@ -1114,7 +1117,7 @@ test "a player who comes back once the time is up watches" {
   now = at(each(90s, 95s))
   game.wait_until(now)
   expect game.join("ann", now)
-    == [:to_all("ann joined."), :to("ann", "Type /help for the rules. A round is under way.")]
+    == [:news_to_all("ann joined."), :to("ann", "Type /help for the rules. A round is under way.")]
   expect game.say("ann", "ab1", now)
     == [:to("ann", "You aren't in a round. /help says how to play.")]
 }
@@ -1125,7 +1128,7 @@ test "a player who comes back in a match earns match points, and a newcomer stil
   game.all_say("/ready")
   _ = game.leave("ann", at(1s))
   expect game.join("ed", at(2s)) == [
-    :to_all("ed joined."),
+    :news_to_all("ed joined."),
     :to("ed", "Type /help for the rules. A match is under way, and you can watch."),
   ]
 
@@ -1145,7 +1148,7 @@ test "a match's player who has no seat in this round watches it" {
   _ = game.leave("di", at(0s))
   game.all_say("/ready")
   expect game.join("di", at(1s))
-    == [:to_all("di joined."), :to("di", "Type /help for the rules. A round is under way.")]
+    == [:news_to_all("di joined."), :to("di", "Type /help for the rules. A round is under way.")]
 }
 
 test "a seat isn't given back while its name is connected, or the table is full" {

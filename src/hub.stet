@@ -5,14 +5,24 @@ import tasks
 import ./command { Command }
 import ./game { Game, JoinRefusal, Notice }
 
-// A player with more bytes than this unread is disconnected. The largest family tree fits in it.
+// A watcher with more bytes than this unread is disconnected. The largest family tree fits in it.
 const max_backlog = 1 << 20
+
+// News is left out for a player with more bytes than this of it waiting, or of anything on the way.
+// That takes under three seconds to read at 100 KB a second.
+const max_lag = 256 << 10
 
 const output_added = tasks.Notify.new()
 const game_changed = tasks.Notify.new()
 
-// What a player has yet to be sent. If `is_last` is set, their connection ends after that.
-pub data Outbox { text: Text = "", is_last: Bool = false }
+// What a player has yet to be sent: `text`, and then any news that has come since. If `is_last` is
+// set, their connection ends after that.
+pub data Outbox { text: Text = "", news: Text = "", is_last: Bool = false }
+
+// A socket can hold megabytes. Filled with news, it would make a slow reader's round come too late.
+pub fn Outbox.to_send(take self, bytes_on_the_way: Int) -> Text {
+  if bytes_on_the_way > max_lag { take @text } else { take @text + @news }
+}
 
 pub shared port SharedHub = SharedState<Hub>
 pub type Hub { game: Game, outboxes: Table<Text, Outbox> = Table() }
@@ -22,34 +32,73 @@ fn Hub.visit_tables(edit self, edit visitor: Visitor) { @outboxes.visit(edit vis
 pub fn new(take game: Game) -> SharedState<Hub> { shared_state.new(Hub { game }, Hub.visit_tables) }
 
 // The notices of one event go in together, so a long one doesn't count as a backlog for the next.
-fn Hub.deliver(edit self, edit tx: Tx, notices: [Notice]) {
+// Its author gets all of theirs, since they can't cause another until they've taken their outbox.
+fn Hub.deliver(edit self, edit tx: Tx, notices: [Notice], author: Str? = none) {
   tx.wake_all(game_changed)
   for name in @outboxes.keys() {
     text = text_for(name, notices)
     if text.is_empty() or @outboxes.at(name).is_last { continue }
-    edit outbox = @outboxes.at_to_edit(name)
-    outbox.is_last = outbox.text.size > max_backlog
-    outbox.text.add(if outbox.is_last { "You fell too far behind.\n" } else { text })
+    if name == author {
+      @outboxes.at_to_edit(name).add(text)
+    } else if is_only_news(name, notices) {
+      if @outboxes.at(name).news.size > max_lag { continue }
+      @outboxes.at_to_edit(name).news.add(text)
+    } else if @outboxes.at(name).text.size <= max_backlog {
+      @outboxes.at_to_edit(name).add(text)
+    } else {
+      match @game.status(name) {
+        // A round has only so much to say, apart from news.
+        :playing(_) => @outboxes.at_to_edit(name).add(text)
+
+        // If they were cut off now, their connection could end after their round had begun.
+        :ready => continue
+
+        // The text may be the reveal of a round that they've just played in.
+        :watching => {
+          edit outbox = @outboxes.at_to_edit(name)
+          outbox.add("{text}You fell too far behind.\n")
+          outbox.is_last = true
+        }
+      }
+    }
+
     tx.wake_all(output_added.derive_from_text(name))
   }
 }
 
+fn Outbox.add(edit self, text: Str) {
+  @text.add(replace(edit @news, ""))
+  @text.add(text)
+}
+
+fn is_only_news(name: Str, notices: [Notice]) -> Bool {
+  notices.all(notice => match notice {
+    :to(receiver, _) => receiver != name
+    :to_all(_) => false
+    :news_to(_, _) | :news_to_all(_) => true
+  })
+}
+
 spec fn lines_for(name: Str, notices: [Notice]) -> [u8] {
   notices.flat_map(notice => match notice {
-    :to_all(text) => "{text}\n".bytes
-    :to(receiver, text) => if receiver == name { "{text}\n".bytes } else { [] }
+    :to_all(text) | :news_to_all(text) => "{text}\n".bytes
+    :to(receiver, text) | :news_to(receiver, text) => if receiver == name {
+      "{text}\n".bytes
+    } else {
+      []
+    }
   })
 }
 
 fn text_for(name: Str, notices: [Notice]) -> Text {
-  // A player gets each notice that's for them or for everyone, in order, and no other.
+  // It has each notice that's for this player or for everyone, in order, and no other.
   claim result == lines_for(name, notices)
 
   var lines = ""
   for notice in notices {
     match notice {
-      :to(receiver, _) if receiver != name => {}
-      :to(_, text) | :to_all(text) => lines.add("{text}\n")
+      :to(receiver, _) | :news_to(receiver, _) if receiver != name => {}
+      :to(_, text) | :news_to(_, text) | :to_all(text) | :news_to_all(text) => lines.add("{text}\n")
     }
   }
 
@@ -78,7 +127,7 @@ pub fn join(name: Str) -> Member fails JoinRefusal {
   shared_state.change(SharedHub, (hub, tx) => {
     notices = hub.game.join(name, Clock.monotonic())
     hub.outboxes.put(name, Outbox {})
-    hub.deliver(edit tx, notices)
+    hub.deliver(edit tx, notices, name)
   })
 
   Member { name }
@@ -94,8 +143,10 @@ fn leave(name: Str) {
 
 pub fn Member.submit(self, order: Command) {
   shared_state.change(SharedHub, (hub, tx) => {
+    // A watcher who has been cut off mustn't get ready for a round.
+    if hub.outboxes.at(@name).is_last { return }
     notices = hub.game.obey(@name, order, Clock.monotonic())
-    hub.deliver(edit tx, notices)
+    hub.deliver(edit tx, notices, @name)
   })
 }
 
@@ -107,7 +158,7 @@ pub fn Member.take_outbox(self) -> Outbox {
 }
 
 pub fn Member.has_output(self) -> Bool {
-  shared_state.read(SharedHub, hub => hub.outboxes.at(@name).text != "")
+  shared_state.read(SharedHub, hub => hub.outboxes.at(@name) != Outbox {})
 }
 
 pub fn Member.output_signal(self) -> tasks.Notify { output_added.derive_from_text(@name) }

@@ -7,12 +7,34 @@ test "one long notice doesn't disconnect a player who has kept up" {
   expect hub.outboxes.at("ann").text.ends_with("x\nnext\n")
 }
 
-test "a player may fall 1 MiB behind, and past that gets one last line" {
+test "a watcher may fall 1 MiB behind, and past that gets one last event" {
   var hub = Hub { game: Game.new(pantry(), 60s, 1) else panic("no game") }, tx = Tx.for_test()
+  _ = hub.game.join("ann", Clock.monotonic())
   hub.outboxes.put("ann", Outbox { text: "x".repeat(1 << 20) })
   for text in ["one", "two", "three"] { hub.deliver(edit tx, [:to_all(text)]) }
   outbox = hub.outboxes.at("ann")
-  expect outbox.is_last and outbox.text.ends_with("xone\nYou fell too far behind.\n")
+  expect outbox.is_last and outbox.text.ends_with("xone\ntwo\nYou fell too far behind.\n")
+}
+
+test "a watcher who has been cut off can't get ready" {
+  with SharedHub = new(Game.new(pantry(), 60s, 1) else panic("no game")) {
+    ann = join("ann")
+    shared_state.change(SharedHub, (hub, _) => hub.outboxes.put("ann", Outbox { is_last: true }))
+    ann.submit(:ready)
+    expect shared_state.read(SharedHub, hub => hub.game.status("ann")) is :watching
+  }
+}
+
+test "news keeps its place, unless 256 KiB of it is waiting or that much is on the way" {
+  var hub = Hub { game: Game.new(pantry(), 60s, 1) else panic("no game") }, tx = Tx.for_test()
+  waiting = "x".repeat(256 << 10)
+  hub.outboxes.put("ann", Outbox { news: waiting })
+  for notice in [Notice.news_to_all("1"), :news_to("ann", "2"), :to_all("3"), :news_to_all("4")] {
+    hub.deliver(edit tx, [notice])
+  }
+
+  expect hub.outboxes.at("ann").to_send(256 << 10) == "{waiting}1\n3\n4\n"
+  expect hub.outboxes.at("ann").to_send((256 << 10) + 1) == "{waiting}1\n3\n"
 }
 
 type Who = u8 where it < 4
@@ -54,12 +76,13 @@ fn sent_to_ann(steps: [Step], backlog: Size) -> List<Text> {
     var members: List<Member?> = some_names.map(name => some(join(name))), sent = List<Text>()
     take_step(edit members, :type_line(0, 0))
     for step in steps {
-      behind = Outbox { text: " ".repeat(backlog) }
+      behind = Outbox { text: " ".repeat(backlog), news: " ".repeat(backlog) }
       shared_state.change(SharedHub, (hub, _) => hub.outboxes.put("ann", behind))
       take_step(edit members, step)
       outbox = shared_state.read(SharedHub, hub => copy hub.outboxes.at("ann"))
-      sent.push(outbox.text[backlog..])
-      if outbox.text[backlog..].contains("=== The family tree ===") { break }
+      added: Text = outbox.to_send(0)[2 * backlog..]
+      sent.push(added)
+      if added.contains("=== The family tree ===") { break }
       expect not outbox.is_last
     }
 
@@ -85,7 +108,12 @@ test "however far behind she is, a player keeps her place, and gets her replies 
 
   var is_in_round = false
   for index, text in in_full {
-    if steps[index] is :type_line(0, _) { expect when_behind[index] == text }
+    if steps[index] is :type_line(0, _) {
+      expect when_behind[index] == text
+    } else if text.lines().all(line => is_of_comings_or_partners(line)) {
+      expect when_behind[index].is_empty()
+    }
+
     for line in text.lines() {
       if line.starts_with("=== Round") { is_in_round = true }
       if is_in_round and not is_of_comings_or_partners(line) {

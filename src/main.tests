@@ -270,7 +270,7 @@ test "a countdown stops if too few players are left" with scenarios {
   })
 }
 
-test "a player who stops reading is dropped, and delays nobody" with scenarios {
+test "a player who stops reading delays nobody, and is dropped after a minute" with scenarios {
   with_small_tree(() => {
     pest = "𠀀".repeat(20)
     join_all(["ann", pest, "deaf"])
@@ -281,7 +281,24 @@ test "a player who stops reading is dropped, and delays nobody" with scenarios {
     wait(30s)
     for _ in 0..14 { _ = say(pest, "/partner deaf\n/partner\n".repeat(500)) }
     wait(30s)
-    expect hear("ann").contains("The family tree")
+    heard = hear("ann")
+    expect heard.contains("The family tree") and not heard.contains("deaf left.")
+    wait(30s)
+    expect hear("ann") == "deaf left.\n"
+  })
+}
+
+test "a watcher who falls 1 MiB behind is dropped" with scenarios {
+  with_small_tree(() => {
+    join_all(["deaf"])
+    _ = tasks.map_index(20, number => {
+      name = "𠀀".repeat(18) + "{number}"
+      for _ in 0..200 {
+        _ = say(name, "{name}\n/match\n/quit")
+        close(name)
+      }
+    })
+
     expect hear("deaf").ends_with("You fell too far behind.\n")
   })
 }

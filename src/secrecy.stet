@@ -123,6 +123,11 @@ pub fn joining_tells_nothing(
   proof_only(is_same and are_alike_but_for(seat, game, other))
 }
 
+pub proof fn a_status_tells_nothing(game: Game, other: Game, seat: Size, name: Str) {
+  require are_alike_but_for(seat, game, other)
+  claim game.status(name) == other.status(name)
+}
+
 type Admission = joined(List<Notice>) | refused(JoinRefusal)
 
 fn Game.try_joining(edit self, name: Str, now: MonotonicTime) -> Admission {

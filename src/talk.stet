@@ -22,8 +22,9 @@ pub fn handle_connection(edit connection: listener.Connection) {
   connection.idle_timeout = forever  // A player may only watch. TCP keepalive drops a dead one.
   loop {
     outbox = member.take_outbox()
-    connection.send(outbox.text)
-    if outbox.is_last { return }
+    is_last = outbox.is_last
+    connection.send(outbox.to_send(Net.unacked_bytes(connection.socket)))
+    if is_last { return }
 
     connection.mark_idle()
     line = connection.read_line_or(
