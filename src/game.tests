@@ -1318,3 +1318,34 @@ test "whatever they try, someone who takes a seat is told what they would be had
     expect heard_after_ann_drops(game, tries) == heard_after_ann_drops(silent, tries)
   }
 }
+
+// Ann and bo have chosen each other, and cy and di haven't.
+fn one_chosen_pair(seed: u64 = 1) -> Game {
+  var game = table_of(4, seed)
+  game.say("ann", "/partner bo")
+  game.say("bo", "/partner ann")
+  game
+}
+
+test "a chosen partnership outlasts a connection, during a round or between rounds" {
+  var game = one_chosen_pair()
+  game.all_say("/ready")
+  _ = game.leave("ann", at(0s))
+  _ = game.join("Ann", at(0s))
+  game.all_say("/pass")
+  expect game.say("bo", "/partner ann") == [:to("bo", "You've chosen Ann already.")]
+  expect game.pass_rounds(1).has("Ann + bo")
+  _ = game.leave("Ann", at(0s))
+  _ = game.join("ann", at(0s))
+  expect game.pass_rounds(28).count(team => team == "ann + bo") == 28
+}
+
+test "a partnership can be ended while a partner is away, and agreed to again" {
+  var game = one_chosen_pair()
+  _ = game.leave("ann", at(0s))
+  expect game.say("bo", "/partner") == [:to("bo", "Your partner will be drawn for each round.")]
+  _ = game.join("ann", at(0s))
+  expect Set.of(game.pass_rounds(30)).size == 6
+  expect game.say("bo", "/partner ann")
+    == [:news_to_all("bo and ann are partners from the next round on.")]
+}
