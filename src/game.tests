@@ -1349,3 +1349,49 @@ test "a partnership can be ended while a partner is away, and agreed to again" {
   expect game.say("bo", "/partner ann")
     == [:news_to_all("bo and ann are partners from the next round on.")]
 }
+
+type Change =
+  | come_or_go(in_capitals: Bool)
+  | reconnect(in_capitals: Bool)
+  | choose(Who)
+  | go_it_alone
+
+// Ann and bo begin as partners, as do cy and di. A change is made during a round, or after it.
+test "whoever comes and goes, two players who last chose each other are partners" (
+  changes: List<(Who, Change, Bool)>,
+) {
+  var game = two_pairs(), chosen: List<Who?> = [1, 0, 3, 2, none]
+  _ = game.join("ed", at(0s))
+  for (who, change, is_during_round) in changes {
+    if not is_during_round { game.all_say("/pass") }
+    connected = game.find_player(some_names[who]).map(index => game.players[index].name)
+    match (connected, change) {
+      (_, :come_or_go(in_capitals) | :reconnect(in_capitals)) => {
+        if connected is some(name) { _ = game.leave(name, at(0s)) }
+        if connected is none or change is :reconnect(_) or game.players.size < 3 {
+          name = some_names[who]
+          _ = game.join(if in_capitals { name.upper_ascii() } else { name }, at(0s))
+        }
+      }
+      (some(name), :choose(other)) => {
+        game.say(name, "/partner {some_names[other]}")
+        if other != who and game.find_player(some_names[other]) is not none { chosen[who] = other }
+      }
+      (some(name), :go_it_alone) => {
+        game.say(name, "/partner")
+        chosen[who] = none
+      }
+      (none, _) => {}
+    }
+
+    game.all_say("/pass")
+    teams = teams_in(game.all_say("/ready")).map(team => team.lower_ascii())
+    for one, wish in chosen {
+      other = wish else continue
+      are_here = [one, other].all(each => game.find_player(some_names[each]) is not none)
+      if are_here and chosen[other] == one {
+        expect partner_in(teams, some_names[one]) == some_names[other]
+      }
+    }
+  }
+}
