@@ -5,6 +5,7 @@ Each says what the program does today.
 
 - **What should a late `/pass` get from a player who came back and has no question open?** There's nothing to drop, so it gets "Time is up.", as anyone's does, whether or not the seat has an answer. "Your question is dropped. …" is only for a pass on a question.
 - **Should strangers be able to disconnect a slow reader between rounds?** Only news of arrivals, departures and choices of partner may be left out. So strangers who keep joining, getting ready or proposing a match, and leaving can still put a watcher 1 MiB behind, which disconnects them. Someone who is ready stays connected instead, and misses what's said between rounds while they're that far behind.
+- **May a choice of partner be forgotten when there's no score to forget with it?** A name that has never scored doesn't count toward the 500, so passers-by could fill the memory with choices. So among names that are away, have no score, and have no partner who is here or has one, only the 500 oldest choices are kept. A later flood can't push a choice out, but after an earlier one, a pair with no points that's away together has to choose again.
 
 ## Rules that must always hold
 1. Nobody learns anything about my answer before the reveal, not even whether I've given one, and not even by taking my name. Only the moment of the reveal can show anything.
@@ -21,14 +22,15 @@ Each says what the program does today.
 12. If I'm back before the time is up and the round is still on, I have my own seat and partner, and earn what that seat earns.
 13. Leaving and coming back never gives anyone a second seat, or extra time.
 14. While I play in a round and read at 100 KB a second or more, nothing that others send can disconnect me. My own replies, and the round's announcement, warnings and reveal, all reach me.
+15. Reconnecting never ends a partnership that two players have chosen.
 
-The rules about a round hold in matches too. There are no passwords, so a seat, a score and a place in a match go to whoever has my name. But an answer is secret from every connection except the one that gave it.
+The rules about a round hold in matches too. There are no passwords, so a seat, a score, a choice of partner and a place in a match go to whoever has my name. But an answer is secret from every connection except the one that gave it.
 
 ## Other rules
 - A round starts when everyone is ready, or 20 seconds after three are. The rest watch. It ends as soon as all its players are done: each has answered or passed, or is away, and has no open question. So the last to answer can't undo a correction, as of "batter" to butter.
 - Who is done stays hidden: nobody is announced as done, and `/who` says only who is playing. But players who know that they're all done can tell that someone else isn't. If a round runs past its time, they can tell that someone was asked what they meant, but not what about.
 - Outside a match, two players who choose each other are partners. The rest are drawn for each round, and an odd one out plays as everyone's rival.
-- Choosing a partner outlasts that partner's connection. Whoever next has the name, in the same case, only has to agree, and isn't told of the wish.
+- A choice of partner, by me or of me, goes by name, apart from case, even if it isn't returned. Whoever next has either name isn't told of it. Only someone who's connected can be chosen. When the scores of those who have left are forgotten, so are their choices, unless their partner is here.
 - An answer stands until a new one is clear, or its author passes before the time is up.
 - An open question holds up the reveal until 20 seconds after the time is up. Only a player who has one can act in those seconds, by picking an option or passing. Such a pass drops just the question: the reply names any earlier answer, which stands, and the round stops waiting for that player. If the connection has neither answered nor passed since it took its seat back, the reply says only that any answer from before stands.
 - A rival's answer gets in the way even if that rival can't score, or has left. Landing between a pair earns nothing.

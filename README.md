@@ -77,6 +77,8 @@ There are no passwords, so the name alone gets the seat. While you're away, anyo
 
 Nobody can flood you out of a round, so long as you read at 100 KB a second or more. If you fall far behind, you miss only news of who came, left or chose a partner.
 
+A choice of partner outlasts your connection too, during a round or between rounds. While your partner is away you're drawn with the rest, and either of you can end it with `/partner`.
+
 A round doesn't wait for you while you're away, so it may be over when you return. If you join after the time is up, you watch. A full table keeps no room for anyone who is away.
 
 ## Matches

@@ -5,6 +5,7 @@ import random
 import unicode
 import ./by_name { ByName, are_distinct, award_points, earned, number_for }
 import ./challenge { Deck }
+import ./choices { Choices }
 import ./command { Command }
 import ./drawing
 import ./lookup
@@ -40,7 +41,7 @@ pub table JoinRefusal | message: Str {
 
 pub type Status = watching | ready | playing(seat: Size)
 
-data Player { name: Text, status: Status = :watching, wanted_partner: Text? = none }
+data Player { name: Text, status: Status = :watching }
 
 type Phase = gathering | starting(at: MonotonicTime) | playing(Round)
 
@@ -57,6 +58,7 @@ pub type Game {
   players: List<Player> = [],
   scores: ByName = Map(),
   last_round_alone: ByName = Map(),
+  choices: Choices = Choices.new(),
   phase: Phase = :gathering,
   mode: Mode = :ordinary,
   reminders: List<Reminder> = [],  // Soonest first.
@@ -344,12 +346,12 @@ fn Game.choose_partner(edit self, name: Str, typed: Str) -> List<Notice> {
   index = @find_player(typed) else return [:to(name, "Nobody here has that name.")]
   other = @players[index]
   if other.name == name { return [:to(name, "You can't be your own partner.")] }
-  if @player(name).wanted_partner == other.name {
+  if @choices.has(name, other.name) {
     return [:to(name, "You've chosen {other.name} already.{@delay_note()}")]
   }
 
   var notices = @set_partner(name, other.name)
-  if other.wanted_partner == name {
+  if @choices.has(other.name, name) {
     news = if @mode is :in_match(_) {
       "have chosen each other"
     } else {
@@ -368,10 +370,12 @@ fn Game.choose_partner(edit self, name: Str, typed: Str) -> List<Notice> {
 }
 
 // Tells the player's partner, if this ends a partnership.
-fn Game.set_partner(edit self, name: Str, take wanted: Text?) -> List<Notice> {
-  former = replace(edit @player(name).wanted_partner, wanted)
+fn Game.set_partner(edit self, name: Str, wanted: Str?) -> List<Notice> {
+  former = @choices.made_by(name)
+  @choices.set(name, wanted)
+  @choices.forget_strangers(known_keys(@players, @scores), max_remembered)
   @players
-    .filter(other => former == other.name and other.wanted_partner == name)
+    .filter(other => former == unicode.name_key(other.name) and @choices.has(other.name, name))
     .map(
       other => Notice.news_to(
         other.name,
@@ -520,10 +524,11 @@ fn Game.start_round(edit self, now: MonotonicTime) -> List<Notice> {
 
   @round_number += 1
   if @mode is :proposed(_, length) {
-    @mode = :in_match(Match.new(ready_entrants(@players, @last_round_alone), length, edit @rng))
+    @mode =
+      :in_match(Match.new(ready_entrants(@players, @choices, @last_round_alone), length, edit @rng))
   }
 
-  names = draw_lineup(@players, @mode, @last_round_alone, edit @rng)
+  names = draw_lineup(@players, @mode, @choices, @last_round_alone, edit @rng)
   seat_players(edit @players, names)
   record_odd_one_out(edit @last_round_alone, names, @round_number)
   forget_old_names(edit @last_round_alone, @players)
@@ -560,6 +565,7 @@ fn announcement(
 fn draw_lineup(
   players: [Player],
   mode: Mode,
+  choices: Choices,
   last_round_alone: ByName,
   edit rng: random.Rng,
 ) -> List<Text> {
@@ -569,7 +575,7 @@ fn draw_lineup(
   claim every name in result { players.any(player => player.name == name) }
   claim if mode is :in_match(contest) { contest.is_followed_by(result) }
 
-  var entrants = ready_entrants(players, last_round_alone)
+  var entrants = ready_entrants(players, choices, last_round_alone)
   if mode is :in_match(contest) {
     contest.arrange(edit entrants, edit rng)
   } else {
@@ -579,7 +585,7 @@ fn draw_lineup(
   entrants.map(entrant => entrant.name)
 }
 
-fn ready_entrants(players: [Player], last_round_alone: ByName) -> List<Entrant> {
+fn ready_entrants(players: [Player], choices: Choices, last_round_alone: ByName) -> List<Entrant> {
   proved require are_distinct(players.map(player => player.name))
   claim are_distinct(result.map(entrant => entrant.name))
   claim every player in players {
@@ -587,9 +593,10 @@ fn ready_entrants(players: [Player], last_round_alone: ByName) -> List<Entrant> 
       == (player.status is :ready)
   }
 
+  names = Map.of(players, player => (unicode.name_key(player.name), player.name))
   players.filter(player => player.status is :ready).map(player => Entrant {
     name: player.name,
-    wanted_partner: player.wanted_partner,
+    wanted_partner: if choices.made_by(player.name) is some(key) { names.get(key) } else { none },
     last_round_alone: last_round_alone.get(unicode.name_key(player.name)) else 0,
   })
 }
@@ -743,7 +750,9 @@ fn Game.finish_round(edit self, entries: [Entry], now: MonotonicTime) -> List<No
   @phase = :gathering
   points = points_by_seat(@tree, entries)
   award_points(edit @scores, entries, points)
+  is_crowded = @scores.size > max_remembered
   forget_old_names(edit @scores, @players)
+  if is_crowded { @choices.forget_strangers(known_keys(@players, @scores), 0) }
 
   scores = @mode.finish_round(entries, points, names_of(@players), now)
     else "=== Scores ===\n{@scoreboard()}"
@@ -792,6 +801,11 @@ fn forget_old_names(edit numbers: ByName, players: [Player]) {
     present = Set.of(players.map(player => unicode.name_key(player.name)))
     numbers.retain((key, _) => present.has(key))
   }
+}
+
+// The keys of the names that are connected or have a score.
+fn known_keys(players: [Player], scores: ByName) -> Set<Text> {
+  Set.of(players.map(player => unicode.name_key(player.name)) + scores.keys())
 }
 
 fn Game.score(self, name: Str) -> Int {

@@ -1395,3 +1395,50 @@ test "whoever comes and goes, two players who last chose each other are partners
     }
   }
 }
+
+// Pairs of strangers choose each other, and leave.
+fn Game.let_couples_pass(edit self, count: Size, prefix: Str) {
+  for number in 0..count {
+    (one, other) = ("{prefix}{number}a", "{prefix}{number}b")
+    for name in [one, other] { _ = @join(name, at(0s)) }
+    @say(one, "/partner {other}")
+    @say(other, "/partner {one}")
+    for name in [one, other] { _ = @leave(name, at(0s)) }
+  }
+}
+
+test "passers-by don't push out an earlier choice, and only 500 of theirs are kept" {
+  var game = one_chosen_pair()
+  game.say("cy", "/partner di")
+  for name in ["ann", "bo", "cy"] { _ = game.leave(name, at(0s)) }
+  game.let_couples_pass(300, "p")
+  expect game.choices.has("ann", "bo") and game.choices.has("bo", "ann")
+  expect game.choices.has("cy", "di")
+  expect game.choices.has("p248a", "p248b") and not game.choices.has("p249a", "p249b")
+}
+
+test "after any number of passers-by, a pair is kept if one of them is here or has a score" {
+  var game = table_of(4)
+  game.let_couples_pass(250, "p")
+  game.say("ann", "/partner bo")
+  game.say("bo", "/partner ann")
+  _ = game.leave("ann", at(0s))
+  if each(false, true) {
+    game.scores["bo"] = 1
+    _ = game.leave("bo", at(0s))
+  }
+
+  game.let_couples_pass(2, "q")
+  expect game.choices.has("ann", "bo") and game.choices.has("bo", "ann")
+}
+
+test "a choice is forgotten with a score, unless a partner is still here" {
+  scores = each(500, 501)
+  var game = one_chosen_pair()
+  game.let_couples_pass(1, "p")
+  for number in 0..scores { game.scores["p{number}a"] = 1 }
+  _ = game.leave("ann", at(0s))
+  _ = game.pass_rounds(1)
+  expect game.choices.has("p0a", "p0b") == (scores == 500)
+  expect game.choices.has("ann", "bo") and game.choices.has("bo", "ann")
+}

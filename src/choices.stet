@@ -1,0 +1,38 @@
+// Who has chosen whom as a partner. A choice goes by name, apart from case, so it outlasts a
+// connection.
+import unicode
+
+// Each chooser's key has the key of the name that they chose, roughly oldest first. It's frozen
+// because every change to the game would copy it.
+pub type Choices { by_key: Frozen<Map<Text, Text>> = Frozen.of(Map()) }
+
+pub fn Choices.new() -> Choices { Choices {} }
+
+// The key of the name that a player has chosen.
+pub fn Choices.made_by(self, chooser: Str) -> Text? { @by_key.get(unicode.name_key(chooser)) }
+
+pub fn Choices.has(self, chooser: Str, chosen: Str) -> Bool {
+  @made_by(chooser) == unicode.name_key(chosen)
+}
+
+pub fn Choices.set(edit self, chooser: Str, chosen: Str?) {
+  key = unicode.name_key(chooser)
+  @by_key.edit_value(by_key => match chosen {
+    some(name) => by_key[key] = unicode.name_key(name)
+    none => _ = by_key.swap_remove(key)
+  })
+}
+
+// Keeps the choices of the names with these keys, and of their partners. Of the rest, it keeps only
+// the oldest, so that passers-by can neither fill the memory nor push out an earlier choice.
+pub fn Choices.forget_strangers(edit self, known: Set<Text>, max_strangers: Size) {
+  if @by_key.size <= max_strangers { return }
+  var kept = Map<Text, Text>(), strangers = 0
+  for chooser, chosen in @by_key {
+    is_known = known.has(chooser) or (known.has(chosen) and @by_key.get(chosen) == chooser)
+    if not is_known { strangers += 1 }
+    if is_known or strangers <= max_strangers { kept[chooser] = chosen }
+  }
+
+  @by_key = Frozen.of(kept)
+}
