@@ -1442,3 +1442,37 @@ test "a choice is forgotten with a score, unless a partner is still here" {
   expect game.choices.has("p0a", "p0b") == (scores == 500)
   expect game.choices.has("ann", "bo") and game.choices.has("bo", "ann")
 }
+
+// Ann and bo type one name and pick one of these two listings each. Returns their verdict.
+fn verdict_on_listings(first: Str, second: Str) -> Text {
+  outline = """
+    foods
+      dinners
+        pies
+          {first}
+          quiche
+        bakes
+          {second}
+          lasagne
+      fruits
+        apple
+        pear
+        plum
+    """
+  var game = round_of(outline, 'p')
+  for (name, line) in [("ann", first), ("ann", "1"), ("bo", first), ("bo", "2")] {
+    game.say(name, line)
+  }
+
+  results = reveal_in(game.say("cy", "pear")) else panic("no reveal")
+  results.trim().cut_last('\n').1 else panic("no verdict")
+}
+
+test "an apostrophe's shape or an invisible character doesn't make one thing two" {
+  second = each("shepherd’s pie", "shepherd's pie\u{200b}", "shep\u{ad}herd's pie")
+  expect verdict_on_listings("shepherd's pie", second)
+    == "ann + bo: the very same thing! No points."
+}
+
+expect verdict_on_listings("pâte", "pâté")
+  == "ann + bo: close cousins, alone in dinners. 2 points each!"
