@@ -38,6 +38,7 @@ The rules about a round hold in matches too. There are no passwords, so a seat, 
 - Slips are counted from a name, its plural and its singular, and a name is as near as the nearest of those. A word of three to five letters may have one slip, and a longer word two.
 - A misspelling is taken without a question only if it has five or more letters, is one slip from a name as the tree spells it, and no other thing in the branch is as near. Any other is put back to its author, so "fries" doesn't quietly become brie. A question lists first the names that are near as the tree spells them.
 - "Apart from case" follows Unicode, so ß is ss: for partners, "Weißkohl" is "WEISSKOHL", and "Maße" is "Masse". Turkish ı and İ don't pair with I and i.
+- For partners, anything that's commonly written for an apostrophe is one, including ‘, ʼ, a prime, an accent on its own and a Hebrew geresh. Having one or not still tells two first names apart, as do periods, hyphens, spaces, plurals and the order of synonyms.
 - A word that isn't in the tree, or that the round rules out, is refused in private, and the player can try again.
 - A player who types a name that only an accent or a period tells from another is asked which they mean, as for any name that several things share. A shared name isn't ambiguous if just one of them is in the branch.
 - A restriction is to start with a letter, have it or not have it. It applies to the name or synonym that the player used, as the tree spells it: "aubergine" has a B, and "eggplant" doesn't.

@@ -19,7 +19,7 @@ A word game for three or more players, served over TCP. Each round announces a b
 
 A pair scores if the smallest category that holds both its things has no rival's thing in it. Each partner gets 3 points if both things are directly in that category, 2 if they're at most two levels down, and otherwise 1. Partners who name the same thing get nothing, even by different synonyms.
 
-For partners, two things are the same if their first names match letter for letter, apart from case and from how Unicode composes a letter. So a tomato under fruits is the same as one under vegetables, but pâte isn't pâté, and a shared synonym doesn't make two things the same. A player who types a name that's in several places in the branch is asked which they mean. Their answer is drawn there, and gets in their rivals' way there.
+For partners, two things are the same if their first names match letter for letter, apart from case, invisible characters, the shape of an apostrophe and how Unicode composes a letter. So a tomato under fruits is the same as one under vegetables, but pâte isn't pâté, and a shared synonym doesn't make two things the same. A player who types a name that's in several places in the branch is asked which they mean. Their answer is drawn there, and gets in their rivals' way there.
 
 ## Hosting
 
@@ -131,7 +131,7 @@ The rules below are proved of the game's own steps, such as taking an answer or 
 - You earn points exactly when you and your partner named things with different first names, and some category holds both and no rival's answer. You then both get 3, 2 or 1, as described above.
 - Each pair's printed verdict starts with their names and ends with those points.
 - At the reveal, each connected player's score goes up by just what their seat earned. Scores change at no other time.
-- Only tested: that first names are compared apart from case and Unicode composition, the drawing, and the scores of players who have left.
+- Only tested: which differences between two first names are ignored, the drawing, and the scores of players who have left.
 
 **Seats**
 - A round has one seat for each player who was ready, and none for one who wasn't.

@@ -14,6 +14,27 @@ pub fn key(text: Str) -> Text {
   kept
 }
 
+// What people and their keyboards write for an apostrophe: quotation marks, letters that look like
+// them, primes, accents on their own, and the Greek, Armenian and Hebrew signs.
+const apostrophes: Str = "'’‘‛＇ʼʻʽʾʿꞌ′\u{2035}ʹ`´ˊ\u{02cb}᾽᾿՚׳"
+
+// Two first names are of one thing if these keys are the same. It ignores only case, invisible
+// characters, an apostrophe's shape, and whether a letter is written whole or in parts.
+pub fn thing_key(name: Str) -> Text {
+  // These go first, since one can stand between two spaces, or between a letter and its accent.
+  var visible = ""
+  for c in name.chars {
+    if not unicode.is_default_ignorable(c) { visible.push_char(c) }
+  }
+
+  var kept = ""
+  for c in unicode.name_key(unicode.words(visible).join(" ")).chars {
+    kept.push_char(if apostrophes.chars.has(c) { '\'' } else { c })
+  }
+
+  kept
+}
+
 // Each has the ending of an English singular, and of its plural.
 const endings: List<(Text, Text)> = [
   ("", "s"),

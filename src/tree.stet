@@ -1,5 +1,4 @@
 // The tree of categories. A node with children is a category, and any other is a thing.
-import unicode
 import ./spelling
 
 // A node's position in its tree. A parent comes before its children.
@@ -79,18 +78,18 @@ pub fn Tree.names_of(self, node: Node) -> [Text] { @names[node] }
 pub fn Tree.children_of(self, node: Node) -> [Node] { @children[node] }
 pub fn Tree.is_thing(self, node: Node) -> Bool { @children[node].is_empty() }
 
-// Whether two nodes' first names match, apart from case and from how Unicode composes a letter.
+// Whether two nodes' first names read the same.
 pub spec fn Tree.share_first_name(self, first: Int, second: Int) -> Bool {
   @names.get(first) is some([one, ..])
     and @names.get(second) is some([other, ..])
-    and unicode.name_key(one) == unicode.name_key(other)
+    and spelling.thing_key(one) == spelling.thing_key(other)
 }
 
 // A host may list one thing in several places. A shared synonym isn't enough.
 pub fn Tree.is_same_thing(self, first: Node, second: Node) -> Bool {
   claim result == @share_first_name(first, second)
 
-  unicode.name_key(@name(first)) == unicode.name_key(@name(second))
+  spelling.thing_key(@name(first)) == spelling.thing_key(@name(second))
 }
 
 // How many levels below the root a node is.
