@@ -1476,3 +1476,29 @@ test "an apostrophe's shape or an invisible character doesn't make one thing two
 
 expect verdict_on_listings("pâte", "pâté")
   == "ann + bo: close cousins, alone in dinners. 2 points each!"
+
+const hebrew_outline = """
+  אוכל
+    פירות
+      לימון
+      תפוח
+      אגס
+      בננה
+    ירקות
+      גזר
+      כרוב
+      נענע
+      בצל
+  """
+
+test "a Hebrew letter counts for a restriction at the end of a word too" {
+  var game = round_of(hebrew_outline, 'נ', "אוכל")
+  challenge = Challenge { branch: root, restriction: :lacks('נ') }
+  game.phase = :playing(Round.new(game.tree, challenge, game.round().lineup(), at(60s)))
+  for name in ["בננה", "לימון"] {
+    expect game.say("ann", name)
+      == [:to("ann", "You can't use \"{name}\": the name must not have the letter נ.")]
+  }
+
+  expect game.say("ann", "תפוח") == [:to("ann", "Your answer is תפוח, in אוכל > פירות.")]
+}
