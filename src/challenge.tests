@@ -33,6 +33,40 @@ test "a restriction ignores case, accents and punctuation, in any alphabet" {
   }
 }
 
+// Each has a letter, and its form at the end of a word.
+const two_forms: List<(Char, Char)> = [
+  ('כ', 'ך'),
+  ('מ', 'ם'),
+  ('נ', 'ן'),
+  ('פ', 'ף'),
+  ('צ', 'ץ'),
+  ('σ', 'ς'),
+]
+
+test "for every kind of restriction, a final form is its own letter, and no other" {
+  (ordinary, final) = each(two_forms)
+  name = each("{final}", "{final}א", "א{final}", "א{final} א", "א{ordinary}", "א{final}\u{5b0}")
+  tree = tree_file.parse("foods\n {name}")
+  for (letter, _) in two_forms {
+    for (restriction, expected) in [
+      (Restriction.starts_with(letter), letter == ordinary and not name.starts_with("א")),
+      (Restriction.has(letter), letter == ordinary),
+      (Restriction.lacks(letter), letter != ordinary),
+    ] {
+      expect Challenge { branch: 0, restriction }.allows(tree, Term { node: 1, name }) == expected
+    }
+  }
+}
+
+test "a round announces a letter's ordinary form, even if the tree has only its final one" {
+  (ordinary, final) = each(two_forms)
+  tree = tree_file.parse("0\n 1\n  2{final}\n  3{final}\n 4{final}")
+  expect restrictions(tree) == [:starts_with(ordinary), :has(ordinary), :lacks(ordinary)]
+  deck = Deck.of(tree) else panic("no deck")
+  expect deck.cards.map(card => (card.challenge.restriction, card.allowed_things))
+    == [(:has(ordinary), 3)]
+}
+
 fn allowed_things(tree: Tree, challenge: Challenge) -> List<Node> {
   var things = List<Node>()
   for thing in 0..tree.size() {
