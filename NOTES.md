@@ -41,7 +41,7 @@ The rules about a round hold in matches too. There are no passwords, so a seat, 
 - For partners, anything that's commonly written for an apostrophe is one, including ‘, ʼ, a prime, an accent on its own and a Hebrew geresh. Having one or not still tells two first names apart, as do periods, hyphens, spaces, plurals and the order of synonyms.
 - A word that isn't in the tree, or that the round rules out, is refused in private, and the player can try again.
 - A player who types a name that only an accent or a period tells from another is asked which they mean, as for any name that several things share. A shared name isn't ambiguous if just one of them is in the branch.
-- A restriction is to start with a letter, have it or not have it. It applies to the name or synonym that the player used, as the tree spells it: "aubergine" has a B, and "eggplant" doesn't.
+- A restriction is to start with a letter, have it or not have it. It applies to the name or synonym that the player used, as the tree spells it: "aubergine" has a B, and "eggplant" doesn't. Each of Hebrew's five final forms counts as its ordinary letter, which is the one that a round announces. In a spelling, they're still different letters.
 - If any of a tree's challenges has both room for two pairs to score and a restriction that rules out a quarter of its branch, only those are used, however few. Otherwise any that one pair could win is used. So with README.md's animals, most rounds have room for one pair.
 - A larger table gets larger branches, and where those allow, a round has a new branch. So with the built-in tree, a round of 14 or more players always has all of foods.
 - The odd one out is whoever was alone longest ago, of those with no chosen partner. That goes by name, as a score does, and is forgotten in the same way. A match's rounds count too. Someone who has never been alone comes first.

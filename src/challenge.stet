@@ -10,11 +10,21 @@ const things_per_player = 3  // With fewer to choose from, hardly any pair is le
 pub type Restriction = starts_with(Char) | has(Char) | lacks(Char)
 pub data Challenge { branch: Node, restriction: Restriction }
 
+// Hebrew writes five letters differently at the end of a word. A key keeps those final forms.
+table ordinary_form(c: Char) -> Char {
+  'ך'  => 'כ'
+  'ם'  => 'מ'
+  'ן'  => 'נ'
+  'ף'  => 'פ'
+  'ץ'  => 'צ'
+  else => c
+}
+
 spec fn Restriction.is_met_by(self, letters: [Char]) -> Bool {
   match self {
-    :starts_with(letter) => letters.size > 0 and letters[0] == letter
-    :has(letter) => any c in letters { c == letter }
-    :lacks(letter) => every c in letters { c != letter }
+    :starts_with(letter) => letters.size > 0 and ordinary_form(letters[0]) == letter
+    :has(letter) => any c in letters { ordinary_form(c) == letter }
+    :lacks(letter) => every c in letters { ordinary_form(c) != letter }
   }
 }
 
@@ -22,9 +32,9 @@ fn Restriction.allows_key(self, key: Str) -> Bool {
   claim result == @is_met_by(key.char_list())
 
   match self {
-    :starts_with(letter) => key.chars.first() == letter
-    :has(letter) => key.chars.has(letter)
-    :lacks(letter) => not key.chars.has(letter)
+    :starts_with(letter) => key.chars.first() is some(c) and ordinary_form(c) == letter
+    :has(letter) => key.chars.any(c => ordinary_form(c) == letter)
+    :lacks(letter) => key.chars.all(c => ordinary_form(c) != letter)
   }
 }
 
@@ -112,7 +122,7 @@ fn restrictions(tree: Tree) -> List<Restriction> {
   var counts = Map<Char, Int>()
   for key, _ in tree.terms_by_key {
     for c in key.chars {
-      if unicode.is_letter(c) { counts.increment(c) }
+      if unicode.is_letter(c) { counts.increment(ordinary_form(c)) }
     }
   }
 
