@@ -1502,3 +1502,14 @@ test "a Hebrew letter counts for a restriction at the end of a word too" {
 
   expect game.say("ann", "תפוח") == [:to("ann", "Your answer is תפוח, in אוכל > פירות.")]
 }
+
+test "a player who comes back in the last second is told of 1 second" {
+  var game = pair_and_rival()
+  expect "{game.reconnect("ann", at(89500ms))}".contains("You have 1 second.")
+}
+
+test "a round announces its length in plain digits, and one second in the singular" {
+  (length, words) = each((1s, "1 second"), (2s, "2 seconds"), (24h, "86400 seconds"))
+  var game = game_of(["ann", "bo", "cy"], pantry(), round_time: length)
+  expect game.all_say("/ready").last() is some(line) and line.ends_with("You have {words}.")
+}
