@@ -557,7 +557,9 @@ fn announcement(
     texts.push("Match round {contest.played + 1} of {contest.rounds}.")
   }
 
-  texts.push("{task} You have {time_left.round_up(1s).seconds()} seconds.")
+  // `with_noun` would put commas in a long round's length.
+  seconds = time_left.round_up(1s).seconds()
+  texts.push("{task} You have {seconds} {if seconds == 1 { "second" } else { "seconds" }}.")
   texts
 }
 
