@@ -371,6 +371,8 @@ fn Game.choose_partner(edit self, name: Str, typed: Str) -> List<Notice> {
 
 // Tells the player's partner, if this ends a partnership.
 fn Game.set_partner(edit self, name: Str, wanted: Str?) -> List<Notice> {
+  claim identical(self, Game { ..old self, choices: @choices })
+
   former = @choices.made_by(name)
   @choices.set(name, wanted)
   @choices.forget_strangers(known_keys(@players, @scores), max_remembered)

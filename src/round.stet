@@ -213,6 +213,7 @@ pub spec fn Round.has_abandoned(self, seat: Int, before: Round) -> Bool {
     and @is_away(seat)
     and @seats[seat].answer == before.seats[seat].answer
     and @seats[seat].is_done == before.seats[seat].is_done
+    and @seats[seat].is_inherited
 }
 
 // Gives a player who is back in time the seat with their name, and returns it. Unless they had

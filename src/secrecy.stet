@@ -83,6 +83,15 @@ pub fn commands_tell_nothing(
 
   is_same = game.obey(name, order, now) == other.obey(name, order, now)
 
+  prove if both_go_on(game, other)
+      and order is :help | :who | :show_tree(_) | :bad_length | :unknown {
+    is_same
+  }
+
+  prove if both_go_on(game, other) and order is :ready | :play_match(_) { is_same }
+  prove if both_go_on(game, other) and order is :no_partner { is_same }
+  prove if both_go_on(game, other) and order is :partner(_) { is_same }
+
   // Proving one half first, a command at a time, shortens the search.
   prove if both_go_on(game, other) { is_same } by { cases order }
   proof_only(if both_go_on(game, other) { is_same and are_alike_but_for(seat, game, other) })
@@ -98,7 +107,12 @@ pub fn leaving_tells_nothing(
   proved require are_alike_but_for(seat, game, other)
   claim result
 
+  prove game.seat_of(name) == other.seat_of(name)
   is_same = game.leave(name, now) == other.leave(name, now)
+
+  // Proving each half by itself shortens the search.
+  prove if both_go_on(game, other) { is_same }
+  prove if both_go_on(game, other) { are_alike_but_for(seat, game, other) }
   proof_only(if both_go_on(game, other) { is_same and are_alike_but_for(seat, game, other) })
 }
 
@@ -124,7 +138,7 @@ pub fn joining_tells_nothing(
 }
 
 pub proof fn a_status_tells_nothing(game: Game, other: Game, seat: Size, name: Str) {
-  require are_alike_but_for(seat, game, other)
+  require are_alike_but_for(seat, game, other), names_of(game.players).has(name)
   claim game.status(name) == other.status(name)
 }
 
