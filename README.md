@@ -112,8 +112,8 @@ The rules below are proved of the game's own steps, such as taking an answer or 
 **Secrecy** ([src/secrecy.stet](src/secrecy.stet))
 - While a round goes on, the others are told just what they would be if you had given no answer, whatever they type and whoever comes or goes.
 - Two things aren't secret. A round that goes on after the others are done shows that you aren't, and one that runs past its time shows that someone was asked a question.
-- Catching up tells whoever takes your seat nothing of your answer. That their own answers and passes tell them nothing is only tested.
-- The text that's put together for you has only what's meant for you or for everyone. Sending it to the right connection is only tested.
+- The same goes for whoever takes your seat under your name. Once you've left it, what they're told while the round goes on, including the replies to their own answers and passes, doesn't depend on anything that you answered, passed or were asked.
+- The text that's put together for you has only what's meant for you or for everyone. Sending it to the right connection, and what's left out when you're far behind, are only tested.
 
 **Spellings**
 - The search finds just the names that are closest to what you typed, counting their plurals and singulars. It allows one slip in a word of three to five letters, and two in a longer one.
@@ -125,7 +125,7 @@ The rules below are proved of the game's own steps, such as taking an answer or 
 - A name is allowed exactly when its thing is in the branch and its letters meet the restriction. A round holds no other answers. Which characters count as the same letter is only tested.
 - A clear word that's given in time becomes your answer, an option's number picks that option, and a pass withdraws your answer.
 - After the time is up, you can only pick a thing that you were offered, or pass, which leaves any earlier answer standing.
-- Nobody's answer, pass or departure changes another seat, and the reveal gives each seat its own answer. That other commands leave the answers alone isn't proved.
+- Nobody's answer, pass or departure changes another seat, no other command changes any, and the reveal gives each seat its own answer.
 
 **Points**
 - You earn points exactly when you and your partner named things with different first names, and some category holds both and no rival's answer. You then both get 3, 2 or 1, as described above.

@@ -281,6 +281,15 @@ pub fn Game.obey(edit self, name: Str, order: Command, now: MonotonicTime) -> Li
     }
   }
 
+  // It changes only its author's seat, and no other command changes any.
+  claim if old @phase is :playing(before) and @phase is :playing(after) {
+    if order is :answer(_) | :pass and (old self).seat_of(name) is some(own) {
+      after.differs_only_at(own, before)
+    } else {
+      identical(after, before)
+    }
+  }
+
   claim if old @phase is :playing(_) and @phase is :playing(round) { round.is_waiting(now) }
 
   notices: List<Notice> = match order {

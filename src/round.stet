@@ -84,6 +84,16 @@ pub spec fn Round.differs_only_at(self, seat: Int, other: Round) -> Bool {
     }
 }
 
+// Whether a seat is the same in two rounds, in all that its player can find out. That leaves out
+// whether it's done, and any answer that they inherited.
+pub spec fn Round.looks_alike_from(self, seat: Int, other: Round) -> Bool {
+  @seats.get(seat) is some(mine)
+    and other.seats.get(seat) is some(theirs)
+    and mine.options.value == theirs.options.value
+    and mine.is_inherited == theirs.is_inherited
+    and (mine.is_inherited or mine.answer == theirs.answer)
+}
+
 pub spec fn Round.names(self) -> [Text] { @seats.map(seat => seat.name) }
 
 // The names on the seats, as they were spelled when the round began.
@@ -119,7 +129,8 @@ pub fn Round.submit(edit self, seat: Size, typed: Str, now: MonotonicTime) -> Re
   claim @differs_only_at(seat, old self)
   claim result == (old self).consider((old @seats)[seat].options, typed, now)
   claim match result {
-    :read(:clear(term)) => @seats[seat].answer == term and @is_settled(seat)
+    :read(:clear(term)) =>
+      @seats[seat].answer == term and @is_settled(seat) and not @seats[seat].is_inherited
     :read(:unclear(options)) => now < @time_up
       and @seats[seat].options.value == options
       and @seats[seat] == Seat { ..(old @seats)[seat], options: @seats[seat].options }
@@ -187,6 +198,8 @@ pub fn Round.pass(edit self, seat: Size, now: MonotonicTime) -> Receipt {
   } else {
     result is :passed and @seats[seat].answer is none and @is_settled(seat)
   }
+
+  claim @seats[seat].is_inherited == (before.is_inherited and now >= @time_up)
 
   is_late = now >= @time_up
   if is_late and @seats[seat].options.is_empty() { return :too_late }

@@ -1,5 +1,5 @@
-// Proves that what the others are told during a round doesn't depend on what one player has typed.
-// Nothing calls this code.
+// Proves that what the others are told during a round doesn't depend on what one player has typed,
+// even if they take that player's seat. Nothing calls this code.
 //
 // Take two games that are alike but for one seat. Each function here shows that a kind of event
 // keeps them that way, and tells the others the same in both, unless it ends a round. Add one for
@@ -146,4 +146,91 @@ type Admission = joined(List<Notice>) | refused(JoinRefusal)
 
 fn Game.try_joining(edit self, name: Str, now: MonotonicTime) -> Admission {
   :joined(@join(name, now) catch refusal { return :refused(refusal) })
+}
+
+// That leaves the replies to the seat's own answers and passes. Once its player has left, the seat
+// looks alike in both games, and it stays so. Whoever takes it is then told the same in both.
+spec fn look_alike_from(seat: Int, game: Game, other: Game) -> Bool {
+  game.phase is :playing(round)
+    and other.phase is :playing(other_round)
+    and round.looks_alike_from(seat, other_round)
+}
+
+pub fn leaving_hides_a_seat(
+  edit game: Game,
+  edit other: Game,
+  seat: Size,
+  name: Str,
+  now: MonotonicTime,
+) -> ProofOnly<Bool> fails nothing {
+  proved require are_alike_but_for(seat, game, other) and game.seat_of(name) == seat
+  claim result
+
+  _ = game.leave(name, now)
+  _ = other.leave(name, now)
+  proof_only(if both_go_on(game, other) { look_alike_from(seat, game, other) })
+}
+
+pub fn playing_in_a_hidden_seat_tells_nothing(
+  edit game: Game,
+  edit other: Game,
+  seat: Size,
+  name: Str,
+  order: Command,
+  now: MonotonicTime,
+) -> ProofOnly<Bool> fails nothing {
+  proved require are_alike_but_for(seat, game, other) and look_alike_from(seat, game, other)
+  proved require order is :answer(_) | :pass and game.seat_of(name) == seat
+  claim result
+
+  notices = game.obey(name, order, now)
+  other_notices = other.obey(name, order, now)
+
+  // The reply is the same even if one of the rounds ends with it.
+  prove if order is :pass { notices.first() == other_notices.first() }
+  prove if order is :answer(_) { notices.first() == other_notices.first() }
+  prove if both_go_on(game, other) { notices[1..] == other_notices[1..] }
+  prove if both_go_on(game, other) { notices == other_notices }
+  prove if both_go_on(game, other) { look_alike_from(seat, game, other) } by { cases order }
+  proof_only(
+    notices.first() == other_notices.first()
+      and if both_go_on(game, other) {
+        notices == other_notices and look_alike_from(seat, game, other)
+      }
+  )
+}
+
+pub type Event = time | arrival(name: Text) | departure(name: Text) | order(name: Text, Command)
+
+// Nothing else changes how a seat looks, so it stays hidden.
+pub fn other_events_leave_a_seat_alone(
+  edit game: Game,
+  seat: Size,
+  event: Event,
+  now: MonotonicTime,
+) -> ProofOnly<Bool> fails nothing {
+  proved require game.phase is :playing(round) and seat < round.names().size
+  proved require if event is :departure(name) | :order(name, :answer(_) | :pass) {
+    game.seat_of(name) != seat
+  }
+
+  claim result
+
+  spec before = game
+  match event {
+    :time => _ = game.advance(now)
+    :arrival(name) => _ = game.try_joining(name, now)
+    :departure(name) => _ = game.leave(name, now)
+    :order(name, order) => _ = game.obey(name, order, now)
+  }
+
+  prove if game.phase is :playing(_) and event is :arrival(_) {
+    look_alike_from(seat, game, before)
+  }
+
+  prove if game.phase is :playing(_) and event is :order(_, :answer(_) | :pass) {
+    look_alike_from(seat, game, before)
+  }
+
+  proof_only(if game.phase is :playing(_) { look_alike_from(seat, game, before) })
 }
