@@ -135,13 +135,15 @@ The rules below are proved of the game's own steps, such as taking an answer or 
 
 **Seats**
 - A round has one seat for each player who was ready, and none for one who wasn't.
-- The draw puts two players who want each other together. Of the rest, any odd one out is whoever was alone longest ago, by a record that changes only when a round starts.
-- Only tested: that the draw is given the right wishes and record, and that an ordinary round's seats follow the draw.
+- Outside a match, two of a round's players whose names are on record as having chosen each other are partners.
+- Of the rest, the draw's odd one out is whoever was alone longest ago, by a record that changes only when a round starts.
+- Only tested: that `/partner` records the right choice, that the draw is given the right record of who was alone, and that its odd one out is the round's.
 
 **Coming back**
 - You can join exactly when your name is valid, nobody connected has it, and the table has room. Which names are valid is only tested.
 - You get a seat back exactly when it has your name, apart from case, and its round is still on and the time isn't up.
 - Leaving and coming back keep its answer or pass, and drop any question. The round then waits for you as for anyone else, and the others are told only that you're back.
+- Joining changes nobody's choice of partner. Nor does leaving, unless it ends a round. Which choices are forgotten once there are over 500 choices or scores is only tested.
 - Nobody has two seats, and no seat has two players. A round's seats, and the moment that its time is up, never change.
 
 **Time**

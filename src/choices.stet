@@ -15,6 +15,15 @@ pub fn Choices.has(self, chooser: Str, chosen: Str) -> Bool {
   @made_by(chooser) == unicode.name_key(chosen)
 }
 
+// Whether each two in the lineup who have chosen each other sit together.
+pub spec fn Choices.are_followed_by(self, lineup: [Text]) -> Bool {
+  every seat, one in lineup {
+    every other_seat, other in lineup {
+      if @has(one, other) and @has(other, one) { seat / 2 == other_seat / 2 }
+    }
+  }
+}
+
 pub fn Choices.set(edit self, chooser: Str, chosen: Str?) {
   key = unicode.name_key(chooser)
   @by_key.edit_value(by_key => match chosen {
@@ -26,6 +35,12 @@ pub fn Choices.set(edit self, chooser: Str, chosen: Str?) {
 // Keeps the choices of the names with these keys, and of their partners. Of the rest, it keeps only
 // the oldest, so that passers-by can neither fill the memory nor push out an earlier choice.
 pub fn Choices.forget_strangers(edit self, known: Set<Text>, max_strangers: Size) {
+  claim every key, chosen in old @by_key.value {
+    if known.has(key) or (known.has(chosen) and (old @by_key).get(chosen) == key) {
+      @by_key.get(key) == chosen
+    }
+  }
+
   if @by_key.size <= max_strangers { return }
   var kept = Map<Text, Text>(), strangers = 0
   for chooser, chosen in @by_key {

@@ -256,6 +256,9 @@ pub fn Game.leave(edit self, name: Str, now: MonotonicTime) -> List<Notice> {
 
   claim if old @phase is :playing(_) and @phase is :playing(round) { round.is_waiting(now) }
 
+  // Every choice of partner stands, unless this ends a round and so lets old names be forgotten.
+  claim identical(@choices, old @choices) or (old @phase is :playing(_) and @phase is :gathering)
+
   if @player(name).status is :playing(seat) { @round().abandon(seat) }
   @players.retain(player => player.name != name)
   var notices: List<Notice> = [:news_to_all("{name} left.")]
@@ -461,7 +464,7 @@ fn Game.advance_lobby(edit self, now: MonotonicTime) -> List<Notice> {
     }
   }
 
-  claim identical(@scores, old @scores)
+  claim identical(@scores, old @scores) and identical(@choices, old @choices)
   claim if old @mode is not :in_match(_) and @mode is :in_match(contest) {
     @phase is :playing(_) and contest.played == 0 and contest.points.is_empty()
   }
@@ -533,6 +536,10 @@ fn Game.start_round(edit self, now: MonotonicTime) -> List<Notice> {
     @phase is :playing(round) and contest.is_followed_by(round.names())
   }
 
+  claim if @mode is not :in_match(_) {
+    @phase is :playing(round) and @choices.are_followed_by(round.names())
+  }
+
   @round_number += 1
   if @mode is :proposed(_, length) {
     @mode =
@@ -587,6 +594,7 @@ fn draw_lineup(
   claim every player in players { result.has(player.name) == (player.status is :ready) }
   claim every name in result { players.any(player => player.name == name) }
   claim if mode is :in_match(contest) { contest.is_followed_by(result) }
+  claim if mode is not :in_match(_) { choices.are_followed_by(result) }
 
   var entrants = ready_entrants(players, choices, last_round_alone)
   if mode is :in_match(contest) {
@@ -604,6 +612,10 @@ fn ready_entrants(players: [Player], choices: Choices, last_round_alone: ByName)
   claim every player in players {
     result.any(entrant => unicode.name_key(entrant.name) == unicode.name_key(player.name))
       == (player.status is :ready)
+  }
+
+  claim every one in result, other in result {
+    (one.wanted_partner == other.name) == choices.has(one.name, other.name)
   }
 
   names = Map.of(players, player => (unicode.name_key(player.name), player.name))
