@@ -83,17 +83,15 @@ pub fn commands_tell_nothing(
 
   is_same = game.obey(name, order, now) == other.obey(name, order, now)
 
+  // Proving one half first, a command at a time, shortens the search.
   prove if both_go_on(game, other)
       and order is :help | :who | :show_tree(_) | :bad_length | :unknown {
     is_same
   }
 
-  prove if both_go_on(game, other) and order is :ready | :play_match(_) { is_same }
   prove if both_go_on(game, other) and order is :no_partner { is_same }
   prove if both_go_on(game, other) and order is :partner(_) { is_same }
-
-  // Proving one half first, a command at a time, shortens the search.
-  prove if both_go_on(game, other) { is_same } by { cases order }
+  prove if both_go_on(game, other) { is_same }
   proof_only(if both_go_on(game, other) { is_same and are_alike_but_for(seat, game, other) })
 }
 
@@ -107,12 +105,10 @@ pub fn leaving_tells_nothing(
   proved require are_alike_but_for(seat, game, other)
   claim result
 
-  prove game.seat_of(name) == other.seat_of(name)
   is_same = game.leave(name, now) == other.leave(name, now)
 
-  // Proving each half by itself shortens the search.
+  // Proving one half first shortens the search.
   prove if both_go_on(game, other) { is_same }
-  prove if both_go_on(game, other) { are_alike_but_for(seat, game, other) }
   proof_only(if both_go_on(game, other) { is_same and are_alike_but_for(seat, game, other) })
 }
 
@@ -222,14 +218,6 @@ pub fn other_events_leave_a_seat_alone(
     :arrival(name) => _ = game.try_joining(name, now)
     :departure(name) => _ = game.leave(name, now)
     :order(name, order) => _ = game.obey(name, order, now)
-  }
-
-  prove if game.phase is :playing(_) and event is :arrival(_) {
-    look_alike_from(seat, game, before)
-  }
-
-  prove if game.phase is :playing(_) and event is :order(_, :answer(_) | :pass) {
-    look_alike_from(seat, game, before)
   }
 
   proof_only(if game.phase is :playing(_) { look_alike_from(seat, game, before) })
