@@ -73,9 +73,9 @@ If your connection drops or you type `/quit` during a round, join again under th
 
 An answer or a pass from before you left stands until you change it, and a question that was open is dropped. If you had neither answered nor passed, the round waits for you again.
 
-There are no passwords, so the name alone gets the seat. While you're away, anyone who gives your name plays as you, and can change your answer. They can't read it, or tell whether you gave one, so you aren't reminded of it either. A name that's still connected is taken.
+There are no passwords, so the name alone gets the seat. While you're away, anyone who gives your name plays as you, and can change your answer. They aren't told what it is, or whether you gave one, so you aren't reminded of it either. A name that's still connected is taken.
 
-Nobody can flood you out of a round, so long as you read at 100 KB a second or more. If you fall far behind, you miss only news of who came, left or chose a partner.
+Nobody can flood you out of a round, so long as you read at 100 KB a second or more. If you fall far behind during one, you miss only news of who came, left or chose a partner.
 
 A choice of partner outlasts your connection too, during a round or between rounds. While your partner is away you're drawn with the rest, and either of you can end it with `/partner`.
 
@@ -143,7 +143,7 @@ The rules below are proved of the game's own steps, such as taking an answer or 
 - You can join exactly when your name is valid, nobody connected has it, and the table has room. Which names are valid is only tested.
 - You get a seat back exactly when it has your name, apart from case, and its round is still on and the time isn't up.
 - Leaving and coming back keep its answer or pass, and drop any question. The round then waits for you as for anyone else, and the others are told only that you're back.
-- Joining changes nobody's choice of partner. Nor does leaving, unless it ends a round. Which choices are forgotten once there are over 500 choices or scores is only tested.
+- Joining changes nobody's choice of partner. Nor does leaving, unless it ends a round. When choices are forgotten, and which, is only tested.
 - Nobody has two seats, and no seat has two players. A round's seats, and the moment that its time is up, never change.
 
 **Time**
