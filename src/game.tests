@@ -1513,3 +1513,80 @@ test "a round announces its length in plain digits, and one second in the singul
   var game = game_of(["ann", "bo", "cy"], pantry(), round_time: length)
   expect game.all_say("/ready").last() is some(line) and line.ends_with("You have {words}.")
 }
+
+test "choosing a new partner tells just the old one, the new one and the chooser" {
+  var game = one_chosen_pair()
+  expect game.say("ann", "/partner cy") == [
+    :news_to("bo", "ann no longer chooses you as a partner."),
+    :to("ann", "You've asked cy."),
+    :news_to("cy", "ann wants to be your partner. To agree, type /partner ann"),
+  ]
+}
+
+test "a choice that isn't returned yet waits for its chooser to come back" {
+  var game = table_of(3)
+  game.say("ann", "/partner bo")
+  _ = game.leave("ann", at(0s))
+  expect game.say("bo", "/partner ann") == [:to("bo", "Nobody here has that name.")]
+  _ = game.join("ANN", at(0s))
+  expect game.say("bo", "/partner ann")
+    == [:news_to_all("bo and ANN are partners from the next round on.")]
+}
+
+test "a player is drawn with the rest until their partner is back" (seed: u8) {
+  var game = one_chosen_pair(seed)
+  _ = game.leave("ann", at(0s))
+  expect game.pass_rounds(3).filter(team => not team.contains("+")) == ["bo", "cy", "di"]
+  _ = game.join("ann", at(0s))
+  expect game.pass_rounds(1) == ["ann + bo", "cy + di"]
+}
+
+test "chosen pairs are announced in the order of their names as they're spelled" {
+  var game = game_of(["ann", "bo", "cy", "Zed"], pantry())
+  for (name, partner) in [("ann", "bo"), ("bo", "ann"), ("cy", "zed"), ("Zed", "cy")] {
+    game.say(name, "/partner {partner}")
+  }
+
+  game.all_say("/ready")
+  expect game.round().lineup()[..2].sorted() == ["Zed", "cy"]
+}
+
+test "a length may have leading zeros, and a bad one is refused as such during a match" {
+  var game = table_of(3)
+  game.say("ann", "/match 007")
+  expect game.all_say("/ready").has("Match round 1 of 7.")
+  expect game.say("ann", "/match 0") == [:to("ann", "A match has 1 to 99 rounds, as in /match 4")]
+  expect game.say("ann", "/match 2") == [:to("ann", "A match is under way already.")]
+}
+
+test "/tree shows each category that has the name" {
+  outline = """
+    foods
+      fruits
+        red
+          cherry
+          plum
+        lime
+      vegetables
+        red
+          beet
+          radish
+        leek
+    """
+  var game = game_of(["ann"], tree_file.parse(outline))
+  expect game.say("ann", "/tree RED") == [:to("ann", "red: cherry, plum\nred: beet, radish")]
+}
+
+test "an answer that was given after coming back is hidden again by the next drop, and stands" {
+  var game = round_of(tree_file.built_in, 'r')
+  game.say("ann", "crab")
+  game.say("bo", "lobster")
+  game.reconnect("ann", at(1s))
+  game.say("ann", "shrimp", at(2s))
+  game.reconnect("ann", at(3s))
+  game.say("ann", "fries", at(4s))
+  notices = game.say("ann", "/pass", at(61s))
+  expect notices.first() == :to("ann", question_dropped)
+  expect reveal_in(notices) is some(text) and text.contains("shrimp  <- ann")
+  expect ["ann", "bo", "cy"].map(name => game.score(name)) == [3, 3, 0]
+}
