@@ -11,11 +11,11 @@ import ./drawing
 import ./lookup
 import ./matches { Length, Match }
 import ./pairing { Entrant }
-import ./round { Entry, Round, overtime, things_named }
+import ./round { Entry, Round, things_named }
 import ./scoring
 import ./spelling
 import ./tree { Node, Tree, root }
-import ./wording
+import ./wording { ScoreLine }
 
 const min_players = 3  // A pair and a rival.
 const max_players = 100
@@ -23,7 +23,6 @@ const max_remembered = 500  // Past this many names, those of players who have l
 const max_name_length = 20
 const countdown = 20s  // How long a round that has enough players waits for the rest.
 const warning_time = 15s
-const call_to_play = "Type /ready for the next round."
 
 // News is of arrivals, departures and choices of partner. Anyone can make any amount of it, even
 // during a round, so a player who is far behind goes without.
@@ -176,6 +175,11 @@ fn Game.round(self) -> edit Round {
   round
 }
 
+fn Mode.contest(self) -> read Match? {
+  :in_match(contest) = self else return none
+  contest
+}
+
 // Whether a match is on that this name has no place in.
 fn Mode.leaves_out(self, name: Str) -> Bool { self is :in_match(contest) and not contest.has(name) }
 
@@ -233,8 +237,7 @@ pub fn Game.join(edit self, name: Str, now: MonotonicTime) -> List<Notice> fails
 
 fn Game.welcome_back(self, name: Str, seat: Size, now: MonotonicTime) -> List<Notice> {
   lineup = @round().lineup()
-  task = wording.task(@tree, @round().challenge)
-  texts = announcement(@round_number, lineup, @mode, task, @round().time_up - now)
+  texts = wording.announcement(@round(), @round_number, @mode.contest(), now)
   [Notice.news_to_all("{name} is back in the round.")]
     + texts.map(text => Notice.to(name, text))
     + [Notice.to(name, wording.role(lineup, seat))]
@@ -505,13 +508,12 @@ fn Game.wait_in_match(edit self, now: MonotonicTime, was_starting: Bool) -> List
   if now >= contest.deadline() {
     conclusion = wording.conclusion(contest, names_of(@players))
     @mode = :ordinary
-    return [:to_all("{conclusion}\n{call_to_play}")]
+    return [:to_all(wording.with_call_to_play(conclusion))]
   }
 
   // If the warning fell due during a countdown, then enough players were ready at the time.
   if not contest.take_warning(now) or was_starting { return [] }
-  seconds = matches.notice_period.seconds()
-  [:to_all("The match ends early in {seconds} seconds, unless three of its players are ready.")]
+  [:to_all(wording.match_warning())]
 }
 
 fn Game.start_round(edit self, now: MonotonicTime) -> List<Notice> {
@@ -555,30 +557,10 @@ fn Game.start_round(edit self, now: MonotonicTime) -> List<Notice> {
   @reminders = reminders_for(@round_time, now)
   @last_branch = challenge.branch
 
-  task = wording.task(@tree, challenge)
-  var notices =
-    announcement(@round_number, names, @mode, task, @round_time).map(text => Notice.to_all(text))
+  texts = wording.announcement(@round(), @round_number, @mode.contest(), now)
+  var notices = texts.map(text => Notice.to_all(text))
   for seat, name in names { notices.push(:to(name, wording.role(names, seat))) }
   notices
-}
-
-// What everyone is told when a round starts, and a player is told again on coming back to it.
-fn announcement(
-  round_number: Int,
-  lineup: [Text],
-  mode: Mode,
-  task: Str,
-  time_left: Duration,
-) -> List<Text> {
-  var texts: List<Text> = ["\n=== Round {round_number}: {wording.lineup(lineup)} ==="]
-  if mode is :in_match(contest) {
-    texts.push("Match round {contest.played + 1} of {contest.rounds}.")
-  }
-
-  // `with_noun` would put commas in a long round's length.
-  seconds = time_left.round_up(1s).seconds()
-  texts.push("{task} You have {seconds} {if seconds == 1 { "second" } else { "seconds" }}.")
-  texts
 }
 
 // Returns the names of the players who are ready, in the order of their seats.
@@ -703,11 +685,8 @@ fn Game.play(edit self, name: Str, typed: Str?, now: MonotonicTime) -> Text {
 fn reminders_for(round_time: Duration, start: MonotonicTime) -> List<Reminder> {
   time_up = start + round_time
   [
-    Reminder { due: time_up - warning_time, text: "{warning_time.seconds()} seconds left." },
-    Reminder {
-      due: time_up,
-      text: "Time is up. Anyone who was asked what they meant has {overtime.seconds()} seconds to say.",
-    },
+    Reminder { due: time_up - warning_time, text: wording.time_warning(warning_time) },
+    Reminder { due: time_up, text: wording.overtime_warning() },
   ].filter(reminder => reminder.due > start)
 }
 
@@ -770,7 +749,7 @@ fn Game.finish_round(edit self, entries: [Entry], now: MonotonicTime) -> List<No
     }
   }
 
-  results = wording.results(@tree, @round().challenge.branch, entries)
+  results = wording.results_with_heading(@tree, @round().challenge.branch, entries)
   for edit player in @players { player.status = :watching }
   @phase = :gathering
   points = points_by_seat(@tree, entries)
@@ -779,14 +758,14 @@ fn Game.finish_round(edit self, entries: [Entry], now: MonotonicTime) -> List<No
   forget_old_names(edit @scores, @players)
   if is_crowded { @choices.forget_strangers(known_keys(@players, @scores), 0) }
 
-  scores = @mode.finish_round(entries, points, names_of(@players), now)
-    else "=== Scores ===\n{@scoreboard()}"
-  [:to_all("\n=== The family tree ===\n{results}\n"), :to_all("{scores}\n{call_to_play}")]
+  scores = @mode.count_round(entries, points, names_of(@players), now)
+    else wording.running_scores(@score_lines())
+  [:to_all(results), :to_all(wording.with_call_to_play(scores))]
 }
 
 // If a match is on, counts a round in it and returns its standings, with the result if that was its
 // last.
-fn Mode.finish_round(
+fn Mode.count_round(
   edit self,
   entries: [Entry],
   points: [Size],
@@ -839,20 +818,18 @@ fn Game.score(self, name: Str) -> Int {
   @scores.get(unicode.name_key(name)) else 0
 }
 
-fn Game.scoreboard(self) -> Text {
-  var rows = List<List<Text>>()
-  for player in @players.sorted_by(player => -@score(player.name)) {
-    var row: List<Text> = [player.name, "{@score(player.name)}"]
-    match player.status {
-      :watching => {}
-      :ready => row.push("ready")
-      :playing(_) => row.push("playing")
-    }
+fn Game.scoreboard(self) -> Text { wording.score_table(@score_lines()) }
 
-    rows.push(row)
-  }
-
-  unicode.format_table(rows, [:left, :right]).trim_end()
+fn Game.score_lines(self) -> List<ScoreLine> {
+  @players.sorted_by(player => -@score(player.name)).map(player => ScoreLine {
+    name: player.name,
+    points: @score(player.name),
+    note: match player.status {
+      :watching => none
+      :ready => "ready"
+      :playing(_) => "playing"
+    },
+  })
 }
 
 fn Game.catalog(self, category: Str) -> Text {

@@ -1,14 +1,34 @@
-// What the players are told during a round or a match.
+// The wording of a round and of a match: announcements, reminders, replies to answers, the reveal
+// and the scores. A one-line reply to any other command stays beside the rule that gives it.
 import unicode
 import ./challenge { Challenge, Restriction }
 import ./drawing
 import ./lookup { Refusal }
 import ./matches { Length, Match, Standing }
-import ./round { Entry, Receipt, things_named }
+import ./round { Entry, Receipt, Round, overtime, things_named }
 import ./scoring { partner_of }
 import ./tree { Node, Term, Tree }
 
 const max_parts_announced = 12
+
+// What everyone is told when a round starts, and a player is told again on coming back to it.
+pub fn announcement(
+  round: Round,
+  round_number: Int,
+  contest: read Match?,
+  now: MonotonicTime,
+) -> List<Text> {
+  var texts: List<Text> = ["\n=== Round {round_number}: {lineup(round.lineup())} ==="]
+  if contest is some(current) {
+    texts.push("Match round {current.played + 1} of {current.rounds}.")
+  }
+
+  // `with_noun` would put commas in a long round's length.
+  seconds = (round.time_up - now).round_up(1s).seconds()
+  unit = if seconds == 1 { "second" } else { "seconds" }
+  texts.push("{task(round.tree, round.challenge)} You have {seconds} {unit}.")
+  texts
+}
 
 // What an answer's name has to do, to follow the word "must".
 fn requirement(restriction: Restriction) -> Text {
@@ -39,6 +59,12 @@ pub fn role(names: [Text], seat: Size) -> Text {
   partner = names.get(partner_of(seat))
     else return "You're on your own this round. Try to land between a pair!"
   "Your partner is {partner}. Get close, but don't name the same thing."
+}
+
+pub fn time_warning(time_left: Duration) -> Text { "{time_left.seconds()} seconds left." }
+
+pub fn overtime_warning() -> Text {
+  "Time is up. Anyone who was asked what they meant has {overtime.seconds()} seconds to say."
 }
 
 pub fn receipt(tree: Tree, challenge: Challenge, given: Receipt) -> Text {
@@ -79,6 +105,10 @@ fn refusal(tree: Tree, challenge: Challenge, reason: Refusal) -> Text {
     :wrong_letters(name) =>
       "You can't use \"{name}\": the name must {requirement(challenge.restriction)}."
   }
+}
+
+pub fn results_with_heading(tree: Tree, branch: Node, entries: [Entry]) -> Text {
+  "\n=== The family tree ===\n{results(tree, branch, entries)}\n"
 }
 
 // The family tree of the answers, and how each pair did.
@@ -152,21 +182,42 @@ fn outcome(tree: Tree, entries: [Entry], seat: Size) -> Text {
   }
 }
 
+pub data ScoreLine { name: Text, points: Int, note: Text? }
+
+// Lays out the running scores, or a match's standings.
+pub fn score_table(lines: [ScoreLine]) -> Text {
+  var rows = List<List<Text>>()
+  for line in lines {
+    var row: List<Text> = [line.name, "{line.points}"]
+    if line.note is some(note) { row.push(note) }
+    rows.push(row)
+  }
+
+  unicode.format_table(rows, [:left, :right]).trim_end()
+}
+
+pub fn running_scores(lines: [ScoreLine]) -> Text { "=== Scores ===\n{score_table(lines)}" }
+
+pub fn with_call_to_play(text: Str) -> Text { "{text}\nType /ready for the next round." }
+
 pub fn proposal(author: Str, length: Length?) -> Text {
   of_rounds = if length is some(rounds) { " of {rounds.with_noun("round", "rounds")}" } else { "" }
   "{author} proposes a match{of_rounds}, for whoever plays in the next round."
 }
 
 pub fn standings(contest: Match, connected: [Text]) -> Text {
-  var rows = List<List<Text>>()
-  for standing in contest.standings(connected) {
-    var row: List<Text> = [standing.name, "{standing.points}"]
-    if standing.is_away { row.push("away") }
-    rows.push(row)
-  }
+  lines = contest.standings(connected).map(standing => ScoreLine {
+    name: standing.name,
+    points: standing.points,
+    note: if standing.is_away { "away" } else { none },
+  })
 
-  heading = "=== Match: after round {contest.played} of {contest.rounds} ==="
-  "{heading}\n{unicode.format_table(rows, [:left, :right]).trim_end()}"
+  "=== Match: after round {contest.played} of {contest.rounds} ===\n{score_table(lines)}"
+}
+
+pub fn match_warning() -> Text {
+  seconds = matches.notice_period.seconds()
+  "The match ends early in {seconds} seconds, unless three of its players are ready."
 }
 
 // The last standings and the result, after a word on an early end.
