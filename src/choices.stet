@@ -32,21 +32,20 @@ pub fn Choices.set(edit self, chooser: Str, chosen: Str?) {
   })
 }
 
-// Keeps the choices of the names with these keys, and of their partners. Of the rest, it keeps only
-// the oldest, so that passers-by can neither fill the memory nor push out an earlier choice.
-pub fn Choices.forget_strangers(edit self, known: Set<Text>, max_strangers: Size) {
+// Keeps the choices of the known names, and of their partners. Anyone else is a stranger.
+pub fn Choices.forget_strangers(edit self, known: Set<Text>, oldest_to_keep: Size) {
   claim every key, chosen in old @by_key.value {
     if known.has(key) or (known.has(chosen) and (old @by_key).get(chosen) == key) {
       @by_key.get(key) == chosen
     }
   }
 
-  if @by_key.size <= max_strangers { return }
+  if @by_key.size <= oldest_to_keep { return }
   var kept = Map<Text, Text>(), strangers = 0
   for chooser, chosen in @by_key {
     is_known = known.has(chooser) or (known.has(chosen) and @by_key.get(chosen) == chooser)
     if not is_known { strangers += 1 }
-    if is_known or strangers <= max_strangers { kept[chooser] = chosen }
+    if is_known or strangers <= oldest_to_keep { kept[chooser] = chosen }
   }
 
   @by_key = Frozen.of(kept)

@@ -8,6 +8,7 @@ import ./challenge { Deck }
 import ./choices { Choices }
 import ./command { Command }
 import ./drawing
+import ./forgetting
 import ./lookup
 import ./matches { Length, Match }
 import ./pairing { Entrant }
@@ -19,7 +20,6 @@ import ./wording { ScoreLine }
 
 const min_players = 3  // A pair and a rival.
 const max_players = 100
-const max_remembered = 500  // Past this many names, those of players who have left are forgotten.
 const max_name_length = 20
 const countdown = 20s  // How long a round that has enough players waits for the rest.
 const warning_time = 15s
@@ -390,7 +390,7 @@ fn Game.set_partner(edit self, name: Str, wanted: Str?) -> List<Notice> {
 
   former = @choices.made_by(name)
   @choices.set(name, wanted)
-  @choices.forget_strangers(known_keys(@players, @scores), max_remembered)
+  forgetting.after_choosing(edit @choices, @scores, names_of(@players))
   @players
     .filter(other => former == unicode.name_key(other.name) and @choices.has(other.name, name))
     .map(
@@ -551,7 +551,7 @@ fn Game.start_round(edit self, now: MonotonicTime) -> List<Notice> {
   names = draw_lineup(@players, @mode, @choices, @last_round_alone, edit @rng)
   seat_players(edit @players, names)
   record_odd_one_out(edit @last_round_alone, names, @round_number)
-  forget_old_names(edit @last_round_alone, @players)
+  forgetting.after_seating(edit @last_round_alone, names_of(@players))
   challenge = @deck.draw(names.size, @last_branch, edit @rng)
   @phase = :playing(Round.new(@tree, challenge, names, now + @round_time))
   @reminders = reminders_for(@round_time, now)
@@ -754,12 +754,11 @@ fn Game.finish_round(edit self, entries: [Entry], now: MonotonicTime) -> List<No
   @phase = :gathering
   points = points_by_seat(@tree, entries)
   award_points(edit @scores, entries, points)
-  is_crowded = @scores.size > max_remembered
-  forget_old_names(edit @scores, @players)
-  if is_crowded { @choices.forget_strangers(known_keys(@players, @scores), 0) }
+  connected = names_of(@players)
+  forgetting.after_scoring(edit @scores, edit @choices, connected)
 
-  scores = @mode.count_round(entries, points, names_of(@players), now)
-    else wording.running_scores(@score_lines())
+  scores =
+    @mode.count_round(entries, points, connected, now) else wording.running_scores(@score_lines())
   [:to_all(results), :to_all(wording.with_call_to_play(scores))]
 }
 
@@ -793,23 +792,6 @@ fn points_by_seat(tree: Tree, entries: [Entry]) -> List<Size> {
 
   answers = things_named(entries)
   List.filled_by(entries.size, seat => scoring.points(tree, answers, seat))
-}
-
-fn forget_old_names(edit numbers: ByName, players: [Player]) {
-  claim if old numbers.size <= 500 { identical(numbers, old numbers) }
-  claim every player in players {
-    number_for(numbers, player.name) == number_for(old numbers, player.name)
-  }
-
-  if numbers.size > max_remembered {
-    present = Set.of(players.map(player => unicode.name_key(player.name)))
-    numbers.retain((key, _) => present.has(key))
-  }
-}
-
-// The keys of the names that are connected or have a score.
-fn known_keys(players: [Player], scores: ByName) -> Set<Text> {
-  Set.of(players.map(player => unicode.name_key(player.name)) + scores.keys())
 }
 
 fn Game.score(self, name: Str) -> Int {
