@@ -109,7 +109,7 @@ The rules below are proved of the game's own steps, such as taking an answer or 
 - The clock and the timer are only tested. "In time" goes by when the server gets to your line, and a busy server may get to it late.
 - The proofs don't rule out a crash or a slow reply.
 
-**Secrecy** ([src/secrecy.stet](src/secrecy.stet))
+**Secrecy** ([src/game/secrecy.stet](src/game/secrecy.stet))
 - While a round goes on, the others are told just what they would be if you had given no answer, whatever they type and whoever comes or goes.
 - Two things aren't secret. A round that goes on after the others are done shows that you aren't, and one that runs past its time shows that someone was asked a question.
 - The same goes for whoever takes your seat under your name. Once you've left it, what they're told while the round goes on, including the replies to their own answers and passes, doesn't depend on anything that you answered, passed or were asked.

@@ -1,5 +1,5 @@
 // The table that everyone plays at. Each method takes an event and returns what to tell whom.
-part secrecy
+part game/joining, game/partners, game/queries, game/secrecy
 
 import random
 import unicode
@@ -19,8 +19,6 @@ import ./tree { Node, Tree, root }
 import ./wording { ScoreLine }
 
 const min_players = 3  // A pair and a rival.
-const max_players = 100
-const max_name_length = 20
 const countdown = 20s  // How long a round that has enough players waits for the rest.
 const warning_time = 15s
 
@@ -31,12 +29,6 @@ pub type Notice =
   | to_all(text: Text)
   | news_to(name: Text, text: Text)
   | news_to_all(text: Text)
-
-pub table JoinRefusal | message: Str {
-  bad_name            | "A name is one word of up to 20 letters or digits."
-  name_taken          | "That name is taken."
-  table_full          | "The table is full."
-}
 
 pub type Status = watching | ready | playing(seat: Size)
 
@@ -141,19 +133,6 @@ pub fn Game.new(take tree: Tree, round_time: Duration, seed: u64) -> Game? {
   Game { tree: Frozen.of(tree), deck, round_time, rng: random.new(seed) }
 }
 
-// Everyone sees a name, so it mustn't be able to pass for a message or move a cursor.
-fn is_valid_name(name: Str) -> Bool {
-  chars = name.char_list()
-  1 <= chars.size <= max_name_length and not is_mark(chars[0]) and chars.all(c => is_name_char(c))
-}
-
-fn is_name_char(c: Char) -> Bool {
-  (unicode.is_letter(c) or c.is_digit() or is_mark(c)) and not unicode.is_default_ignorable(c)
-}
-
-// Many scripts write their vowels as marks.
-fn is_mark(c: Char) -> Bool { unicode.category(c) is :nonspacing_mark | :spacing_mark }
-
 fn Game.find_player(self, name: Str) -> Int? {
   key = unicode.name_key(name)
   @players.find_where(player => unicode.name_key(player.name) == key)
@@ -182,96 +161,6 @@ fn Mode.contest(self) -> read Match? {
 
 // Whether a match is on that this name has no place in.
 fn Mode.leaves_out(self, name: Str) -> Bool { self is :in_match(contest) and not contest.has(name) }
-
-pub fn Game.join(edit self, name: Str, now: MonotonicTime) -> List<Notice> fails JoinRefusal {
-  claim succeeds
-    == (is_valid_name(name)
-      and (old @players).size < 100
-      and every player in old @players { unicode.name_key(player.name) != unicode.name_key(name) })
-  claim if fails { identical(self, old self) }
-  claim identical(self, Game { ..old self, players: @players, phase: @phase })
-
-  // Whoever is back in time has the seat with their name, just as they left it, and only they are
-  // told more than that they're back. Anyone else watches.
-  claim if succeeds {
-    if old @phase is :playing(before)
-        and now < before.time_up
-        and before.seat_named(name) is some(own) {
-      @seat_of(name) == own
-        and @phase is :playing(after)
-        and after.has_reclaimed(own, before)
-        and result.last() is some(:to(_, role))
-        and role == wording.role(before.lineup(), own)
-        and every notice in result {
-          match notice {
-            :to(receiver, _) => receiver == name
-            :news_to_all(text) => text == "{name} is back in the round."
-            else => false
-          }
-        }
-    } else {
-      @seat_of(name) is none and identical(@phase, old @phase)
-    }
-  }
-
-  if not is_valid_name(name) { fail JoinRefusal.bad_name }
-  if @find_player(name) is not none { fail JoinRefusal.name_taken }
-  if @players.size >= max_players { fail JoinRefusal.table_full }
-
-  if @phase is :playing(_) and @round().reclaim(name, now) is some(seat) {
-    @players.push(Player { name, status: :playing(seat) })
-    return @welcome_back(name, seat, now)
-  }
-
-  @players.push(Player { name })
-  next_step = if @mode.leaves_out(name) {
-    "A match is under way, and you can watch."
-  } else if @phase is :playing(_) {
-    "A round is under way."
-  } else {
-    "Type /ready to play."
-  }
-
-  [:news_to_all("{name} joined."), :to(name, "Type /help for the rules. {next_step}")]
-}
-
-fn Game.welcome_back(self, name: Str, seat: Size, now: MonotonicTime) -> List<Notice> {
-  lineup = @round().lineup()
-  texts = wording.announcement(@round(), @round_number, @mode.contest(), now)
-  [Notice.news_to_all("{name} is back in the round.")]
-    + texts.map(text => Notice.to(name, text))
-    + [Notice.to(name, wording.role(lineup, seat))]
-}
-
-pub fn Game.leave(edit self, name: Str, now: MonotonicTime) -> List<Notice> {
-  claim if old @phase is :playing(before) and @phase is :playing(after) {
-    identical(self, Game { ..old self, players: @players, phase: @phase, reminders: @reminders })
-      and @players == (old @players).filter(player => player.name != name)
-      and result.first() is some(:news_to_all(text))
-      and text == "{name} left."
-      and only_reminds(old @reminders, now, result[1..], @reminders)
-      and if (old self).seat_of(name) is some(own) {
-        after.has_abandoned(own, before)
-      } else {
-        identical(after, before)
-      }
-  }
-
-  claim if old @phase is :playing(_) and @phase is :playing(round) { round.is_waiting(now) }
-
-  // Every choice of partner stands, unless this ends a round and so lets old names be forgotten.
-  claim identical(@choices, old @choices) or (old @phase is :playing(_) and @phase is :gathering)
-
-  if @player(name).status is :playing(seat) { @round().abandon(seat) }
-  @players.retain(player => player.name != name)
-  var notices: List<Notice> = [:news_to_all("{name} left.")]
-  if @mode is :proposed(author, _) and author == name {
-    @mode = :ordinary
-    notices.push(:to_all("{name}'s proposal of a match has lapsed."))
-  }
-
-  notices + @advance(now)
-}
 
 pub fn Game.obey(edit self, name: Str, order: Command, now: MonotonicTime) -> List<Notice> {
   // While a round goes on, an answer or a pass tells the others nothing, but for a reminder that's
@@ -303,8 +192,7 @@ pub fn Game.obey(edit self, name: Str, order: Command, now: MonotonicTime) -> Li
     :who => [:to(name, @scoreboard())]
     :show_tree(category) => [:to(name, @catalog(category))]
     :partner(typed) => @choose_partner(name, typed)
-    :no_partner => @set_partner(name, none)
-      + [Notice.to(name, "Your partner will be drawn for each round.{@delay_note()}")]
+    :no_partner => @choose_nobody(name)
     :ready => @get_ready(name)
     :play_match(length) => @ask_for_match(name, length)
     :bad_length => [:to(name, "A match has 1 to 99 rounds, as in /match 4")]
@@ -355,55 +243,6 @@ spec fn only_reminds(
   } else {
     notices.is_empty() and left == reminders
   }
-}
-
-fn Game.choose_partner(edit self, name: Str, typed: Str) -> List<Notice> {
-  index = @find_player(typed) else return [:to(name, "Nobody here has that name.")]
-  other = @players[index]
-  if other.name == name { return [:to(name, "You can't be your own partner.")] }
-  if @choices.has(name, other.name) {
-    return [:to(name, "You've chosen {other.name} already.{@delay_note()}")]
-  }
-
-  var notices = @set_partner(name, other.name)
-  if @choices.has(other.name, name) {
-    news = if @mode is :in_match(_) {
-      "have chosen each other"
-    } else {
-      "are partners from the next round on"
-    }
-
-    notices.push(:news_to_all("{name} and {other.name} {news}.{@delay_note()}"))
-  } else {
-    notices.push(:to(name, "You've asked {other.name}.{@delay_note()}"))
-    notices.push(
-      :news_to(other.name, "{name} wants to be your partner. To agree, type /partner {name}")
-    )
-  }
-
-  notices
-}
-
-// Tells the player's partner, if this ends a partnership.
-fn Game.set_partner(edit self, name: Str, wanted: Str?) -> List<Notice> {
-  claim identical(self, Game { ..old self, choices: @choices })
-
-  former = @choices.made_by(name)
-  @choices.set(name, wanted)
-  forgetting.after_choosing(edit @choices, @scores, names_of(@players))
-  @players
-    .filter(other => former == unicode.name_key(other.name) and @choices.has(other.name, name))
-    .map(
-      other => Notice.news_to(
-        other.name,
-        "{name} no longer chooses you as a partner.{@delay_note()}",
-      )
-    )
-}
-
-// What to add to the news of a choice of partner.
-fn Game.delay_note(self) -> Text {
-  if @mode is :in_match(_) { " That takes effect after the match." } else { "" }
 }
 
 // Proposes a match, or if one is on, shows its standings.
@@ -792,36 +631,4 @@ fn points_by_seat(tree: Tree, entries: [Entry]) -> List<Size> {
 
   answers = things_named(entries)
   List.filled_by(entries.size, seat => scoring.points(tree, answers, seat))
-}
-
-fn Game.score(self, name: Str) -> Int {
-  claim result == number_for(@scores, name)
-
-  @scores.get(unicode.name_key(name)) else 0
-}
-
-fn Game.scoreboard(self) -> Text { wording.score_table(@score_lines()) }
-
-fn Game.score_lines(self) -> List<ScoreLine> {
-  @players.sorted_by(player => -@score(player.name)).map(player => ScoreLine {
-    name: player.name,
-    points: @score(player.name),
-    note: match player.status {
-      :watching => none
-      :ready => "ready"
-      :playing(_) => "playing"
-    },
-  })
-}
-
-fn Game.catalog(self, category: Str) -> Text {
-  if category.is_empty() {
-    top = if @phase is :playing(round) { round.challenge.branch } else { root }
-    return drawing.catalog(@tree, top)
-  }
-
-  terms = @tree.terms_by_key.get(spelling.key(category)) else []
-  categories = Set.of(terms.map(term => term.node).filter(node => not @tree.is_thing(node)))
-  if categories.is_empty() { return "There's no such category." }
-  categories.map(node => drawing.catalog(@tree, node)).join("\n")
 }
