@@ -1,5 +1,6 @@
 // The table that everyone plays at. Each method takes an event and returns what to tell whom.
-part game/joining, game/partners, game/queries, game/secrecy
+part game/joining, game/partners, game/lobby, game/match_play, game/seating
+part game/queries, game/secrecy
 
 import random
 import unicode
@@ -18,8 +19,6 @@ import ./spelling
 import ./tree { Node, Tree, root }
 import ./wording { ScoreLine }
 
-const min_players = 3  // A pair and a rival.
-const countdown = 20s  // How long a round that has enough players waits for the rest.
 const warning_time = 15s
 
 // News is of arrivals, departures and choices of partner. Anyone can make any amount of it, even
@@ -35,8 +34,6 @@ pub type Status = watching | ready | playing(seat: Size)
 data Player { name: Text, status: Status = :watching }
 
 type Phase = gathering | starting(at: MonotonicTime) | playing(Round)
-
-type Mode = ordinary | proposed(author: Text, length: Length?) | in_match(Match)
 
 // Something to announce if the round is still going at that time.
 data Reminder { due: MonotonicTime, text: Text }
@@ -154,14 +151,6 @@ fn Game.round(self) -> edit Round {
   round
 }
 
-fn Mode.contest(self) -> read Match? {
-  :in_match(contest) = self else return none
-  contest
-}
-
-// Whether a match is on that this name has no place in.
-fn Mode.leaves_out(self, name: Str) -> Bool { self is :in_match(contest) and not contest.has(name) }
-
 pub fn Game.obey(edit self, name: Str, order: Command, now: MonotonicTime) -> List<Notice> {
   // While a round goes on, an answer or a pass tells the others nothing, but for a reminder that's
   // due.
@@ -242,237 +231,6 @@ spec fn only_reminds(
     notices == [:to_all(next.text)] and left == reminders[1..]
   } else {
     notices.is_empty() and left == reminders
-  }
-}
-
-// Proposes a match, or if one is on, shows its standings.
-fn Game.ask_for_match(edit self, name: Str, length: Length?) -> List<Notice> {
-  if @mode is :in_match(contest) {
-    if length is not none { return [:to(name, "A match is under way already.")] }
-    return [:to(name, wording.standings(contest, names_of(@players)))]
-  }
-
-  if @mode is :proposed(author, _) { return [:to(name, "{author} has proposed a match already.")] }
-  if @phase is :playing(_) { return [:to(name, "Wait for this round to end.")] }
-
-  @mode = :proposed(name, length)
-  notices: List<Notice> = [:to_all(wording.proposal(name, length))]
-  if @player(name).status is :ready { notices } else { notices + @get_ready(name) }
-}
-
-fn Game.get_ready(edit self, name: Str) -> List<Notice> {
-  if @mode.leaves_out(name) {
-    return [:to(name, "You aren't in this match. Wait for it to end.")]
-  }
-
-  if @phase is :playing(_) { return [:to(name, "Wait for this round to end.")] }
-  if @player(name).status is :ready { return [:to(name, "You're ready already.")] }
-  @player(name).status = :ready
-  needed = min_players - @ready_count()
-  [
-    :to_all(
-      if needed > 0 { "{name} is ready. A round needs {needed} more." } else { "{name} is ready." }
-    ),
-  ]
-}
-
-fn Game.ready_count(self) -> Int { @players.count(player => player.status is :ready) }
-
-fn Game.advance_lobby(edit self, now: MonotonicTime) -> List<Notice> {
-  proved require @phase is not :playing(_)
-
-  // With three ready, a round starts once everyone is, or after a countdown that nobody can extend.
-  // In a match, "everyone" is its own players.
-  spec ready = (old @players).count(player => player.status is :ready)
-  claim if ready < 3 {
-    @phase is :gathering
-  } else if ready == (old @players).count(player => not (old @mode).leaves_out(player.name)) {
-    @phase is :playing(_)
-  } else if old @phase is :starting(due) {
-    if now >= due { @phase is :playing(_) } else { identical(@phase, old @phase) }
-  } else {
-    @phase is :starting(due) and due == now + 20s
-  }
-
-  // A match that's short of players ends two minutes after its last reveal, and no sooner.
-  claim if old @mode is :in_match(contest) {
-    if ready < 3 and now >= contest.last_reveal + 2m {
-      @mode is :ordinary
-        and @players == old @players
-        and result.last() is some(:to_all(text))
-        and text.starts_with(wording.conclusion(contest, names_of(@players)))
-    } else {
-      @mode is :in_match(after) and after.stands_as(contest)
-    }
-  }
-
-  claim identical(@scores, old @scores) and identical(@choices, old @choices)
-  claim if old @mode is not :in_match(_) and @mode is :in_match(contest) {
-    @phase is :playing(_) and contest.played == 0 and contest.points.is_empty()
-  }
-
-  // Until a round starts, no match begins and nobody is alone.
-  claim if @phase is not :playing(_) {
-    identical(@last_round_alone, old @last_round_alone)
-      and (old @mode is :in_match(_) or identical(@mode, old @mode))
-  }
-
-  if @ready_count() < min_players {
-    was_starting = replace(edit @phase, :gathering) is :starting(_)
-    notices: List<Notice> = if was_starting {
-      [:to_all("Too few players are ready now.")]
-    } else {
-      []
-    }
-
-    return notices + @wait_in_match(now, was_starting)
-  }
-
-  everyone = @players.count(player => not @mode.leaves_out(player.name))
-  if @ready_count() == everyone { return @start_round(now) }
-  if @phase is :starting(start) {
-    return if now >= start { @start_round(now) } else { [] }
-  }
-
-  @phase = :starting(now + countdown)
-  [:to_all("The round starts in {countdown.seconds()} seconds. Type /ready to be in it.")]
-}
-
-// With too few players ready, ends any match early or warns of that, if it's due.
-fn Game.wait_in_match(edit self, now: MonotonicTime, was_starting: Bool) -> List<Notice> {
-  claim identical(self, Game { ..old self, mode: @mode })
-  claim if old @mode is not :in_match(_) { identical(@mode, old @mode) }
-
-  :in_match(contest) = edit @mode else return []
-  if now >= contest.deadline() {
-    conclusion = wording.conclusion(contest, names_of(@players))
-    @mode = :ordinary
-    return [:to_all(wording.with_call_to_play(conclusion))]
-  }
-
-  // If the warning fell due during a countdown, then enough players were ready at the time.
-  if not contest.take_warning(now) or was_starting { return [] }
-  [:to_all(wording.match_warning())]
-}
-
-fn Game.start_round(edit self, now: MonotonicTime) -> List<Notice> {
-  proved require @phase is not :playing(_)
-  claim @phase is :playing(round)
-    and round.time_up == now + @round_time
-    and @last_branch == round.challenge.branch
-    and every player in old @players { round.names().has(player.name) == (player.status is :ready) }
-
-  // A match that was proposed begins, with this round's players.
-  claim if old @mode is :proposed(_, length) {
-    @mode is :in_match(contest)
-      and contest.played == 0
-      and contest.points.is_empty()
-      and (length is none or length == contest.rounds)
-      and every player in old @players { contest.has(player.name) == (player.status is :ready) }
-  } else {
-    identical(@mode, old @mode)
-  }
-
-  claim if @mode is :in_match(contest) {
-    @phase is :playing(round) and contest.is_followed_by(round.names())
-  }
-
-  claim if @mode is not :in_match(_) {
-    @phase is :playing(round) and @choices.are_followed_by(round.names())
-  }
-
-  @round_number += 1
-  if @mode is :proposed(_, length) {
-    @mode =
-      :in_match(Match.new(ready_entrants(@players, @choices, @last_round_alone), length, edit @rng))
-  }
-
-  names = draw_lineup(@players, @mode, @choices, @last_round_alone, edit @rng)
-  seat_players(edit @players, names)
-  record_odd_one_out(edit @last_round_alone, names, @round_number)
-  forgetting.after_seating(edit @last_round_alone, names_of(@players))
-  challenge = @deck.draw(names.size, @last_branch, edit @rng)
-  @phase = :playing(Round.new(@tree, challenge, names, now + @round_time))
-  @reminders = reminders_for(@round_time, now)
-  @last_branch = challenge.branch
-
-  texts = wording.announcement(@round(), @round_number, @mode.contest(), now)
-  var notices = texts.map(text => Notice.to_all(text))
-  for seat, name in names { notices.push(:to(name, wording.role(names, seat))) }
-  notices
-}
-
-// Returns the names of the players who are ready, in the order of their seats.
-fn draw_lineup(
-  players: [Player],
-  mode: Mode,
-  choices: Choices,
-  last_round_alone: ByName,
-  edit rng: random.Rng,
-) -> List<Text> {
-  proved require are_distinct(players.map(player => player.name))
-  claim are_distinct(result)
-  claim every player in players { result.has(player.name) == (player.status is :ready) }
-  claim every name in result { players.any(player => player.name == name) }
-  claim if mode is :in_match(contest) { contest.is_followed_by(result) }
-  claim if mode is not :in_match(_) { choices.are_followed_by(result) }
-
-  var entrants = ready_entrants(players, choices, last_round_alone)
-  if mode is :in_match(contest) {
-    contest.arrange(edit entrants, edit rng)
-  } else {
-    pairing.arrange(edit entrants, edit rng)
-  }
-
-  entrants.map(entrant => entrant.name)
-}
-
-fn ready_entrants(players: [Player], choices: Choices, last_round_alone: ByName) -> List<Entrant> {
-  proved require are_distinct(players.map(player => player.name))
-  claim are_distinct(result.map(entrant => entrant.name))
-  claim every player in players {
-    result.any(entrant => unicode.name_key(entrant.name) == unicode.name_key(player.name))
-      == (player.status is :ready)
-  }
-
-  claim every one in result, other in result {
-    (one.wanted_partner == other.name) == choices.has(one.name, other.name)
-  }
-
-  names = Map.of(players, player => (unicode.name_key(player.name), player.name))
-  players.filter(player => player.status is :ready).map(player => Entrant {
-    name: player.name,
-    wanted_partner: if choices.made_by(player.name) is some(key) { names.get(key) } else { none },
-    last_round_alone: last_round_alone.get(unicode.name_key(player.name)) else 0,
-  })
-}
-
-fn seat_players(edit players: List<Player>, lineup: [Text]) {
-  claim players.size == old players.size
-  claim every index, was in old players {
-    if lineup.find(was.name) is some(seat) {
-      players[index] == Player { ..was, status: :playing(seat) }
-    } else {
-      players[index] == was
-    }
-  }
-
-  for edit player in players {
-    seat = lineup.find(player.name) else continue
-    player.status = :playing(seat)
-  }
-}
-
-fn record_odd_one_out(edit last_round_alone: ByName, lineup: [Text], round_number: Int) {
-  claim every name: Text {
-    is_alone =
-      lineup.size % 2 == 1 and unicode.name_key(lineup[lineup.size - 1]) == unicode.name_key(name)
-    number_for(last_round_alone, name)
-      == if is_alone { round_number } else { number_for(old last_round_alone, name) }
-  }
-
-  if lineup.size % 2 == 1 {
-    last_round_alone[unicode.name_key(lineup[lineup.size - 1])] = round_number
   }
 }
 
@@ -599,28 +357,6 @@ fn Game.finish_round(edit self, entries: [Entry], now: MonotonicTime) -> List<No
   scores =
     @mode.count_round(entries, points, connected, now) else wording.running_scores(@score_lines())
   [:to_all(results), :to_all(wording.with_call_to_play(scores))]
-}
-
-// If a match is on, counts a round in it and returns its standings, with the result if that was its
-// last.
-fn Mode.count_round(
-  edit self,
-  entries: [Entry],
-  points: [Size],
-  connected: [Text],
-  now: MonotonicTime,
-) -> Text? {
-  proved require are_distinct(entries.map(entry => entry.name))
-
-  :in_match(before) = self else return none
-  contest = before.after_round(entries, points, now)
-  if contest.is_complete() {
-    self = :ordinary
-    return wording.conclusion(contest, connected)
-  }
-
-  self = :in_match(contest)
-  wording.standings(contest, connected)
 }
 
 fn names_of(players: [Player]) -> List<Text> { players.map(player => player.name) }
