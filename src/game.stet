@@ -1,6 +1,9 @@
 // The table that everyone plays at. Each method takes an event and returns what to tell whom.
+//
+// This file has the state, the rules that always hold of it, and the way in for commands and
+// alarms. Each part in game/ has one job.
 part game/joining, game/partners, game/lobby, game/match_play, game/seating
-part game/queries, game/secrecy
+part game/answering, game/revealing, game/queries, game/secrecy
 
 import random
 import unicode
@@ -19,8 +22,6 @@ import ./spelling
 import ./tree { Node, Tree, root }
 import ./wording { ScoreLine }
 
-const warning_time = 15s
-
 // News is of arrivals, departures and choices of partner. Anyone can make any amount of it, even
 // during a round, so a player who is far behind goes without.
 pub type Notice =
@@ -34,9 +35,6 @@ pub type Status = watching | ready | playing(seat: Size)
 data Player { name: Text, status: Status = :watching }
 
 type Phase = gathering | starting(at: MonotonicTime) | playing(Round)
-
-// Something to announce if the round is still going at that time.
-data Reminder { due: MonotonicTime, text: Text }
 
 pub type Game {
   tree: Frozen<Tree>,
@@ -130,6 +128,8 @@ pub fn Game.new(take tree: Tree, round_time: Duration, seed: u64) -> Game? {
   Game { tree: Frozen.of(tree), deck, round_time, rng: random.new(seed) }
 }
 
+fn names_of(players: [Player]) -> List<Text> { players.map(player => player.name) }
+
 fn Game.find_player(self, name: Str) -> Int? {
   key = unicode.name_key(name)
   @players.find_where(player => unicode.name_key(player.name) == key)
@@ -218,153 +218,4 @@ pub fn Game.advance(edit self, now: MonotonicTime) -> List<Notice> {
   claim if old @phase is :playing(_) and @phase is :playing(round) { round.is_waiting(now) }
 
   if @phase is :playing(_) { @advance_round(now) } else { @advance_lobby(now) }
-}
-
-// Whether the notices are just the next reminder, if that's due, and `left` has the rest.
-spec fn only_reminds(
-  reminders: [Reminder],
-  now: MonotonicTime,
-  notices: [Notice],
-  left: [Reminder],
-) -> Bool {
-  if reminders.first() is some(next) and next.due <= now {
-    notices == [:to_all(next.text)] and left == reminders[1..]
-  } else {
-    notices.is_empty() and left == reminders
-  }
-}
-
-// Takes a player's answer, or with none, their pass, and returns the reply. The others aren't told
-// who is done: if a round went on after they all were, they'd know that it was waiting on a
-// question.
-fn Game.play(edit self, name: Str, typed: Str?, now: MonotonicTime) -> Text {
-  claim identical(self, Game { ..old self, phase: @phase })
-  claim if old @phase is :playing(before) and (old self).seat_of(name) is some(own) {
-    @phase is :playing(after) and after.differs_only_at(own, before)
-  } else {
-    identical(@phase, old @phase)
-  }
-
-  // A word that's typed in time becomes its author's answer if it's clear. If it's unclear, any
-  // earlier answer stands, and the round waits.
-  claim if old @phase is :playing(before)
-      and (old self).seat_of(name) is some(own)
-      and typed is some(word)
-      and unicode.trim(word).to_int() is none
-      and now < before.time_up {
-    @phase is :playing(after)
-      and match lookup.interpret(before.tree, before.challenge, lookup.closest(before.tree, word)) {
-        :clear(term) => after.answer_at(own) == term
-        :unclear(_) => after.answer_at(own) == before.answer_at(own) and not after.is_settled(own)
-        :refused(_) => after.answer_at(own) == before.answer_at(own)
-      }
-  }
-
-  // Once the time is up, an answer stands unless its author picks a thing that they were offered.
-  claim if old @phase is :playing(before)
-      and (old self).seat_of(name) is some(own)
-      and before.answer_at(own) is some(earlier)
-      and now >= before.time_up {
-    @phase is :playing(after)
-      and after.answer_at(own) is some(term)
-      and (term == earlier or (typed is not none and before.offers(own, term.node)))
-  }
-
-  :playing(seat) = @player(name).status else return "You aren't in a round. /help says how to play."
-  receipt = match typed {
-    some(text) => @round().submit(seat, text, now)
-    none => @round().pass(seat, now)
-  }
-
-  wording.receipt(@tree, @round().challenge, receipt)
-}
-
-fn reminders_for(round_time: Duration, start: MonotonicTime) -> List<Reminder> {
-  time_up = start + round_time
-  [
-    Reminder { due: time_up - warning_time, text: wording.time_warning(warning_time) },
-    Reminder { due: time_up, text: wording.overtime_warning() },
-  ].filter(reminder => reminder.due > start)
-}
-
-fn Game.advance_round(edit self, now: MonotonicTime) -> List<Notice> {
-  // At the reveal, everyone is sent the verdicts on the round's own answers, and each score goes up
-  // by just what those earned.
-  claim if old @phase is :playing(round) and round.disclose(now) is some(entries) {
-    @phase is :gathering
-      and result.first() is some(:to_all(text))
-      and text.ends_with("{wording.results(@tree, round.challenge.branch, entries)}\n")
-  }
-
-  claim if old @phase is :playing(round) and round.disclose(now) is some(entries) {
-    if points_by_seat(@tree, entries) returns by_seat {
-      every player in @players {
-        number_for(@scores, player.name)
-          == number_for(old @scores, player.name) + earned(entries, by_seat, player.name)
-      }
-    }
-  }
-
-  claim if old @mode is not :in_match(_) { identical(@mode, old @mode) }
-  claim if old @mode is :in_match(before) and @mode is :in_match(after) and @phase is :gathering {
-    after.has_schedule_of(before)
-      and after.played == before.played + 1
-      and after.played < after.rounds
-  }
-
-  // In a match, they're then sent its standings, and after its last round, its result.
-  claim if old @phase is :playing(round)
-      and round.disclose(now) is some(entries)
-      and old @mode is :in_match(before) {
-    after = before.after_round(entries, points_by_seat(@tree, entries), now)
-    result.last() is some(:to_all(text))
-      and if after.played < after.rounds {
-        @mode is :in_match(contest)
-          and identical(contest, after)
-          and text.starts_with(wording.standings(after, names_of(@players)))
-      } else {
-        @mode is :ordinary and text.starts_with(wording.conclusion(after, names_of(@players)))
-      }
-  }
-
-  claim if old @phase is :playing(round) and round.disclose(now) is none {
-    identical(self, Game { ..old self, reminders: @reminders })
-  }
-
-  if @round().disclose(now) is some(entries) { return @finish_round(entries, now) }
-
-  is_due = @reminders.first() is some(reminder) and reminder.due <= now
-  if is_due { [:to_all(@reminders.remove(0).text)] } else { [] }
-}
-
-fn Game.finish_round(edit self, entries: [Entry], now: MonotonicTime) -> List<Notice> {
-  proved require are_distinct(entries.map(entry => entry.name))
-  claim if points_by_seat(@tree, entries) returns by_seat {
-    every player in @players {
-      number_for(@scores, player.name)
-        == number_for(old @scores, player.name) + earned(entries, by_seat, player.name)
-    }
-  }
-
-  results = wording.results_with_heading(@tree, @round().challenge.branch, entries)
-  for edit player in @players { player.status = :watching }
-  @phase = :gathering
-  points = points_by_seat(@tree, entries)
-  award_points(edit @scores, entries, points)
-  connected = names_of(@players)
-  forgetting.after_scoring(edit @scores, edit @choices, connected)
-
-  scores =
-    @mode.count_round(entries, points, connected, now) else wording.running_scores(@score_lines())
-  [:to_all(results), :to_all(wording.with_call_to_play(scores))]
-}
-
-fn names_of(players: [Player]) -> List<Text> { players.map(player => player.name) }
-
-fn points_by_seat(tree: Tree, entries: [Entry]) -> List<Size> {
-  claim result.size == entries.size
-  claim every seat, points in result { points == scoring.points(tree, things_named(entries), seat) }
-
-  answers = things_named(entries)
-  List.filled_by(entries.size, seat => scoring.points(tree, answers, seat))
 }
