@@ -1,8 +1,8 @@
-import ./challenge { Challenge }
+import ./challenge { Challenge, Restriction }
 import ./samples { at, node, pantry, syllables_outline }
 import ./tree_file
 
-fn game_of(names: [Str], take tree: Tree, seed: u64 = 1, round_time: Duration = 60s) -> Game {
+fn game_of(names: [Text], take tree: Tree, seed: u64 = 1, round_time: Duration = 60s) -> Game {
   var game = Game.new(tree, round_time, seed) else panic("the tree can't be won")
   for name in names { _ = game.join(name, at(0s)) }
   game
@@ -19,25 +19,13 @@ fn Game.say(
   @obey(name, order, now)
 }
 
-// Starts a round in which ann and bo play cy and di.
-fn two_pairs(is_match: Bool = false) -> Game {
-  var game = game_of(["ann", "bo", "cy", "di"], tree_file.parse(syllables_outline))
-  if is_match { game.say("ann", "/match 3") }
-  for (name, partner) in [("ann", "bo"), ("bo", "ANN"), ("cy", "di"), ("di", "cy")] {
-    game.say(name, "/partner {partner}")
-    game.say(name, "/ready")
-  }
-
-  game
-}
-
-// Starts a round in which ann and bo play cy, and the name must have this letter.
-fn round_of(outline: Str, letter: Char, branch: Str = "foods") -> Game {
-  var game = game_of(["ann", "bo", "cy"], tree_file.parse(outline))
-  names: List<Text> = ["ann", "bo", "cy"]
-  for name in names { game.say(name, "/ready") }
+// Starts a round with this challenge, in which ann and bo play cy.
+fn round_of(outline: Str, restriction: Restriction, branch: Str = "foods") -> Game {
+  names = some_names[..3]
+  var game = game_of(names, tree_file.parse(outline))
+  game.all_say("/ready")
   seat_players(edit game.players, names)
-  challenge = Challenge { branch: node(game.tree, branch), restriction: :has(letter) }
+  challenge = Challenge { branch: node(game.tree, branch), restriction }
   game.phase = :playing(Round.new(game.tree, challenge, names, at(60s)))
   game
 }
@@ -46,7 +34,7 @@ expect is_valid_name("Zoë") and is_valid_name("प्रिया")
 expect not is_valid_name("ann\u{3164}") and not is_valid_name("\u{301}")
 
 test "points go to the pair that is alone, and add up over rounds" {
-  var game = two_pairs()
+  var game = round_among(4)
   for _ in 0..2 {
     for (name, thing) in [("ann", "ab1"), ("bo", "ab2"), ("cy", "ab3"), ("di", "ab3")] {
       game.say(name, thing)
@@ -80,15 +68,14 @@ test "a partner has to agree, and hears when it's over" {
 }
 
 test "changing partners during a round doesn't change its pairs" {
-  var game = two_pairs()
-  game.say("ann", "/partner cy")
-  game.say("cy", "/partner ann")
+  var game = round_among(4)
+  game.pair_up("ann", "cy")
   for index, name in ["ann", "bo", "cy", "di"] { game.say(name, "ab{index + 1}") }
   expect game.players.all(player => game.score(player.name) == 3)
 }
 
 test "a round doesn't wait for a player who has left, even one who was asked a question" {
-  var game = two_pairs()
+  var game = round_among(4)
   game.say("ann", each("/who", "aaab"))
   for name in ["bo", "cy", "di"] { game.say(name, "/pass") }
   expect game.phase is :playing(_)
@@ -96,11 +83,10 @@ test "a round doesn't wait for a player who has left, even one who was asked a q
   expect game.phase is :gathering
 }
 
-// Plays a round in which everyone passes, and returns the notices that began it.
-fn Game.pass_a_round(edit self, names: [Str]) -> List<Notice> {
-  var notices = List<Notice>()
-  for name in names { notices = @say(name, "/ready") }
-  for name in names { @say(name, "/pass") }
+// Plays a round in which everyone passes, and returns the notices up to its start.
+fn Game.pass_a_round(edit self) -> ignorable List<Notice> {
+  notices = names_of(@players).flat_map(name => @say(name, "/ready"))
+  @all_say("/pass")
   notices
 }
 
@@ -113,30 +99,27 @@ fn odd_one_out(notices: [Notice]) -> Text? {
 }
 
 test "each player is the odd one out in turn" (seed: u8) {
-  names: List<Str> = ["ann", "bo", "cy", "di", "ed"]
-  var game = game_of(names, pantry(), seed), alone = List<Text>()
+  var game = game_of(some_names, pantry(), seed), alone = List<Text>()
   for _ in 0..10 {
-    alone.push(odd_one_out(game.pass_a_round(names)) else panic("nobody was alone"))
+    alone.push(odd_one_out(game.pass_a_round()) else panic("nobody was alone"))
   }
 
   expect Set.of(alone).size == 5 and alone[..5] == alone[5..]
 }
 
 test "a player who was just alone isn't alone again for having reconnected" {
-  names: List<Str> = ["ann", "bo", "cy"]
-  var game = game_of(names, pantry())
-  for _ in 0..2 { _ = game.pass_a_round(names) }
-  name = odd_one_out(game.pass_a_round(names)) else panic("nobody was alone")
-  _ = game.leave(name, at(0s))
-  _ = game.join(name, at(0s))
-  expect odd_one_out(game.pass_a_round(names)) is some(next) and next != name
+  var game = game_of(["ann", "bo", "cy"], pantry())
+  for _ in 0..2 { game.pass_a_round() }
+  name = odd_one_out(game.pass_a_round()) else panic("nobody was alone")
+  game.reconnect(name, at(0s))
+  expect odd_one_out(game.pass_a_round()) is some(next) and next != name
 }
 
 test "no two rounds in a row have the same branch of the built-in tree" {
-  names: List<Str> = ["ann", "bo", "cy"]
-  var game = game_of(names, tree_file.parse(tree_file.built_in)), branches = List<Text>()
+  var game = game_of(["ann", "bo", "cy"], tree_file.parse(tree_file.built_in))
+  var branches = List<Text>()
   for _ in 0..60 {
-    for notice in game.pass_a_round(names) {
+    for notice in game.pass_a_round() {
       if notice is :to_all(text) and text.starts_with("The branch is") {
         branches.push(text.cut(':').0)
       }
@@ -148,7 +131,7 @@ test "no two rounds in a row have the same branch of the built-in tree" {
 }
 
 test "each player is told the partner that they're scored with" (seed: u8) {
-  names: List<Str> = ["ann", "bo", "cy", "di", "ed", "flo", "gus"]
+  names: List<Text> = ["ann", "bo", "cy", "di", "ed", "flo", "gus"]
   var game = game_of(names, pantry(), seed)
   for name in names[1..] { game.say(name, "/ready") }
   announcement = game.say("ann", "/ready")
@@ -167,8 +150,7 @@ test "each player is told the partner that they're scored with" (seed: u8) {
 
 test "a table holds 100 players, who get the largest branch" {
   names = List.filled_by(100, i => "p{i}")
-  var game =
-    game_of(names.map(name => name[..]), tree_file.parse(tree_file.built_in), each(1, 2, 3))
+  var game = game_of(names, tree_file.parse(tree_file.built_in), each(1, 2, 3))
   expect game.join("late", at(0s)) fails :table_full
   for name in names { game.say(name, "/ready") }
   expect game.round().challenge.branch == root
@@ -186,7 +168,7 @@ expect reminders_for(15s, at(1h)).map(reminder => reminder.due) == [at(1h + 15s)
 
 // All that bo hears or can find out while ann types these lines.
 fn overheard(lines: [Str]) -> List<Notice> {
-  var game = two_pairs(), heard = List<Notice>()
+  var game = round_among(4), heard = List<Notice>()
   for line in lines { heard.append(game.say("ann", line)) }
   for line in ["/who", "/tree", "ab1", "aaab", "1"] { heard.append(game.say("bo", line)) }
   for_the_others(heard)
@@ -205,7 +187,7 @@ test "the others hear the same whatever a player tries and settles on" (tries: L
 }
 
 test "a player who comes back too late has their score, but can't see or change their answer" {
-  var game = two_pairs()
+  var game = round_among(4)
   game.say("ann", "ab1")
   _ = game.leave("ann", at(0s))
   for (name, line) in [("bo", "ab2"), ("cy", "ab3"), ("di", "aaab")] { game.say(name, line) }
@@ -218,7 +200,7 @@ test "a player who comes back too late has their score, but can't see or change 
 }
 
 test "only the scores of players who have left are ever forgotten" {
-  var game = two_pairs()
+  var game = round_among(4)
   for number in 0..499 { game.scores["gone{number}"] = 1 }
   game.scores["ann"] = 5
   for index, name in ["ann", "bo", "cy", "di"] { game.say(name, "ab{index + 1}") }
@@ -226,17 +208,16 @@ test "only the scores of players who have left are ever forgotten" {
 }
 
 test "past 500 names, only the rounds alone of players who have left are forgotten" {
-  names: List<Str> = ["ann", "bo", "cy"]
-  var game = game_of(names, pantry())
+  var game = game_of(["ann", "bo", "cy"], pantry())
   for number in 0..498 { game.last_round_alone["gone{number}"] = 1 }
-  for _ in 0..2 { _ = game.pass_a_round(names) }
+  for _ in 0..2 { game.pass_a_round() }
   expect game.last_round_alone.size == 500
-  _ = game.pass_a_round(names)
+  game.pass_a_round()
   expect game.last_round_alone.values().sorted() == [1, 2, 3]
 }
 
 test "the points go to the seats' names, even that of a player who left before the reveal" {
-  var game = two_pairs()
+  var game = round_among(4)
   for number in 0..498 { game.scores["gone{number}"] = 1 }
   game.say("cy", "ab3")
   _ = game.leave("cy", at(0s))
@@ -287,7 +268,10 @@ test "until the reveal or the time is up, the others hear what they would of a s
   is_match: Bool,
 ) {
   anything: List<Str> = ["ab1", "ab01", "ab3", "/pass", "aaab", "ab5", "1", "abb", "nonsense"]
-  var game = two_pairs(is_match), now = at(0s), silent = two_pairs(is_match), silent_now = at(0s)
+  var game = round_among(4, is_match)
+  var now = at(0s)
+  var silent = round_among(4, is_match)
+  var silent_now = at(0s)
   for (tries, step) in steps {
     var heard = List<Notice>()
     if game.find_player("ann") is not none {
@@ -313,7 +297,7 @@ test "whatever the players do, seats stay distinct and the clock ends the round"
   steps: List<Step>,
   is_match: Bool,
 ) {
-  var game = two_pairs(is_match), now = at(0s)
+  var game = round_among(4, is_match), now = at(0s)
   for step in steps {
     notices = game.take_step(step, edit now)
     for notice in notices {
@@ -349,20 +333,19 @@ test "whoever comes and goes, the odd one out is the one who was alone longest a
   rounds: List<Visit?>,
   seed: u8,
 ) {
-  var game = game_of(some_names.map(name => name[..]), pantry(), seed)
+  var game = game_of(some_names, pantry(), seed)
   var last_alone = Map<Text, Int>()
   for number, visit in rounds {
     if visit is some(Visit { who, comes_back, in_capitals }) {
       name = some_names[who]
-      if game.find_player(name) is some(index) { _ = game.leave(game.players[index].name, at(0s)) }
-
+      if game.connected_as(name) is some(spelled) { _ = game.leave(spelled, at(0s)) }
       if comes_back or game.players.size < 3 {
         _ = game.join(if in_capitals { name.upper_ascii() } else { name }, at(0s))
       }
     }
 
     present = game.players.map(player => player.name)
-    alone = odd_one_out(game.pass_a_round(present.map(name => name[..])))
+    alone = odd_one_out(game.pass_a_round())
     expect (alone is not none) == (present.size % 2 == 1)
     key = (alone else continue).lower_ascii()
     longest_ago = present.map(name => last_alone.get(name.lower_ascii()) else -1).min()
@@ -372,7 +355,7 @@ test "whoever comes and goes, the odd one out is the one who was alone longest a
 }
 
 test "a slip in a plural is put back to its author, beside a name that is as near" {
-  var game = round_of(tree_file.built_in, 'r')
+  var game = round_of(tree_file.built_in, :has('r'))
   question = """
     Did you mean:
       1. watercress ("cress"), in foods > vegetables > greens > leaves
@@ -387,7 +370,7 @@ test "a slip in a plural is no answer until it's picked" {
   (typed, meant) =
     each(("strawberies", "strawberry"), ("strawbaries", "strawberry"), ("fries", "brie"))
   is_picked = each(false, true)
-  var game = round_of(tree_file.built_in, 'r')
+  var game = round_of(tree_file.built_in, :has('r'))
   game.say("ann", typed)
   if is_picked { game.say("ann", "1") }
   [:to_all(results), ..] = game.advance(at(80s)) else panic("no reveal")
@@ -413,7 +396,7 @@ const tomato_twice = """
   """
 
 test "partners get nothing for a thing that the host listed twice" {
-  var game = round_of(tomato_twice, 'a')
+  var game = round_of(tomato_twice, :has('a'))
   game.say("ann", "love apple")
   expect game.say("bo", "tomato") is [:to("bo", question)]
     and question.contains("2. Tomato, in foods > plants > vegetables")
@@ -442,7 +425,7 @@ test "an accent tells two things apart, and a shared synonym doesn't make them o
     (tomato_twice, 'a', "foods", "pate", "ham", 2),
     (tree_file.built_in, 'e', "vegetables", "pepper", "leek", 3),
   )
-  var game = round_of(outline, letter, branch)
+  var game = round_of(outline, :has(letter), branch)
   for (name, line) in [("ann", typed), ("ann", "1"), ("bo", typed), ("bo", "2"), ("cy", rival)] {
     game.say(name, line)
   }
@@ -452,7 +435,7 @@ test "an accent tells two things apart, and a shared synonym doesn't make them o
 
 // The others are done. Ann has given this line, and is then asked about another word.
 fn with_ann_asked(earlier: Str) -> Game {
-  var game = round_of(tree_file.built_in, 'r')
+  var game = round_of(tree_file.built_in, :has('r'))
   for (name, line) in [("ann", earlier), ("ann", "strwbery"), ("bo", "pear"), ("cy", "rice")] {
     game.say(name, line)
   }
@@ -480,7 +463,7 @@ test "an answer that stands when the time is up is revealed, unless its author p
   steps: List<Step>,
   unasked: Who,
 ) {
-  var game = two_pairs(), expected = Map<Text, Text>(), asked = Set<Text>()
+  var game = round_among(4), expected = Map<Text, Text>(), asked = Set<Text>()
   for who, name in some_names[..4] {
     game.say(name, "ab4")
     expected[name] = "ab4"
@@ -514,8 +497,27 @@ test "an answer that stands when the time is up is revealed, unless its author p
 }
 
 // A table of the first few of ann, bo, cy, di and ed, where any round allows every thing.
-fn table_of(count: Size, seed: u64 = 1) -> Game {
-  game_of(some_names[..count].map(name => name[..]), tree_file.parse(syllables_outline), seed)
+fn table_of(count: Size, seed: u64 = 1, round_time: Duration = 60s) -> Game {
+  game_of(some_names[..count], tree_file.parse(syllables_outline), seed, round_time)
+}
+
+// Two players choose each other. The second types the name in capitals, which makes no difference.
+fn Game.pair_up(edit self, one: Str, other: Str) {
+  @say(one, "/partner {other}")
+  @say(other, "/partner {one.upper_ascii()}")
+}
+
+// Starts a round at such a table, perhaps as the first of a match of three. Ann and bo are
+// partners, as are cy and di if di is there.
+fn round_among(count: Size, is_match: Bool = false, round_time: Duration = 60s) -> Game {
+  var game = table_of(count, round_time: round_time)
+  if is_match { game.say("ann", "/match 3") }
+  for team in some_names[..count].chunks(2) {
+    if team is [one, other] { game.pair_up(one, other) }
+  }
+
+  game.all_say("/ready")
+  game
 }
 
 fn public_lines(notices: [Notice]) -> List<Text> {
@@ -545,14 +547,10 @@ fn partner_in(teams: [Text], name: Str) -> Text? {
   try team.split_text(" + ").first_where(other => other != name)
 }
 
-// Plays rounds in which everyone passes, and returns all their teams.
-fn Game.pass_rounds(edit self, count: Size) -> List<Text> {
+// Plays several such rounds, and returns all their teams.
+fn Game.teams_over(edit self, rounds: Size) -> List<Text> {
   var teams = List<Text>()
-  for _ in 0..count {
-    teams.append(teams_in(@all_say("/ready")))
-    @all_say("/pass")
-  }
-
+  for _ in 0..rounds { teams.append(teams_in(public_lines(@pass_a_round()))) }
   teams.sorted()
 }
 
@@ -583,7 +581,7 @@ test "four players meet in every pair twice, and then play an ordinary round" (s
 test "a plain match has the fewest whole turns that make five rounds" {
   (players, rounds) = each((3, 6), (5, 5), (6, 5), (8, 7), (100, 99))
   names = List.filled_by(players, i => "p{i}")
-  var game = game_of(names.map(name => name[..]), pantry())
+  var game = game_of(names, pantry())
   game.say("p0", "/match")
   expect game.all_say("/ready").has("Match round 1 of {rounds}.")
 }
@@ -592,32 +590,31 @@ test "five players meet in every pair once, and each is alone once" (seed: u8) {
   var game = table_of(5, seed)
 
   // It makes no difference who was alone before, or that a wish isn't returned.
-  _ = game.pass_rounds(2)
+  for _ in 0..2 { game.pass_a_round() }
   game.say("ann", "/partner bo")
   game.say("ann", "/match")
-  teams = game.pass_rounds(5)
+  teams = game.teams_over(5)
   expect teams.size == 15 and Set.of(teams).size == 15
   expect teams.filter(team => not team.contains("+")) == some_names
 }
 
 test "a chosen pair stays together, and is parted only after the match" (seed: u8) {
   var game = table_of(5, seed)
-  game.say("ann", "/partner bo")
-  game.say("bo", "/partner ann")
+  game.pair_up("ann", "bo")
   game.say("ann", "/match")
-  first_round = game.pass_rounds(1)
+  first_round = game.teams_over(1)
   expect game.say("bo", "/partner") == [
     :news_to("ann", "bo no longer chooses you as a partner. That takes effect after the match."),
     :to("bo", "Your partner will be drawn for each round. That takes effect after the match."),
   ]
 
-  teams = first_round + game.pass_rounds(5)
+  teams = first_round + game.teams_over(5)
   expect ["ann + bo", "cy", "di", "ed"].map(team => teams.count(each => each == team))
     == [6, 2, 2, 2]
   expect game.mode is :ordinary
 
   // Ann and bo have never been alone, so once they're in the draw, it's their turn.
-  expect game.pass_rounds(1).any(team => team == "ann" or team == "bo")
+  expect game.teams_over(1).any(team => team == "ann" or team == "bo")
 }
 
 test "a partner who is chosen during a match is for after it" (seed: u8) {
@@ -630,26 +627,24 @@ test "a partner who is chosen during a match is for after it" (seed: u8) {
   expect game.say("bo", "/partner ann")
     == [:news_to_all("bo and ann have chosen each other. {note}")]
   game.all_say("/pass")
-  expect Set.of(game.pass_rounds(2)).size == 4
-  expect game.pass_rounds(2) == ["ann + bo", "ann + bo", "cy + di", "cy + di"]
+  expect Set.of(game.teams_over(2)).size == 4
+  expect game.teams_over(2) == ["ann + bo", "ann + bo", "cy + di", "cy + di"]
 }
 
 test "a chosen pair outlasts a connection, and a missed round" (seed: u8) {
   var game = table_of(5, seed)
-  game.say("ann", "/partner bo")
-  game.say("bo", "/partner ann")
+  game.pair_up("ann", "bo")
   game.say("ann", "/match")
-  _ = game.pass_rounds(1)
+  game.pass_a_round()
   _ = game.leave("bo", at(0s))
-  expect game.pass_rounds(1).map(team => team.contains("+")) == [true, true]
+  expect game.teams_over(1).map(team => team.contains("+")) == [true, true]
   expect game.join("BO", at(0s)).has(:to("BO", "Type /help for the rules. Type /ready to play."))
-  expect game.pass_rounds(4).count(team => team == "BO + ann") == 4
+  expect game.teams_over(4).count(team => team == "BO + ann") == 4
 }
 
 test "a player whose chosen partner isn't in the match rotates" {
   var game = table_of(4)
-  game.say("ann", "/partner di")
-  game.say("di", "/partner ann")
+  game.pair_up("ann", "di")
   for (name, line) in [("ann", "/match"), ("bo", "/ready"), ("cy", "/ready")] {
     game.say(name, line)
   }
@@ -759,8 +754,7 @@ test "match points start at zero, and also go on the running scores" (seed: u8) 
 test "a match can be shared, or won by nobody" {
   outline = "abab\n abb\n  aab\n   ab1\n  ab2\n ab3"
   var game = game_of(["cy", "bo", "ann"], tree_file.parse(outline))
-  game.say("ann", "/partner bo")
-  game.say("bo", "/partner ann")
+  game.pair_up("ann", "bo")
   game.say("ann", "/match 1")
   teams = teams_in(game.all_say("/ready"))
   expect after_reveal(game.let_ann_name(teams, "ab1", "ab3")) == """
@@ -832,7 +826,7 @@ const match_warning = "The match ends early in 30 seconds, unless three of its p
 fn match_on_hold() -> Game {
   var game = table_of(4)
   game.say("ann", "/match 3")
-  _ = game.pass_rounds(1)
+  game.pass_a_round()
   for name in ["ann", "bo"] { game.say(name, "/ready") }
   game
 }
@@ -920,17 +914,17 @@ test "whoever misses a round, scheduled pairs sit together, and the rest are dra
   if has_chosen_pair { full.say("bo", "/partner ann") }
   full.say("ann", "/match 99")
   var last_alone = Map<Text, Int>()
-  for team in full.pass_rounds(1) { last_alone[team] = -1 }
+  for team in full.teams_over(1) { last_alone[team] = -1 }
 
   var game = copy full
   for round, (one, other) in absences.first_items(20) {
     absent = Set.of([one, other].filter_map(who => who.map(index => some_names[index])))
     for name in absent { _ = game.leave(name, at(0s)) }
-    teams = game.pass_rounds(1)
+    teams = game.teams_over(1)
     for name in absent { _ = game.join(name, at(0s)) }
 
     var left_over = some_names.filter(name => not absent.has(name))
-    for team in full.pass_rounds(1) {
+    for team in full.teams_over(1) {
       if not team.contains("+") or absent.any(name => team.contains(name)) { continue }
       expect teams.has(team)
       left_over.retain(name => not team.contains(name))
@@ -984,7 +978,7 @@ fn expected_ending(players: [Text], heard: [Text], connected: [Text]) -> List<Te
 test "whatever its players do, a match ends, and its result follows from its verdicts" (
   steps: List<(Step, Who?)>,
 ) {
-  var game = two_pairs(is_match: true), now = at(0s), heard = List<Text>()
+  var game = round_among(4, is_match: true), now = at(0s), heard = List<Text>()
   for (step, answerer) in steps {
     if answerer is some(who) and game.find_player(some_names[who]) is not none {
       heard.append(public_lines(game.say(some_names[who], "ab{who % 4 + 1}", now)))
@@ -1008,15 +1002,8 @@ test "whatever its players do, a match ends, and its result follows from its ver
     == expected_ending(some_names[..4], heard, names_of(game.players))
 }
 
-// Starts a round of 90 seconds in which ann and bo are partners, and cy is on his own.
-fn pair_and_rival(is_match: Bool = false) -> Game {
-  var game = game_of(["ann", "bo", "cy"], tree_file.parse(syllables_outline), round_time: 90s)
-  game.say("ann", "/partner bo")
-  game.say("bo", "/partner ann")
-  if is_match { game.say("ann", "/match 3") }
-  game.all_say("/ready")
-  game
-}
+// How a name is spelled by whoever is connected under it.
+fn Game.connected_as(self, name: Str) -> Text? { @players[try @find_player(name)].name }
 
 // A player leaves and joins again at once. Returns the notices of the joining.
 fn Game.reconnect(edit self, name: Str, now: MonotonicTime) -> ignorable List<Notice> {
@@ -1036,7 +1023,7 @@ fn reveal_in(notices: [Notice]) -> Text? {
 const with_bo = "Your partner is bo. Get close, but don't name the same thing."
 
 test "a player who comes back is caught up in private, is waited for, and scores" {
-  var game = pair_and_rival()
+  var game = round_among(3, round_time: 90s)
   task = wording.task(game.tree, game.round().challenge)
   _ = game.leave("ann", at(10s))
   expect game.join("ann", at(29500ms)) == [
@@ -1055,12 +1042,12 @@ test "a player who comes back is caught up in private, is waited for, and scores
 
 test "the seconds that are left are rounded up" {
   (elapsed, seconds) = each((0s, 90), (1us, 90), (30s, 60), (90s - 1us, 1))
-  var game = pair_and_rival()
+  var game = round_among(3, round_time: 90s)
   expect "{game.reconnect("ann", at(elapsed))}".contains("You have {seconds} second")
 }
 
 test "an earlier answer stands, and is revealed under the name in the round's heading" {
-  var game = pair_and_rival()
+  var game = round_among(3, round_time: 90s)
   game.say("ann", "ab1")
   _ = game.leave("ann", at(1s))
   notices = game.join("Ann", at(2s))
@@ -1076,7 +1063,7 @@ test "an earlier answer stands, and is revealed under the name in the round's he
 }
 
 test "a player who comes back can change their answer" {
-  var game = pair_and_rival()
+  var game = round_among(3, round_time: 90s)
   game.say("ann", "ab4")
   game.reconnect("ann", at(1s))
   game.say("ann", "ab1", at(2s))
@@ -1087,7 +1074,7 @@ test "a player who comes back can change their answer" {
 }
 
 test "a player who comes back after the reveal has only joined" {
-  var game = pair_and_rival()
+  var game = round_among(3, round_time: 90s)
   _ = game.leave("ann", at(1s))
   game.say("bo", "ab2", at(2s))
   expect reveal_in(game.say("cy", "ab3", at(2s))) is some(text)
@@ -1097,7 +1084,7 @@ test "a player who comes back after the reveal has only joined" {
 }
 
 test "coming back again and again gives the same seat, and no more time" {
-  var game = pair_and_rival()
+  var game = round_among(3, round_time: 90s)
   for elapsed in [10s, 40s, 70s] {
     expect game.reconnect("cy", at(elapsed))
       .has(:to("cy", "You're on your own this round. Try to land between a pair!"))
@@ -1111,7 +1098,7 @@ test "coming back again and again gives the same seat, and no more time" {
 }
 
 test "a player who comes back once the time is up watches" {
-  var game = pair_and_rival()
+  var game = round_among(3, round_time: 90s)
   _ = game.leave("ann", at(1s))
   game.say("bo", "aaab", at(2s))
   now = at(each(90s, 95s))
@@ -1123,7 +1110,7 @@ test "a player who comes back once the time is up watches" {
 }
 
 test "a player who comes back in a match earns match points, and a newcomer still watches" {
-  var game = pair_and_rival(is_match: true)
+  var game = round_among(3, is_match: true, round_time: 90s)
   game.all_say("/pass")
   game.all_say("/ready")
   _ = game.leave("ann", at(1s))
@@ -1144,7 +1131,7 @@ test "a player who comes back in a match earns match points, and a newcomer stil
 test "a match's player who has no seat in this round watches it" {
   var game = table_of(4)
   game.say("ann", "/match 3")
-  _ = game.pass_rounds(1)
+  game.pass_a_round()
   _ = game.leave("di", at(0s))
   game.all_say("/ready")
   expect game.join("di", at(1s))
@@ -1152,7 +1139,7 @@ test "a match's player who has no seat in this round watches it" {
 }
 
 test "a seat isn't given back while its name is connected, or the table is full" {
-  var game = pair_and_rival()
+  var game = round_among(3, round_time: 90s)
   expect game.join("ANN", at(1s)) fails :name_taken
   _ = game.leave("ann", at(1s))
   for number in 0..98 { _ = game.join("p{number}", at(2s)) }
@@ -1175,7 +1162,7 @@ test "whoever comes and goes, a round waits, reveals and scores as a plain model
   moves: List<(Who, Move, u8)>,
   is_match: Bool,
 ) {
-  var game = two_pairs(is_match), now = at(0s), heard = List<Notice>()
+  var game = round_among(4, is_match), now = at(0s), heard = List<Notice>()
   var models = List.filled_by(5, who => Model { is_seated: who < 4 })
   for (who, move, delay) in moves {
     now += Duration.from_seconds(delay % 8)
@@ -1183,7 +1170,7 @@ test "whoever comes and goes, a round waits, reveals and scores as a plain model
     if game.phase is not :playing(_) { break }
 
     is_in_time = now < at(60s)
-    connected = game.find_player(some_names[who]).map(index => game.players[index].name)
+    connected = game.connected_as(some_names[who])
     edit model = models[who]
     match (connected, move) {
       (none, _) => {
@@ -1259,7 +1246,8 @@ fn Game.borrow_anns_seat(edit self, earlier: Str) -> List<Notice> {
 const question_dropped = "Your question is dropped. Any answer from before you came back stands."
 
 test "a late pass doesn't tell whoever took a seat back what its answer is" {
-  var game = round_of(tree_file.built_in, 'r'), other = round_of(tree_file.built_in, 'r')
+  var game = round_of(tree_file.built_in, :has('r'))
+  var other = round_of(tree_file.built_in, :has('r'))
   heard = game.borrow_anns_seat("crab")
   expect heard.last() == :to("ann", question_dropped)
   expect heard == other.borrow_anns_seat(each("/who", "/pass"))
@@ -1275,7 +1263,7 @@ test "a player who has answered or passed since coming back gets the usual reply
     ),
     ("/pass", "You passed."),
   )
-  var game = round_of(tree_file.built_in, 'r')
+  var game = round_of(tree_file.built_in, :has('r'))
   game.say("ann", "crab")
   game.reconnect("ann", at(1s))
   for typed in [line, "fries"] { game.say("ann", typed, at(2s)) }
@@ -1283,7 +1271,7 @@ test "a player who has answered or passed since coming back gets the usual reply
 }
 
 test "a player who came back and has no question can't pass once the time is up" {
-  var game = round_of(tree_file.built_in, 'r')
+  var game = round_of(tree_file.built_in, :has('r'))
   game.say("ann", each("crab", "/who"))
   game.say("cy", "crebs")
   game.reconnect("ann", at(1s))
@@ -1310,7 +1298,7 @@ fn heard_after_ann_drops(take game: Game, tries: Size) -> List<Notice> {
 }
 
 test "whatever they try, someone who takes a seat is told what they would be had it been silent" {
-  var silent = two_pairs(each(false, true))
+  var silent = round_among(4, each(false, true))
   silent.say("bo", "aaab")  // This puts off the reveal.
   var game = copy silent
   for line in each("ab4", "/pass", "aaab", "ab4 aaab", "aaab 2").words() { game.say("ann", line) }
@@ -1319,33 +1307,27 @@ test "whatever they try, someone who takes a seat is told what they would be had
   }
 }
 
-// Ann and bo have chosen each other, and cy and di haven't.
-fn one_chosen_pair(seed: u64 = 1) -> Game {
-  var game = table_of(4, seed)
-  game.say("ann", "/partner bo")
-  game.say("bo", "/partner ann")
-  game
-}
-
 test "a chosen partnership outlasts a connection, during a round or between rounds" {
-  var game = one_chosen_pair()
+  var game = table_of(4)
+  game.pair_up("ann", "bo")
   game.all_say("/ready")
   _ = game.leave("ann", at(0s))
   _ = game.join("Ann", at(0s))
   game.all_say("/pass")
   expect game.say("bo", "/partner ann") == [:to("bo", "You've chosen Ann already.")]
-  expect game.pass_rounds(1).has("Ann + bo")
+  expect game.teams_over(1).has("Ann + bo")
   _ = game.leave("Ann", at(0s))
   _ = game.join("ann", at(0s))
-  expect game.pass_rounds(28).count(team => team == "ann + bo") == 28
+  expect game.teams_over(28).count(team => team == "ann + bo") == 28
 }
 
 test "a partnership can be ended while a partner is away, and agreed to again" {
-  var game = one_chosen_pair()
+  var game = table_of(4)
+  game.pair_up("ann", "bo")
   _ = game.leave("ann", at(0s))
   expect game.say("bo", "/partner") == [:to("bo", "Your partner will be drawn for each round.")]
   _ = game.join("ann", at(0s))
-  expect Set.of(game.pass_rounds(30)).size == 6
+  expect Set.of(game.teams_over(30)).size == 6
   expect game.say("bo", "/partner ann")
     == [:news_to_all("bo and ann are partners from the next round on.")]
 }
@@ -1360,11 +1342,11 @@ type Change =
 test "whoever comes and goes, two players who last chose each other are partners" (
   changes: List<(Who, Change, Bool)>,
 ) {
-  var game = two_pairs(), chosen: List<Who?> = [1, 0, 3, 2, none]
+  var game = round_among(4), chosen: List<Who?> = [1, 0, 3, 2, none]
   _ = game.join("ed", at(0s))
   for (who, change, is_during_round) in changes {
     if not is_during_round { game.all_say("/pass") }
-    connected = game.find_player(some_names[who]).map(index => game.players[index].name)
+    connected = game.connected_as(some_names[who])
     match (connected, change) {
       (_, :come_or_go(in_capitals) | :reconnect(in_capitals)) => {
         if connected is some(name) { _ = game.leave(name, at(0s)) }
@@ -1401,14 +1383,14 @@ fn Game.let_couples_pass(edit self, count: Size, prefix: Str) {
   for number in 0..count {
     (one, other) = ("{prefix}{number}a", "{prefix}{number}b")
     for name in [one, other] { _ = @join(name, at(0s)) }
-    @say(one, "/partner {other}")
-    @say(other, "/partner {one}")
+    @pair_up(one, other)
     for name in [one, other] { _ = @leave(name, at(0s)) }
   }
 }
 
 test "passers-by don't push out an earlier choice, and only 500 of theirs are kept" {
-  var game = one_chosen_pair()
+  var game = table_of(4)
+  game.pair_up("ann", "bo")
   game.say("cy", "/partner di")
   for name in ["ann", "bo", "cy"] { _ = game.leave(name, at(0s)) }
   game.let_couples_pass(300, "p")
@@ -1420,8 +1402,7 @@ test "passers-by don't push out an earlier choice, and only 500 of theirs are ke
 test "after any number of passers-by, a pair is kept if one of them is here or has a score" {
   var game = table_of(4)
   game.let_couples_pass(250, "p")
-  game.say("ann", "/partner bo")
-  game.say("bo", "/partner ann")
+  game.pair_up("ann", "bo")
   _ = game.leave("ann", at(0s))
   if each(false, true) {
     game.scores["bo"] = 1
@@ -1434,11 +1415,12 @@ test "after any number of passers-by, a pair is kept if one of them is here or h
 
 test "a choice is forgotten with a score, unless a partner is still here" {
   scores = each(500, 501)
-  var game = one_chosen_pair()
+  var game = table_of(4)
+  game.pair_up("ann", "bo")
   game.let_couples_pass(1, "p")
   for number in 0..scores { game.scores["p{number}a"] = 1 }
   _ = game.leave("ann", at(0s))
-  _ = game.pass_rounds(1)
+  game.pass_a_round()
   expect game.choices.has("p0a", "p0b") == (scores == 500)
   expect game.choices.has("ann", "bo") and game.choices.has("bo", "ann")
 }
@@ -1459,7 +1441,7 @@ fn verdict_on_listings(first: Str, second: Str) -> Text {
         pear
         plum
     """
-  var game = round_of(outline, 'p')
+  var game = round_of(outline, :has('p'))
   for (name, line) in [("ann", first), ("ann", "1"), ("bo", first), ("bo", "2")] {
     game.say(name, line)
   }
@@ -1492,9 +1474,7 @@ const hebrew_outline = """
   """
 
 test "a Hebrew letter counts for a restriction at the end of a word too" {
-  var game = round_of(hebrew_outline, 'נ', "אוכל")
-  challenge = Challenge { branch: root, restriction: :lacks('נ') }
-  game.phase = :playing(Round.new(game.tree, challenge, game.round().lineup(), at(60s)))
+  var game = round_of(hebrew_outline, :lacks('נ'), "אוכל")
   for name in ["בננה", "לימון"] {
     expect game.say("ann", name)
       == [:to("ann", "You can't use \"{name}\": the name must not have the letter נ.")]
@@ -1504,7 +1484,7 @@ test "a Hebrew letter counts for a restriction at the end of a word too" {
 }
 
 test "a player who comes back in the last second is told of 1 second" {
-  var game = pair_and_rival()
+  var game = round_among(3, round_time: 90s)
   expect "{game.reconnect("ann", at(89500ms))}".contains("You have 1 second.")
 }
 
@@ -1515,7 +1495,8 @@ test "a round announces its length in plain digits, and one second in the singul
 }
 
 test "choosing a new partner tells just the old one, the new one and the chooser" {
-  var game = one_chosen_pair()
+  var game = table_of(4)
+  game.pair_up("ann", "bo")
   expect game.say("ann", "/partner cy") == [
     :news_to("bo", "ann no longer chooses you as a partner."),
     :to("ann", "You've asked cy."),
@@ -1534,19 +1515,18 @@ test "a choice that isn't returned yet waits for its chooser to come back" {
 }
 
 test "a player is drawn with the rest until their partner is back" (seed: u8) {
-  var game = one_chosen_pair(seed)
+  var game = table_of(4, seed)
+  game.pair_up("ann", "bo")
   _ = game.leave("ann", at(0s))
-  expect game.pass_rounds(3).filter(team => not team.contains("+")) == ["bo", "cy", "di"]
+  expect game.teams_over(3).filter(team => not team.contains("+")) == ["bo", "cy", "di"]
   _ = game.join("ann", at(0s))
-  expect game.pass_rounds(1) == ["ann + bo", "cy + di"]
+  expect game.teams_over(1) == ["ann + bo", "cy + di"]
 }
 
 test "chosen pairs are announced in the order of their names as they're spelled" {
   var game = game_of(["ann", "bo", "cy", "Zed"], pantry())
-  for (name, partner) in [("ann", "bo"), ("bo", "ann"), ("cy", "zed"), ("Zed", "cy")] {
-    game.say(name, "/partner {partner}")
-  }
-
+  game.pair_up("ann", "bo")
+  game.pair_up("cy", "Zed")
   game.all_say("/ready")
   expect game.round().lineup()[..2].sorted() == ["Zed", "cy"]
 }
@@ -1578,7 +1558,7 @@ test "/tree shows each category that has the name" {
 }
 
 test "an answer that was given after coming back is hidden again by the next drop, and stands" {
-  var game = round_of(tree_file.built_in, 'r')
+  var game = round_of(tree_file.built_in, :has('r'))
   game.say("ann", "crab")
   game.say("bo", "lobster")
   game.reconnect("ann", at(1s))
