@@ -1,5 +1,6 @@
 import ./challenge { Challenge, Restriction }
 import ./samples { at, node, pantry, syllables_outline }
+import ./steps { SlowStep, Step, Who, picked, some_names }
 import ./tree_file
 
 fn game_of(names: [Text], take tree: Tree, seed: u64 = 1, round_time: Duration = 60s) -> Game {
@@ -179,10 +180,10 @@ fn for_the_others(notices: [Notice]) -> List<Notice> {
 }
 
 test "the others hear the same whatever a player tries and settles on" (tries: List<u8>, last: u8) {
-  settled: List<Str> = ["ab1", "ab01", "ab3", "/pass"]
+  settled: List<Text> = ["ab1", "ab01", "ab3", "/pass"]
   anything = settled + ["aaab", "ab5", "1", "2", "abb", "nonsense"]
-  var lines = tries.map(pick => anything[Int(pick) % anything.size])
-  lines.push(settled[Int(last) % settled.size])
+  var lines = tries.map(pick => picked(anything, pick))
+  lines.push(picked(settled, last))
   expect overheard(lines) == overheard(["ab4"])
 }
 
@@ -229,25 +230,19 @@ test "the points go to the seats' names, even that of a player who left before t
   expect game.score("cy") == 3 and game.scores.size == 500
 }
 
-type Who = u8 where it < 5
-type Step = come_or_go(Who) | type_line(Who, pick: u8) | all_ready | wait(seconds: u8)
-
 const some_lines: List<Text> = [
   "/ready", "/pass", "/who", "/partner", "/partner ann", "/partner ed", "ab1", "ab3", "aaab", "1",
   "/match", "/match 2",
 ]
-
-const some_names: List<Text> = ["ann", "bo", "cy", "di", "ed"]
-
-fn line_for(pick: u8) -> Text { some_lines[Int(pick) % some_lines.size] }
 
 fn Game.take_step(edit self, step: Step, edit now: MonotonicTime) -> List<Notice> {
   match step {
     :come_or_go(who) | :type_line(who, _) if @find_player(some_names[who]) is none =>
       @join(some_names[who], now)
     :come_or_go(who) => @leave(some_names[who], now)
-    :type_line(who, pick) => @say(some_names[who], line_for(pick), now)
-    :all_ready => @players.map(player => player.name).flat_map(name => @obey(name, :ready, now))
+    :type_line(who, pick) => @say(some_names[who], picked(some_lines, pick), now)
+    :all_ready => names_of(@players).flat_map(name => @obey(name, :ready, now))
+    :all_pass => names_of(@players).flat_map(name => @obey(name, :pass, now))
     :wait(seconds) => {
       now += Duration.from_seconds(seconds % 32)
       @advance(now)
@@ -258,16 +253,16 @@ fn Game.take_step(edit self, step: Step, edit now: MonotonicTime) -> List<Notice
 fn Game.is_a_try_by_ann(self, step: Step) -> Bool {
   step is :type_line(0, pick)
     and @find_player("ann") is not none
-    and command.parse(line_for(pick)) is :command(:answer(_) | :pass)
+    and command.parse(picked(some_lines, pick)) is :command(:answer(_) | :pass)
 }
 
 // Two games take the same steps. In one, ann adds tries of her own, and in the other she makes
 // none.
 test "until the reveal or the time is up, the others hear what they would of a silent player" (
-  steps: List<(List<u8>, Step)>,
+  steps: List<(List<u8>, SlowStep)>,
   is_match: Bool,
 ) {
-  anything: List<Str> = ["ab1", "ab01", "ab3", "/pass", "aaab", "ab5", "1", "abb", "nonsense"]
+  anything: List<Text> = ["ab1", "ab01", "ab3", "/pass", "aaab", "ab5", "1", "abb", "nonsense"]
   var game = round_among(4, is_match)
   var now = at(0s)
   var silent = round_among(4, is_match)
@@ -275,9 +270,7 @@ test "until the reveal or the time is up, the others hear what they would of a s
   for (tries, step) in steps {
     var heard = List<Notice>()
     if game.find_player("ann") is not none {
-      for pick in tries {
-        heard.append(game.say("ann", anything[Int(pick) % anything.size], now))
-      }
+      for pick in tries { heard.append(game.say("ann", picked(anything, pick), now)) }
     }
 
     if game.phase is not :playing(_) { return }
@@ -460,7 +453,7 @@ test "a pass leaves no answer if it's in time, or if there was none" {
 }
 
 test "an answer that stands when the time is up is revealed, unless its author picks an option" (
-  steps: List<Step>,
+  steps: List<SlowStep>,
   unasked: Who,
 ) {
   var game = round_among(4), expected = Map<Text, Text>(), asked = Set<Text>()
@@ -477,7 +470,7 @@ test "an answer that stands when the time is up is revealed, unless its author p
     if game.phase is not :playing(_) { break }
     if step is :come_or_go(who) { asked.swap_remove(some_names[who]) }
     if step is :type_line(who, pick) and asked.has(some_names[who]) {
-      (name, line) = (some_names[who], line_for(pick))
+      (name, line) = (some_names[who], picked(some_lines, pick))
       if line == "1" { expected[name] = "ab2" }
       if line == "ab3" { expected[name] = "ab3" }
       if ["1", "ab3", "/pass"].has(line) { asked.swap_remove(name) }
@@ -976,7 +969,7 @@ fn expected_ending(players: [Text], heard: [Text], connected: [Text]) -> List<Te
 }
 
 test "whatever its players do, a match ends, and its result follows from its verdicts" (
-  steps: List<(Step, Who?)>,
+  steps: List<(SlowStep, Who?)>,
 ) {
   var game = round_among(4, is_match: true), now = at(0s), heard = List<Text>()
   for (step, answerer) in steps {

@@ -1,14 +1,17 @@
 import ./samples { pantry }
+import ./steps { Step, picked, some_names }
+
+fn new_game() -> Game { Game.new(pantry(), 60s, 1) else panic("no game") }
 
 test "one long notice doesn't disconnect a player who has kept up" {
-  var hub = Hub { game: Game.new(pantry(), 60s, 1) else panic("no game") }, tx = Tx.for_test()
+  var hub = Hub { game: new_game() }, tx = Tx.for_test()
   hub.outboxes.put("ann", Outbox {})
   hub.deliver(edit tx, [:to("ann", "x".repeat(2 << 20)), :to("bo", "secret"), :to_all("next")])
   expect hub.outboxes.at("ann").text.ends_with("x\nnext\n")
 }
 
 test "a watcher may fall 1 MiB behind, and past that gets one last event" {
-  var hub = Hub { game: Game.new(pantry(), 60s, 1) else panic("no game") }, tx = Tx.for_test()
+  var hub = Hub { game: new_game() }, tx = Tx.for_test()
   _ = hub.game.join("ann", Clock.monotonic())
   hub.outboxes.put("ann", Outbox { text: "x".repeat(1 << 20) })
   for text in ["one", "two", "three"] { hub.deliver(edit tx, [:to_all(text)]) }
@@ -17,7 +20,7 @@ test "a watcher may fall 1 MiB behind, and past that gets one last event" {
 }
 
 test "a watcher who has been cut off can't get ready" {
-  with SharedHub = new(Game.new(pantry(), 60s, 1) else panic("no game")) {
+  with SharedHub = new(new_game()) {
     ann = join("ann")
     shared_state.change(SharedHub, (hub, _) => hub.outboxes.put("ann", Outbox { is_last: true }))
     ann.submit(:ready)
@@ -26,7 +29,7 @@ test "a watcher who has been cut off can't get ready" {
 }
 
 test "news keeps its place, unless 256 KiB of it is waiting or that much is on the way" {
-  var hub = Hub { game: Game.new(pantry(), 60s, 1) else panic("no game") }, tx = Tx.for_test()
+  var hub = Hub { game: new_game() }, tx = Tx.for_test()
   waiting = "x".repeat(256 << 10)
   hub.outboxes.put("ann", Outbox { news: waiting })
   for notice in [Notice.news_to_all("1"), :news_to("ann", "2"), :to_all("3"), :news_to_all("4")] {
@@ -36,11 +39,6 @@ test "news keeps its place, unless 256 KiB of it is waiting or that much is on t
   expect hub.outboxes.at("ann").to_send(256 << 10) == "{waiting}1\n3\n4\n"
   expect hub.outboxes.at("ann").to_send((256 << 10) + 1) == "{waiting}1\n3\n"
 }
-
-type Who = u8 where it < 4
-type Step = come_or_go(Who) | type_line(Who, pick: u8) | all_ready | all_pass | wait(seconds: u8)
-
-const some_names: List<Text> = ["ann", "bo", "cy", "di"]
 
 const some_lines: List<Text> = [
   "/ready", "/match 2", "/partner", "/partner ann", "/partner bo", "/who", "lime", "/pass",
@@ -56,8 +54,7 @@ fn take_step(edit members: List<Member?>, step: Step) {
       none
     }
     :type_line(who, pick) => {
-      line = some_lines[Int(pick) % some_lines.size]
-      :command(order) = command.parse(line) else panic("not a command")
+      :command(order) = command.parse(picked(some_lines, pick)) else panic("not a command")
       if members[who] is some(member) { member.submit(order) }
     }
     :all_ready | :all_pass => for member in members[1..] {
@@ -72,7 +69,7 @@ fn take_step(edit members: List<Member?>, step: Step) {
 // Ann gets ready, and stays this far behind. Returns what each step adds to her outbox, as far as
 // the reveal, and fails if she's disconnected before that.
 fn sent_to_ann(steps: [Step], backlog: Size) -> List<Text> {
-  with SharedHub = new(Game.new(pantry(), 60s, 1) else panic("no game")) {
+  with SharedHub = new(new_game()) {
     var members: List<Member?> = some_names.map(name => some(join(name))), sent = List<Text>()
     take_step(edit members, :type_line(0, 0))
     for step in steps {
