@@ -1,9 +1,9 @@
 // Runs the built server on real sockets, where strangers flood a player who reads slowly.
 import exec
-import io
 import net
 import settings
 import tasks
+import ./support { join, read_until, start_server }
 
 // Every name has the letters A and B and starts with A, so any round allows every thing.
 const outline = "abab\n abb\n  ab1\n  ab2\n aab\n  ab3\n  ab4"
@@ -18,7 +18,7 @@ fn main() {
 
 pub fn withstand(flood: Flood, length: Duration, bytes_a_second: Int) {
   port = settings.port("PORT") else panic("PORT isn't set")
-  server = start_server(port)
+  server = start_server(port, outline)
   (ann, bo, cy) = (join(port, "ann"), join(port, "bo"), join(port, "cy"))
   ann.add("/partner bo\n/ready\n".bytes)
   bo.add("/partner ann\n/ready\n".bytes)
@@ -74,35 +74,5 @@ fn pester(port: net.Port, flood: Flood) {
         net.reset(visitor)  // Otherwise the machine could run out of ports.
       }
     })
-  }
-}
-
-fn start_server(port: net.Port) -> exec.Child {
-  io.save("tree.txt", outline)
-  program = Env.get("PROGRAM") else panic("PROGRAM isn't set")
-  command = exec.any_program(program, ["--listen", "127.0.0.1:{port}", "--tree", "tree.txt"])
-  :started(server) = exec.start(command, exec.Start { output: :pipe, error: :inherit })
-    else panic("the server didn't start")
-  if Exec.stream(server, :output)?.next() is none { panic("the server didn't start") }
-  server
-}
-
-fn join(port: net.Port, name: Str) -> net.Conn {
-  client = net.connect("127.0.0.1", port)
-  client.add("{name}\n".bytes)
-  _ = read_until(client, "{name} joined.")
-  client
-}
-
-fn read_until(client: net.Conn, wanted: Str, bytes_a_second: Int? = none) -> Text {
-  var received = List<u8>()
-  loop {
-    piece = client.next() else panic("the server never sent {wanted}")
-    received.extend(piece)
-    if received.last_items(piece.size + wanted.size).contains(wanted) {
-      return received.utf8_lossy()
-    }
-
-    if bytes_a_second is some(speed) { _ = tasks.sleep(1s * piece.size / speed) }
   }
 }

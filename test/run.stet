@@ -1,22 +1,23 @@
 // Runs the built server on real sockets, with a full table and a tree that's as large and as deep
 // as the limits allow.
 import exec
-import io
 import net
 import settings
 import tasks
 import unix
+import ./support { join, launch_server, read_until, start_server }
 
 const max_file_size = 1 << 20
 
 fn main() {
   port = settings.port("PORT") else panic("PORT isn't set")
   for outline in ["foods\nstones", "foods\n lemon\n lime"] {
-    if Exec.wait(start_server(port, outline)) is not :exited(2) { panic("a bad tree was accepted") }
+    if Exec.wait(launch_server(port, outline)) is not :exited(2) {
+      panic("a bad tree was accepted")
+    }
   }
 
   server = start_server(port, largest_outline())
-  if Exec.stream(server, :output)?.next() is none { panic("the server didn't start") }
   clients = play_at_a_full_table(port)
   play_longest_match(clients)
 
@@ -25,15 +26,6 @@ fn main() {
   if stopped is not :exited(0) and Process.system() is not :windows {
     panic("the server didn't stop cleanly")
   }
-}
-
-fn start_server(port: net.Port, outline: Str) -> exec.Child {
-  io.save("tree.txt", outline)
-  program = Env.get("PROGRAM") else panic("PROGRAM isn't set")
-  command = exec.any_program(program, ["--listen", "127.0.0.1:{port}", "--tree", "tree.txt"])
-  :started(server) = exec.start(command, exec.Start { output: :pipe, error: :inherit })
-    else panic("the server didn't start")
-  server
 }
 
 // The only letter is A, so any round allows every thing in its branch. The categories are nested,
@@ -98,20 +90,4 @@ fn play_match_rounds(client: net.Conn) -> Set<Text> {
   }
 
   partners
-}
-
-fn join(port: net.Port, name: Str) -> net.Conn {
-  client = net.connect("127.0.0.1", port)
-  client.add("{name}\n".bytes)
-  _ = read_until(client, "{name} joined.")
-  client
-}
-
-fn read_until(client: net.Conn, wanted: Str) -> Text {
-  var received = List<u8>()
-  while not received.contains(wanted) {
-    received.extend(client.next() else panic("the server never sent {wanted}"))
-  }
-
-  received.utf8_lossy()
 }
