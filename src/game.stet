@@ -3,7 +3,7 @@
 // This file has the state, the rules that always hold of it, and the way in for commands and
 // alarms. Each part in game/ has one job.
 part game/joining, game/partners, game/lobby, game/match_play, game/seating
-part game/answering, game/revealing, game/queries, game/secrecy
+part game/answering, game/revealing, game/forgetting, game/queries, game/secrecy
 
 import random
 import unicode
@@ -12,7 +12,6 @@ import ./challenge { Deck }
 import ./choices { Choices }
 import ./command { Command }
 import ./drawing
-import ./forgetting
 import ./lookup
 import ./matches { Length, Match }
 import ./pairing { Entrant }

@@ -64,7 +64,7 @@ fn Game.finish_round(edit self, entries: [Entry], now: MonotonicTime) -> List<No
   points = points_by_seat(@tree, entries)
   award_points(edit @scores, entries, points)
   connected = names_of(@players)
-  forgetting.after_scoring(edit @scores, edit @choices, connected)
+  forget_after_scoring(edit @scores, edit @choices, connected)
 
   scores =
     @mode.count_round(entries, points, connected, now) else wording.running_scores(@score_lines())
