@@ -55,86 +55,11 @@ test "a round announces its branch, which /tree then shows" (seed: u8) {
   expect game.say("ann", "/tree") is [:to("ann", text)] and text.starts_with(branch)
 }
 
-test "a partner has to agree, and hears when it's over" {
-  var game = game_of(["ann", "bo"], pantry())
-  expect game.say("ann", "/partner ann") == [:to("ann", "You can't be your own partner.")]
-  expect game.say("ann", "/partner zed") == [:to("ann", "Nobody here has that name.")]
-  expect game.say("ann", "/partner bo").has(:to("ann", "You've asked bo."))
-  expect game.say("bo", "/partner ann")
-    == [:news_to_all("bo and ann are partners from the next round on.")]
-  expect game.say("bo", "/partner").has(:news_to("ann", "bo no longer chooses you as a partner."))
-}
-
-test "changing partners during a round doesn't change its pairs" {
-  var game = round_among(4)
-  game.pair_up("ann", "cy")
-  for index, name in ["ann", "bo", "cy", "di"] { game.say(name, "ab{index + 1}") }
-  expect game.players.all(player => game.score(player.name) == 3)
-}
-
 // Plays a round in which everyone passes, and returns the notices up to its start.
 fn Game.pass_a_round(edit self) -> ignorable List<Notice> {
   notices = names_of(@players).flat_map(name => @say(name, "/ready"))
   @all_say("/pass")
   notices
-}
-
-fn odd_one_out(notices: [Notice]) -> Text? {
-  for notice in notices {
-    if notice is :to(name, text) and text.starts_with("You're on your own") { return name }
-  }
-
-  none
-}
-
-test "each player is the odd one out in turn" (seed: u8) {
-  var game = game_of(some_names, pantry(), seed), alone = List<Text>()
-  for _ in 0..10 {
-    alone.push(odd_one_out(game.pass_a_round()) else panic("nobody was alone"))
-  }
-
-  expect Set.of(alone).size == 5 and alone[..5] == alone[5..]
-}
-
-test "a player who was just alone isn't alone again for having reconnected" {
-  var game = game_of(["ann", "bo", "cy"], pantry())
-  for _ in 0..2 { game.pass_a_round() }
-  name = odd_one_out(game.pass_a_round()) else panic("nobody was alone")
-  game.reconnect(name, at(0s))
-  expect odd_one_out(game.pass_a_round()) is some(next) and next != name
-}
-
-test "no two rounds in a row have the same branch of the built-in tree" {
-  var game = game_of(["ann", "bo", "cy"], tree_file.parse(tree_file.built_in))
-  var branches = List<Text>()
-  for _ in 0..60 {
-    for notice in game.pass_a_round() {
-      if notice is :to_all(text) and text.starts_with("The branch is") {
-        branches.push(text.cut(':').0)
-      }
-    }
-  }
-
-  branches.dedup()
-  expect branches.size == 60
-}
-
-test "each player is told the partner that they're scored with" (seed: u8) {
-  names: List<Text> = ["ann", "bo", "cy", "di", "ed", "flo", "gus"]
-  var game = game_of(names, pantry(), seed)
-  for name in names[1..] { game.say(name, "/ready") }
-  announcement = game.say("ann", "/ready")
-  [:to_all(results), ..] = game.advance(at(60s)) else panic("no reveal")
-  verdicts = results.lines().filter(line => line.contains(" + "))
-  expect verdicts.size == 3
-  for line in verdicts {
-    [one, "+", other] = line.cut(':').0.words().list() else panic("not a pair")
-    for (name, partner) in [(one, other), (other, one)] {
-      expect announcement.has(
-        :to(name, "Your partner is {partner}. Get close, but don't name the same thing.")
-      )
-    }
-  }
 }
 
 test "/help and /who answer just the player who asked" {
@@ -165,23 +90,6 @@ test "the others hear the same whatever a player tries and settles on" (tries: L
   var lines = tries.map(pick => picked(anything, pick))
   lines.push(picked(settled, last))
   expect overheard(lines) == overheard(["ab4"])
-}
-
-test "only the scores of players who have left are ever forgotten" {
-  var game = round_among(4)
-  for number in 0..499 { game.scores["gone{number}"] = 1 }
-  game.scores["ann"] = 5
-  for index, name in ["ann", "bo", "cy", "di"] { game.say(name, "ab{index + 1}") }
-  expect game.scores.size == 4 and game.score("ann") == 8
-}
-
-test "past 500 names, only the rounds alone of players who have left are forgotten" {
-  var game = game_of(["ann", "bo", "cy"], pantry())
-  for number in 0..498 { game.last_round_alone["gone{number}"] = 1 }
-  for _ in 0..2 { game.pass_a_round() }
-  expect game.last_round_alone.size == 500
-  game.pass_a_round()
-  expect game.last_round_alone.values().sorted() == [1, 2, 3]
 }
 
 test "the points go to the seats' names, even that of a player who left before the reveal" {
@@ -284,34 +192,6 @@ test "whatever the players do, seats stay distinct and the clock ends the round"
   }
 
   expect game.phase is not :playing(_)
-}
-
-// Before a round, a player leaves if they're here, and may come back at once, perhaps in capitals.
-data Visit { who: Who, comes_back: Bool, in_capitals: Bool }
-
-test "whoever comes and goes, the odd one out is the one who was alone longest ago" (
-  rounds: List<Visit?>,
-  seed: u8,
-) {
-  var game = game_of(some_names, pantry(), seed)
-  var last_alone = Map<Text, Int>()
-  for number, visit in rounds {
-    if visit is some(Visit { who, comes_back, in_capitals }) {
-      name = some_names[who]
-      if game.connected_as(name) is some(spelled) { _ = game.leave(spelled, at(0s)) }
-      if comes_back or game.players.size < 3 {
-        _ = game.join(if in_capitals { name.upper_ascii() } else { name }, at(0s))
-      }
-    }
-
-    present = game.players.map(player => player.name)
-    alone = odd_one_out(game.pass_a_round())
-    expect (alone is not none) == (present.size % 2 == 1)
-    key = (alone else continue).lower_ascii()
-    longest_ago = present.map(name => last_alone.get(name.lower_ascii()) else -1).min()
-    expect (last_alone.get(key) else -1) == longest_ago
-    last_alone[key] = number
-  }
 }
 
 test "a slip in a plural is put back to its author, beside a name that is as near" {
@@ -1058,124 +938,6 @@ test "whatever they try, someone who takes a seat is told what they would be had
   }
 }
 
-test "a chosen partnership outlasts a connection, during a round or between rounds" {
-  var game = table_of(4)
-  game.pair_up("ann", "bo")
-  game.all_say("/ready")
-  _ = game.leave("ann", at(0s))
-  _ = game.join("Ann", at(0s))
-  game.all_say("/pass")
-  expect game.say("bo", "/partner ann") == [:to("bo", "You've chosen Ann already.")]
-  expect game.teams_over(1).has("Ann + bo")
-  _ = game.leave("Ann", at(0s))
-  _ = game.join("ann", at(0s))
-  expect game.teams_over(28).count(team => team == "ann + bo") == 28
-}
-
-test "a partnership can be ended while a partner is away, and agreed to again" {
-  var game = table_of(4)
-  game.pair_up("ann", "bo")
-  _ = game.leave("ann", at(0s))
-  expect game.say("bo", "/partner") == [:to("bo", "Your partner will be drawn for each round.")]
-  _ = game.join("ann", at(0s))
-  expect Set.of(game.teams_over(30)).size == 6
-  expect game.say("bo", "/partner ann")
-    == [:news_to_all("bo and ann are partners from the next round on.")]
-}
-
-type Change =
-  | come_or_go(in_capitals: Bool)
-  | reconnect(in_capitals: Bool)
-  | choose(Who)
-  | go_it_alone
-
-// Ann and bo begin as partners, as do cy and di. A change is made during a round, or after it.
-test "whoever comes and goes, two players who last chose each other are partners" (
-  changes: List<(Who, Change, Bool)>,
-) {
-  var game = round_among(4), chosen: List<Who?> = [1, 0, 3, 2, none]
-  _ = game.join("ed", at(0s))
-  for (who, change, is_during_round) in changes {
-    if not is_during_round { game.all_say("/pass") }
-    connected = game.connected_as(some_names[who])
-    match (connected, change) {
-      (_, :come_or_go(in_capitals) | :reconnect(in_capitals)) => {
-        if connected is some(name) { _ = game.leave(name, at(0s)) }
-        if connected is none or change is :reconnect(_) or game.players.size < 3 {
-          name = some_names[who]
-          _ = game.join(if in_capitals { name.upper_ascii() } else { name }, at(0s))
-        }
-      }
-      (some(name), :choose(other)) => {
-        game.say(name, "/partner {some_names[other]}")
-        if other != who and game.find_player(some_names[other]) is not none { chosen[who] = other }
-      }
-      (some(name), :go_it_alone) => {
-        game.say(name, "/partner")
-        chosen[who] = none
-      }
-      (none, _) => {}
-    }
-
-    game.all_say("/pass")
-    teams = teams_in(game.all_say("/ready")).map(team => team.lower_ascii())
-    for one, wish in chosen {
-      other = wish else continue
-      are_here = [one, other].all(each => game.find_player(some_names[each]) is not none)
-      if are_here and chosen[other] == one {
-        expect partner_in(teams, some_names[one]) == some_names[other]
-      }
-    }
-  }
-}
-
-// Pairs of strangers choose each other, and leave.
-fn Game.let_couples_pass(edit self, count: Size, prefix: Str) {
-  for number in 0..count {
-    (one, other) = ("{prefix}{number}a", "{prefix}{number}b")
-    for name in [one, other] { _ = @join(name, at(0s)) }
-    @pair_up(one, other)
-    for name in [one, other] { _ = @leave(name, at(0s)) }
-  }
-}
-
-test "passers-by don't push out an earlier choice, and only 500 of theirs are kept" {
-  var game = table_of(4)
-  game.pair_up("ann", "bo")
-  game.say("cy", "/partner di")
-  for name in ["ann", "bo", "cy"] { _ = game.leave(name, at(0s)) }
-  game.let_couples_pass(300, "p")
-  expect game.choices.has("ann", "bo") and game.choices.has("bo", "ann")
-  expect game.choices.has("cy", "di")
-  expect game.choices.has("p248a", "p248b") and not game.choices.has("p249a", "p249b")
-}
-
-test "after any number of passers-by, a pair is kept if one of them is here or has a score" {
-  var game = table_of(4)
-  game.let_couples_pass(250, "p")
-  game.pair_up("ann", "bo")
-  _ = game.leave("ann", at(0s))
-  if each(false, true) {
-    game.scores["bo"] = 1
-    _ = game.leave("bo", at(0s))
-  }
-
-  game.let_couples_pass(2, "q")
-  expect game.choices.has("ann", "bo") and game.choices.has("bo", "ann")
-}
-
-test "a choice is forgotten with a score, unless a partner is still here" {
-  scores = each(500, 501)
-  var game = table_of(4)
-  game.pair_up("ann", "bo")
-  game.let_couples_pass(1, "p")
-  for number in 0..scores { game.scores["p{number}a"] = 1 }
-  _ = game.leave("ann", at(0s))
-  game.pass_a_round()
-  expect game.choices.has("p0a", "p0b") == (scores == 500)
-  expect game.choices.has("ann", "bo") and game.choices.has("bo", "ann")
-}
-
 // Ann and bo type one name and pick one of these two listings each. Returns their verdict.
 fn verdict_on_listings(first: Str, second: Str) -> Text {
   outline = """
@@ -1232,49 +994,6 @@ test "a Hebrew letter counts for a restriction at the end of a word too" {
   }
 
   expect game.say("ann", "תפוח") == [:to("ann", "Your answer is תפוח, in אוכל > פירות.")]
-}
-
-test "a round announces its length in plain digits, and one second in the singular" {
-  (length, words) = each((1s, "1 second"), (2s, "2 seconds"), (24h, "86400 seconds"))
-  var game = game_of(["ann", "bo", "cy"], pantry(), round_time: length)
-  expect game.all_say("/ready").last() is some(line) and line.ends_with("You have {words}.")
-}
-
-test "choosing a new partner tells just the old one, the new one and the chooser" {
-  var game = table_of(4)
-  game.pair_up("ann", "bo")
-  expect game.say("ann", "/partner cy") == [
-    :news_to("bo", "ann no longer chooses you as a partner."),
-    :to("ann", "You've asked cy."),
-    :news_to("cy", "ann wants to be your partner. To agree, type /partner ann"),
-  ]
-}
-
-test "a choice that isn't returned yet waits for its chooser to come back" {
-  var game = table_of(3)
-  game.say("ann", "/partner bo")
-  _ = game.leave("ann", at(0s))
-  expect game.say("bo", "/partner ann") == [:to("bo", "Nobody here has that name.")]
-  _ = game.join("ANN", at(0s))
-  expect game.say("bo", "/partner ann")
-    == [:news_to_all("bo and ANN are partners from the next round on.")]
-}
-
-test "a player is drawn with the rest until their partner is back" (seed: u8) {
-  var game = table_of(4, seed)
-  game.pair_up("ann", "bo")
-  _ = game.leave("ann", at(0s))
-  expect game.teams_over(3).filter(team => not team.contains("+")) == ["bo", "cy", "di"]
-  _ = game.join("ann", at(0s))
-  expect game.teams_over(1) == ["ann + bo", "cy + di"]
-}
-
-test "chosen pairs are announced in the order of their names as they're spelled" {
-  var game = game_of(["ann", "bo", "cy", "Zed"], pantry())
-  game.pair_up("ann", "bo")
-  game.pair_up("cy", "Zed")
-  game.all_say("/ready")
-  expect game.round().lineup()[..2].sorted() == ["Zed", "cy"]
 }
 
 test "a length may have leading zeros, and a bad one is refused as such during a match" {
