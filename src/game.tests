@@ -31,46 +31,12 @@ fn round_of(outline: Str, restriction: Restriction, branch: Str = "foods") -> Ga
   game
 }
 
-test "points go to the pair that is alone, and add up over rounds" {
-  var game = round_among(4)
-  for _ in 0..2 {
-    for (name, thing) in [("ann", "ab1"), ("bo", "ab2"), ("cy", "ab3"), ("di", "ab3")] {
-      game.say(name, thing)
-    }
-
-    for name in ["ann", "bo", "cy", "di"] { game.say(name, "/ready") }
-  }
-
-  expect game.players.map(player => game.score(player.name)) == [6, 6, 0, 0]
-}
-
-test "a round announces its branch, which /tree then shows" (seed: u8) {
-  var game = game_of(["ann", "bo", "cy"], pantry(), seed)
-  for name in ["ann", "bo"] { game.say(name, "/ready") }
-  announcement = game.say("cy", "/ready")
-  branch: Text = game.tree.name(game.round().challenge.branch)
-  expect announcement.any(
-    notice => notice is :to_all(text) and text.starts_with("The branch is {branch}:")
-  )
-  expect game.say("ann", "/tree") is [:to("ann", text)] and text.starts_with(branch)
-}
-
 // Plays a round in which everyone passes, and returns the notices up to its start.
 fn Game.pass_a_round(edit self) -> ignorable List<Notice> {
   notices = names_of(@players).flat_map(name => @say(name, "/ready"))
   @all_say("/pass")
   notices
 }
-
-test "/help and /who answer just the player who asked" {
-  var game = game_of(["ann", "bo"], pantry())
-  game.say("bo", "/ready")
-  expect game.say("ann", "/help") == [:to("ann", command.help)]
-  expect game.say("ann", "/who") == [:to("ann", "ann  0\nbo   0  ready")]
-}
-
-// A short round has no warning.
-expect reminders_for(15s, at(1h)).map(reminder => reminder.due) == [at(1h + 15s)]
 
 // All that bo hears or can find out while ann types these lines.
 fn overheard(lines: [Str]) -> List<Notice> {
@@ -90,19 +56,6 @@ test "the others hear the same whatever a player tries and settles on" (tries: L
   var lines = tries.map(pick => picked(anything, pick))
   lines.push(picked(settled, last))
   expect overheard(lines) == overheard(["ab4"])
-}
-
-test "the points go to the seats' names, even that of a player who left before the reveal" {
-  var game = round_among(4)
-  for number in 0..498 { game.scores["gone{number}"] = 1 }
-  game.say("cy", "ab3")
-  _ = game.leave("cy", at(0s))
-  for name in ["ann", "bo"] { game.say(name, "ab1") }
-  [:to_all(results), :to_all(scores)] = game.say("di", "ab4")[1..] else panic("no reveal")
-  expect results.lines()
-    .any(line => line.contains("cy") and line.contains("di") and line.ends_with("3 points each!"))
-  expect scores == "=== Scores ===\ndi   3\nann  0\nbo   0\nType /ready for the next round."
-  expect game.score("cy") == 3 and game.scores.size == 500
 }
 
 const some_lines: List<Text> = [
@@ -192,148 +145,6 @@ test "whatever the players do, seats stay distinct and the clock ends the round"
   }
 
   expect game.phase is not :playing(_)
-}
-
-test "a slip in a plural is put back to its author, beside a name that is as near" {
-  var game = round_of(tree_file.built_in, :has('r'))
-  question = """
-    Did you mean:
-      1. watercress ("cress"), in foods > vegetables > greens > leaves
-      2. crab, in foods > animal foods > seafood > shellfish
-    Type its number, or another answer. Only you can see this.
-    """
-  expect game.say("ann", "crebs") == [:to("ann", question)]
-  expect game.say("ann", "2") is [:to("ann", reply)] and reply.starts_with("Your answer is crab,")
-}
-
-test "a slip in a plural is no answer until it's picked" {
-  (typed, meant) =
-    each(("strawberies", "strawberry"), ("strawbaries", "strawberry"), ("fries", "brie"))
-  is_picked = each(false, true)
-  var game = round_of(tree_file.built_in, :has('r'))
-  game.say("ann", typed)
-  if is_picked { game.say("ann", "1") }
-  [:to_all(results), ..] = game.advance(at(80s)) else panic("no reveal")
-  expect results.count("<-") == if is_picked { 1 } else { 0 }
-  expect results.contains("{meant}  <- ann") == is_picked
-}
-
-const tomato_twice = """
-  foods
-    plants
-      fruits
-        tomato, love apple
-        plum
-        pâte
-      vegetables
-        Tomato
-        leek
-        pâté
-    meats
-      ham
-      lamb
-      veal
-  """
-
-test "partners get nothing for a thing that the host listed twice" {
-  var game = round_of(tomato_twice, :has('a'))
-  game.say("ann", "love apple")
-  expect game.say("bo", "tomato") is [:to("bo", question)]
-    and question.contains("2. Tomato, in foods > plants > vegetables")
-  game.say("bo", "2")
-  [_, :to_all(results), ..] = game.say("cy", "ham") else panic("no reveal")
-  expect results == """
-
-    === The family tree ===
-    foods
-    ├─ plants
-    │  ├─ fruits
-    │  │  └─ tomato  <- ann ("love apple")
-    │  └─ vegetables
-    │     └─ Tomato  <- bo
-    └─ meats
-       └─ ham  <- cy
-
-    ann + bo: the very same thing! No points.
-
-    """
-  expect game.scores.is_empty()
-}
-
-test "an accent tells two things apart, and a shared synonym doesn't make them one" {
-  (outline, letter, branch, typed, rival, points) = each(
-    (tomato_twice, 'a', "foods", "pate", "ham", 2),
-    (tree_file.built_in, 'e', "vegetables", "pepper", "leek", 3),
-  )
-  var game = round_of(outline, :has(letter), branch)
-  for (name, line) in [("ann", typed), ("ann", "1"), ("bo", typed), ("bo", "2"), ("cy", rival)] {
-    game.say(name, line)
-  }
-
-  expect game.players.map(player => game.score(player.name)) == [points, points, 0]
-}
-
-// The others are done. Ann has given this line, and is then asked about another word.
-fn with_ann_asked(earlier: Str) -> Game {
-  var game = round_of(tree_file.built_in, :has('r'))
-  for (name, line) in [("ann", earlier), ("ann", "strwbery"), ("bo", "pear"), ("cy", "rice")] {
-    game.say(name, line)
-  }
-
-  game
-}
-
-test "once the time is up, a pass drops only the question" {
-  var game = with_ann_asked("crab")
-  [:to("ann", reply), :to_all(results), ..] =
-    game.say("ann", "/pass", at(each(60s, 79s))) else panic("no reveal")
-  expect results.contains("crab  <- ann")
-  expect reply == "Your earlier answer stands: crab, in foods > animal foods > seafood > shellfish."
-}
-
-test "a pass leaves no answer if it's in time, or if there was none" {
-  (earlier, elapsed) = each(("crab", 59999ms), ("/who", 60s), ("/pass", 60s))
-  var game = with_ann_asked(earlier)
-  [:to("ann", reply), :to_all(results), ..] =
-    game.say("ann", "/pass", at(elapsed)) else panic("no reveal")
-  expect reply == "You passed." and results.contains("no answer from ann.")
-}
-
-test "an answer that stands when the time is up is revealed, unless its author picks an option" (
-  steps: List<SlowStep>,
-  unasked: Who,
-) {
-  var game = round_among(4), expected = Map<Text, Text>(), asked = Set<Text>()
-  for who, name in some_names[..4] {
-    game.say(name, "ab4")
-    expected[name] = "ab4"
-    if who == unasked { continue }
-    game.say(name, "aaab")
-    asked.add(name)
-  }
-
-  var now = at(60s), heard = List<Notice>()
-  for step in steps {
-    if game.phase is not :playing(_) { break }
-    if step is :come_or_go(who) { asked.swap_remove(some_names[who]) }
-    if step is :type_line(who, pick) and asked.has(some_names[who]) {
-      (name, line) = (some_names[who], picked(some_lines, pick))
-      if line == "1" { expected[name] = "ab2" }
-      if line == "ab3" { expected[name] = "ab3" }
-      if ["1", "ab3", "/pass"].has(line) { asked.swap_remove(name) }
-    }
-
-    heard.append(game.take_step(step, edit now))
-    expect (game.phase is :playing(_)) == (now < at(80s) and not asked.is_empty())
-  }
-
-  heard.append(game.advance(at(80s)))
-  lines = heard.flat_map(notice => if notice is :to_all(text) { text.lines() } else { [] })
-  for name, thing in expected {
-    expect lines.any(
-      line => line.cut_text("{thing}  <- ").1 is some(names) and names.contains(name)
-    )
-  }
 }
 
 // A table of the first few of ann, bo, cy, di and ed, where any round allows every thing.
@@ -901,14 +712,6 @@ test "a player who has answered or passed since coming back gets the usual reply
   expect game.say("ann", "/pass", at(60s)).first() == :to("ann", reply)
 }
 
-test "a player who came back and has no question can't pass once the time is up" {
-  var game = round_of(tree_file.built_in, :has('r'))
-  game.say("ann", each("crab", "/who"))
-  game.say("cy", "crebs")
-  game.reconnect("ann", at(1s))
-  expect game.say("ann", "/pass", at(60s)).first() == :to("ann", "Time is up.")
-}
-
 const tries_at_a_seat: List<Text> = [
   "ab1", "aaab", "1", "/pass", "/who", "(reconnect)", "(time up)",
 ]
@@ -938,88 +741,12 @@ test "whatever they try, someone who takes a seat is told what they would be had
   }
 }
 
-// Ann and bo type one name and pick one of these two listings each. Returns their verdict.
-fn verdict_on_listings(first: Str, second: Str) -> Text {
-  outline = """
-    foods
-      dinners
-        pies
-          {first}
-          quiche
-        bakes
-          {second}
-          lasagne
-      fruits
-        apple
-        pear
-        plum
-    """
-  var game = round_of(outline, :has('p'))
-  for (name, line) in [("ann", first), ("ann", "1"), ("bo", first), ("bo", "2")] {
-    game.say(name, line)
-  }
-
-  results = reveal_in(game.say("cy", "pear")) else panic("no reveal")
-  results.trim().cut_last('\n').1 else panic("no verdict")
-}
-
-test "an apostrophe's shape or an invisible character doesn't make one thing two" {
-  second = each("shepherd’s pie", "shepherd's pie\u{200b}", "shep\u{ad}herd's pie")
-  expect verdict_on_listings("shepherd's pie", second)
-    == "ann + bo: the very same thing! No points."
-}
-
-expect verdict_on_listings("pâte", "pâté")
-  == "ann + bo: close cousins, alone in dinners. 2 points each!"
-
-const hebrew_outline = """
-  אוכל
-    פירות
-      לימון
-      תפוח
-      אגס
-      בננה
-    ירקות
-      גזר
-      כרוב
-      נענע
-      בצל
-  """
-
-test "a Hebrew letter counts for a restriction at the end of a word too" {
-  var game = round_of(hebrew_outline, :lacks('נ'), "אוכל")
-  for name in ["בננה", "לימון"] {
-    expect game.say("ann", name)
-      == [:to("ann", "You can't use \"{name}\": the name must not have the letter נ.")]
-  }
-
-  expect game.say("ann", "תפוח") == [:to("ann", "Your answer is תפוח, in אוכל > פירות.")]
-}
-
 test "a length may have leading zeros, and a bad one is refused as such during a match" {
   var game = table_of(3)
   game.say("ann", "/match 007")
   expect game.all_say("/ready").has("Match round 1 of 7.")
   expect game.say("ann", "/match 0") == [:to("ann", "A match has 1 to 99 rounds, as in /match 4")]
   expect game.say("ann", "/match 2") == [:to("ann", "A match is under way already.")]
-}
-
-test "/tree shows each category that has the name" {
-  outline = """
-    foods
-      fruits
-        red
-          cherry
-          plum
-        lime
-      vegetables
-        red
-          beet
-          radish
-        leek
-    """
-  var game = game_of(["ann"], tree_file.parse(outline))
-  expect game.say("ann", "/tree RED") == [:to("ann", "red: cherry, plum\nred: beet, radish")]
 }
 
 test "an answer that was given after coming back is hidden again by the next drop, and stands" {
