@@ -1,7 +1,10 @@
+// The helpers that the tests in game/ share, and one test of the game as a whole.
 import ./challenge { Challenge, Restriction }
 import ./samples { at, node, syllables_outline }
 import ./steps { Step, picked, some_names }
 import ./tree_file
+
+// Setting a table
 
 fn game_of(names: [Text], take tree: Tree, seed: u64 = 1, round_time: Duration = 60s) -> Game {
   var game = Game.new(tree, round_time, seed) else panic("the tree can't be won")
@@ -9,15 +12,22 @@ fn game_of(names: [Text], take tree: Tree, seed: u64 = 1, round_time: Duration =
   game
 }
 
-// Returns the notices that a line causes.
-fn Game.say(
-  edit self,
-  name: Str,
-  line: Str,
-  now: MonotonicTime = at(0s),
-) -> ignorable List<Notice> {
-  :command(order) = command.parse(line) else panic("not a command")
-  @obey(name, order, now)
+// A table of the first few of ann, bo, cy, di and ed, where any round allows every thing.
+fn table_of(count: Size, seed: u64 = 1, round_time: Duration = 60s) -> Game {
+  game_of(some_names[..count], tree_file.parse(syllables_outline), seed, round_time)
+}
+
+// Starts a round at such a table, perhaps as the first of a match of three. Ann and bo are
+// partners, as are cy and di if di is there.
+fn round_among(count: Size, is_match: Bool = false, round_time: Duration = 60s) -> Game {
+  var game = table_of(count, round_time: round_time)
+  if is_match { game.say("ann", "/match 3") }
+  for team in some_names[..count].chunks(2) {
+    if team is [one, other] { game.pair_up(one, other) }
+  }
+
+  game.all_say("/ready")
+  game
 }
 
 // Starts a round with this challenge, in which ann and bo play cy.
@@ -31,12 +41,104 @@ fn round_of(outline: Str, restriction: Restriction, branch: Str = "foods") -> Ga
   game
 }
 
+// Playing
+
+// Returns the notices that a line causes.
+fn Game.say(
+  edit self,
+  name: Str,
+  line: Str,
+  now: MonotonicTime = at(0s),
+) -> ignorable List<Notice> {
+  :command(order) = command.parse(line) else panic("not a command")
+  @obey(name, order, now)
+}
+
+// Has everyone who's connected type a line, and returns what the whole table is told.
+fn Game.all_say(edit self, line: Str, now: MonotonicTime = at(0s)) -> ignorable List<Text> {
+  public_lines(names_of(@players).flat_map(name => @say(name, line, now)))
+}
+
+// Two players choose each other. The second types the name in capitals, which makes no difference.
+fn Game.pair_up(edit self, one: Str, other: Str) {
+  @say(one, "/partner {other}")
+  @say(other, "/partner {one.upper_ascii()}")
+}
+
+// How a name is spelled by whoever is connected under it.
+fn Game.connected_as(self, name: Str) -> Text? { @players[try @find_player(name)].name }
+
+// A player leaves and joins again at once. Returns the notices of the joining.
+fn Game.reconnect(edit self, name: Str, now: MonotonicTime) -> ignorable List<Notice> {
+  _ = @leave(name, now)
+  @join(name, now)
+}
+
+// Rings each alarm that's due by then, as the hub does, and returns what the table is told.
+fn Game.wait_until(edit self, end: MonotonicTime) -> ignorable List<Text> {
+  var lines = List<Text>()
+  while @alarm() is some(due) and due <= end {
+    lines.append(public_lines(@advance(due)))
+    if @alarm() == due { panic("an alarm would ring forever") }
+  }
+
+  lines
+}
+
 // Plays a round in which everyone passes, and returns the notices up to its start.
 fn Game.pass_a_round(edit self) -> ignorable List<Notice> {
   notices = names_of(@players).flat_map(name => @say(name, "/ready"))
   @all_say("/pass")
   notices
 }
+
+// Plays several such rounds, and returns all their teams.
+fn Game.teams_over(edit self, rounds: Size) -> List<Text> {
+  var teams = List<Text>()
+  for _ in 0..rounds { teams.append(teams_in(public_lines(@pass_a_round()))) }
+  teams.sorted()
+}
+
+// Reading what was said
+
+fn public_lines(notices: [Notice]) -> List<Text> {
+  notices.flat_map(notice => if notice is :to_all(text) | :news_to_all(text) {
+    text.lines().map(line => copy line)
+  } else {
+    []
+  })
+}
+
+// The teams that a round was announced with, in order, as in ["ann + cy", "bo"].
+fn teams_in(lines: [Text]) -> List<Text> {
+  heading = lines.first_where(line => line.starts_with("=== Round")) else panic("no round began")
+  lineup = (heading.cut_text(": ").1 else panic("no lineup")).trim_suffix(" ===")
+  lineup.split_text("  vs  ")
+    .map(team => team.split_text(" + ").list().sorted().join(" + "))
+    .sorted()
+}
+
+fn partner_in(teams: [Text], name: Str) -> Text? {
+  team = try teams.first_where(team => team.split_text(" + ").has(name))
+  try team.split_text(" + ").first_where(other => other != name)
+}
+
+// The family tree and the verdicts, if the notices have a reveal.
+fn reveal_in(notices: [Notice]) -> Text? {
+  for notice in notices {
+    if notice is :to_all(text) and text.contains("=== The family tree ===") { return text }
+  }
+
+  none
+}
+
+// What follows the family tree and its verdicts, up to the call to get ready.
+fn after_reveal(lines: [Text]) -> Text {
+  start = lines.find_where(line => line.starts_with("=== Match")) else panic("no standings")
+  lines[start..].join("\n").trim_suffix("\nType /ready for the next round.")
+}
+
+// Generated play
 
 const some_lines: List<Text> = [
   "/ready", "/pass", "/who", "/partner", "/partner ann", "/partner ed", "ab1", "ab3", "aaab", "1",
@@ -89,97 +191,4 @@ test "whatever the players do, seats stay distinct and the clock ends the round"
   }
 
   expect game.phase is not :playing(_)
-}
-
-// A table of the first few of ann, bo, cy, di and ed, where any round allows every thing.
-fn table_of(count: Size, seed: u64 = 1, round_time: Duration = 60s) -> Game {
-  game_of(some_names[..count], tree_file.parse(syllables_outline), seed, round_time)
-}
-
-// Two players choose each other. The second types the name in capitals, which makes no difference.
-fn Game.pair_up(edit self, one: Str, other: Str) {
-  @say(one, "/partner {other}")
-  @say(other, "/partner {one.upper_ascii()}")
-}
-
-// Starts a round at such a table, perhaps as the first of a match of three. Ann and bo are
-// partners, as are cy and di if di is there.
-fn round_among(count: Size, is_match: Bool = false, round_time: Duration = 60s) -> Game {
-  var game = table_of(count, round_time: round_time)
-  if is_match { game.say("ann", "/match 3") }
-  for team in some_names[..count].chunks(2) {
-    if team is [one, other] { game.pair_up(one, other) }
-  }
-
-  game.all_say("/ready")
-  game
-}
-
-fn public_lines(notices: [Notice]) -> List<Text> {
-  notices.flat_map(notice => if notice is :to_all(text) | :news_to_all(text) {
-    text.lines().map(line => copy line)
-  } else {
-    []
-  })
-}
-
-// Has everyone who's connected type a line, and returns what the whole table is told.
-fn Game.all_say(edit self, line: Str, now: MonotonicTime = at(0s)) -> ignorable List<Text> {
-  public_lines(names_of(@players).flat_map(name => @say(name, line, now)))
-}
-
-// The teams that a round was announced with, in order, as in ["ann + cy", "bo"].
-fn teams_in(lines: [Text]) -> List<Text> {
-  heading = lines.first_where(line => line.starts_with("=== Round")) else panic("no round began")
-  lineup = (heading.cut_text(": ").1 else panic("no lineup")).trim_suffix(" ===")
-  lineup.split_text("  vs  ")
-    .map(team => team.split_text(" + ").list().sorted().join(" + "))
-    .sorted()
-}
-
-fn partner_in(teams: [Text], name: Str) -> Text? {
-  team = try teams.first_where(team => team.split_text(" + ").has(name))
-  try team.split_text(" + ").first_where(other => other != name)
-}
-
-// Plays several such rounds, and returns all their teams.
-fn Game.teams_over(edit self, rounds: Size) -> List<Text> {
-  var teams = List<Text>()
-  for _ in 0..rounds { teams.append(teams_in(public_lines(@pass_a_round()))) }
-  teams.sorted()
-}
-
-// What follows the family tree and its verdicts, up to the call to get ready.
-fn after_reveal(lines: [Text]) -> Text {
-  start = lines.find_where(line => line.starts_with("=== Match")) else panic("no standings")
-  lines[start..].join("\n").trim_suffix("\nType /ready for the next round.")
-}
-
-// Rings each alarm that's due by then, as the hub does, and returns what the table is told.
-fn Game.wait_until(edit self, end: MonotonicTime) -> ignorable List<Text> {
-  var lines = List<Text>()
-  while @alarm() is some(due) and due <= end {
-    lines.append(public_lines(@advance(due)))
-    if @alarm() == due { panic("an alarm would ring forever") }
-  }
-
-  lines
-}
-
-// How a name is spelled by whoever is connected under it.
-fn Game.connected_as(self, name: Str) -> Text? { @players[try @find_player(name)].name }
-
-// A player leaves and joins again at once. Returns the notices of the joining.
-fn Game.reconnect(edit self, name: Str, now: MonotonicTime) -> ignorable List<Notice> {
-  _ = @leave(name, now)
-  @join(name, now)
-}
-
-// The family tree and the verdicts, if the notices have a reveal.
-fn reveal_in(notices: [Notice]) -> Text? {
-  for notice in notices {
-    if notice is :to_all(text) and text.contains("=== The family tree ===") { return text }
-  }
-
-  none
 }
