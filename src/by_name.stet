@@ -1,22 +1,13 @@
 // Numbers that belong to a name, such as scores. Names that differ only in case are the same name.
-import unicode
+import ./player_name { NameKey, are_distinct, is_same_name, key_of }
 import ./round { Entry }
 
 // A number for each name, under the name's key, so that it outlasts a connection.
-pub type ByName = Map<Text, Int>
-
-pub spec fn are_distinct(names: [Text]) -> Bool {
-  every later in 0..names.size {
-    every earlier in 0..later {
-      unicode.name_key(names[earlier]) != unicode.name_key(names[later])
-    }
-  }
-}
+pub type ByName = Map<NameKey, Int>
 
 // The points of the seat with this name, or 0 if there's none.
 pub spec fn earned(entries: [Entry], points: [Size], name: Str) -> Int {
-  seat = entries.find_where(entry => unicode.name_key(entry.name) == unicode.name_key(name))
-    else return 0
+  seat = entries.find_where(entry => is_same_name(entry.name, name)) else return 0
   points.get(seat) else 0
 }
 
@@ -32,12 +23,8 @@ pub fn award_points(edit scores: ByName, entries: [Entry], points: [Size]) {
         == number_for(old scores, name) + earned(entries[..seat], points, name)
     }
 
-    if points[seat] > 0 {
-      scores.get_or_insert(unicode.name_key(entry.name), 0) += points[seat]
-    }
+    if points[seat] > 0 { scores.get_or_insert(key_of(entry.name), 0) += points[seat] }
   }
 }
 
-pub spec fn number_for(numbers: ByName, name: Str) -> Int {
-  numbers.get(unicode.name_key(name)) else 0
-}
+pub spec fn number_for(numbers: ByName, name: Str) -> Int { numbers.get(key_of(name)) else 0 }

@@ -1,19 +1,16 @@
 // Who has chosen whom as a partner. A choice goes by name, apart from case, so it outlasts a
 // connection.
-import unicode
+import ./player_name { NameKey, key_of }
 
-// Each chooser's key has the key of the name that they chose, roughly oldest first. It's frozen
+// Whom each chooser chose, roughly oldest first. It's frozen
 // because every change to the game would copy it.
-pub type Choices { by_key: Frozen<Map<Text, Text>> = Frozen.of(Map()) }
+pub type Choices { by_key: Frozen<Map<NameKey, NameKey>> = Frozen.of(Map()) }
 
 pub fn Choices.new() -> Choices { Choices {} }
 
-// The key of the name that a player has chosen.
-pub fn Choices.made_by(self, chooser: Str) -> Text? { @by_key.get(unicode.name_key(chooser)) }
+pub fn Choices.made_by(self, chooser: Str) -> NameKey? { @by_key.get(key_of(chooser)) }
 
-pub fn Choices.has(self, chooser: Str, chosen: Str) -> Bool {
-  @made_by(chooser) == unicode.name_key(chosen)
-}
+pub fn Choices.has(self, chooser: Str, chosen: Str) -> Bool { @made_by(chooser) == key_of(chosen) }
 
 // Whether each two in the lineup who have chosen each other sit together.
 pub spec fn Choices.are_followed_by(self, lineup: [Text]) -> Bool {
@@ -25,15 +22,15 @@ pub spec fn Choices.are_followed_by(self, lineup: [Text]) -> Bool {
 }
 
 pub fn Choices.set(edit self, chooser: Str, chosen: Str?) {
-  key = unicode.name_key(chooser)
+  key = key_of(chooser)
   @by_key.edit_value(by_key => match chosen {
-    some(name) => by_key[key] = unicode.name_key(name)
+    some(name) => by_key[key] = key_of(name)
     none => _ = by_key.swap_remove(key)
   })
 }
 
 // Keeps the choices of the known names, and of their partners. Anyone else is a stranger.
-pub fn Choices.forget_strangers(edit self, known: Set<Text>, oldest_to_keep: Size) {
+pub fn Choices.forget_strangers(edit self, known: Set<NameKey>, oldest_to_keep: Size) {
   claim every key, chosen in old @by_key.value {
     if known.has(key) or (known.has(chosen) and (old @by_key).get(chosen) == key) {
       @by_key.get(key) == chosen
@@ -41,7 +38,7 @@ pub fn Choices.forget_strangers(edit self, known: Set<Text>, oldest_to_keep: Siz
   }
 
   if @by_key.size <= oldest_to_keep { return }
-  var kept = Map<Text, Text>(), strangers = 0
+  var kept = Map<NameKey, NameKey>(), strangers = 0
   for chooser, chosen in @by_key {
     is_known = known.has(chooser) or (known.has(chosen) and @by_key.get(chosen) == chooser)
     if not is_known { strangers += 1 }

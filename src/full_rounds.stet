@@ -4,7 +4,7 @@
 part of matches
 
 // `keys` has the key of each seat's name.
-spec fn is_full_round(contest: Match, keys: [Text]) -> Bool {
+spec fn is_full_round(contest: Match, keys: [NameKey]) -> Bool {
   every later in 0..keys.size, earlier in 0..later { keys[earlier] != keys[later] }
     and every key in keys {
       any member in contest.members { member.key == key }
@@ -15,7 +15,12 @@ spec fn is_full_round(contest: Match, keys: [Text]) -> Bool {
     }
 }
 
-pub proof fn full_rounds_keep_the_schedule(contest: Match, keys: [Text], seat: Size, place: Size) {
+pub proof fn full_rounds_keep_the_schedule(
+  contest: Match,
+  keys: [NameKey],
+  seat: Size,
+  place: Size,
+) {
   spec rotating = contest.rotating()
 
   require is_full_round(contest, keys)
@@ -55,7 +60,7 @@ proof fn places_are_distinct(contest: Match) {
   }
 }
 
-proof fn sits_as_due(contest: Match, keys: [Text], seat: Size, place: Size) {
+proof fn sits_as_due(contest: Match, keys: [NameKey], seat: Size, place: Size) {
   spec rotating = contest.rotating()
 
   require is_full_round(contest, keys)
@@ -70,7 +75,7 @@ proof fn sits_as_due(contest: Match, keys: [Text], seat: Size, place: Size) {
   }
 }
 
-proof fn rotating_sit_with_rotating(contest: Match, keys: [Text], seat: Size, place: Size) {
+proof fn rotating_sit_with_rotating(contest: Match, keys: [NameKey], seat: Size, place: Size) {
   spec rotating = contest.rotating()
 
   require is_full_round(contest, keys)

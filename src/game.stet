@@ -7,7 +7,7 @@ part game/answering, game/revealing, game/forgetting, game/queries, game/secrecy
 
 import random
 import unicode
-import ./by_name { ByName, are_distinct, award_points, earned, number_for }
+import ./by_name { ByName, award_points, earned, number_for }
 import ./challenge { Deck }
 import ./choices { Choices }
 import ./command { Command }
@@ -15,6 +15,7 @@ import ./drawing
 import ./lookup
 import ./matches { Length, Match }
 import ./pairing { Entrant }
+import ./player_name { NameKey, are_distinct, is_same_name, key_of }
 import ./round { Entry, Round, things_named }
 import ./scoring
 import ./spelling
@@ -111,7 +112,7 @@ spec fn is_seated(players: [Player], round: Round) -> Bool {
   every player in players {
     if player.status is :playing(seat) {
       round.names().get(seat) is some(name)
-        and unicode.name_key(name) == unicode.name_key(player.name)
+        and is_same_name(name, player.name)
         and not round.is_away(seat)
     }
   }
@@ -130,8 +131,8 @@ pub fn Game.new(take tree: Tree, round_time: Duration, seed: u64) -> Game? {
 fn names_of(players: [Player]) -> List<Text> { players.map(player => player.name) }
 
 fn Game.find_player(self, name: Str) -> Int? {
-  key = unicode.name_key(name)
-  @players.find_where(player => unicode.name_key(player.name) == key)
+  key = key_of(name)
+  @players.find_where(player => key_of(player.name) == key)
 }
 
 fn Game.player(self, name: Str) -> edit Player {

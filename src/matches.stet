@@ -2,9 +2,9 @@
 part full_rounds
 
 import random
-import unicode
-import ./by_name { ByName, are_distinct, award_points, earned, number_for }
+import ./by_name { ByName, award_points, earned, number_for }
 import ./pairing { Entrant, has_chosen_partner }
+import ./player_name { NameKey, are_distinct, is_same_name, key_of }
 import ./rotation
 import ./round { Entry }
 import ./scoring { partner_of }
@@ -16,9 +16,8 @@ pub const notice_period = 30s
 // How many rounds a player may ask for.
 pub type Length = Int where 1 <= it <= 99
 
-// A place belongs to a name's key, as a score does. `chosen` is the key of a partner who stays for
-// the whole match.
-data Member { name: Text, key: Text, chosen: Text? }
+// `name` is spelled as it was when the match began. `chosen` is a partner for the whole match.
+data Member { name: Text, key: NameKey, chosen: NameKey? }
 
 pub type Match {
   members: List<Member>,  // Those who rotate take their places in the schedule in this order.
@@ -31,7 +30,7 @@ pub type Match {
   pub readonly is_warning_pending: Bool = false,
 }
   claim have_own_keys(@members)
-  claim every member in @members { member.key == unicode.name_key(member.name) }
+  claim every member in @members { member.key == key_of(member.name) }
   claim are_mutual(@members)
 
 spec fn have_own_keys(members: [Member]) -> Bool {
@@ -61,16 +60,14 @@ pub fn Match.new(entrants: [Entrant], length: Length?, edit rng: random.Rng) -> 
 
   // Its players are the entrants, and those who have chosen each other stay together.
   claim every name: Text {
-    result.has(name)
-      == entrants.any(entrant => unicode.name_key(entrant.name) == unicode.name_key(name))
+    result.has(name) == entrants.any(entrant => is_same_name(entrant.name, name))
   }
 
   claim every entrant in entrants {
     if has_chosen_partner(entrant, entrants) {
-      entrant.wanted_partner is some(wanted)
-        and result.chosen_by(entrant.name) == unicode.name_key(wanted)
+      entrant.wanted_partner is some(wanted) and result.chosen_by(entrant.name) == key_of(wanted)
     } else {
-      result.rotating().has(unicode.name_key(entrant.name))
+      result.rotating().has(key_of(entrant.name))
     }
   }
 
@@ -87,34 +84,34 @@ fn member_for(entrant: Entrant, everyone: [Entrant]) -> Member {
   partner = if pairing.is_matched(entrant, everyone) { entrant.wanted_partner } else { none }
   Member {
     name: entrant.name,
-    key: unicode.name_key(entrant.name),
-    chosen: partner.map(name => unicode.name_key(name)),
+    key: key_of(entrant.name),
+    chosen: partner.map(name => key_of(name)),
   }
 }
 
 fn Match.member(self, name: Str) -> read Member? {
-  key = unicode.name_key(name)
+  key = key_of(name)
   @members.first_where(member => member.key == key)
 }
 
 pub fn Match.has(self, name: Str) -> Bool { @member(name) is not none }
 
-pub fn Match.chosen_by(self, name: Str) -> Text? {
+pub fn Match.chosen_by(self, name: Str) -> NameKey? {
   claim every member in @members {
-    if member.key == unicode.name_key(name) { result == member.chosen }
+    if member.key == key_of(name) { result == member.chosen }
   }
 
   (try @member(name)).chosen
 }
 
 // The keys of those who rotate, each at its place in the schedule.
-pub spec fn Match.rotating(self) -> [Text] {
+pub spec fn Match.rotating(self) -> [NameKey] {
   @members.filter(member => member.chosen is none).map(member => member.key)
 }
 
 // Whether the players with these keys are to be partners in the round that's on or next. Two who
 // rotate are so in just one round of each turn.
-pub spec fn Match.are_due(self, one: [u8], other: [u8]) -> Bool {
+pub spec fn Match.are_due(self, one: NameKey, other: NameKey) -> Bool {
   opaque
   count = @rotating().size
   @members.any(member => member.key == one and member.chosen is some(key) and key == other)
@@ -129,8 +126,8 @@ pub spec fn Match.are_due(self, one: [u8], other: [u8]) -> Bool {
 // Whether each pair that's due, and is in the lineup, sits together.
 pub spec fn Match.is_followed_by(self, lineup: [Text]) -> Bool {
   every seat in 0..lineup.size, other in 0..lineup.size {
-    if unicode.name_key(lineup[seat]) returns key
-        and unicode.name_key(lineup[other]) returns other_key
+    if key_of(lineup[seat]) returns key
+        and key_of(lineup[other]) returns other_key
         and @are_due(key, other_key) {
       seat / 2 == other / 2
     }
@@ -139,12 +136,12 @@ pub spec fn Match.is_followed_by(self, lineup: [Text]) -> Bool {
 
 // Returns the key of a player's partner in the round that's on or next, or none if they're due to
 // be alone.
-fn Match.partner(self, name: Str) -> Text? {
-  claim every other: Text { (result == other) == @are_due(unicode.name_key(name), other) }
+fn Match.partner(self, name: Str) -> NameKey? {
+  claim every other: NameKey { (result == other) == @are_due(key_of(name), other) }
 
   if @chosen_by(name) is some(key) { return key }
   rotating = @members.filter(member => member.chosen is none).map(member => member.key)
-  place = try rotating.find(unicode.name_key(name))
+  place = try rotating.find(key_of(name))
   prove every other in 0..rotating.size {
     if other != place {
       (rotation.partner(rotating.size, @played, place) == other)
@@ -163,7 +160,9 @@ fn Match.partner(self, name: Str) -> Text? {
 }
 
 proof fn partners_agree(contest: Match) {
-  claim every one: Text, other: Text { contest.are_due(one, other) == contest.are_due(other, one) }
+  claim every one: NameKey, other: NameKey {
+    contest.are_due(one, other) == contest.are_due(other, one)
+  }
 }
 
 // Seats each pair that's due in this round and is there. The rest are drawn, whoever they've
@@ -179,9 +178,7 @@ pub fn Match.arrange(self, edit entrants: List<Entrant>, edit rng: random.Rng) {
   @assign_partners(edit entrants)
   prove pairing.have_own_names(entrants)
   prove every one in entrants, other in entrants {
-    if @are_due(unicode.name_key(one.name), unicode.name_key(other.name)) {
-      pairing.want_each_other(one, other)
-    }
+    if @are_due(key_of(one.name), key_of(other.name)) { pairing.want_each_other(one, other) }
   } by {
     partners_agree(self)
   }
@@ -199,12 +196,11 @@ fn Match.assign_partners(self, edit entrants: List<Entrant>) {
 
   claim if are_distinct((old entrants).map(entrant => entrant.name)) {
     every one in entrants, other in entrants {
-      (one.wanted_partner == other.name)
-        == @are_due(unicode.name_key(one.name), unicode.name_key(other.name))
+      (one.wanted_partner == other.name) == @are_due(key_of(one.name), key_of(other.name))
     }
   }
 
-  names = Map.of(entrants, entrant => (unicode.name_key(entrant.name), entrant.name))
+  names = Map.of(entrants, entrant => (key_of(entrant.name), entrant.name))
   for edit entrant in entrants {
     entrant.wanted_partner = if @partner(entrant.name) is some(key) { names.get(key) } else { none }
   }
@@ -259,25 +255,24 @@ pub fn Match.standings(self, connected: [Text]) -> List<Standing> {
   // Each of the match's players is listed once, with their own points, and nobody else is.
   claim are_distinct(result.map(standing => standing.name))
   claim every name: Text {
-    @has(name) == result.any(standing => unicode.name_key(standing.name) == unicode.name_key(name))
+    @has(name) == result.any(standing => is_same_name(standing.name, name))
   }
 
   claim every standing in result {
     standing.points == number_for(@points, standing.name)
-      and standing.is_away
-        == connected.all(name => unicode.name_key(name) != unicode.name_key(standing.name))
+      and standing.is_away == connected.all(name => not is_same_name(name, standing.name))
   }
 
   claim every later in 1..result.size { result[later - 1].points >= result[later].points }
 
-  names = Map.of(connected, name => (unicode.name_key(name), name))
+  names = Map.of(connected, name => (key_of(name), name))
   var standings = @members.map(member => Standing {
     name: names.get(member.key) else member.name,
     points: @points.get(member.key) else 0,
     is_away: not names.has(member.key),
   })
 
-  standings.sort_by(standing => (-standing.points, unicode.name_key(standing.name)))
+  standings.sort_by(standing => (-standing.points, key_of(standing.name)))
   standings
 }
 

@@ -20,7 +20,7 @@ expect [4, 5, 6, 7].map(players => match_of(players, chosen_pairs: 2).rounds) ==
 expect match_of(3).has("p2") and not match_of(3).has("p3")
 
 test "a chosen pair stays together, and the rest take turns" (seed: u8) {
-  var contest = match_of(5, chosen_pairs: 1, seed: seed), partners = List<Text>()
+  var contest = match_of(5, chosen_pairs: 1, seed: seed), partners = List<NameKey>()
   while not contest.is_complete() {
     expect contest.partner("P0") == "p1" and contest.partner("p1") == "p0"
     partners.push(contest.partner("P2") else "nobody")

@@ -3,6 +3,7 @@
 import unicode
 import ./challenge { Challenge }
 import ./lookup { Reading }
+import ./player_name { is_same_name, key_of }
 import ./tree { Node, Term, Tree }
 
 // How long after the time is up the reveal waits for a player to say what they meant.
@@ -104,7 +105,7 @@ pub fn Round.lineup(self) -> List<Text> {
 }
 
 pub spec fn Round.seat_named(self, name: Str) -> Int? {
-  @names().find_where(other => unicode.name_key(other) == unicode.name_key(name))
+  @names().find_where(other => is_same_name(other, name))
 }
 
 pub spec fn Round.is_away(self, seat: Int) -> Bool {
@@ -236,8 +237,8 @@ pub fn Round.reclaim(edit self, name: Str, now: MonotonicTime) -> Size? {
   claim if result is some(own) { @has_reclaimed(own, old self) } else { identical(self, old self) }
 
   if now >= @time_up { return none }
-  key = unicode.name_key(name)
-  own = try @seats.find_where(seat => unicode.name_key(seat.name) == key)
+  key = key_of(name)
+  own = try @seats.find_where(seat => key_of(seat.name) == key)
   @seats[own].is_away = false
   own
 }

@@ -1,4 +1,4 @@
-// How spellings are compared.
+// How spellings are compared. player_name.stet says how the two keys here differ from a player's.
 import text_search
 import unicode
 

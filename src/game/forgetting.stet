@@ -42,4 +42,4 @@ fn forget_after_choosing(edit choices: Choices, scores: ByName, connected: [Text
   choices.forget_strangers(known, oldest_to_keep: max_strangers_choices)
 }
 
-fn keys_of(names: [Text]) -> Set<Text> { Set.of(names.map(name => unicode.name_key(name))) }
+fn keys_of(names: [Text]) -> Set<NameKey> { Set.of(names.map(name => key_of(name))) }

@@ -2,7 +2,7 @@ import ../samples { at, pantry }
 
 test "only the scores of players who have left are ever forgotten" {
   var game = round_among(4)
-  for number in 0..499 { game.scores["gone{number}"] = 1 }
+  for number in 0..499 { game.scores[key_of("gone{number}")] = 1 }
   game.scores["ann"] = 5
   for index, name in ["ann", "bo", "cy", "di"] { game.say(name, "ab{index + 1}") }
   expect game.scores.size == 4 and game.score("ann") == 8
@@ -10,7 +10,7 @@ test "only the scores of players who have left are ever forgotten" {
 
 test "past 500 names, only the rounds alone of players who have left are forgotten" {
   var game = game_of(["ann", "bo", "cy"], pantry())
-  for number in 0..498 { game.last_round_alone["gone{number}"] = 1 }
+  for number in 0..498 { game.last_round_alone[key_of("gone{number}")] = 1 }
   for _ in 0..2 { game.pass_a_round() }
   expect game.last_round_alone.size == 500
   game.pass_a_round()
@@ -32,7 +32,7 @@ test "a choice is forgotten with a score, unless a partner is still here" {
   var game = table_of(4)
   game.pair_up("ann", "bo")
   game.let_couples_pass(1, "p")
-  for number in 0..scores { game.scores["p{number}a"] = 1 }
+  for number in 0..scores { game.scores[key_of("p{number}a")] = 1 }
   _ = game.leave("ann", at(0s))
   game.pass_a_round()
   expect game.choices.has("p0a", "p0b") == (scores == 500)

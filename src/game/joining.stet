@@ -14,7 +14,7 @@ pub fn Game.join(edit self, name: Str, now: MonotonicTime) -> List<Notice> fails
   claim succeeds
     == (is_valid_name(name)
       and (old @players).size < 100
-      and every player in old @players { unicode.name_key(player.name) != unicode.name_key(name) })
+      and every player in old @players { not is_same_name(player.name, name) })
   claim if fails { identical(self, old self) }
   claim identical(self, Game { ..old self, players: @players, phase: @phase })
 

@@ -285,7 +285,7 @@ test "a player who misses a round keeps their points, and their place in the sch
 
 test "a player who is away can win, even if their running score is forgotten" {
   var game = table_of(4)
-  for number in 0..500 { game.scores["gone{number}"] = 1 }
+  for number in 0..500 { game.scores[key_of("gone{number}")] = 1 }
   game.say("ann", "/match 1")
   partner = partner_in(teams_in(game.all_say("/ready")), "ann") else panic("ann is alone")
   game.say("ann", "ab1")

@@ -41,7 +41,7 @@ fn Game.set_partner(edit self, name: Str, wanted: Str?) -> List<Notice> {
   @choices.set(name, wanted)
   forget_after_choosing(edit @choices, @scores, names_of(@players))
   @players
-    .filter(other => former == unicode.name_key(other.name) and @choices.has(other.name, name))
+    .filter(other => former == key_of(other.name) and @choices.has(other.name, name))
     .map(
       other => Notice.news_to(
         other.name,

@@ -4,7 +4,7 @@ part of game
 fn Game.score(self, name: Str) -> Int {
   claim result == number_for(@scores, name)
 
-  @scores.get(unicode.name_key(name)) else 0
+  @scores.get(key_of(name)) else 0
 }
 
 fn Game.scoreboard(self) -> Text { wording.score_table(@score_lines()) }

@@ -16,7 +16,7 @@ test "points go to the pair that is alone, and add up over rounds" {
 
 test "the points go to the seats' names, even that of a player who left before the reveal" {
   var game = round_among(4)
-  for number in 0..498 { game.scores["gone{number}"] = 1 }
+  for number in 0..498 { game.scores[key_of("gone{number}")] = 1 }
   game.say("cy", "ab3")
   _ = game.leave("cy", at(0s))
   for name in ["ann", "bo"] { game.say(name, "ab1") }

@@ -77,19 +77,18 @@ fn ready_entrants(players: [Player], choices: Choices, last_round_alone: ByName)
   proved require are_distinct(players.map(player => player.name))
   claim are_distinct(result.map(entrant => entrant.name))
   claim every player in players {
-    result.any(entrant => unicode.name_key(entrant.name) == unicode.name_key(player.name))
-      == (player.status is :ready)
+    result.any(entrant => is_same_name(entrant.name, player.name)) == (player.status is :ready)
   }
 
   claim every one in result, other in result {
     (one.wanted_partner == other.name) == choices.has(one.name, other.name)
   }
 
-  names = Map.of(players, player => (unicode.name_key(player.name), player.name))
+  names = Map.of(players, player => (key_of(player.name), player.name))
   players.filter(player => player.status is :ready).map(player => Entrant {
     name: player.name,
     wanted_partner: if choices.made_by(player.name) is some(key) { names.get(key) } else { none },
-    last_round_alone: last_round_alone.get(unicode.name_key(player.name)) else 0,
+    last_round_alone: last_round_alone.get(key_of(player.name)) else 0,
   })
 }
 
@@ -111,13 +110,12 @@ fn seat_players(edit players: List<Player>, lineup: [Text]) {
 
 fn record_odd_one_out(edit last_round_alone: ByName, lineup: [Text], round_number: Int) {
   claim every name: Text {
-    is_alone =
-      lineup.size % 2 == 1 and unicode.name_key(lineup[lineup.size - 1]) == unicode.name_key(name)
+    is_alone = lineup.size % 2 == 1 and is_same_name(lineup[lineup.size - 1], name)
     number_for(last_round_alone, name)
       == if is_alone { round_number } else { number_for(old last_round_alone, name) }
   }
 
   if lineup.size % 2 == 1 {
-    last_round_alone[unicode.name_key(lineup[lineup.size - 1])] = round_number
+    last_round_alone[key_of(lineup[lineup.size - 1])] = round_number
   }
 }
