@@ -3,7 +3,7 @@ part full_rounds
 
 import random
 import ./by_name { ByName, award_points, earned, number_for }
-import ./pairing { Entrant, has_chosen_partner }
+import ./pairing { Entrant, is_paired }
 import ./player_name { NameKey, are_distinct, is_same_name, key_of }
 import ./rotation
 import ./round { Entry }
@@ -64,10 +64,10 @@ pub fn Match.new(entrants: [Entrant], length: Length?, edit rng: random.Rng) -> 
   }
 
   claim every entrant in entrants {
-    if has_chosen_partner(entrant, entrants) {
-      entrant.wanted_partner is some(wanted) and result.chosen_by(entrant.name) == key_of(wanted)
+    if is_paired(entrant, entrants) {
+      result.chosen_by(entrant.name) == entrant.partner
     } else {
-      result.rotating().has(key_of(entrant.name))
+      result.rotating().has(entrant.key)
     }
   }
 
@@ -81,11 +81,11 @@ pub fn Match.new(entrants: [Entrant], length: Length?, edit rng: random.Rng) -> 
 }
 
 fn member_for(entrant: Entrant, everyone: [Entrant]) -> Member {
-  partner = if pairing.is_matched(entrant, everyone) { entrant.wanted_partner } else { none }
+  is_chosen = pairing.find_partner(entrant, everyone) is not none
   Member {
     name: entrant.name,
-    key: key_of(entrant.name),
-    chosen: partner.map(name => key_of(name)),
+    key: entrant.key,
+    chosen: if is_chosen { entrant.partner } else { none },
   }
 }
 
@@ -176,9 +176,9 @@ pub fn Match.arrange(self, edit entrants: List<Entrant>, edit rng: random.Rng) {
   claim @is_followed_by(entrants.map(entrant => entrant.name))
 
   @assign_partners(edit entrants)
-  prove pairing.have_own_names(entrants)
+  prove pairing.have_own_keys(entrants)
   prove every one in entrants, other in entrants {
-    if @are_due(key_of(one.name), key_of(other.name)) { pairing.want_each_other(one, other) }
+    if @are_due(one.key, other.key) { pairing.name_each_other(one, other) }
   } by {
     partners_agree(self)
   }
@@ -186,24 +186,18 @@ pub fn Match.arrange(self, edit entrants: List<Entrant>, edit rng: random.Rng) {
   pairing.arrange(edit entrants, edit rng)
 }
 
-// Replaces each entrant's wish with their partner for this round, or with none if that partner is
-// missing.
+// Replaces each entrant's own choice with the partner that they're due in this round.
 fn Match.assign_partners(self, edit entrants: List<Entrant>) {
   claim entrants.size == old entrants.size
   claim every index, was in old entrants {
     entrants[index].name == was.name and entrants[index].last_round_alone == was.last_round_alone
   }
 
-  claim if are_distinct((old entrants).map(entrant => entrant.name)) {
-    every one in entrants, other in entrants {
-      (one.wanted_partner == other.name) == @are_due(key_of(one.name), key_of(other.name))
-    }
+  claim every one in entrants, other in entrants {
+    (one.partner == other.key) == @are_due(one.key, other.key)
   }
 
-  names = Map.of(entrants, entrant => (key_of(entrant.name), entrant.name))
-  for edit entrant in entrants {
-    entrant.wanted_partner = if @partner(entrant.name) is some(key) { names.get(key) } else { none }
-  }
+  for edit entrant in entrants { entrant.partner = @partner(entrant.name) }
 }
 
 // `points` has what each entry's seat earned.

@@ -3,11 +3,10 @@ import ./samples { at }
 // The players are P0, P1 and so on. The first few pairs of them have chosen each other, and the
 // rest want P0 in vain.
 fn match_of(players: Size, chosen_pairs: Size = 0, seed: u64 = 1) -> Match {
-  entrants = List.filled_by(players, i => Entrant {
-    name: "P{i}",
-    wanted_partner: if i / 2 < chosen_pairs { "P{i ^ 1}" } else { "P0" },
-  })
-
+  entrants = List.filled_by(
+    players,
+    i => Entrant("P{i}", key_of(if i / 2 < chosen_pairs { "P{i ^ 1}" } else { "P0" })),
+  )
   var rng = random.new(seed)
   Match.new(entrants, none, edit rng)
 }

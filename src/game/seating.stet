@@ -81,15 +81,18 @@ fn ready_entrants(players: [Player], choices: Choices, last_round_alone: ByName)
   }
 
   claim every one in result, other in result {
-    (one.wanted_partner == other.name) == choices.has(one.name, other.name)
+    (one.partner == other.key) == choices.has(one.name, other.name)
   }
 
-  names = Map.of(players, player => (key_of(player.name), player.name))
-  players.filter(player => player.status is :ready).map(player => Entrant {
-    name: player.name,
-    wanted_partner: if choices.made_by(player.name) is some(key) { names.get(key) } else { none },
-    last_round_alone: last_round_alone.get(key_of(player.name)) else 0,
-  })
+  players
+    .filter(player => player.status is :ready)
+    .map(
+      player => Entrant(
+        player.name,
+        choices.made_by(player.name),
+        last_round_alone.get(key_of(player.name)) else 0,
+      )
+    )
 }
 
 fn seat_players(edit players: List<Player>, lineup: [Text]) {
