@@ -14,6 +14,7 @@ import ./command { Command }
 import ./drawing
 import ./lookup
 import ./matches { Length, Match }
+import ./notice { Notice, tell, tell_all }
 import ./pairing { Entrant }
 import ./player_name { NameKey, are_distinct, is_same_name, key_of }
 import ./round { Entry, Round, things_named }
@@ -21,14 +22,6 @@ import ./scoring
 import ./spelling
 import ./tree { Node, Tree, root }
 import ./wording { ScoreLine }
-
-// News is of arrivals, departures and choices of partner. Anyone can make any amount of it, even
-// during a round, so a player who is far behind goes without.
-pub type Notice =
-  | to(name: Text, text: Text)
-  | to_all(text: Text)
-  | news_to(name: Text, text: Text)
-  | news_to_all(text: Text)
 
 pub type Status = watching | ready | playing(seat: Size)
 
@@ -156,12 +149,10 @@ pub fn Game.obey(edit self, name: Str, order: Command, now: MonotonicTime) -> Li
   // due.
   claim if order is :answer(_) | :pass and old @phase is :playing(_) and @phase is :playing(_) {
     every notice in result {
-      match notice {
-        :to(receiver, _) => receiver == name
-        :to_all(text) =>
-          (old @reminders).first() is some(next) and next.due <= now and text == next.text
-        else => false
-      }
+      notice.is_message_to(name)
+        or ((old @reminders).first() is some(next)
+          and next.due <= now
+          and notice == tell_all(next.text))
     }
   }
 
@@ -177,17 +168,17 @@ pub fn Game.obey(edit self, name: Str, order: Command, now: MonotonicTime) -> Li
   claim if old @phase is :playing(_) and @phase is :playing(round) { round.is_waiting(now) }
 
   notices: List<Notice> = match order {
-    :help => [:to(name, command.help)]
-    :who => [:to(name, @scoreboard())]
-    :show_tree(category) => [:to(name, @catalog(category))]
+    :help => [tell(name, command.help)]
+    :who => [tell(name, @scoreboard())]
+    :show_tree(category) => [tell(name, @catalog(category))]
     :partner(typed) => @choose_partner(name, typed)
     :no_partner => @choose_nobody(name)
     :ready => @get_ready(name)
     :play_match(length) => @ask_for_match(name, length)
-    :bad_length => [:to(name, "A match has 1 to 99 rounds, as in /match 4")]
-    :answer(typed) => [:to(name, @play(name, typed, now))]
-    :pass => [:to(name, @play(name, none, now))]
-    :unknown => [:to(name, "That isn't a command. /help lists them.")]
+    :bad_length => [tell(name, "A match has 1 to 99 rounds, as in /match 4")]
+    :answer(typed) => [tell(name, @play(name, typed, now))]
+    :pass => [tell(name, @play(name, none, now))]
+    :unknown => [tell(name, "That isn't a command. /help lists them.")]
   }
 
   notices + @advance(now)

@@ -54,6 +54,16 @@ fn Game.say(
   @obey(name, order, now)
 }
 
+// Returns the reply to a line that causes no other notice.
+fn Game.reply_to(edit self, name: Str, line: Str) -> Text {
+  notices = @say(name, line)
+  if notices is [reply] and reply.is_message_to(name) {
+    reply.text
+  } else {
+    panic("not just a reply")
+  }
+}
+
 // Has everyone who's connected type a line, and returns what the whole table is told.
 fn Game.all_say(edit self, line: Str, now: MonotonicTime = at(0s)) -> ignorable List<Text> {
   public_lines(names_of(@players).flat_map(name => @say(name, line, now)))
@@ -101,9 +111,13 @@ fn Game.teams_over(edit self, rounds: Size) -> List<Text> {
 
 // Reading what was said
 
+fn announced(notice: Notice) -> Text {
+  if notice.is_announcement() { notice.text } else { panic("not an announcement") }
+}
+
 fn public_lines(notices: [Notice]) -> List<Text> {
-  notices.flat_map(notice => if notice is :to_all(text) | :news_to_all(text) {
-    text.lines().map(line => copy line)
+  notices.flat_map(notice => if notice.audience is :everyone {
+    notice.text.lines().map(line => copy line)
   } else {
     []
   })
@@ -126,7 +140,9 @@ fn partner_in(teams: [Text], name: Str) -> Text? {
 // The family tree and the verdicts, if the notices have a reveal.
 fn reveal_in(notices: [Notice]) -> Text? {
   for notice in notices {
-    if notice is :to_all(text) and text.contains("=== The family tree ===") { return text }
+    if notice.is_announcement() and notice.text.contains("=== The family tree ===") {
+      return notice.text
+    }
   }
 
   none
@@ -168,9 +184,7 @@ test "whatever the players do, seats stay distinct and the clock ends the round"
   for step in steps {
     notices = game.take_step(step, edit now)
     for notice in notices {
-      if notice is :to(name, _) | :news_to(name, _) {
-        expect game.players.any(player => player.name == name)
-      }
+      if notice.audience is :player(name) { expect game.players.any(player => player.name == name) }
     }
 
     seats = game.players.filter_map(player => if player.status is :playing(seat) {

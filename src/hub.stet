@@ -3,7 +3,8 @@
 import shared_state { SharedState, Table, Tx, Visitor }
 import tasks
 import ./command { Command }
-import ./game { Game, JoinRefusal, Notice }
+import ./game { Game, JoinRefusal }
+import ./notice { Notice }
 
 // A watcher with more bytes than this unread is disconnected. The largest family tree fits in it.
 const max_backlog = 1 << 20
@@ -72,21 +73,13 @@ fn Outbox.add(edit self, text: Str) {
 }
 
 fn is_only_news(name: Str, notices: [Notice]) -> Bool {
-  notices.all(notice => match notice {
-    :to(receiver, _) => receiver != name
-    :to_all(_) => false
-    :news_to(_, _) | :news_to_all(_) => true
-  })
+  notices.all(notice => notice.is_news or not notice.is_for(name))
 }
 
 spec fn lines_for(name: Str, notices: [Notice]) -> [u8] {
-  notices.flat_map(notice => match notice {
-    :to_all(text) | :news_to_all(text) => "{text}\n".bytes
-    :to(receiver, text) | :news_to(receiver, text) => if receiver == name {
-      "{text}\n".bytes
-    } else {
-      []
-    }
+  notices.flat_map(notice => match notice.audience {
+    :player(receiver) if receiver != name => []
+    else => "{notice.text}\n".bytes
   })
 }
 
@@ -96,10 +89,7 @@ fn text_for(name: Str, notices: [Notice]) -> Text {
 
   var lines = ""
   for notice in notices {
-    match notice {
-      :to(receiver, _) | :news_to(receiver, _) if receiver != name => {}
-      :to(_, text) | :news_to(_, text) | :to_all(text) | :news_to_all(text) => lines.add("{text}\n")
-    }
+    if notice.is_for(name) { lines.add("{notice.text}\n") }
   }
 
   lines

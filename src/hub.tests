@@ -1,3 +1,4 @@
+import ./notice { tell, tell_all }
 import ./samples { pantry }
 import ./steps { Step, picked, some_names }
 
@@ -6,7 +7,7 @@ fn new_game() -> Game { Game.new(pantry(), 60s, 1) else panic("no game") }
 test "one long notice doesn't disconnect a player who has kept up" {
   var hub = Hub { game: new_game() }, tx = Tx.for_test()
   hub.outboxes.put("ann", Outbox {})
-  hub.deliver(edit tx, [:to("ann", "x".repeat(2 << 20)), :to("bo", "secret"), :to_all("next")])
+  hub.deliver(edit tx, [tell("ann", "x".repeat(2 << 20)), tell("bo", "secret"), tell_all("next")])
   expect hub.outboxes.at("ann").text.ends_with("x\nnext\n")
 }
 
@@ -14,7 +15,7 @@ test "a watcher may fall 1 MiB behind, and past that gets one last event" {
   var hub = Hub { game: new_game() }, tx = Tx.for_test()
   _ = hub.game.join("ann", Clock.monotonic())
   hub.outboxes.put("ann", Outbox { text: "x".repeat(1 << 20) })
-  for text in ["one", "two", "three"] { hub.deliver(edit tx, [:to_all(text)]) }
+  for text in ["one", "two", "three"] { hub.deliver(edit tx, [tell_all(text)]) }
   outbox = hub.outboxes.at("ann")
   expect outbox.is_last and outbox.text.ends_with("xone\ntwo\nYou fell too far behind.\n")
 }
@@ -32,7 +33,12 @@ test "news keeps its place, unless 256 KiB of it is waiting or that much is on t
   var hub = Hub { game: new_game() }, tx = Tx.for_test()
   waiting = "x".repeat(256 << 10)
   hub.outboxes.put("ann", Outbox { news: waiting })
-  for notice in [Notice.news_to_all("1"), :news_to("ann", "2"), :to_all("3"), :news_to_all("4")] {
+  for notice in [
+    tell_all("1").as_news(),
+    tell("ann", "2").as_news(),
+    tell_all("3"),
+    tell_all("4").as_news(),
+  ] {
     hub.deliver(edit tx, [notice])
   }
 

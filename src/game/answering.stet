@@ -61,7 +61,7 @@ fn reminders_for(round_time: Duration, start: MonotonicTime) -> List<Reminder> {
 
 fn Game.take_reminder(edit self, now: MonotonicTime) -> List<Notice> {
   is_due = @reminders.first() is some(reminder) and reminder.due <= now
-  if is_due { [:to_all(@reminders.remove(0).text)] } else { [] }
+  if is_due { [tell_all(@reminders.remove(0).text)] } else { [] }
 }
 
 // Whether the notices are just the next reminder, if that's due, and `left` has the rest.
@@ -72,7 +72,7 @@ spec fn only_reminds(
   left: [Reminder],
 ) -> Bool {
   if reminders.first() is some(next) and next.due <= now {
-    notices == [:to_all(next.text)] and left == reminders[1..]
+    notices == [tell_all(next.text)] and left == reminders[1..]
   } else {
     notices.is_empty() and left == reminders
   }

@@ -23,10 +23,10 @@ test "a Hebrew letter counts for a restriction at the end of a word too" {
   var game = round_of(hebrew_outline, :lacks('נ'), "אוכל")
   for name in ["בננה", "לימון"] {
     expect game.say("ann", name)
-      == [:to("ann", "You can't use \"{name}\": the name must not have the letter נ.")]
+      == [tell("ann", "You can't use \"{name}\": the name must not have the letter נ.")]
   }
 
-  expect game.say("ann", "תפוח") == [:to("ann", "Your answer is תפוח, in אוכל > פירות.")]
+  expect game.say("ann", "תפוח") == [tell("ann", "Your answer is תפוח, in אוכל > פירות.")]
 }
 
 test "a slip in a plural is put back to its author, beside a name that is as near" {
@@ -37,8 +37,8 @@ test "a slip in a plural is put back to its author, beside a name that is as nea
       2. crab, in foods > animal foods > seafood > shellfish
     Type its number, or another answer. Only you can see this.
     """
-  expect game.say("ann", "crebs") == [:to("ann", question)]
-  expect game.say("ann", "2") is [:to("ann", reply)] and reply.starts_with("Your answer is crab,")
+  expect game.say("ann", "crebs") == [tell("ann", question)]
+  expect game.reply_to("ann", "2").starts_with("Your answer is crab,")
 }
 
 test "a slip in a plural is no answer until it's picked" {
@@ -48,7 +48,7 @@ test "a slip in a plural is no answer until it's picked" {
   var game = round_of(tree_file.built_in, :has('r'))
   game.say("ann", typed)
   if is_picked { game.say("ann", "1") }
-  [:to_all(results), ..] = game.advance(at(80s)) else panic("no reveal")
+  results = announced(game.advance(at(80s))[0])
   expect results.count("<-") == if is_picked { 1 } else { 0 }
   expect results.contains("{meant}  <- ann") == is_picked
 }
@@ -65,18 +65,19 @@ fn with_ann_asked(earlier: Str) -> Game {
 
 test "once the time is up, a pass drops only the question" {
   var game = with_ann_asked("crab")
-  [:to("ann", reply), :to_all(results), ..] =
-    game.say("ann", "/pass", at(each(60s, 79s))) else panic("no reveal")
-  expect results.contains("crab  <- ann")
-  expect reply == "Your earlier answer stands: crab, in foods > animal foods > seafood > shellfish."
+  [reply, results, ..] = game.say("ann", "/pass", at(each(60s, 79s))) else panic("no reveal")
+  expect announced(results).contains("crab  <- ann")
+  expect reply == tell(
+    "ann",
+    "Your earlier answer stands: crab, in foods > animal foods > seafood > shellfish.",
+  )
 }
 
 test "a pass leaves no answer if it's in time, or if there was none" {
   (earlier, elapsed) = each(("crab", 59999ms), ("/who", 60s), ("/pass", 60s))
   var game = with_ann_asked(earlier)
-  [:to("ann", reply), :to_all(results), ..] =
-    game.say("ann", "/pass", at(elapsed)) else panic("no reveal")
-  expect reply == "You passed." and results.contains("no answer from ann.")
+  [reply, results, ..] = game.say("ann", "/pass", at(elapsed)) else panic("no reveal")
+  expect reply == tell("ann", "You passed.") and announced(results).contains("no answer from ann.")
 }
 
 test "a player who came back and has no question can't pass once the time is up" {
@@ -84,7 +85,7 @@ test "a player who came back and has no question can't pass once the time is up"
   game.say("ann", each("crab", "/who"))
   game.say("cy", "crebs")
   game.reconnect("ann", at(1s))
-  expect game.say("ann", "/pass", at(60s)).first() == :to("ann", "Time is up.")
+  expect game.say("ann", "/pass", at(60s)).first() == tell("ann", "Time is up.")
 }
 
 test "an answer that stands when the time is up is revealed, unless its author picks an option" (
@@ -116,7 +117,7 @@ test "an answer that stands when the time is up is revealed, unless its author p
   }
 
   heard.append(game.advance(at(80s)))
-  lines = heard.flat_map(notice => if notice is :to_all(text) { text.lines() } else { [] })
+  lines = heard.flat_map(notice => if notice.is_announcement() { notice.text.lines() } else { [] })
   for name, thing in expected {
     expect lines.any(
       line => line.cut_text("{thing}  <- ").1 is some(names) and names.contains(name)

@@ -27,14 +27,13 @@ pub fn Game.join(edit self, name: Str, now: MonotonicTime) -> List<Notice> fails
       @seat_of(name) == own
         and @phase is :playing(after)
         and after.has_reclaimed(own, before)
-        and result.last() is some(:to(_, role))
-        and role == wording.role(before.lineup(), own)
+        and result.last() is some(last)
+        and last == tell(name, wording.role(before.lineup(), own))
         and every notice in result {
-          match notice {
-            :to(receiver, _) => receiver == name
-            :news_to_all(text) => text == "{name} is back in the round."
-            else => false
-          }
+          notice.is_message_to(name)
+            or (notice.audience is :everyone
+              and notice.is_news
+              and notice.text == "{name} is back in the round.")
         }
     } else {
       @seat_of(name) is none and identical(@phase, old @phase)
@@ -59,23 +58,25 @@ pub fn Game.join(edit self, name: Str, now: MonotonicTime) -> List<Notice> fails
     "Type /ready to play."
   }
 
-  [:news_to_all("{name} joined."), :to(name, "Type /help for the rules. {next_step}")]
+  [tell_all("{name} joined.").as_news(), tell(name, "Type /help for the rules. {next_step}")]
 }
 
 fn Game.welcome_back(self, name: Str, seat: Size, now: MonotonicTime) -> List<Notice> {
   lineup = @round().lineup()
   texts = wording.announcement(@round(), @round_number, @mode.contest(), now)
-  [Notice.news_to_all("{name} is back in the round.")]
-    + texts.map(text => Notice.to(name, text))
-    + [Notice.to(name, wording.role(lineup, seat))]
+  [tell_all("{name} is back in the round.").as_news()]
+    + texts.map(text => tell(name, text))
+    + [tell(name, wording.role(lineup, seat))]
 }
 
 pub fn Game.leave(edit self, name: Str, now: MonotonicTime) -> List<Notice> {
   claim if old @phase is :playing(before) and @phase is :playing(after) {
     identical(self, Game { ..old self, players: @players, phase: @phase, reminders: @reminders })
       and @players == (old @players).filter(player => player.name != name)
-      and result.first() is some(:news_to_all(text))
-      and text == "{name} left."
+      and result.first() is some(first)
+      and first.audience is :everyone
+      and first.is_news
+      and first.text == "{name} left."
       and only_reminds(old @reminders, now, result[1..], @reminders)
       and if (old self).seat_of(name) is some(own) {
         after.has_abandoned(own, before)
@@ -91,10 +92,10 @@ pub fn Game.leave(edit self, name: Str, now: MonotonicTime) -> List<Notice> {
 
   if @player(name).status is :playing(seat) { @round().abandon(seat) }
   @players.retain(player => player.name != name)
-  var notices: List<Notice> = [:news_to_all("{name} left.")]
+  var notices: List<Notice> = [tell_all("{name} left.").as_news()]
   if @mode is :proposed(author, _) and author == name {
     @mode = :ordinary
-    notices.push(:to_all("{name}'s proposal of a match has lapsed."))
+    notices.push(tell_all("{name}'s proposal of a match has lapsed."))
   }
 
   notices + @advance(now)

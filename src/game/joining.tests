@@ -29,10 +29,10 @@ test "a player who comes back is caught up in private, is waited for, and scores
   task = wording.task(game.tree, game.round().challenge)
   _ = game.leave("ann", at(10s))
   expect game.join("ann", at(29500ms)) == [
-    :news_to_all("ann is back in the round."),
-    :to("ann", "\n=== Round 1: {wording.lineup(game.round().lineup())} ==="),
-    :to("ann", "{task} You have 61 seconds."),
-    :to("ann", with_bo),
+    tell_all("ann is back in the round.").as_news(),
+    tell("ann", "\n=== Round 1: {wording.lineup(game.round().lineup())} ==="),
+    tell("ann", "{task} You have 61 seconds."),
+    tell("ann", with_bo),
   ]
 
   expect game.scoreboard() == "bo   0  playing\ncy   0  playing\nann  0  playing"
@@ -59,9 +59,10 @@ test "an earlier answer stands, and is revealed under the name in the round's he
   _ = game.leave("ann", at(1s))
   notices = game.join("Ann", at(2s))
   expect public_lines(notices) == ["Ann is back in the round."]
-  expect notices.has(:to("Ann", with_bo)) and not "{notices}".contains("ab1")
-  expect game.reconnect("bo", at(2s)).last() is some(:to("bo", role))
-    and role.starts_with("Your partner is ann.")
+  expect notices.has(tell("Ann", with_bo)) and not "{notices}".contains("ab1")
+  expect game.reconnect("bo", at(2s)).last() is some(role)
+    and role.is_message_to("bo")
+    and role.text.starts_with("Your partner is ann.")
   game.say("bo", "ab2", at(3s))
   expect reveal_in(game.say("cy", "ab3", at(3s))) is some(text)
     and text.contains("ab1  <- ann")
@@ -84,7 +85,7 @@ test "coming back again and again gives the same seat, and no more time" {
   var game = round_among(3, round_time: 90s)
   for elapsed in [10s, 40s, 70s] {
     expect game.reconnect("cy", at(elapsed))
-      .has(:to("cy", "You're on your own this round. Try to land between a pair!"))
+      .has(tell("cy", "You're on your own this round. Try to land between a pair!"))
   }
 
   game.say("ann", "ab1", at(71s))
@@ -100,11 +101,11 @@ test "a player who comes back in a match earns match points, and a newcomer stil
   game.all_say("/ready")
   _ = game.leave("ann", at(1s))
   expect game.join("ed", at(2s)) == [
-    :news_to_all("ed joined."),
-    :to("ed", "Type /help for the rules. A match is under way, and you can watch."),
+    tell_all("ed joined.").as_news(),
+    tell("ed", "Type /help for the rules. A match is under way, and you can watch."),
   ]
 
-  expect game.join("ann", at(3s)).has(:to("ann", "Match round 2 of 3."))
+  expect game.join("ann", at(3s)).has(tell("ann", "Match round 2 of 3."))
   for (name, line) in [("ed", "ab1"), ("bo", "ab2"), ("cy", "/pass")] {
     game.say(name, line, at(4s))
   }
@@ -119,8 +120,10 @@ test "a player who comes back after the reveal has only joined" {
   game.say("bo", "ab2", at(2s))
   expect reveal_in(game.say("cy", "ab3", at(2s))) is some(text)
     and text.contains("no answer from ann.")
-  expect game.join("ann", at(3s))
-    == [:news_to_all("ann joined."), :to("ann", "Type /help for the rules. Type /ready to play.")]
+  expect game.join("ann", at(3s)) == [
+    tell_all("ann joined.").as_news(),
+    tell("ann", "Type /help for the rules. Type /ready to play."),
+  ]
 }
 
 test "a player who comes back once the time is up watches" {
@@ -129,10 +132,12 @@ test "a player who comes back once the time is up watches" {
   game.say("bo", "aaab", at(2s))
   now = at(each(90s, 95s))
   game.wait_until(now)
-  expect game.join("ann", now)
-    == [:news_to_all("ann joined."), :to("ann", "Type /help for the rules. A round is under way.")]
+  expect game.join("ann", now) == [
+    tell_all("ann joined.").as_news(),
+    tell("ann", "Type /help for the rules. A round is under way."),
+  ]
   expect game.say("ann", "ab1", now)
-    == [:to("ann", "You aren't in a round. /help says how to play.")]
+    == [tell("ann", "You aren't in a round. /help says how to play.")]
 }
 
 test "a player who comes back too late has their score, but can't see or change their answer" {
@@ -143,7 +148,7 @@ test "a player who comes back too late has their score, but can't see or change 
   game.wait_until(at(60s))
   expect not "{game.join("Ann", at(60s))}".contains("ab1")
   expect game.say("Ann", "ab4", at(60s))
-    == [:to("Ann", "You aren't in a round. /help says how to play.")]
+    == [tell("Ann", "You aren't in a round. /help says how to play.")]
   game.say("di", "2", at(60s))
   expect game.scoreboard() == "bo   3\nAnn  3\ncy   0\ndi   0"
 }
@@ -154,8 +159,10 @@ test "a match's player who has no seat in this round watches it" {
   game.pass_a_round()
   _ = game.leave("di", at(0s))
   game.all_say("/ready")
-  expect game.join("di", at(1s))
-    == [:news_to_all("di joined."), :to("di", "Type /help for the rules. A round is under way.")]
+  expect game.join("di", at(1s)) == [
+    tell_all("di joined.").as_news(),
+    tell("di", "Type /help for the rules. A round is under way."),
+  ]
 }
 
 test "a seat isn't given back while its name is connected, or the table is full" {

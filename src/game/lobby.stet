@@ -6,15 +6,15 @@ const countdown = 20s  // How long a round that has enough players waits for the
 
 fn Game.get_ready(edit self, name: Str) -> List<Notice> {
   if @mode.leaves_out(name) {
-    return [:to(name, "You aren't in this match. Wait for it to end.")]
+    return [tell(name, "You aren't in this match. Wait for it to end.")]
   }
 
-  if @phase is :playing(_) { return [:to(name, "Wait for this round to end.")] }
-  if @player(name).status is :ready { return [:to(name, "You're ready already.")] }
+  if @phase is :playing(_) { return [tell(name, "Wait for this round to end.")] }
+  if @player(name).status is :ready { return [tell(name, "You're ready already.")] }
   @player(name).status = :ready
   needed = min_players - @ready_count()
   [
-    :to_all(
+    tell_all(
       if needed > 0 { "{name} is ready. A round needs {needed} more." } else { "{name} is ready." }
     ),
   ]
@@ -43,8 +43,9 @@ fn Game.advance_lobby(edit self, now: MonotonicTime) -> List<Notice> {
     if ready < 3 and now >= contest.last_reveal + 2m {
       @mode is :ordinary
         and @players == old @players
-        and result.last() is some(:to_all(text))
-        and text.starts_with(wording.conclusion(contest, names_of(@players)))
+        and result.last() is some(last)
+        and last.is_announcement()
+        and last.text.starts_with(wording.conclusion(contest, names_of(@players)))
     } else {
       @mode is :in_match(after) and after.stands_as(contest)
     }
@@ -64,7 +65,7 @@ fn Game.advance_lobby(edit self, now: MonotonicTime) -> List<Notice> {
   if @ready_count() < min_players {
     was_starting = replace(edit @phase, :gathering) is :starting(_)
     notices: List<Notice> = if was_starting {
-      [:to_all("Too few players are ready now.")]
+      [tell_all("Too few players are ready now.")]
     } else {
       []
     }
@@ -79,5 +80,5 @@ fn Game.advance_lobby(edit self, now: MonotonicTime) -> List<Notice> {
   }
 
   @phase = :starting(now + countdown)
-  [:to_all("The round starts in {countdown.seconds()} seconds. Type /ready to be in it.")]
+  [tell_all("The round starts in {countdown.seconds()} seconds. Type /ready to be in it.")]
 }

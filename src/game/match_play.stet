@@ -15,15 +15,18 @@ fn Mode.leaves_out(self, name: Str) -> Bool { self is :in_match(contest) and not
 // Proposes a match, or if one is on, shows its standings.
 fn Game.ask_for_match(edit self, name: Str, length: Length?) -> List<Notice> {
   if @mode is :in_match(contest) {
-    if length is not none { return [:to(name, "A match is under way already.")] }
-    return [:to(name, wording.standings(contest, names_of(@players)))]
+    if length is not none { return [tell(name, "A match is under way already.")] }
+    return [tell(name, wording.standings(contest, names_of(@players)))]
   }
 
-  if @mode is :proposed(author, _) { return [:to(name, "{author} has proposed a match already.")] }
-  if @phase is :playing(_) { return [:to(name, "Wait for this round to end.")] }
+  if @mode is :proposed(author, _) {
+    return [tell(name, "{author} has proposed a match already.")]
+  }
+
+  if @phase is :playing(_) { return [tell(name, "Wait for this round to end.")] }
 
   @mode = :proposed(name, length)
-  notices: List<Notice> = [:to_all(wording.proposal(name, length))]
+  notices: List<Notice> = [tell_all(wording.proposal(name, length))]
   if @player(name).status is :ready { notices } else { notices + @get_ready(name) }
 }
 
@@ -58,10 +61,10 @@ fn Game.wait_in_match(edit self, now: MonotonicTime, was_starting: Bool) -> List
   if now >= contest.deadline() {
     conclusion = wording.conclusion(contest, names_of(@players))
     @mode = :ordinary
-    return [:to_all(wording.with_call_to_play(conclusion))]
+    return [tell_all(wording.with_call_to_play(conclusion))]
   }
 
   // If the warning fell due during a countdown, then enough players were ready at the time.
   if not contest.take_warning(now) or was_starting { return [] }
-  [:to_all(wording.match_warning())]
+  [tell_all(wording.match_warning())]
 }

@@ -14,7 +14,7 @@ test "a bad length is refused, and changes nothing" {
     "/match 2 3",
     "/match {"9".repeat(30)}",
   )
-  expect game.say("ann", line) == [:to("ann", "A match has 1 to 99 rounds, as in /match 4")]
+  expect game.say("ann", line) == [tell("ann", "A match has 1 to 99 rounds, as in /match 4")]
   expect game.mode is :ordinary and game.ready_count() == 0
 }
 
@@ -22,19 +22,19 @@ test "a length may have leading zeros, and a bad one is refused as such during a
   var game = table_of(3)
   game.say("ann", "/match 007")
   expect game.all_say("/ready").has("Match round 1 of 7.")
-  expect game.say("ann", "/match 0") == [:to("ann", "A match has 1 to 99 rounds, as in /match 4")]
-  expect game.say("ann", "/match 2") == [:to("ann", "A match is under way already.")]
+  expect game.say("ann", "/match 0") == [tell("ann", "A match has 1 to 99 rounds, as in /match 4")]
+  expect game.say("ann", "/match 2") == [tell("ann", "A match is under way already.")]
 }
 
 test "a proposal lapses when its author leaves, and a second one is refused" {
   var game = table_of(5)
   expect game.say("ann", "/match 4")
-    .has(:to_all("ann proposes a match of 4 rounds, for whoever plays in the next round."))
-  expect game.say("bo", "/match 2") == [:to("bo", "ann has proposed a match already.")]
+    .has(tell_all("ann proposes a match of 4 rounds, for whoever plays in the next round."))
+  expect game.say("bo", "/match 2") == [tell("bo", "ann has proposed a match already.")]
   expect game.ready_count() == 1
-  expect game.leave("ed", at(0s)) == [:news_to_all("ed left.")]
+  expect game.leave("ed", at(0s)) == [tell_all("ed left.").as_news()]
   expect game.leave("ann", at(0s))
-    == [:news_to_all("ann left."), :to_all("ann's proposal of a match has lapsed.")]
+    == [tell_all("ann left.").as_news(), tell_all("ann's proposal of a match has lapsed.")]
   expect not game.all_say("/ready").any(line => line.contains("Match"))
   expect game.phase is :playing(_)
 }
@@ -42,13 +42,13 @@ test "a proposal lapses when its author leaves, and a second one is refused" {
 test "a match can be proposed during a countdown, but not during a round or a match" {
   var game = table_of(4)
   game.all_say("/ready")
-  expect game.say("ann", each("/match", "/match 2")) == [:to("ann", "Wait for this round to end.")]
+  expect game.say("ann", each("/match", "/match 2")) == [tell("ann", "Wait for this round to end.")]
   game.all_say("/pass")
   for name in ["ann", "bo", "cy"] { game.say(name, "/ready") }
   expect game.say("ann", "/match 1", at(19s))
-    == [:to_all("ann proposes a match of 1 round, for whoever plays in the next round.")]
+    == [tell_all("ann proposes a match of 1 round, for whoever plays in the next round.")]
   expect public_lines(game.advance(at(20s))).has("Match round 1 of 1.")
-  expect game.say("di", "/match 2", at(20s)) == [:to("di", "A match is under way already.")]
+  expect game.say("di", "/match 2", at(20s)) == [tell("di", "A match is under way already.")]
 }
 
 test "a plain match has the fewest whole turns that make five rounds" {
@@ -64,14 +64,14 @@ test "a newcomer watches a match, and isn't waited for" {
   game.say("ann", "/match 2")
   game.all_say("/ready")
   expect game.join("ed", at(0s))
-    .has(:to("ed", "Type /help for the rules. A match is under way, and you can watch."))
+    .has(tell("ed", "Type /help for the rules. A match is under way, and you can watch."))
   for line in ["/pass", "/ready", "/pass"] {
-    expect game.say("ed", "/ready") == [:to("ed", "You aren't in this match. Wait for it to end.")]
+    expect game.say("ed", "/ready") == [tell("ed", "You aren't in this match. Wait for it to end.")]
     for name in ["ann", "bo", "cy"] { game.say(name, line) }
     expect (game.phase is :playing(_)) == (line == "/ready")
   }
 
-  expect game.say("ed", "/ready") == [:to_all("ed is ready. A round needs 2 more.")]
+  expect game.say("ed", "/ready") == [tell_all("ed is ready. A round needs 2 more.")]
 }
 
 // The schedule
@@ -79,8 +79,8 @@ test "a newcomer watches a match, and isn't waited for" {
 test "four players meet in every pair twice, and then play an ordinary round" (seed: u8) {
   var game = table_of(4, seed)
   expect game.say("ann", "/match") == [
-    :to_all("ann proposes a match, for whoever plays in the next round."),
-    :to_all("ann is ready. A round needs 2 more."),
+    tell_all("ann proposes a match, for whoever plays in the next round."),
+    tell_all("ann is ready. A round needs 2 more."),
   ]
 
   for turn in 0..2 {
@@ -118,8 +118,9 @@ test "a chosen pair stays together, and is parted only after the match" (seed: u
   game.say("ann", "/match")
   first_round = game.teams_over(1)
   expect game.say("bo", "/partner") == [
-    :news_to("ann", "bo no longer chooses you as a partner. That takes effect after the match."),
-    :to("bo", "Your partner will be drawn for each round. That takes effect after the match."),
+    tell("ann", "bo no longer chooses you as a partner. That takes effect after the match.")
+      .as_news(),
+    tell("bo", "Your partner will be drawn for each round. That takes effect after the match."),
   ]
 
   teams = first_round + game.teams_over(5)
@@ -136,10 +137,10 @@ test "a partner who is chosen during a match is for after it" (seed: u8) {
   game.say("ann", "/match 3")
   game.all_say("/ready")
   note = "That takes effect after the match."
-  expect game.say("ann", "/partner bo").has(:to("ann", "You've asked bo. {note}"))
-  expect game.say("ann", "/partner bo") == [:to("ann", "You've chosen bo already. {note}")]
+  expect game.say("ann", "/partner bo").has(tell("ann", "You've asked bo. {note}"))
+  expect game.say("ann", "/partner bo") == [tell("ann", "You've chosen bo already. {note}")]
   expect game.say("bo", "/partner ann")
-    == [:news_to_all("bo and ann have chosen each other. {note}")]
+    == [tell_all("bo and ann have chosen each other. {note}").as_news()]
   game.all_say("/pass")
   expect Set.of(game.teams_over(2)).size == 4
   expect game.teams_over(2) == ["ann + bo", "ann + bo", "cy + di", "cy + di"]
@@ -152,7 +153,7 @@ test "a chosen pair outlasts a connection, and a missed round" (seed: u8) {
   game.pass_a_round()
   _ = game.leave("bo", at(0s))
   expect game.teams_over(1).map(team => team.contains("+")) == [true, true]
-  expect game.join("BO", at(0s)).has(:to("BO", "Type /help for the rules. Type /ready to play."))
+  expect game.join("BO", at(0s)).has(tell("BO", "Type /help for the rules. Type /ready to play."))
   expect game.teams_over(4).count(team => team == "BO + ann") == 4
 }
 
@@ -238,7 +239,7 @@ test "match points start at zero, and also go on the running scores" (seed: u8) 
     {other}   0
     ann wins the match with 5 points!
     """
-  expect game.say("bo", "/who") is [:to("bo", scores)] and scores.starts_with("ann  9\n")
+  expect game.reply_to("bo", "/who").starts_with("ann  9\n")
 }
 
 test "a match can be shared, or won by nobody" {
@@ -304,9 +305,9 @@ test "during a match, anyone can see the standings in private, and they give no 
   for name, thing in Map.of_pairs([("ann", "ab1"), ("bo", "ab2")]) { game.say(name, thing) }
   asker = each("cy", "ed")
   rows = "ann  0\nbo   0\ncy   0"
-  expect game.say(asker, "/match") == [:to(asker, "=== Match: after round 0 of 2 ===\n{rows}")]
+  expect game.say(asker, "/match") == [tell(asker, "=== Match: after round 0 of 2 ===\n{rows}")]
   game.all_say("/pass")
-  expect game.say(asker, "/match") == [:to(asker, "=== Match: after round 1 of 2 ===\n{rows}")]
+  expect game.say(asker, "/match") == [tell(asker, "=== Match: after round 1 of 2 ===\n{rows}")]
   expect game.ready_count() == 0
 }
 

@@ -2,11 +2,11 @@
 part of game
 
 fn Game.choose_partner(edit self, name: Str, typed: Str) -> List<Notice> {
-  index = @find_player(typed) else return [:to(name, "Nobody here has that name.")]
+  index = @find_player(typed) else return [tell(name, "Nobody here has that name.")]
   other = @players[index]
-  if other.name == name { return [:to(name, "You can't be your own partner.")] }
+  if other.name == name { return [tell(name, "You can't be your own partner.")] }
   if @choices.has(name, other.name) {
-    return [:to(name, "You've chosen {other.name} already.{@delay_note()}")]
+    return [tell(name, "You've chosen {other.name} already.{@delay_note()}")]
   }
 
   var notices = @set_partner(name, other.name)
@@ -17,11 +17,11 @@ fn Game.choose_partner(edit self, name: Str, typed: Str) -> List<Notice> {
       "are partners from the next round on"
     }
 
-    notices.push(:news_to_all("{name} and {other.name} {news}.{@delay_note()}"))
+    notices.push(tell_all("{name} and {other.name} {news}.{@delay_note()}").as_news())
   } else {
-    notices.push(:to(name, "You've asked {other.name}.{@delay_note()}"))
+    notices.push(tell(name, "You've asked {other.name}.{@delay_note()}"))
     notices.push(
-      :news_to(other.name, "{name} wants to be your partner. To agree, type /partner {name}")
+      tell(other.name, "{name} wants to be your partner. To agree, type /partner {name}").as_news()
     )
   }
 
@@ -30,7 +30,7 @@ fn Game.choose_partner(edit self, name: Str, typed: Str) -> List<Notice> {
 
 fn Game.choose_nobody(edit self, name: Str) -> List<Notice> {
   @set_partner(name, none)
-    + [Notice.to(name, "Your partner will be drawn for each round.{@delay_note()}")]
+    + [tell(name, "Your partner will be drawn for each round.{@delay_note()}")]
 }
 
 // Tells the player's partner, if this ends a partnership.
@@ -43,10 +43,8 @@ fn Game.set_partner(edit self, name: Str, wanted: Str?) -> List<Notice> {
   @players
     .filter(other => former == key_of(other.name) and @choices.has(other.name, name))
     .map(
-      other => Notice.news_to(
-        other.name,
-        "{name} no longer chooses you as a partner.{@delay_note()}",
-      )
+      other => tell(other.name, "{name} no longer chooses you as a partner.{@delay_note()}")
+        .as_news()
     )
 }
 

@@ -3,21 +3,22 @@ import ../steps { Who, some_names }
 
 test "a partner has to agree, and hears when it's over" {
   var game = game_of(["ann", "bo"], pantry())
-  expect game.say("ann", "/partner ann") == [:to("ann", "You can't be your own partner.")]
-  expect game.say("ann", "/partner zed") == [:to("ann", "Nobody here has that name.")]
-  expect game.say("ann", "/partner bo").has(:to("ann", "You've asked bo."))
+  expect game.say("ann", "/partner ann") == [tell("ann", "You can't be your own partner.")]
+  expect game.say("ann", "/partner zed") == [tell("ann", "Nobody here has that name.")]
+  expect game.say("ann", "/partner bo").has(tell("ann", "You've asked bo."))
   expect game.say("bo", "/partner ann")
-    == [:news_to_all("bo and ann are partners from the next round on.")]
-  expect game.say("bo", "/partner").has(:news_to("ann", "bo no longer chooses you as a partner."))
+    == [tell_all("bo and ann are partners from the next round on.").as_news()]
+  expect game.say("bo", "/partner")
+    .has(tell("ann", "bo no longer chooses you as a partner.").as_news())
 }
 
 test "choosing a new partner tells just the old one, the new one and the chooser" {
   var game = table_of(4)
   game.pair_up("ann", "bo")
   expect game.say("ann", "/partner cy") == [
-    :news_to("bo", "ann no longer chooses you as a partner."),
-    :to("ann", "You've asked cy."),
-    :news_to("cy", "ann wants to be your partner. To agree, type /partner ann"),
+    tell("bo", "ann no longer chooses you as a partner.").as_news(),
+    tell("ann", "You've asked cy."),
+    tell("cy", "ann wants to be your partner. To agree, type /partner ann").as_news(),
   ]
 }
 
@@ -35,7 +36,7 @@ test "a chosen partnership outlasts a connection, during a round or between roun
   _ = game.leave("ann", at(0s))
   _ = game.join("Ann", at(0s))
   game.all_say("/pass")
-  expect game.say("bo", "/partner ann") == [:to("bo", "You've chosen Ann already.")]
+  expect game.say("bo", "/partner ann") == [tell("bo", "You've chosen Ann already.")]
   expect game.teams_over(1).has("Ann + bo")
   _ = game.leave("Ann", at(0s))
   _ = game.join("ann", at(0s))
@@ -46,10 +47,10 @@ test "a choice that isn't returned yet waits for its chooser to come back" {
   var game = table_of(3)
   game.say("ann", "/partner bo")
   _ = game.leave("ann", at(0s))
-  expect game.say("bo", "/partner ann") == [:to("bo", "Nobody here has that name.")]
+  expect game.say("bo", "/partner ann") == [tell("bo", "Nobody here has that name.")]
   _ = game.join("ANN", at(0s))
   expect game.say("bo", "/partner ann")
-    == [:news_to_all("bo and ANN are partners from the next round on.")]
+    == [tell_all("bo and ANN are partners from the next round on.").as_news()]
 }
 
 test "a player is drawn with the rest until their partner is back" (seed: u8) {
@@ -65,11 +66,11 @@ test "a partnership can be ended while a partner is away, and agreed to again" {
   var game = table_of(4)
   game.pair_up("ann", "bo")
   _ = game.leave("ann", at(0s))
-  expect game.say("bo", "/partner") == [:to("bo", "Your partner will be drawn for each round.")]
+  expect game.say("bo", "/partner") == [tell("bo", "Your partner will be drawn for each round.")]
   _ = game.join("ann", at(0s))
   expect Set.of(game.teams_over(30)).size == 6
   expect game.say("bo", "/partner ann")
-    == [:news_to_all("bo and ann are partners from the next round on.")]
+    == [tell_all("bo and ann are partners from the next round on.").as_news()]
 }
 
 type Change =

@@ -4,8 +4,8 @@ import ../tree_file
 test "/help and /who answer just the player who asked" {
   var game = game_of(["ann", "bo"], pantry())
   game.say("bo", "/ready")
-  expect game.say("ann", "/help") == [:to("ann", command.help)]
-  expect game.say("ann", "/who") == [:to("ann", "ann  0\nbo   0  ready")]
+  expect game.say("ann", "/help") == [tell("ann", command.help)]
+  expect game.say("ann", "/who") == [tell("ann", "ann  0\nbo   0  ready")]
 }
 
 test "a round announces its branch, which /tree then shows" (seed: u8) {
@@ -14,9 +14,9 @@ test "a round announces its branch, which /tree then shows" (seed: u8) {
   announcement = game.say("cy", "/ready")
   branch: Text = game.tree.name(game.round().challenge.branch)
   expect announcement.any(
-    notice => notice is :to_all(text) and text.starts_with("The branch is {branch}:")
+    notice => notice.is_announcement() and notice.text.starts_with("The branch is {branch}:")
   )
-  expect game.say("ann", "/tree") is [:to("ann", text)] and text.starts_with(branch)
+  expect game.reply_to("ann", "/tree").starts_with(branch)
 }
 
 test "/tree shows each category that has the name" {
@@ -34,5 +34,5 @@ test "/tree shows each category that has the name" {
         leek
     """
   var game = game_of(["ann"], tree_file.parse(outline))
-  expect game.say("ann", "/tree RED") == [:to("ann", "red: cherry, plum\nred: beet, radish")]
+  expect game.say("ann", "/tree RED") == [tell("ann", "red: cherry, plum\nred: beet, radish")]
 }

@@ -6,8 +6,9 @@ fn Game.advance_round(edit self, now: MonotonicTime) -> List<Notice> {
   // by just what those earned.
   claim if old @phase is :playing(round) and round.disclose(now) is some(entries) {
     @phase is :gathering
-      and result.first() is some(:to_all(text))
-      and text.ends_with("{wording.results(@tree, round.challenge.branch, entries)}\n")
+      and result.first() is some(first)
+      and first.is_announcement()
+      and first.text.ends_with("{wording.results(@tree, round.challenge.branch, entries)}\n")
   }
 
   claim if old @phase is :playing(round) and round.disclose(now) is some(entries) {
@@ -31,13 +32,14 @@ fn Game.advance_round(edit self, now: MonotonicTime) -> List<Notice> {
       and round.disclose(now) is some(entries)
       and old @mode is :in_match(before) {
     after = before.after_round(entries, points_by_seat(@tree, entries), now)
-    result.last() is some(:to_all(text))
+    result.last() is some(last)
+      and last.is_announcement()
       and if after.played < after.rounds {
         @mode is :in_match(contest)
           and identical(contest, after)
-          and text.starts_with(wording.standings(after, names_of(@players)))
+          and last.text.starts_with(wording.standings(after, names_of(@players)))
       } else {
-        @mode is :ordinary and text.starts_with(wording.conclusion(after, names_of(@players)))
+        @mode is :ordinary and last.text.starts_with(wording.conclusion(after, names_of(@players)))
       }
   }
 
@@ -68,7 +70,7 @@ fn Game.finish_round(edit self, entries: [Entry], now: MonotonicTime) -> List<No
 
   scores =
     @mode.count_round(entries, points, connected, now) else wording.running_scores(@score_lines())
-  [:to_all(results), :to_all(wording.with_call_to_play(scores))]
+  [tell_all(results), tell_all(wording.with_call_to_play(scores))]
 }
 
 fn points_by_seat(tree: Tree, entries: [Entry]) -> List<Size> {

@@ -20,7 +20,8 @@ test "the points go to the seats' names, even that of a player who left before t
   game.say("cy", "ab3")
   _ = game.leave("cy", at(0s))
   for name in ["ann", "bo"] { game.say(name, "ab1") }
-  [:to_all(results), :to_all(scores)] = game.say("di", "ab4")[1..] else panic("no reveal")
+  [results, scores] =
+    game.say("di", "ab4")[1..].map(notice => announced(notice)) else panic("no reveal")
   expect results.lines()
     .any(line => line.contains("cy") and line.contains("di") and line.ends_with("3 points each!"))
   expect scores == "=== Scores ===\ndi   3\nann  0\nbo   0\nType /ready for the next round."
@@ -47,10 +48,9 @@ const tomato_twice = """
 test "partners get nothing for a thing that the host listed twice" {
   var game = round_of(tomato_twice, :has('a'))
   game.say("ann", "love apple")
-  expect game.say("bo", "tomato") is [:to("bo", question)]
-    and question.contains("2. Tomato, in foods > plants > vegetables")
+  expect game.reply_to("bo", "tomato").contains("2. Tomato, in foods > plants > vegetables")
   game.say("bo", "2")
-  [_, :to_all(results), ..] = game.say("cy", "ham") else panic("no reveal")
+  results = announced(game.say("cy", "ham")[1])
   expect results == """
 
     === The family tree ===

@@ -43,8 +43,8 @@ fn Game.start_round(edit self, now: MonotonicTime) -> List<Notice> {
   @last_branch = challenge.branch
 
   texts = wording.announcement(@round(), @round_number, @mode.contest(), now)
-  var notices = texts.map(text => Notice.to_all(text))
-  for seat, name in names { notices.push(:to(name, wording.role(names, seat))) }
+  var notices = texts.map(text => tell_all(text))
+  for seat, name in names { notices.push(tell(name, wording.role(names, seat))) }
   notices
 }
 

@@ -7,14 +7,14 @@ test "each player is told the partner that they're scored with" (seed: u8) {
   var game = game_of(names, pantry(), seed)
   for name in names[1..] { game.say(name, "/ready") }
   announcement = game.say("ann", "/ready")
-  [:to_all(results), ..] = game.advance(at(60s)) else panic("no reveal")
+  results = announced(game.advance(at(60s))[0])
   verdicts = results.lines().filter(line => line.contains(" + "))
   expect verdicts.size == 3
   for line in verdicts {
     [one, "+", other] = line.cut(':').0.words().list() else panic("not a pair")
     for (name, partner) in [(one, other), (other, one)] {
       expect announcement.has(
-        :to(name, "Your partner is {partner}. Get close, but don't name the same thing.")
+        tell(name, "Your partner is {partner}. Get close, but don't name the same thing.")
       )
     }
   }
@@ -39,8 +39,8 @@ test "no two rounds in a row have the same branch of the built-in tree" {
   var branches = List<Text>()
   for _ in 0..60 {
     for notice in game.pass_a_round() {
-      if notice is :to_all(text) and text.starts_with("The branch is") {
-        branches.push(text.cut(':').0)
+      if notice.is_announcement() and notice.text.starts_with("The branch is") {
+        branches.push(notice.text.cut(':').0)
       }
     }
   }
@@ -51,7 +51,11 @@ test "no two rounds in a row have the same branch of the built-in tree" {
 
 fn odd_one_out(notices: [Notice]) -> Text? {
   for notice in notices {
-    if notice is :to(name, text) and text.starts_with("You're on your own") { return name }
+    if notice.audience is :player(name)
+        and not notice.is_news
+        and notice.text.starts_with("You're on your own") {
+      return name
+    }
   }
 
   none

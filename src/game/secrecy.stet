@@ -46,7 +46,7 @@ pub fn playing_looks_like_silence(
   notices = game.obey(name, order, now)
   in_silence = silent.advance(now)
   is_same =
-    notices.first() is some(:to(receiver, _)) and receiver == name and notices[1..] == in_silence
+    notices.first() is some(reply) and reply.is_message_to(name) and notices[1..] == in_silence
   proof_only(if both_go_on(game, silent) { is_same and are_alike_but_for(seat, game, silent) })
 }
 

@@ -3,7 +3,7 @@ import ../steps { SlowStep, Step, picked }
 import ../tree_file
 
 fn for_the_others(notices: [Notice]) -> List<Notice> {
-  notices.filter(notice => notice is not :to("ann", _))
+  notices.filter(notice => not notice.is_message_to("ann"))
 }
 
 // All that bo hears or can find out while ann types these lines.
@@ -78,7 +78,7 @@ test "a late pass doesn't tell whoever took a seat back what its answer is" {
   var game = round_of(tree_file.built_in, :has('r'))
   var other = round_of(tree_file.built_in, :has('r'))
   heard = game.borrow_anns_seat("crab")
-  expect heard.last() == :to("ann", question_dropped)
+  expect heard.last() == tell("ann", question_dropped)
   expect heard == other.borrow_anns_seat(each("/who", "/pass"))
   expect reveal_in(game.say("cy", "1", at(62s))) is some(text) and text.contains("crab  <- ann")
   expect ["ann", "bo", "cy"].map(name => game.score(name)) == [3, 3, 0]
@@ -96,7 +96,7 @@ test "a player who has answered or passed since coming back gets the usual reply
   game.say("ann", "crab")
   game.reconnect("ann", at(1s))
   for typed in [line, "fries"] { game.say("ann", typed, at(2s)) }
-  expect game.say("ann", "/pass", at(60s)).first() == :to("ann", reply)
+  expect game.say("ann", "/pass", at(60s)).first() == tell("ann", reply)
 }
 
 test "an answer that was given after coming back is hidden again by the next drop, and stands" {
@@ -108,7 +108,7 @@ test "an answer that was given after coming back is hidden again by the next dro
   game.reconnect("ann", at(3s))
   game.say("ann", "fries", at(4s))
   notices = game.say("ann", "/pass", at(61s))
-  expect notices.first() == :to("ann", question_dropped)
+  expect notices.first() == tell("ann", question_dropped)
   expect reveal_in(notices) is some(text) and text.contains("shrimp  <- ann")
   expect ["ann", "bo", "cy"].map(name => game.score(name)) == [3, 3, 0]
 }
