@@ -5,25 +5,10 @@ import tasks
 import ./command { Command }
 import ./game { Game, JoinRefusal }
 import ./notice { Notice }
-
-// A watcher with more bytes than this unread is disconnected. The largest family tree fits in it.
-const max_backlog = 1 << 20
-
-// News is left out for a player with more bytes than this of it waiting, or of anything on the way.
-// That takes under three seconds to read at 100 KB a second.
-const max_lag = 256 << 10
+import ./outbox { Mail, Outbox }
 
 const output_added = tasks.Notify.new()
 const game_changed = tasks.Notify.new()
-
-// What a player has yet to be sent: `text`, and then any news that has come since. If `is_last` is
-// set, their connection ends after that.
-pub data Outbox { text: Text = "", news: Text = "", is_last: Bool = false }
-
-// A socket can hold megabytes. Filled with news, it would make a slow reader's round come too late.
-pub fn Outbox.to_send(take self, bytes_on_the_way: Int) -> Text {
-  if bytes_on_the_way > max_lag { take @text } else { take @text + @news }
-}
 
 pub shared port SharedHub = SharedState<Hub>
 pub type Hub { game: Game, outboxes: Table<Text, Outbox> = Table() }
@@ -33,47 +18,21 @@ fn Hub.visit_tables(edit self, edit visitor: Visitor) { @outboxes.visit(edit vis
 pub fn new(take game: Game) -> SharedState<Hub> { shared_state.new(Hub { game }, Hub.visit_tables) }
 
 // The notices of one event go in together, so a long one doesn't count as a backlog for the next.
-// Its author gets all of theirs, since they can't cause another until they've taken their outbox.
 fn Hub.deliver(edit self, edit tx: Tx, notices: [Notice], author: Str? = none) {
   tx.wake_all(game_changed)
   for name in @outboxes.keys() {
     text = text_for(name, notices)
-    if text.is_empty() or @outboxes.at(name).is_last { continue }
-    if name == author {
-      @outboxes.at_to_edit(name).add(text)
-    } else if is_only_news(name, notices) {
-      if @outboxes.at(name).news.size > max_lag { continue }
-      @outboxes.at_to_edit(name).news.add(text)
-    } else if @outboxes.at(name).text.size <= max_backlog {
-      @outboxes.at_to_edit(name).add(text)
-    } else {
-      match @game.status(name) {
-        // A round has only so much to say, apart from news.
-        :playing(_) => @outboxes.at_to_edit(name).add(text)
-
-        // If they were cut off now, their connection could end after their round had begun.
-        :ready => continue
-
-        // The text may be the reveal of a round that they've just played in.
-        :watching => {
-          edit outbox = @outboxes.at_to_edit(name)
-          outbox.add("{text}You fell too far behind.\n")
-          outbox.is_last = true
-        }
-      }
-    }
-
+    if text.is_empty() { continue }
+    mail = mail_for(name, notices, author)
+    handling = @outboxes.at(name).handling(mail, () => @game.status(name)) else continue
+    @outboxes.at_to_edit(name).accept(text, handling)
     tx.wake_all(output_added.derive_from_text(name))
   }
 }
 
-fn Outbox.add(edit self, text: Str) {
-  @text.add(replace(edit @news, ""))
-  @text.add(text)
-}
-
-fn is_only_news(name: Str, notices: [Notice]) -> Bool {
-  notices.all(notice => notice.is_news or not notice.is_for(name))
+fn mail_for(name: Str, notices: [Notice], author: Str?) -> Mail {
+  if name == author { return :own }
+  if notices.all(notice => notice.is_news or not notice.is_for(name)) { :news } else { :other }
 }
 
 spec fn lines_for(name: Str, notices: [Notice]) -> [u8] {

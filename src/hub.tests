@@ -42,8 +42,11 @@ test "news keeps its place, unless 256 KiB of it is waiting or that much is on t
     hub.deliver(edit tx, [notice])
   }
 
-  expect hub.outboxes.at("ann").to_send(256 << 10) == "{waiting}1\n3\n4\n"
-  expect hub.outboxes.at("ann").to_send((256 << 10) + 1) == "{waiting}1\n3\n"
+  var outbox = copy hub.outboxes.at("ann")
+  outbox.drop_news_if_lagging(256 << 10)
+  expect outbox.into_text() == "{waiting}1\n3\n4\n"
+  outbox.drop_news_if_lagging((256 << 10) + 1)
+  expect outbox.into_text() == "{waiting}1\n3\n"
 }
 
 const some_lines: List<Text> = [
@@ -83,7 +86,7 @@ fn sent_to_ann(steps: [Step], backlog: Size) -> List<Text> {
       shared_state.change(SharedHub, (hub, _) => hub.outboxes.put("ann", behind))
       take_step(edit members, step)
       outbox = shared_state.read(SharedHub, hub => copy hub.outboxes.at("ann"))
-      added: Text = outbox.to_send(0)[2 * backlog..]
+      added: Text = outbox.into_text()[2 * backlog..]
       sent.push(added)
       if added.contains("=== The family tree ===") { break }
       expect not outbox.is_last
@@ -106,7 +109,7 @@ test "however far behind she is, a player keeps her place, and gets her replies 
 ) {
   steps = before + [Step.all_ready] + during + [Step.wait(63), Step.wait(63)]
   in_full = sent_to_ann(steps, 0)
-  when_behind = sent_to_ann(steps, max_backlog + 1)
+  when_behind = sent_to_ann(steps, (1 << 20) + 1)
   expect when_behind.size == in_full.size
 
   var is_in_round = false

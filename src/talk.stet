@@ -21,9 +21,10 @@ pub fn handle_connection(edit connection: listener.Connection) {
   member = admit(edit connection) else return connection.send("Goodbye.\n")
   connection.idle_timeout = forever  // A player may only watch. TCP keepalive drops a dead one.
   loop {
-    outbox = member.take_outbox()
+    var outbox = member.take_outbox()
+    outbox.drop_news_if_lagging(Net.unacked_bytes(connection.socket))
     is_last = outbox.is_last
-    connection.send(outbox.to_send(Net.unacked_bytes(connection.socket)))
+    connection.send(outbox.into_text())
     if is_last { return }
 
     connection.mark_idle()
