@@ -15,13 +15,26 @@ data Seat {
   is_done: Bool = false,  // Whether they've answered or passed.
   is_away: Bool = false,
 
-  // Whether any answer is from a connection that has ended. Anyone can take the seat by giving its
-  // name, so they mustn't be told that answer, or whether there is one.
-  is_inherited: Bool = false,
+  // Whether the answer, and whether there is one, is kept even from the seat's own player. Leaving
+  // hides it, since anyone can then take the seat by giving its name. It's hidden until that player
+  // replaces it.
+  is_hidden: Bool = false,
 
   // What the player has been asked to choose from, if anything. It's frozen because it can be long,
   // and every change to the game copies the seats.
   options: Frozen<List<Term>> = Frozen.of([]),
+}
+
+// Gives the seat its player's own answer, or with none their pass, in place of all that it held.
+fn Seat.replace_answer(edit self, take answer: Term?) {
+  self = Seat { name: @name, answer, is_done: true }
+}
+
+fn Seat.drop_question(edit self) { @options = Frozen.of([]) }
+
+fn Seat.known_answer(self) -> KnownAnswer {
+  if @is_hidden { return :hidden }
+  if @answer is some(term) { :answer(term) } else { :no_answer }
 }
 
 pub type Round {
@@ -37,11 +50,13 @@ pub type Round {
     every term in seat.options { @challenge.allows(@tree, term) }
   }
 
+// What a seat's player may be told of its answer.
+pub type KnownAnswer = hidden | no_answer | answer(Term)
+
 pub type Receipt =
   | read(Reading)
   | passed
-  | answer_stands(Term)
-  | question_dropped
+  | passed_late(KnownAnswer)
   | no_such_option
   | choose_now
   | too_late
@@ -86,13 +101,13 @@ pub spec fn Round.differs_only_at(self, seat: Int, other: Round) -> Bool {
 }
 
 // Whether a seat is the same in two rounds, in all that its player can find out. That leaves out
-// whether it's done, and any answer that they inherited.
+// whether it's done, and an answer that's hidden.
 pub spec fn Round.looks_alike_from(self, seat: Int, other: Round) -> Bool {
   @seats.get(seat) is some(mine)
     and other.seats.get(seat) is some(theirs)
     and mine.options.value == theirs.options.value
-    and mine.is_inherited == theirs.is_inherited
-    and (mine.is_inherited or mine.answer == theirs.answer)
+    and mine.is_hidden == theirs.is_hidden
+    and (mine.is_hidden or mine.answer == theirs.answer)
 }
 
 pub spec fn Round.names(self) -> [Text] { @seats.map(seat => seat.name) }
@@ -131,7 +146,7 @@ pub fn Round.submit(edit self, seat: Size, typed: Str, now: MonotonicTime) -> Re
   claim result == (old self).consider((old @seats)[seat].options, typed, now)
   claim match result {
     :read(:clear(term)) =>
-      @seats[seat].answer == term and @is_settled(seat) and not @seats[seat].is_inherited
+      @seats[seat].answer == term and @is_settled(seat) and not @seats[seat].is_hidden
     :read(:unclear(options)) => now < @time_up
       and @seats[seat].options.value == options
       and @seats[seat] == Seat { ..(old @seats)[seat], options: @seats[seat].options }
@@ -140,7 +155,7 @@ pub fn Round.submit(edit self, seat: Size, typed: Str, now: MonotonicTime) -> Re
 
   receipt = @consider(@seats[seat].options, typed, now)
   if receipt is :read(:clear(term)) {
-    @seats[seat] = Seat { name: @seats[seat].name, answer: term, is_done: true }
+    @seats[seat].replace_answer(term)
   } else if receipt is :read(:unclear(options)) {
     @seats[seat].options = Frozen.of(options)
   }
@@ -185,30 +200,40 @@ fn Round.consider(self, options: [Term], typed: Str, now: MonotonicTime) -> Rece
   }
 }
 
-// Drops any question. Before the time is up, this also withdraws any answer.
+// Before the time is up, a pass withdraws any answer. After that, it only drops a question.
 pub fn Round.pass(edit self, seat: Size, now: MonotonicTime) -> Receipt {
   require seat < @seats.size
   spec before = (old @seats)[seat]
   claim @differs_only_at(seat, old self)
-  claim if now >= @time_up and before.options.is_empty() {
+  claim if now < @time_up {
+    result is :passed
+      and @seats[seat].answer is none
+      and @is_settled(seat)
+      and not @seats[seat].is_hidden
+  } else if before.options.is_empty() {
     result is :too_late and @seats[seat] == before
-  } else if now >= @time_up and before.is_inherited {
-    result is :question_dropped and @seats[seat].answer == before.answer and @is_settled(seat)
-  } else if now >= @time_up and before.answer is some(term) {
-    result == :answer_stands(term) and @seats[seat].answer == term and @is_settled(seat)
   } else {
-    result is :passed and @seats[seat].answer is none and @is_settled(seat)
+    @seats[seat].answer == before.answer
+      and @is_settled(seat)
+      and @seats[seat].is_hidden == before.is_hidden
+      and result is :passed_late(known)
+      and match known {
+        :hidden => before.is_hidden
+        :no_answer => not before.is_hidden and before.answer is none
+        :answer(term) => not before.is_hidden and before.answer == term
+      }
   }
 
-  claim @seats[seat].is_inherited == (before.is_inherited and now >= @time_up)
+  edit own = @seats[seat]
+  if now < @time_up {
+    own.replace_answer(none)
+    return :passed
+  }
 
-  is_late = now >= @time_up
-  if is_late and @seats[seat].options.is_empty() { return :too_late }
-  answer = if is_late { @seats[seat].answer } else { none }
-  is_inherited = is_late and @seats[seat].is_inherited
-  @seats[seat] = Seat { name: @seats[seat].name, answer, is_done: true, is_inherited }
-  if is_inherited { return :question_dropped }
-  if answer is some(term) { :answer_stands(term) } else { :passed }
+  if own.options.is_empty() { return :too_late }
+  own.drop_question()
+  own.is_done = true
+  :passed_late(own.known_answer())
 }
 
 // Stops waiting for a player who has left. Any answer stands, since their partner relies on it.
@@ -216,9 +241,9 @@ pub fn Round.abandon(edit self, seat: Size) {
   require seat < @seats.size
   claim @has_abandoned(seat, old self)
 
-  @seats[seat].options = Frozen.of([])
+  @seats[seat].drop_question()
   @seats[seat].is_away = true
-  @seats[seat].is_inherited = true
+  @seats[seat].is_hidden = true
 }
 
 pub spec fn Round.has_abandoned(self, seat: Int, before: Round) -> Bool {
@@ -227,7 +252,7 @@ pub spec fn Round.has_abandoned(self, seat: Int, before: Round) -> Bool {
     and @is_away(seat)
     and @seats[seat].answer == before.seats[seat].answer
     and @seats[seat].is_done == before.seats[seat].is_done
-    and @seats[seat].is_inherited
+    and @seats[seat].is_hidden
 }
 
 // Gives a player who is back in time the seat with their name, and returns it. Unless they had

@@ -72,9 +72,10 @@ pub fn receipt(tree: Tree, challenge: Challenge, given: Receipt) -> Text {
     :read(:clear(term)) => "Your answer is {with_lineage(tree, term)}."
     :read(:unclear(options)) => question(tree, options)
     :read(:refused(reason)) => refusal(tree, challenge, reason)
-    :passed => "You passed."
-    :answer_stands(term) => "Your earlier answer stands: {with_lineage(tree, term)}."
-    :question_dropped => "Your question is dropped. Any answer from before you came back stands."
+    :passed | :passed_late(:no_answer) => "You passed."
+    :passed_late(:answer(term)) => "Your earlier answer stands: {with_lineage(tree, term)}."
+    :passed_late(:hidden) =>
+      "Your question is dropped. Any answer from before you came back stands."
     :no_such_option => "That number isn't one of your choices."
     :choose_now => "Time is up. You can only type one of the numbers, or /pass."
     :too_late => "Time is up."

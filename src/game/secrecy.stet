@@ -1,9 +1,14 @@
-// Proves that what the others are told during a round doesn't depend on what one player has typed,
-// even if they take that player's seat. Nothing calls this code.
+// Proves that nobody learns what a player has typed while a round goes on. Nothing calls this code.
+// It takes two games that are alike but for one seat, and makes two arguments about them:
 //
-// Take two games that are alike but for one seat. Each function here shows that a kind of event
-// keeps them that way, and tells the others the same in both, unless it ends a round. Add one for
-// each new public method of Game.
+// 1. The others learn nothing. Each kind of event keeps the games that way, and tells the others
+//    the same in both, unless it ends a round.
+// 2. Whoever takes the seat learns nothing either. Leaving hides the seat, so that it looks alike
+//    in both games. Its next player's answers and passes get the same replies in both and keep it
+//    looking alike, and no other event changes how it looks.
+//
+// A new public method of Game needs a function in the first argument, and a case of Event in the
+// second.
 part of game
 
 spec fn are_alike_but_for(seat: Int, game: Game, other: Game) -> Bool {
@@ -16,6 +21,8 @@ spec fn are_alike_but_for(seat: Int, game: Game, other: Game) -> Bool {
 spec fn both_go_on(game: Game, other: Game) -> Bool {
   game.phase is :playing(_) and other.phase is :playing(_)
 }
+
+// 1. The others learn nothing.
 
 pub fn time_tells_nothing(
   edit game: Game,
@@ -144,8 +151,10 @@ fn Game.try_joining(edit self, name: Str, now: MonotonicTime) -> Admission {
   :joined(@join(name, now) catch refusal { return :refused(refusal) })
 }
 
-// That leaves the replies to the seat's own answers and passes. Once its player has left, the seat
-// looks alike in both games, and it stays so. Whoever takes it is then told the same in both.
+// 2. Whoever takes the seat learns nothing. The first argument covers all that they're told, but
+//    for
+// the replies to their own answers and passes.
+
 spec fn look_alike_from(seat: Int, game: Game, other: Game) -> Bool {
   game.phase is :playing(round)
     and other.phase is :playing(other_round)

@@ -72,13 +72,14 @@ fn Game.borrow_anns_seat(edit self, earlier: Str) -> List<Notice> {
   heard + @say("ann", "/pass", at(61s))
 }
 
-const question_dropped = "Your question is dropped. Any answer from before you came back stands."
+const reply_in_a_hidden_seat =
+  "Your question is dropped. Any answer from before you came back stands."
 
 test "a late pass doesn't tell whoever took a seat back what its answer is" {
   var game = round_of(tree_file.built_in, :has('r'))
   var other = round_of(tree_file.built_in, :has('r'))
   heard = game.borrow_anns_seat("crab")
-  expect heard.last() == tell("ann", question_dropped)
+  expect heard.last() == tell("ann", reply_in_a_hidden_seat)
   expect heard == other.borrow_anns_seat(each("/who", "/pass"))
   expect reveal_in(game.say("cy", "1", at(62s))) is some(text) and text.contains("crab  <- ann")
   expect ["ann", "bo", "cy"].map(name => game.score(name)) == [3, 3, 0]
@@ -108,7 +109,7 @@ test "an answer that was given after coming back is hidden again by the next dro
   game.reconnect("ann", at(3s))
   game.say("ann", "fries", at(4s))
   notices = game.say("ann", "/pass", at(61s))
-  expect notices.first() == tell("ann", question_dropped)
+  expect notices.first() == tell("ann", reply_in_a_hidden_seat)
   expect reveal_in(notices) is some(text) and text.contains("shrimp  <- ann")
   expect ["ann", "bo", "cy"].map(name => game.score(name)) == [3, 3, 0]
 }
