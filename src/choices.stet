@@ -8,6 +8,8 @@ pub type Choices { by_key: Frozen<Map<NameKey, NameKey>> = Frozen.of(Map()) }
 
 pub fn Choices.new() -> Choices { Choices {} }
 
+pub fn Choices.count(self) -> Size { @by_key.size }
+
 pub fn Choices.made_by(self, chooser: Str) -> NameKey? { @by_key.get(key_of(chooser)) }
 
 pub fn Choices.has(self, chooser: Str, chosen: Str) -> Bool { @made_by(chooser) == key_of(chosen) }
@@ -37,7 +39,6 @@ pub fn Choices.forget_strangers(edit self, known: Set<NameKey>, oldest_to_keep: 
     }
   }
 
-  if @by_key.size <= oldest_to_keep { return }
   var kept = Map<NameKey, NameKey>(), strangers = 0
   for chooser, chosen in @by_key {
     is_known = known.has(chooser) or (known.has(chosen) and @by_key.get(chosen) == chooser)

@@ -186,18 +186,21 @@ fn outcome(tree: Tree, entries: [Entry], seat: Size) -> Text {
 pub data ScoreLine { name: Text, points: Int, note: Text? }
 
 // Lays out the running scores, or a match's standings.
-pub fn score_table(lines: [ScoreLine]) -> Text {
+pub fn score_table(take lines: List<ScoreLine>) -> Text {
   var rows = List<List<Text>>()
-  for line in lines {
-    var row: List<Text> = [line.name, "{line.points}"]
-    if line.note is some(note) { row.push(note) }
+  for line in take lines {
+    ScoreLine { name, points, note } = take line
+    var row: List<Text> = [name, "{points}"]
+    if take note is some(word) { row.push(word) }
     rows.push(row)
   }
 
   unicode.format_table(rows, [:left, :right]).trim_end()
 }
 
-pub fn running_scores(lines: [ScoreLine]) -> Text { "=== Scores ===\n{score_table(lines)}" }
+pub fn running_scores(take lines: List<ScoreLine>) -> Text {
+  "=== Scores ===\n{score_table(lines)}"
+}
 
 pub fn with_call_to_play(text: Str) -> Text { "{text}\nType /ready for the next round." }
 

@@ -39,7 +39,7 @@ fn Game.set_partner(edit self, name: Str, wanted: Str?) -> List<Notice> {
 
   former = @choices.made_by(name)
   @choices.set(name, wanted)
-  forget_after_choosing(edit @choices, @scores, names_of(@players))
+  forget_after_choosing(edit @choices, @scores, @players)
   @players
     .filter(other => former == key_of(other.name) and @choices.has(other.name, name))
     .map(

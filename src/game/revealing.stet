@@ -65,11 +65,10 @@ fn Game.finish_round(edit self, entries: [Entry], now: MonotonicTime) -> List<No
   @phase = :gathering
   points = points_by_seat(@tree, entries)
   award_points(edit @scores, entries, points)
-  connected = names_of(@players)
-  forget_after_scoring(edit @scores, edit @choices, connected)
+  forget_after_scoring(edit @scores, edit @choices, @players)
 
-  scores =
-    @mode.count_round(entries, points, connected, now) else wording.running_scores(@score_lines())
+  scores = @mode.count_round(entries, points, names_of(@players), now)
+    else wording.running_scores(@score_lines())
   [tell_all(results), tell_all(wording.with_call_to_play(scores))]
 }
 

@@ -36,7 +36,7 @@ fn Game.start_round(edit self, now: MonotonicTime) -> List<Notice> {
   names = draw_lineup(@players, @mode, @choices, @last_round_alone, edit @rng)
   seat_players(edit @players, names)
   record_odd_one_out(edit @last_round_alone, names, @round_number)
-  forget_after_seating(edit @last_round_alone, names_of(@players))
+  forget_after_seating(edit @last_round_alone, @players)
   challenge = @deck.draw(names.size, @last_branch, edit @rng)
   @phase = :playing(Round.new(@tree, challenge, names, now + @round_time))
   @reminders = reminders_for(@round_time, now)
