@@ -6,8 +6,17 @@ pub type Audience = everyone | player(name: Text)
 // during a round, so a player who is far behind goes without.
 pub data Notice { audience: Audience, text: Text, is_news: Bool = false }
 
-pub fn tell(name: Str, take text: Text) -> Notice { Notice { audience: :player(name), text } }
-pub fn tell_all(take text: Text) -> Notice { Notice { audience: :everyone, text } }
+pub fn tell(name: Str, take text: Text) -> Notice {
+  claim result.is_message_to(name) and result.text == old text
+
+  Notice { audience: :player(name), text }
+}
+
+pub fn tell_all(take text: Text) -> Notice {
+  claim result.is_announcement() and result.text == old text
+
+  Notice { audience: :everyone, text }
+}
 
 pub fn Notice.as_news(take self) -> Notice {
   @is_news = true

@@ -13,7 +13,11 @@ import unicode
 
 pub type NameKey = distinct Text
 
-pub fn key_of(name: Str) -> NameKey { NameKey(unicode.name_key(name)) }
+pub fn key_of(name: Str) -> NameKey {
+  claim Str(result) == unicode.name_key(name)
+
+  NameKey(unicode.name_key(name))
+}
 
 pub spec fn is_same_name(one: Str, other: Str) -> Bool { key_of(one) == key_of(other) }
 

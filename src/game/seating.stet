@@ -77,6 +77,10 @@ fn ready_entrants(players: [Player], choices: Choices, last_round_alone: ByName)
   proved require are_distinct(players.map(player => player.name))
   claim are_distinct(result.map(entrant => entrant.name))
   claim every player in players {
+    result.any(entrant => entrant.name == player.name) == (player.status is :ready)
+  }
+
+  claim every player in players {
     result.any(entrant => is_same_name(entrant.name, player.name)) == (player.status is :ready)
   }
 
