@@ -33,11 +33,10 @@ The rules about a round hold in matches too.
 - A stranger is a name that's away, has no score, and has no partner who is here or has one. Only the 500 oldest of strangers' choices are kept, so a flood of passers-by can't push out a choice that was made before it.
 
 ### Rounds
-- A round starts when everyone is ready, or 20 seconds after three are. The rest watch.
-- A round ends as soon as all its players are done: each has answered or passed, or is away, and has no open question. So the last to answer can't undo a correction, as of "batter" to butter.
+- A round ends with its last answer, so whoever gives that can't undo a correction, as of "batter" to butter.
 - Nobody is announced as done, and `/who` says only who is playing.
 - Only someone who's connected can be chosen as a partner.
-- The odd one out is everyone's rival. It's whoever was alone longest ago, of those with no chosen partner, and a match's rounds count too. Someone who has never been alone comes first.
+- The odd one out is whoever was alone longest ago, of those with no chosen partner, and a match's rounds count too. Someone who has never been alone comes first.
 - An answer stands until a new one is clear, or its author passes before the time is up. A word that isn't in the tree, or that the round rules out, is refused in private, and the player can try again.
 - Once the time is up, only a player who has a question open can act. A late pass with no question open gets "Time is up.", whether or not the player came back, and whether or not the seat has an answer.
 - A late pass on a question ends the wait for that player, and the reply names any earlier answer. If the connection has neither answered nor passed since it took its seat back, the reply says only that any answer from before stands.

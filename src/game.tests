@@ -1,4 +1,4 @@
-// The helpers that the tests in game/ share, and one test of the game as a whole.
+// The helpers that the tests in game/ share, and the tests of the game as a whole.
 import ./challenge { Challenge, Restriction }
 import ./samples { at, node, syllables_outline }
 import ./steps { Step, picked, some_names }
@@ -205,4 +205,58 @@ test "whatever the players do, seats stay distinct and the clock ends the round"
   }
 
   expect game.phase is not :playing(_)
+}
+
+// README.md's examples
+
+const readme: Str = embed "../README.md"
+
+// Returns the rest of an indented block from this line on, without its indentation.
+fn readme_example(first_line: Str) -> Text {
+  lines = readme.lines()
+  start = lines.find("    {first_line}") else panic("README.md has no such example")
+  size = lines[start..].find_where(line => not line.is_empty() and not line.starts_with("    "))
+    else panic("README.md ends with an example")
+  lines[start..start + size - 1].map(line => "{line.trim_prefix("    ")}\n").join("")
+}
+
+fn shown_to_ann(notices: [Notice]) -> Text {
+  notices.filter(notice => notice.is_for("ann")).map(notice => "{notice.text}\n").join("")
+}
+
+test "some draw gives README.md's round, and its return to that round" {
+  tree = tree_file.parse(
+    readme_example("# Indent each line under its category. Commas separate synonyms.")
+  )
+  turns = [
+    ("ann", "/partner bo"),
+    ("bo", "/partner ann"),
+    ("ann", "/ready"),
+    ("bo", "/ready"),
+    ("cy", "/ready"),
+    ("bo", "cougar"),
+    ("cy", "crow"),
+    ("ann", "/tree"),
+    ("ann", "lion"),
+    ("ann", "panther"),
+    ("ann", "2"),
+  ]
+
+  var examples = Set<(Text, Text)>()
+  for seed in 0..300 {
+    var game = game_of([], tree, u64(seed), 90s), screen = "", on_return = ""
+    for name in some_names[..3] { screen.add(shown_to_ann(game.join(name, at(0s)))) }
+    for (name, line) in turns {
+      if name == "ann" { screen.add("> {line}\n") }
+      screen.add(shown_to_ann(game.say(name, line)))
+      if name == "cy" and line == "/ready" {
+        var dropped = copy game
+        on_return = shown_to_ann(dropped.reconnect("ann", at(29s)))
+      }
+    }
+
+    examples.add((screen, on_return))
+  }
+
+  expect examples.has((readme_example("ann joined."), readme_example("ann is back in the round.")))
 }
