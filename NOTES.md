@@ -20,13 +20,13 @@ There are none.
 14. While I play in a round and read at 100 KB a second or more, nothing that others send can disconnect me. My own replies, and the round's announcement, warnings and reveal, all reach me.
 15. Reconnecting never ends a partnership that two players have chosen. The exception is the limit of 500 on strangers' choices: a pair with no points can lose its choice while both are away. A choice is also forgotten along with old scores, as "Names" says below.
 
-The rules about a round hold in matches too.
+The rules about a round hold in matches too. On a very large tree, rule 1 has the limit that README.md gives: others can notice the time that a misspelling takes.
 
 ## Other rules
 
 ### Names
-- A player's name is up to 20 letters or digits. A client gets five tries, and a minute for each.
-- A seat, a score, a choice of partner (by me or of me, even if it isn't returned), the record of when I was last alone, and a place in a match with its points all belong to my name, apart from case. Whoever next has the name has them, and isn't told of any choice. But an answer is secret from every connection except the one that gave it.
+- A player's name is up to 20 letters or digits, and is unique apart from case. A client gets five tries, and a minute for each.
+- A seat, a score, a choice of partner (by me or of me, even if it isn't returned), the record of when I was last alone, and a place in a match with its points all belong to my name, apart from case. Whoever next has the name has them, and isn't told of any choice on joining. But an answer is secret from every connection except the one that gave it.
 - "Apart from case" follows Unicode, for players and for things. So ß is ss, and "Maße" is "Masse". Turkish ı and İ don't pair with I and i.
 - A round's heading, the line that names a partner, the family tree and the verdicts spell a name as it was when the round began. Everything else spells it as it's now connected. The standings spell an absent player's as it was when the match began.
 - Once over 500 names have scores, those of players who have left are forgotten, and so are their choices, unless their partner is here. The record of who was alone is forgotten in the same way, once it has over 500 names. A place in a match and its points are never forgotten while it lasts.
