@@ -1,4 +1,4 @@
-// Proves that nobody learns what a player has typed while a round goes on. Nothing calls this code.
+// Proves that no notice during a round gives away what a player has typed. Nothing calls this code.
 // It takes two games that are alike but for one seat, and makes two arguments about them:
 //
 // 1. The others learn nothing. Each kind of event keeps the games that way, and tells the others
